@@ -1,0 +1,29 @@
+// The routes for a member's projects.
+import json { Json }
+import server/http { Created, Reply, Request, Response, SignedIn }
+import server/verbs { Verbs }
+import ./state { database, Project, ProjectName }
+
+pub fn add_routes(edit router: http.Router<Text>) {
+  router.write("POST /projects", create)
+  router.read("GET /projects", list)
+}
+
+data NewProject is Json { name: ProjectName }
+data ProjectReply is Json { id: Text, name: Text }
+
+fn create(caller: SignedIn<Text>, request: Request, new: NewProject) -> Response {
+  database.write(request, caller, (state, tx) => {
+    id = tx.new_id()
+    state.projects.insert(id, Project { owner: tx.user_id, name: new.name })
+    Created(ProjectReply { id, name: new.name }).respond()
+  })
+}
+
+data ProjectList is Json { projects: List<ProjectReply> }
+
+fn list(caller: SignedIn<Text>) -> ProjectList {
+  state = database.state()
+  owned = state.projects.all_with_key(it => it.owner, caller.id).to_list()
+  ProjectList { projects: owned.map(((id, project)) => ProjectReply { id, name: project.name }) }
+}

@@ -1,0 +1,49 @@
+// The stored data, and the rules that it follows. Rows are kept in memory, and each change is
+// synced to a log on disk before its response is sent.
+import server/saved_state { Tx }
+import server/store
+
+pub type ProjectName = Text where 1 <= it.size <= 200
+
+// `owner` is a member's id.
+pub data Project { owner: Text, name: ProjectName }
+
+pub data ProjectIndexes { owner: store.Index<Text> }
+
+pub ProjectIndexes is store.Indexes<Text, Project> {
+  fn add_keys(edit self, _id: Text, project: Project) { @owner.add(project.owner) }
+}
+
+pub type State {
+  pub projects: store.Table<Text, Project, store.InMemory, ProjectIndexes> = store.Table(),
+}
+
+pub State is store.Tables
+
+pub const database = saved_state.Database<State>.new()
+
+// Deletes a removed member's projects. The library calls it as that member.
+pub fn State.remove_member(edit self, edit tx: Tx, _member_id: Str) {
+  for id in @projects.all_with_key(it => it.owner, tx.user_id).keys() { @projects.remove(id) }
+}
+
+pub State is saved_state.Stored {
+  keeps_members = true
+
+  // This runs after every change, whichever route or job made it. If a rule is broken, nothing is
+  // saved. Test each rule in state.tests.
+  fn rules(before: State, after: State, edit tx: Tx) {
+    // A new table won't compile until it's listed here.
+    State { projects } = after
+
+    by_owner = projects.all_old_rows(before.projects, project => project.owner == tx.user_id)
+      and projects.all_new_values(before.projects, it => it.owner, owner => owner == tx.user_id)
+    tx.guard_rule("only its owner creates or deletes a project", by_owner)
+
+    tx.guard_rule(
+      "a member has at most 100 projects",
+      projects.count_by(it => it.owner, tx.user_id) <= 100,
+      message: "You have too many projects.",
+    )
+  }
+}
