@@ -1,6 +1,6 @@
 // The steps that scenes share.
-import json
-import server/scenarios { TestClient, anonymous, as_user }
+import json { Json }
+import server/scenarios { Reply, TestClient, anonymous, as_user }
 
 pub fn sign_up(name: Str) -> TestClient {
   as_user(name).with_login(anonymous().post("/join", "name={name}&password={name}+password", :form))
@@ -16,4 +16,20 @@ pub fn add_project(owner: TestClient, name: Str = "parser") -> Text {
   reply = owner.post("/projects", json.object().put("name", name).finish())
   expect reply.status() == 201
   "/projects/{reply.text_at("id")}"
+}
+
+pub data Row is Json { mutant: Text, operator: Text, killed_by: List<Text> }
+
+// `tests` has the names of the tests that kill the mutant, with spaces between them.
+pub fn row(mutant: Str, operator: Str, tests: Str) -> Row {
+  Row { mutant, operator, killed_by: tests.words().map(test => Text(test)) }
+}
+
+pub fn send_rows(client: TestClient, project: Str, rows: [Row]) -> Reply {
+  client.post("{project}/kills", "\{\"rows\":{json.encode(rows)}}")
+}
+
+// Sends rows that have to be accepted.
+pub fn upload(client: TestClient, project: Str, rows: [Row]) {
+  expect send_rows(client, project, rows).status() == 200
 }

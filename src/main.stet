@@ -12,10 +12,12 @@ import server/saved_state
 import ./accounts
 import ./projects
 import ./state { database }
+import ./uploads
 
 fn add_routes(edit router: http.Router<Text>) {
   accounts.add_routes(edit router)
   projects.add_routes(edit router)
+  uploads.add_routes(edit router)
   router.health("/healthz", () => true)
 }
 

@@ -3,7 +3,7 @@ import server/access_test { Customer }
 import server/request_search
 import server/scenarios { anonymous, day, kill, start, wait }
 import server/two_worlds
-import ./client { add_project, log_in, sign_up }
+import ./client { add_project, log_in, row, sign_up, upload }
 
 fn with_server(scenario: fn()) { scenarios.run(main, scenario) }
 
@@ -22,7 +22,8 @@ test "a project is saved once for each idempotency key, and survives a crash" wi
 // send that route one here.
 fn set_up_customer(name: Str) -> Customer {
   (owner, spare) = (sign_up(name), log_in(name))
-  _ = add_project(owner, name)
+  project = add_project(owner, name)
+  upload(owner, project, [row("{name} 1", "{name} op", "{name}"), row("{name} 2", "AOR", "")])
   Customer { people: [owner], leavers: [(spare, spare.new_request("POST", "/logout", ""))] }
 }
 

@@ -2,11 +2,14 @@
 import json { Json }
 import server/http { Created, Reply, Request, Response, SignedIn }
 import server/verbs { Verbs }
+import ./access
+import ./matrices { Summary }
 import ./state { database, Project, ProjectName }
 
 pub fn add_routes(edit router: http.Router<Text>) {
   router.write("POST /projects", create)
   router.read("GET /projects", list)
+  router.read("GET /projects/:id", show)
 }
 
 data NewProject is Json { name: ProjectName }
@@ -26,4 +29,9 @@ fn list(caller: SignedIn<Text>) -> ProjectList {
   state = database.state()
   owned = state.projects.all_with_key(it => it.owner, caller.id).to_list()
   ProjectList { projects: owned.map(((id, project)) => ProjectReply { id, name: project.name }) }
+}
+
+fn show(caller: SignedIn<Text>, id: Str) -> Summary {
+  state = database.state()
+  state.matrices.summary(access.grant(state, caller, id))
 }

@@ -2,6 +2,7 @@
 // synced to a log on disk before its response is sent.
 import server/saved_state { Tx }
 import server/store
+import ./matrices { Matrices }
 
 pub type ProjectName = Text where 1 <= it.size <= 200
 
@@ -16,6 +17,7 @@ pub ProjectIndexes is store.Indexes<Text, Project> {
 
 pub type State {
   pub projects: store.Table<Text, Project, store.InMemory, ProjectIndexes> = store.Table(),
+  pub matrices: Matrices = Matrices(),
 }
 
 pub State is store.Tables
@@ -34,7 +36,7 @@ pub State is saved_state.Stored {
   // saved. Test each rule in state.tests.
   fn rules(before: State, after: State, edit tx: Tx) {
     // A new table won't compile until it's listed here.
-    State { projects } = after
+    State { projects, matrices: _ } = after
 
     by_owner = projects.all_old_rows(before.projects, project => project.owner == tx.user_id)
       and projects.all_new_values(before.projects, it => it.owner, owner => owner == tx.user_id)
@@ -45,5 +47,8 @@ pub State is saved_state.Stored {
       projects.count_by(it => it.owner, tx.user_id) <= 100,
       message: "You have too many projects.",
     )
+
+    author = copy tx.user_id
+    after.matrices.guard_rules(before.matrices, edit tx, id => projects.get(id)?.owner == author)
   }
 }

@@ -1,0 +1,149 @@
+// Each project's stored kill matrix. The tables are private, so other modules need a Grant to reach
+// a matrix.
+import bitset { BitSet }
+import error
+import json { Json }
+import server/saved_state { Tx }
+import server/store
+import ./access { Grant }
+import ./dominators { KillSet }
+
+pub type MutantName = Text where 1 <= it.size <= 500
+pub type OperatorName = Text where 1 <= it.size <= 200
+pub type TestName = Text where 1 <= it.size <= 1_000
+
+// What one run found about one mutant. If it survived, `killed_by` is empty.
+pub data KillRow is Json { mutant: MutantName, operator: OperatorName, killed_by: List<TestName> }
+
+// A project's tests are numbered from 0, so that their long names are stored only once.
+data Mutant { operator: OperatorName, killed_by: List<u32> }
+
+// `revision` counts the uploads that have changed the matrix.
+data Header { revision: Size = 0, kills: Size = 0, operators: List<OperatorName> = [] }
+
+// Every key begins with a project's id.
+pub type Matrices {
+  headers: store.Table<Text, Header> = store.Table(),
+  tests: store.Table<(Text, TestName), u32> = store.Table(),
+  mutants: store.Table<(Text, MutantName), Mutant> = store.Table(),
+}
+
+pub Matrices is store.Tables
+
+pub fn Matrices.new() -> Matrices { Matrices {} }
+
+// A project has no header until its first row is stored.
+fn Matrices.header(self, project: Str) -> Header { @headers.get(project) else Header {} }
+
+pub data Summary is Json { revision: Int, mutants: Int, operators: Int, tests: Int, kills: Int }
+
+pub fn Matrices.summary(self, grant: Grant) -> Summary {
+  header = @header(grant.project)
+  Summary {
+    revision: header.revision,
+    mutants: @mutants.count_under(grant.project),
+    operators: header.operators.size,
+    tests: @tests.count_under(grant.project),
+    kills: header.kills,
+  }
+}
+
+// Adds the rows to the matrix. If it already has all that they say, nothing changes. A failure can
+// come after some edits, so the change has to fail too.
+pub fn Matrices.add(edit self, grant: Grant, rows: [KillRow]) {
+  project = grant.project
+  var header = @header(project), is_changed = false
+  for name, sent in @number_rows(project, rows) {
+    stored = @mutants.get((project, name))
+    if stored is some(mutant) and mutant.operator != sent.operator { fail other_operator(name) }
+
+    known: List<u32> = stored?.killed_by else []
+    killed_by = KillSet.of(known + sent.killed_by).tests
+    if stored is not none and killed_by.size == known.size { continue }
+
+    header.kills += killed_by.size - known.size
+    header.operators.push_unique(sent.operator)
+    @mutants.put((project, name), Mutant { operator: sent.operator, killed_by })
+    is_changed = true
+  }
+
+  if not is_changed { return }
+  header.revision += 1
+  @headers.put(project, header)
+}
+
+// Gathers the rows by mutant, so that each is rewritten once, and numbers any new tests.
+fn Matrices.number_rows(edit self, project: Str, rows: [KillRow]) -> Map<MutantName, Mutant> {
+  var by_name = Map<MutantName, Mutant>(), numbers = Map<TestName, u32>()
+  for row in rows {
+    edit mutant =
+      by_name.get_or_insert(row.mutant, Mutant { operator: row.operator, killed_by: [] })
+    if mutant.operator != row.operator { fail other_operator(row.mutant) }
+    for test in row.killed_by {
+      mutant.killed_by.push(numbers.get_or_insert_by(test, () => @number_test(project, test)))
+    }
+  }
+
+  by_name
+}
+
+fn Matrices.number_test(edit self, project: Str, test: TestName) -> u32 {
+  if @tests.get((project, test)) is some(number) { return number }
+  number = u32(@tests.count_under(project))
+  @tests.insert((project, test), number)
+  number
+}
+
+fn other_operator(mutant: Str) -> error.Error {
+  refusal = error.conflict("a mutant can't have two operators", code: "other_operator")
+  error.with_field(refusal, mutant)
+}
+
+// The matrices' part of `State.rules`. `may_add` says whether the change's author may add to a
+// project.
+pub fn Matrices.guard_rules(self, before: Matrices, edit tx: Tx, may_add: fn(Str) -> Bool) {
+  Matrices { headers, tests, mutants } = self  // A new table won't compile until it's listed here.
+
+  // The next rule makes a change to any of a project's rows change its header too.
+  by_insider = headers.all_changes(before.headers, (project, _, _) => may_add(project))
+  tx.guard_rule("only its owner adds to a project", by_insider)
+
+  is_revised = mutants.all_changes(before.mutants, ((id, _), _, _) => @is_newer(before, id))
+    and tests.all_changes(before.tests, ((id, _), _, _) => @is_newer(before, id))
+    and headers.all_changes(before.headers, (id, _, _) => @is_newer(before, id))
+  tx.guard_rule("a changed matrix has a higher revision", is_revised)
+
+  only_grows = tests.all_old_rows(before.tests, _ => false)
+    and mutants.all_changes(before.mutants, (_, was, now) => keeps_kills(was, now))
+  tx.guard_rule("no kill is lost", only_grows)
+
+  tx.guard_rule(
+    "a project is within its quota",
+    headers.all_changes(before.headers, (project, _, _) => @is_within_quota(project)),
+    message: "A project may have 200,000 mutants, 200 operators, 100,000 tests and 10,000,000 kills.",
+  )
+}
+
+fn Matrices.is_newer(self, before: Matrices, project: Str) -> Bool {
+  @revision_of(project) > before.revision_of(project)
+}
+
+fn Matrices.revision_of(self, project: Str) -> Size {
+  @headers.read(project, header => header.revision) else 0
+}
+
+fn keeps_kills(was: Mutant?, now: Mutant?) -> Bool {
+  earlier = was else return true
+  later = now else return false
+  var killers = BitSet.new()
+  for test in later.killed_by { killers.add(test) }
+  later.operator == earlier.operator and earlier.killed_by.all(test => killers.has(test))
+}
+
+fn Matrices.is_within_quota(self, project: Str) -> Bool {
+  header = @header(project)
+  @mutants.count_under(project) <= 200_000
+    and header.operators.size <= 200
+    and @tests.count_under(project) <= 100_000
+    and header.kills <= 10_000_000
+}

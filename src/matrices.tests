@@ -1,0 +1,62 @@
+// These tests break each of the matrices' rules on purpose, as no route does.
+import server/saved_state
+
+// Returns the rule that this edit breaks, starting from a matrix in which test 0 kills "m".
+fn broken_rule(make_edit: fn(edit Matrices), may_add: Bool = true) -> Text? {
+  var before = Matrices {}
+  before.headers.put("p", Header { revision: 1, kills: 1, operators: ["AOR"] })
+  before.tests.put(("p", "a"), 0)
+  put_mutant(edit before, "m", [0])
+
+  var after = copy before, tx = saved_state.fake_tx("ann", Moment.epoch())
+  make_edit(edit after)
+  after.guard_rules(before, edit tx, _ => may_add)
+  (tx.broken_rule?.text()).map(line => copy Str(line))
+}
+
+// The same, for an edit that also raises the revision.
+fn broken_rule_when_revised(make_edit: fn(edit Matrices), may_add: Bool = true) -> Text? {
+  broken_rule(may_add: may_add, make_edit: matrices => {
+    _ = matrices.headers.update("p", header => header.revision += 1)
+    make_edit(edit matrices)
+  })
+}
+
+fn put_mutant(edit matrices: Matrices, name: MutantName, killed_by: [u32]) {
+  matrices.mutants.put(("p", name), Mutant { operator: "AOR", killed_by })
+}
+
+test "only an insider adds to a project" {
+  expect broken_rule_when_revised(m => put_mutant(edit m, "n", [])) is none
+  expect broken_rule_when_revised(m => put_mutant(edit m, "n", []), may_add: false) is not none
+}
+
+test "a changed matrix has a higher revision" {
+  rule = "a changed matrix has a higher revision"
+  expect broken_rule(m => put_mutant(edit m, "n", [])) == rule
+  expect broken_rule(m => m.tests.put(("p", "b"), 1)) == rule
+  expect broken_rule(m => m.headers.put("p", Header {})) == rule
+}
+
+test "no kill is lost" {
+  rule = "no kill is lost"
+  expect broken_rule_when_revised(m => put_mutant(edit m, "m", [0, 1])) is none
+  expect broken_rule_when_revised(m => put_mutant(edit m, "m", [1])) == rule
+  expect broken_rule_when_revised(m => m.mutants.remove(("p", "m"))) == rule
+  expect broken_rule_when_revised(m => m.tests.put(("p", "a"), 1)) == rule
+  expect broken_rule_when_revised(m => {
+    _ = m.mutants.update(("p", "m"), mutant => mutant.operator = "ROR")
+  }) == rule
+}
+
+test "a project may fill its quota, and no more" {
+  set_time_limit(120s)
+  extra = each(0, 1)
+  broken = broken_rule_when_revised(m => match each(0..3) {
+    0 => for i in 1..200_000 + extra { put_mutant(edit m, "{i}", []) }
+    1 => for i in 1..100_000 + extra { m.tests.put(("p", "{i}"), u32(i)) }
+    else => _ = m.headers.update("p", header => header.kills = 10_000_000 + extra)
+  })
+
+  expect (broken is none) == (extra == 0)
+}

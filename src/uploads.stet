@@ -1,0 +1,25 @@
+// The route that takes a run's kill rows.
+import json { Json }
+import server/http { Request, Response, SignedIn }
+import server/verbs { Verbs }
+import ./access
+import ./matrices { KillRow }
+import ./state { database }
+
+pub fn add_routes(edit router: http.Router<Text>) {
+  router.with(http.Options { max_body: 8 << 20, cpu: 5s }, group => {
+    group.write("POST /projects/:id/kills", add_rows)
+  })
+}
+
+// Other writers wait for an upload, so a larger run has to be sent in parts.
+type KillRows = List<KillRow> where it.size <= 10_000, "can have at most 10,000 rows"
+data Upload is Json { rows: KillRows }
+
+fn add_rows(caller: SignedIn<Text>, request: Request, id: Str, sent: Upload) -> Response {
+  database.write(request, caller, (state, _) => {
+    grant = access.grant(state, caller, id)
+    state.matrices.add(grant, sent.rows)
+    http.json_of(200, state.matrices.summary(grant))
+  })
+}

@@ -1,0 +1,95 @@
+import tasks
+import server/scenarios
+import ./client { add_project, row, send_rows, sign_up, upload }
+import ./main
+
+with scenarios
+
+test "later runs add mutants and kills, and take none away" {
+  scenarios.run(main.main, () => {
+    ann = sign_up("ann")
+    project = add_project(ann)
+    expect ann.get(project).body == `{"revision":0,"mutants":0,"operators":0,"tests":0,"kills":0}`
+
+    first = [row("m1", "AOR", "a b a"), row("m2", "ROR", ""), row("m1", "AOR", "c")]
+    expect send_rows(ann, project, first).body
+      == `{"revision":1,"mutants":2,"operators":2,"tests":3,"kills":3}`
+
+    upload(ann, project, [row("m1", "AOR", ""), row("m2", "ROR", "a d"), row("m3", "AOR", "")])
+    expect ann.get(project).body == `{"revision":2,"mutants":3,"operators":2,"tests":4,"kills":5}`
+  })
+}
+
+test "an upload that says nothing new changes nothing" {
+  scenarios.run(main.main, () => {
+    ann = sign_up("ann")
+    project = add_project(ann)
+    upload(ann, project, [row("m1", "AOR", "a b"), row("m2", "AOR", "")])
+    upload(ann, project, [row("m1", "AOR", "b"), row("m2", "AOR", "")])
+    upload(ann, project, [])
+    expect ann.get(project).int_at("revision") == 1
+  })
+}
+
+test "one bad row refuses the whole upload" {
+  scenarios.run(main.main, () => {
+    ann = sign_up("ann")
+    project = add_project(ann)
+    upload(ann, project, [row("m1", "AOR", "a")])
+    before = ann.get(project).body
+
+    good = row("m2", "AOR", "b")
+    for mutant in ["m1", "m2"] {
+      reply = send_rows(ann, project, [good, row(mutant, "ROR", "c")])
+      expect reply.status() == 409 and reply.text_at("error") == "other_operator"
+      expect reply.text_at("field") == mutant
+    }
+
+    for bad in [row("", "AOR", ""), row("m3", "", ""), row("m3", "AOR", "t".repeat(1_001))] {
+      expect send_rows(ann, project, [good, bad]).status() == 400
+    }
+
+    // A row without its kills mustn't pass for a survivor.
+    without_kills = `{"rows":[{"mutant":"m3","operator":"AOR"}]}`
+    expect ann.post("{project}/kills", without_kills).status() == 400
+    expect send_rows(ann, project, List.filled(10_001, good)).status() == 400
+    expect ann.get(project).body == before
+  })
+}
+
+test "an upload that would pass the quota is refused" {
+  scenarios.run(main.main, () => {
+    ann = sign_up("ann")
+    project = add_project(ann)
+    upload(ann, project, List.filled_by(200, i => row("m{i}", "op{i}", "")))
+    expect send_rows(ann, project, [row("m", "one more", "a")]).status() == 409
+    expect ann.get(project).int_at("mutants") == 200
+  })
+}
+
+test "builds that upload at the same time lose none of each other's kills" {
+  scenarios.run(main.main, () => {
+    ann = sign_up("ann")
+    project = add_project(ann)
+    simulate(only: [], () => {
+      _ = tasks.map_index(3, i => upload(ann, project, [row("m", "AOR", "t{i} shared")]))
+    })
+
+    expect ann.get(project).body == `{"revision":3,"mutants":1,"operators":1,"tests":4,"kills":4}`
+  })
+}
+
+test "whatever fails, an upload is stored whole or not at all, and is kept once acknowledged" {
+  scenarios.run(main.main, () => {
+    ann = sign_up("ann")
+    project = add_project(ann)
+    rows = [row("m1", "AOR", "a"), row("m2", "ROR", "a b")]
+    whole = `{"revision":1,"mutants":2,"operators":2,"tests":2,"kills":3}`
+    empty = ann.get(project).body
+    reply = simulate(() => send_rows(ann, project, rows))
+
+    stored = ann.get(project).body
+    expect stored == whole or (stored == empty and reply.end is not :status(200))
+    expect send_rows(ann, project, rows).body == whole
+  })
+}
