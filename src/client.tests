@@ -33,3 +33,12 @@ pub fn send_rows(client: TestClient, project: Str, rows: [Row]) -> Reply {
 pub fn upload(client: TestClient, project: Str, rows: [Row]) {
   expect send_rows(client, project, rows).status() == 200
 }
+
+// Returns a client that signs in with a new key for the project, and the key's path.
+pub fn add_key(owner: TestClient, project: Str) -> (TestClient, Text) {
+  reply = owner.post("{project}/keys", json.object().put("label", owner.name).finish())
+  expect reply.status() == 201
+  build =
+    as_user("{owner.name}-build").with_header("authorization", "Bearer {reply.text_at("key")}")
+  (build, "{project}/keys/{reply.text_at("id")}")
+}

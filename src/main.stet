@@ -10,6 +10,7 @@ import server/http
 import server/members
 import server/saved_state
 import ./accounts
+import ./project_keys
 import ./projects
 import ./state { database }
 import ./uploads
@@ -17,6 +18,7 @@ import ./uploads
 fn add_routes(edit router: http.Router<Text>) {
   accounts.add_routes(edit router)
   projects.add_routes(edit router)
+  project_keys.add_routes(edit router)
   uploads.add_routes(edit router)
   router.health("/healthz", () => true)
 }

@@ -3,7 +3,7 @@ import server/access_test { Customer }
 import server/request_search
 import server/scenarios { anonymous, day, kill, start, wait }
 import server/two_worlds
-import ./client { add_project, log_in, row, sign_up, upload }
+import ./client { add_key, add_project, log_in, row, sign_up, upload }
 
 fn with_server(scenario: fn()) { scenarios.run(main, scenario) }
 
@@ -24,7 +24,16 @@ fn set_up_customer(name: Str) -> Customer {
   (owner, spare) = (sign_up(name), log_in(name))
   project = add_project(owner, name)
   upload(owner, project, [row("{name} 1", "{name} op", "{name}"), row("{name} 2", "AOR", "")])
-  Customer { people: [owner], leavers: [(spare, spare.new_request("POST", "/logout", ""))] }
+  (build, _) = add_key(owner, project)
+  (spare_build, spare_key) = add_key(owner, project)
+  Customer {
+    people: [owner, build],
+    refused: [(build, "/projects/:id/keys/*")],
+    leavers: [
+      (spare, spare.new_request("POST", "/logout", "")),
+      (spare_build, owner.new_request("DELETE", spare_key, "")),
+    ],
+  }
 }
 
 test "each route keeps customers apart" with scenarios {

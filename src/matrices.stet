@@ -99,14 +99,14 @@ fn other_operator(mutant: Str) -> error.Error {
   error.with_field(refusal, mutant)
 }
 
-// The matrices' part of `State.rules`. `may_add` says whether the change's author may add to a
-// project.
-pub fn Matrices.guard_rules(self, before: Matrices, edit tx: Tx, may_add: fn(Str) -> Bool) {
-  Matrices { headers, tests, mutants } = self  // A new table won't compile until it's listed here.
+// Whether `rule` is true of each project whose revision differs from `before`.
+pub fn Matrices.all_revised(self, before: Matrices, rule: fn(Str) -> Bool) -> Bool {
+  @headers.all_changes(before.headers, (project, _, _) => rule(project))
+}
 
-  // The next rule makes a change to any of a project's rows change its header too.
-  by_insider = headers.all_changes(before.headers, (project, _, _) => may_add(project))
-  tx.guard_rule("only its owner adds to a project", by_insider)
+// The matrices' part of `State.rules`.
+pub fn Matrices.guard_rules(self, before: Matrices, edit tx: Tx) {
+  Matrices { headers, tests, mutants } = self  // A new table won't compile until it's listed here.
 
   is_revised = mutants.all_changes(before.mutants, ((id, _), _, _) => @is_newer(before, id))
     and tests.all_changes(before.tests, ((id, _), _, _) => @is_newer(before, id))
@@ -119,7 +119,7 @@ pub fn Matrices.guard_rules(self, before: Matrices, edit tx: Tx, may_add: fn(Str
 
   tx.guard_rule(
     "a project is within its quota",
-    headers.all_changes(before.headers, (project, _, _) => @is_within_quota(project)),
+    @all_revised(before, project => @is_within_quota(project)),
     message: "A project may have 200,000 mutants, 200 operators, 100,000 tests and 10,000,000 kills.",
   )
 }

@@ -2,7 +2,7 @@
 import server/saved_state
 
 // Returns the rule that this edit breaks, starting from a matrix in which test 0 kills "m".
-fn broken_rule(make_edit: fn(edit Matrices), may_add: Bool = true) -> Text? {
+fn broken_rule(make_edit: fn(edit Matrices)) -> Text? {
   var before = Matrices {}
   before.headers.put("p", Header { revision: 1, kills: 1, operators: ["AOR"] })
   before.tests.put(("p", "a"), 0)
@@ -10,13 +10,13 @@ fn broken_rule(make_edit: fn(edit Matrices), may_add: Bool = true) -> Text? {
 
   var after = copy before, tx = saved_state.fake_tx("ann", Moment.epoch())
   make_edit(edit after)
-  after.guard_rules(before, edit tx, _ => may_add)
+  after.guard_rules(before, edit tx)
   (tx.broken_rule?.text()).map(line => copy Str(line))
 }
 
 // The same, for an edit that also raises the revision.
-fn broken_rule_when_revised(make_edit: fn(edit Matrices), may_add: Bool = true) -> Text? {
-  broken_rule(may_add: may_add, make_edit: matrices => {
+fn broken_rule_when_revised(make_edit: fn(edit Matrices)) -> Text? {
+  broken_rule(matrices => {
     _ = matrices.headers.update("p", header => header.revision += 1)
     make_edit(edit matrices)
   })
@@ -24,11 +24,6 @@ fn broken_rule_when_revised(make_edit: fn(edit Matrices), may_add: Bool = true) 
 
 fn put_mutant(edit matrices: Matrices, name: MutantName, killed_by: [u32]) {
   matrices.mutants.put(("p", name), Mutant { operator: "AOR", killed_by })
-}
-
-test "only an insider adds to a project" {
-  expect broken_rule_when_revised(m => put_mutant(edit m, "n", [])) is none
-  expect broken_rule_when_revised(m => put_mutant(edit m, "n", []), may_add: false) is not none
 }
 
 test "a changed matrix has a higher revision" {
@@ -59,4 +54,10 @@ test "a project may fill its quota, and no more" {
   })
 
   expect (broken is none) == (extra == 0)
+}
+
+// Stores a first row with no Grant, for the tests of `State.rules`.
+pub fn seed(edit matrices: Matrices, project: Str) {
+  matrices.headers.put(project, Header { revision: 1, operators: ["AOR"] })
+  matrices.mutants.put((project, "m"), Mutant { operator: "AOR", killed_by: [] })
 }

@@ -9,7 +9,7 @@ import ./state { database, Project, ProjectName }
 pub fn add_routes(edit router: http.Router<Text>) {
   router.write("POST /projects", create)
   router.read("GET /projects", list)
-  router.read("GET /projects/:id", show)
+  router.with(access.members_and_keys, group => group.read("GET /projects/:id", show))
 }
 
 data NewProject is Json { name: ProjectName }
@@ -33,5 +33,5 @@ fn list(caller: SignedIn<Text>) -> ProjectList {
 
 fn show(caller: SignedIn<Text>, id: Str) -> Summary {
   state = database.state()
-  state.matrices.summary(access.grant(state, caller, id))
+  state.matrices.summary(access.grant(state, database.members(), caller, id))
 }

@@ -1,7 +1,9 @@
 // The stored data, and the rules that it follows. Rows are kept in memory, and each change is
 // synced to a log on disk before its response is sent.
+import server/api_keys
 import server/saved_state { Tx }
 import server/store
+import ./access
 import ./matrices { Matrices }
 
 pub type ProjectName = Text where 1 <= it.size <= 200
@@ -26,7 +28,10 @@ pub const database = saved_state.Database<State>.new()
 
 // Deletes a removed member's projects. The library calls it as that member.
 pub fn State.remove_member(edit self, edit tx: Tx, _member_id: Str) {
-  for id in @projects.all_with_key(it => it.owner, tx.user_id).keys() { @projects.remove(id) }
+  for id in @projects.all_with_key(it => it.owner, tx.user_id).keys() {
+    @projects.remove(id)
+    api_keys.revoke_team_keys(edit tx, id)
+  }
 }
 
 pub State is saved_state.Stored {
@@ -48,7 +53,10 @@ pub State is saved_state.Stored {
       message: "You have too many projects.",
     )
 
-    author = copy tx.user_id
-    after.matrices.guard_rules(before.matrices, edit tx, id => projects.get(id)?.owner == author)
+    // The matrices' own rules make a change to any of a project's rows change its revision too.
+    by_insider = after.matrices.all_revised(before.matrices, id => access.is_insider(after, tx, id))
+    tx.guard_rule("only its owner and its keys add to a project", by_insider)
+
+    after.matrices.guard_rules(before.matrices, edit tx)
   }
 }

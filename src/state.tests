@@ -23,6 +23,15 @@ test "only its owner creates or deletes a project" {
   expect not is_allowed("bo", state => add_project(edit state, "bo", 0))
 }
 
+test "only its owner and its keys add to a project" {
+  expect is_allowed("ann", state => matrices.seed(edit state.matrices, "0"))
+  expect not is_allowed(
+    each("bo", "key:unknown", ""),
+    state => matrices.seed(edit state.matrices, "0"),
+  )
+  expect not is_allowed("ann", state => matrices.seed(edit state.matrices, "no such project"))
+}
+
 test "a member has at most 100 projects" {
   expect is_allowed("ann", state => for i in 1..100 { add_project(edit state, "ann", i) })
   expect not is_allowed("ann", state => for i in 1..101 { add_project(edit state, "ann", i) })

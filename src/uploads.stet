@@ -7,7 +7,7 @@ import ./matrices { KillRow }
 import ./state { database }
 
 pub fn add_routes(edit router: http.Router<Text>) {
-  router.with(http.Options { max_body: 8 << 20, cpu: 5s }, group => {
+  router.with(http.Options { ..access.members_and_keys, max_body: 8 << 20, cpu: 5s }, group => {
     group.write("POST /projects/:id/kills", add_rows)
   })
 }
@@ -17,8 +17,8 @@ type KillRows = List<KillRow> where it.size <= 10_000, "can have at most 10,000 
 data Upload is Json { rows: KillRows }
 
 fn add_rows(caller: SignedIn<Text>, request: Request, id: Str, sent: Upload) -> Response {
-  database.write(request, caller, (state, _) => {
-    grant = access.grant(state, caller, id)
+  database.write(request, caller, (state, tx) => {
+    grant = access.grant(state, tx.members, caller, id)
     state.matrices.add(grant, sent.rows)
     http.json_of(200, state.matrices.summary(grant))
   })
