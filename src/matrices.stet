@@ -48,6 +48,26 @@ pub fn Matrices.summary(self, grant: Grant) -> Summary {
   }
 }
 
+// Each list has an item for each mutant, in the order of their names.
+pub data Matrix {
+  names: List<Text> = [],
+  operators: List<Text> = [],
+  kill_sets: List<KillSet> = [],
+  test_count: Size,
+}
+
+pub fn Matrices.load(self, grant: Grant) -> Matrix {
+  var matrix = Matrix { test_count: @tests.count_under(grant.project) }
+  for row in @mutants.all().under(grant.project) {
+    mutant = row.value()
+    matrix.names.push(row.key().1)
+    matrix.operators.push(mutant.operator)
+    matrix.kill_sets.push(KillSet.of(mutant.killed_by))
+  }
+
+  matrix
+}
+
 // Adds the rows to the matrix. If it already has all that they say, nothing changes. A failure can
 // come after some edits, so the change has to fail too.
 pub fn Matrices.add(edit self, grant: Grant, rows: [KillRow]) {
