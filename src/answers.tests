@@ -25,3 +25,51 @@ test "the dominators follow the rows that runs add" {
       == `[{"mutant":"m2","operator":"ROR","kills":1},{"mutant":"m4","operator":"AOR","kills":2}]`
   })
 }
+
+// AOR scores 2 of 2, LCR 0 of 1 and ROR 1 of 3, so the full score is 0.5.
+fn three_operators() -> List<client.Row> {
+  [
+    row("a1", "AOR", "a"),
+    row("a2", "AOR", "a b"),
+    row("l1", "LCR", ""),
+    row("r1", "ROR", "b"),
+    row("r2", "ROR", ""),
+    row("r3", "ROR", ""),
+  ]
+}
+
+test "a larger tolerance takes fewer operators" {
+  scenarios.run(main.main, () => {
+    ann = sign_up("ann")
+    project = add_project(ann)
+    upload(ann, project, three_operators())
+    for (tolerance, operators) in [
+      ("0", `["AOR","LCR","ROR"]`),
+      ("0.099999", `["AOR","LCR","ROR"]`),
+      ("0.1", `["AOR","ROR"]`),
+      ("0.17", `["ROR"]`),
+      ("1", `["LCR"]`),
+    ] {
+      expect ann.get("{project}/subset?tolerance={tolerance}").json_at("operators") == operators
+    }
+
+    reply = ann.get("{project}/subset?tolerance=0.17")
+    expect reply.json_at("predicted") == `{"mutants":3,"killed":1,"score":0.333333}`
+    expect reply.json_at("full") == `{"mutants":6,"killed":3,"score":0.500000}`
+  })
+}
+
+test "a subset needs some mutants, and a tolerance from 0 to 1" {
+  scenarios.run(main.main, () => {
+    ann = sign_up("ann")
+    project = add_project(ann)
+    reply = ann.get("{project}/subset?tolerance=0.1")
+    expect reply.status() == 409 and reply.text_at("error") == "no_mutants"
+
+    upload(ann, project, three_operators())
+    expect ann.get("{project}/subset").status() == 400
+    for tolerance in ["", "-0.1", "1.000001", "5%25", "NaN", "0.0000001"] {
+      expect ann.get("{project}/subset?tolerance={tolerance}").status() == 400
+    }
+  })
+}

@@ -7,6 +7,7 @@ import server/saved_state { Tx }
 import server/store
 import ./access { Grant }
 import ./dominators { KillSet }
+import ./selection { Operator, Tally }
 
 pub type MutantName = Text where 1 <= it.size <= 500
 pub type OperatorName = Text where 1 <= it.size <= 200
@@ -66,6 +67,18 @@ pub fn Matrices.load(self, grant: Grant) -> Matrix {
   }
 
   matrix
+}
+
+pub fn Matrices.tally_operators(self, grant: Grant) -> List<Operator> {
+  var tallies = Map<Text, Tally>()
+  for row in @mutants.all().under(grant.project) {
+    mutant = row.value()
+    edit tally = tallies.get_or_insert(mutant.operator, Tally {})
+    tally.mutants += 1
+    if not mutant.killed_by.is_empty() { tally.killed += 1 }
+  }
+
+  tallies.map((name, tally) => Operator { name, tally })
 }
 
 // Adds the rows to the matrix. If it already has all that they say, nothing changes. A failure can

@@ -3,6 +3,7 @@ import json { Json }
 import ./access { Grant }
 import ./dominators
 import ./matrices { Matrices }
+import ./selection { Score, Tally, Tolerance }
 
 // `kills` is how many tests kill it.
 pub data Dominator is Json { mutant: Text, operator: Text, kills: Int }
@@ -15,4 +16,33 @@ pub fn dominators_of(stored: Matrices, grant: Grant) -> List<Dominator> {
     operator: matrix.operators[at],
     kills: matrix.kill_sets[at].tests.size,
   })
+}
+
+// `score` is rounded, for people to read. The search uses the counts.
+pub data Scored is Json { mutants: Int, killed: Int, score: Score }
+
+pub data Suggestion is Json { operators: List<Text>, predicted: Scored, full: Scored }
+
+pub type Advice = suggestion(Suggestion) | no_mutants | too_hard
+pub Advice is Json
+
+// A search of this many steps takes a few seconds.
+const max_search_steps = 500_000_000
+
+pub fn advise(stored: Matrices, grant: Grant, tolerance: Tolerance) -> Advice {
+  operators = stored.tally_operators(grant)
+  if operators.is_empty() { return :no_mutants }
+
+  chosen = selection.smallest(operators, tolerance, max_search_steps) else return :too_hard
+  :suggestion(Suggestion {
+    operators: chosen.map(operator => operator.name).sorted(),
+    predicted: scored(selection.total(chosen)),
+    full: scored(selection.total(operators)),
+  })
+}
+
+fn scored(tally: Tally) -> Scored {
+  score = Score.from_ratio(tally.killed, tally.mutants, :half_up)
+    else panic("every operator has a mutant")
+  Scored { mutants: tally.mutants, killed: tally.killed, score }
 }

@@ -3,8 +3,11 @@
 // This is a kind of subset sum, so no method is quick on every input. The search is exact: it tries
 // each size in turn, and skips only the branches that can't hold an answer.
 
-// A mutation score, or the distance between two, from 0 to 1.
-pub type Score = Decimal(6) where 0 <= it <= 1
+// The share of some mutants that are killed.
+pub type Score = Decimal(6)
+
+// How far one score may be from another.
+pub type Tolerance = Score where 0 <= it <= 1
 
 const units_in_one = 1_000_000
 
@@ -23,7 +26,7 @@ pub fn total(operators: [Operator]) -> Tally {
 // Returns the fewest operators whose score is within `tolerance` of the score of them all. Of
 // several such sets, it returns the one with the fewest mutants that it finds in `max_steps`.
 // Returns none if that many steps aren't enough to find any.
-pub fn smallest(operators: [Operator], tolerance: Score, max_steps: Size) -> List<Operator>? {
+pub fn smallest(operators: [Operator], tolerance: Tolerance, max_steps: Size) -> List<Operator>? {
   require total(operators).mutants > 0
 
   goal = Goal { whole: total(operators), tolerance }
@@ -45,7 +48,7 @@ pub fn smallest(operators: [Operator], tolerance: Score, max_steps: Size) -> Lis
   panic("all the operators together have exactly the full score")
 }
 
-data Goal { whole: Tally, tolerance: Score }
+data Goal { whole: Tally, tolerance: Tolerance }
 
 // How far the part's score is above the whole's. Both scores are multiplied by both counts of
 // mutants, so that nothing is rounded, and the gaps of several parts add up.

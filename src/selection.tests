@@ -7,7 +7,11 @@ fn operators_of(counts: [(Size, Size)]) -> List<Operator> {
   })
 }
 
-fn suggested(counts: [(Size, Size)], tolerance: Score, max_steps: Size = 100_000) -> List<Text>? {
+fn suggested(
+  counts: [(Size, Size)],
+  tolerance: Tolerance,
+  max_steps: Size = 100_000,
+) -> List<Text>? {
   chosen = try smallest(operators_of(counts), tolerance, max_steps)
   chosen.map(operator => operator.name).sorted()
 }
@@ -44,14 +48,14 @@ test "it's quick to find that only many mutants can give the score" {
   expect suggested(counts, 0, max_steps: 2_000)?.size == 200
 }
 
-fn is_within(killed: Int, mutants: Int, counts: [(Size, Size)], tolerance: Score) -> Bool {
+fn is_within(killed: Int, mutants: Int, counts: [(Size, Size)], tolerance: Tolerance) -> Bool {
   (all_killed, all_mutants) = (counts.sum(pair => pair.0), counts.sum(pair => pair.1))
   distance = (killed * all_mutants - all_killed * mutants).abs()
   distance * 1_000_000 <= tolerance.units * mutants * all_mutants
 }
 
 // Tries every subset, and returns the least (operators, mutants) of those within the tolerance.
-fn by_brute_force(counts: [(Size, Size)], tolerance: Score) -> (Int, Int)? {
+fn by_brute_force(counts: [(Size, Size)], tolerance: Tolerance) -> (Int, Int)? {
   var fitting = List<(Int, Int)>()
   for mask in 1..(1 << counts.size) {
     var size = 0, killed = 0, mutants = 0
@@ -68,7 +72,7 @@ fn by_brute_force(counts: [(Size, Size)], tolerance: Score) -> (Int, Int)? {
   fitting.min()
 }
 
-const tolerances: List<Score> = [0, 0.000001, 0.0005, 0.004, 0.02, 0.1]
+const tolerances: List<Tolerance> = [0, 0.000001, 0.0005, 0.004, 0.02, 0.1]
 
 test "the search agrees with trying every subset" {
   var rng = random.new(each(0..120))
