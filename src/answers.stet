@@ -4,9 +4,9 @@ import json { Json }
 import server/http { Request, SignedIn }
 import server/verbs { Verbs }
 import ./access
-import ./reports { Dominator, Suggestion }
+import ./answer_cache
+import ./reports { Dominator, Scored }
 import ./selection { Tolerance }
-import ./state { database }
 
 pub fn add_routes(edit router: http.Router<Text>) {
   router.with(http.Options { ..access.members_and_keys, slow: :finish }, group => {
@@ -15,21 +15,40 @@ pub fn add_routes(edit router: http.Router<Text>) {
   })
 }
 
-data DominatorsReply is Json { dominators: List<Dominator> }
+data DominatorsReply is Json { revision: Int, computed_at: Moment, dominators: List<Dominator> }
 
 fn show_dominators(caller: SignedIn<Text>, request: Request, id: Str) -> DominatorsReply {
-  grant = access.grant(database.state(), database.members(), caller, id)
-  database.read(request, state => {
-    DominatorsReply { dominators: reports.dominators_of(state.matrices, grant) }
-  })
+  found = answer_cache.ask(caller, request, id, :dominators, reports.dominators_of)
+  DominatorsReply {
+    revision: found.revision,
+    computed_at: found.computed_at,
+    dominators: take found.answer,
+  }
 }
 
 data Wanted is http.Query { tolerance: Tolerance }
 
-fn show_subset(caller: SignedIn<Text>, request: Request, id: Str, wanted: Wanted) -> Suggestion {
-  grant = access.grant(database.state(), database.members(), caller, id)
-  match database.read(request, state => reports.advise(state.matrices, grant, wanted.tolerance)) {
-    :suggestion(suggestion) => suggestion
+data SubsetReply is Json {
+  revision: Int,
+  computed_at: Moment,
+  operators: List<Text>,
+  predicted: Scored,
+  full: Scored,
+}
+
+fn show_subset(caller: SignedIn<Text>, request: Request, id: Str, wanted: Wanted) -> SubsetReply {
+  found = answer_cache.ask(caller, request, id, :subset(wanted.tolerance), (stored, grant) => {
+    reports.advise(stored, grant, wanted.tolerance)
+  })
+
+  match found.answer {
+    :suggestion(suggestion) => SubsetReply {
+      revision: found.revision,
+      computed_at: found.computed_at,
+      operators: suggestion.operators,
+      predicted: suggestion.predicted,
+      full: suggestion.full,
+    }
     :no_mutants => fail error.conflict("the project has no mutants yet", code: "no_mutants")
     :too_hard => fail error.new(
       422,

@@ -36,6 +36,8 @@ pub fn Matrices.new() -> Matrices { Matrices {} }
 // A project has no header until its first row is stored.
 fn Matrices.header(self, project: Str) -> Header { @headers.get(project) else Header {} }
 
+pub fn Matrices.revision(self, grant: Grant) -> Size { @revision_of(grant.project) }
+
 pub data Summary is Json { revision: Int, mutants: Int, operators: Int, tests: Int, kills: Int }
 
 pub fn Matrices.summary(self, grant: Grant) -> Summary {
