@@ -1,7 +1,9 @@
 // The routes that answer questions about a project's matrix.
+import csv
 import error
 import json { Json }
-import server/http { Request, SignedIn }
+import server/http { Request, Response, SignedIn }
+import server/sheets
 import server/verbs { Verbs }
 import ./access
 import ./answer_cache
@@ -11,6 +13,7 @@ import ./selection { Tolerance }
 pub fn add_routes(edit router: http.Router<Text>) {
   router.with(http.Options { ..access.members_and_keys, slow: :finish }, group => {
     group.read("GET /projects/:id/dominators", show_dominators)
+    group.read("GET /projects/:id/dominators.csv", download_dominators)
     group.read("GET /projects/:id/subset", show_subset)
   })
 }
@@ -24,6 +27,16 @@ fn show_dominators(caller: SignedIn<Text>, request: Request, id: Str) -> Dominat
     computed_at: found.computed_at,
     dominators: take found.answer,
   }
+}
+
+// Names come from builds and the sheet may be opened in a spreadsheet, so a name that would run as
+// a formula gets a ' before it. Other names are left as they are, to be pasted into build settings.
+fn download_dominators(caller: SignedIn<Text>, request: Request, id: Str) -> Response {
+  found = answer_cache.ask(caller, request, id, :dominators, reports.dominators_of)
+  var sheet = csv.Writer.for_people(',')
+  sheet.write_row(["mutant", "operator"])
+  for dominator in found.answer { sheet.write_row([dominator.mutant, dominator.operator]) }
+  sheets.download("dominators.csv", sheet)
 }
 
 data Wanted is http.Query { tolerance: Tolerance }

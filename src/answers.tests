@@ -1,3 +1,4 @@
+import csv
 import server/scenarios
 import ./client { add_key, add_project, row, sign_up, upload }
 import ./main
@@ -71,5 +72,30 @@ test "a subset needs some mutants, and a tolerance from 0 to 1" {
     for tolerance in ["", "-0.1", "1.000001", "5%25", "NaN", "0.0000001"] {
       expect ann.get("{project}/subset?tolerance={tolerance}").status() == 400
     }
+  })
+}
+
+data SheetRow is csv.Csv { mutant: Text, operator: Text }
+
+test "the sheet has the current dominators, and none of its cells is a formula" {
+  scenarios.run(main.main, () => {
+    ann = sign_up("ann")
+    project = add_project(ann)
+    expect ann.get("{project}/dominators.csv").body == "\u{feff}mutant,operator\r\n"
+
+    upload(ann, project, [
+      row("007", "AOR", "a"),
+      row("=1+1", "ROR", "b"),
+      row("f(x, \"é\")\n", "LCR", "c"),
+      row("subsumed", "AOR", "a b"),
+    ])
+    reply = ann.get("{project}/dominators.csv")
+    expect reply.header("content-type") == "text/csv; charset=utf-8"
+    expect reply.header("content-disposition").contains("dominators.csv")
+    expect csv.decode<SheetRow>(reply.body, ',') == [
+      SheetRow { mutant: "007", operator: "AOR" },
+      SheetRow { mutant: "'=1+1", operator: "ROR" },
+      SheetRow { mutant: "f(x, \"é\")\n", operator: "LCR" },
+    ]
   })
 }
