@@ -28,7 +28,7 @@ fn set_up_customer(name: Str) -> Customer {
   (spare_build, spare_key) = add_key(owner, project)
   Customer {
     people: [owner, build],
-    refused: [(build, "/projects/:id/keys/*")],
+    refused: [(build, "/projects/:id/keys/*"), (build, "DELETE /projects/:id")],
     leavers: [
       (spare, spare.new_request("POST", "/logout", "")),
       (spare_build, owner.new_request("DELETE", spare_key, "")),

@@ -22,11 +22,20 @@ data Mutant { operator: OperatorName, killed_by: List<u32> }
 // `revision` counts the uploads that have changed the matrix.
 data Header { revision: Size = 0, kills: Size = 0, operators: List<OperatorName> = [] }
 
+data SweepTimes { due: store.Due }
+
+SweepTimes is store.Indexes<Text, Moment> {
+  fn add_keys(edit self, _project: Text, time: Moment) { @due.add(time) }
+}
+
 // Every key begins with a project's id.
 pub type Matrices {
   headers: store.Table<Text, Header> = store.Table(),
   tests: store.Table<(Text, TestName), u32> = store.Table(),
   mutants: store.Table<(Text, MutantName), Mutant> = store.Table(),
+
+  // The deleted projects that may still have rows, and when to remove some more.
+  discarded: store.Table<Text, Moment, store.InMemory, SweepTimes> = store.Table(),
 }
 
 pub Matrices is store.Tables
@@ -134,22 +143,54 @@ fn other_operator(mutant: Str) -> error.Error {
   error.with_field(refusal, mutant)
 }
 
-// Whether `rule` is true of each project whose revision differs from `before`.
-pub fn Matrices.all_revised(self, before: Matrices, rule: fn(Str) -> Bool) -> Bool {
-  @headers.all_changes(before.headers, (project, _, _) => rule(project))
+// A matrix can be too large to remove in one change, so this leaves its rows for `sweep`.
+pub fn Matrices.discard(edit self, project: Str, now: Moment) {
+  @headers.remove(project)
+  @discarded.put(project, now)
 }
 
-// The matrices' part of `State.rules`.
-pub fn Matrices.guard_rules(self, before: Matrices, edit tx: Tx) {
-  Matrices { headers, tests, mutants } = self  // A new table won't compile until it's listed here.
+pub fn Matrices.sweep_times(self) -> store.Times<Text> { @discarded.times(it => it.due) }
 
-  is_revised = mutants.all_changes(before.mutants, ((id, _), _, _) => @is_newer(before, id))
-    and tests.all_changes(before.tests, ((id, _), _, _) => @is_newer(before, id))
-    and headers.all_changes(before.headers, (id, _, _) => @is_newer(before, id))
+const rows_per_sweep = 2_000
+
+// Removes some of a discarded matrix's rows. The tests go last, since a question that was asked
+// before the project was deleted may yet load the mutants that are left.
+pub fn Matrices.sweep(edit self, project: Str) {
+  is_done = @mutants.remove_range(:under(project), rows_per_sweep).is_empty()
+    and @tests.remove_range(:under(project), rows_per_sweep).is_empty()
+  if is_done {
+    @discarded.remove(project)
+  } else {
+    _ = @discarded.update(project, time => time += 1ms)
+  }
+}
+
+// Whether `rule` is true of each project whose revision has gone up since `before`.
+pub fn Matrices.all_revised(self, before: Matrices, rule: fn(Str) -> Bool) -> Bool {
+  @headers.all_changes(before.headers, (project, _, now) => now is none or rule(project))
+}
+
+// The matrices' part of `State.rules`. `exists` says whether there's a project with that id.
+pub fn Matrices.guard_rules(self, before: Matrices, edit tx: Tx, exists: fn(Str) -> Bool) {
+  // A new table won't compile until it's listed here.
+  Matrices { headers, tests, mutants, discarded } = self
+
+  only_deleted = discarded.all_changes(before.discarded, (id, _, _) => not exists(id))
+  tx.guard_rule("only a deleted project's matrix is discarded", only_deleted)
+
+  is_revised = mutants.all_changes(before.mutants, ((id, _), _, _) => @has_superseded(before, id))
+    and tests.all_changes(before.tests, ((id, _), _, _) => @has_superseded(before, id))
+    and headers.all_changes(before.headers, (id, _, _) => @has_superseded(before, id))
   tx.guard_rule("a changed matrix has a higher revision", is_revised)
 
-  only_grows = tests.all_old_rows(before.tests, _ => false)
-    and mutants.all_changes(before.mutants, (_, was, now) => keeps_kills(was, now))
+  only_grows = tests.all_changes(
+    before.tests,
+    ((id, _), was, _) => was is none or discarded.has(id),
+  )
+    and mutants.all_changes(before.mutants, ((id, _), was, now) => {
+      discarded.has(id) or keeps_kills(was, now)
+    })
+
   tx.guard_rule("no kill is lost", only_grows)
 
   tx.guard_rule(
@@ -159,8 +200,9 @@ pub fn Matrices.guard_rules(self, before: Matrices, edit tx: Tx) {
   )
 }
 
-fn Matrices.is_newer(self, before: Matrices, project: Str) -> Bool {
-  @revision_of(project) > before.revision_of(project)
+// Whether the project's answers from `before` can no longer be served.
+fn Matrices.has_superseded(self, before: Matrices, project: Str) -> Bool {
+  @revision_of(project) > before.revision_of(project) or @discarded.has(project)
 }
 
 fn Matrices.revision_of(self, project: Str) -> Size {

@@ -10,7 +10,7 @@ fn broken_rule(make_edit: fn(edit Matrices)) -> Text? {
 
   var after = copy before, tx = saved_state.fake_tx("ann", Moment.epoch())
   make_edit(edit after)
-  after.guard_rules(before, edit tx)
+  after.guard_rules(before, edit tx, project => project == "p")
   (tx.broken_rule?.text()).map(line => copy Str(line))
 }
 
@@ -24,6 +24,12 @@ fn broken_rule_when_revised(make_edit: fn(edit Matrices)) -> Text? {
 
 fn put_mutant(edit matrices: Matrices, name: MutantName, killed_by: [u32]) {
   matrices.mutants.put(("p", name), Mutant { operator: "AOR", killed_by })
+}
+
+test "only a deleted project's matrix is discarded" {
+  expect broken_rule(m => m.discard("deleted", Moment.epoch())) is none
+  expect broken_rule(m => m.discard("p", Moment.epoch()))
+    == "only a deleted project's matrix is discarded"
 }
 
 test "a changed matrix has a higher revision" {

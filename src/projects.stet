@@ -1,6 +1,7 @@
 // The routes for a member's projects.
 import json { Json }
 import server/http { Created, Reply, Request, Response, SignedIn }
+import server/jobs
 import server/verbs { Verbs }
 import ./access
 import ./matrices { Summary }
@@ -10,6 +11,14 @@ pub fn add_routes(edit router: http.Router<Text>) {
   router.write("POST /projects", create)
   router.read("GET /projects", list)
   router.with(access.members_and_keys, group => group.read("GET /projects/:id", show))
+  router.write("DELETE /projects/:id", delete)
+  router.background(
+    () => jobs.when_due(
+      database,
+      state => state.matrices.sweep_times(),
+      (state, _, id) => state.matrices.sweep(id),
+    )
+  )
 }
 
 data NewProject is Json { name: ProjectName }
@@ -34,4 +43,13 @@ fn list(caller: SignedIn<Text>) -> ProjectList {
 fn show(caller: SignedIn<Text>, id: Str) -> Summary {
   state = database.state()
   state.matrices.summary(access.grant(state, database.members(), caller, id))
+}
+
+fn delete(caller: SignedIn<Text>, request: Request, id: Str) -> Response {
+  database.write(request, caller, (state, tx) => {
+    access.require_owner(state, caller, id)
+    tx.allow_when_full()
+    state.remove_project(edit tx, id)
+    http.empty(204)
+  })
 }

@@ -26,11 +26,17 @@ pub State is store.Tables
 
 pub const database = saved_state.Database<State>.new()
 
+pub fn State.remove_project(edit self, edit tx: Tx, id: Str) {
+  State { projects: _, matrices: _ } = self  // A new table won't compile until it's listed here.
+  @projects.remove(id)
+  @matrices.discard(id, tx.now)
+  api_keys.revoke_team_keys(edit tx, id)
+}
+
 // Deletes a removed member's projects. The library calls it as that member.
 pub fn State.remove_member(edit self, edit tx: Tx, _member_id: Str) {
   for id in @projects.all_with_key(it => it.owner, tx.user_id).keys() {
-    @projects.remove(id)
-    api_keys.revoke_team_keys(edit tx, id)
+    @remove_project(edit tx, id)
   }
 }
 
@@ -57,6 +63,6 @@ pub State is saved_state.Stored {
     by_insider = after.matrices.all_revised(before.matrices, id => access.is_insider(after, tx, id))
     tx.guard_rule("only its owner and its keys add to a project", by_insider)
 
-    after.matrices.guard_rules(before.matrices, edit tx)
+    after.matrices.guard_rules(before.matrices, edit tx, id => projects.has(id))
   }
 }
