@@ -11,7 +11,9 @@ import ./reports { Dominator, Scored }
 import ./selection { Tolerance }
 
 pub fn add_routes(edit router: http.Router<Text>) {
-  router.with(http.Options { ..access.members_and_keys, slow: :finish }, group => {
+  // The limits are for a full project whose mutants all dominate and have the longest names.
+  options = http.Options { ..access.members_and_keys, slow: :finish, memory: 1 << 30, cpu: 5s }
+  router.with(options, group => {
     group.read("GET /projects/:id/dominators", show_dominators)
     group.read("GET /projects/:id/dominators.csv", download_dominators)
     group.read("GET /projects/:id/subset", show_subset)

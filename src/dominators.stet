@@ -26,10 +26,10 @@ pub fn find(mutants: [KillSet], test_count: Size) -> List<Size> {
   // killed by that test too. Choosing the test with the fewest kills keeps it out of most searches.
   var filed = List.filled(test_count, List<Filed>()), found = List<Size>()
   for at in order {
-    mutant = mutants[at]
-    rarest = mutant.tests.min_by(test => kills_by_test[test]) else continue
-    if is_subsumed(mutant, mutants, filed) { continue }
-    filed[rarest].push(Filed { at, signature: signature(mutant.tests) })
+    tests = mutants[at].tests
+    if tests.is_empty() or is_subsumed(tests, filed) { continue }
+    rarest_first = tests.sorted_by(test => kills_by_test[test])
+    filed[rarest_first[0]].push(Filed { signature: signature(tests), tests: rarest_first })
     found.push(at)
   }
 
@@ -37,7 +37,8 @@ pub fn find(mutants: [KillSet], test_count: Size) -> List<Size> {
   found
 }
 
-data Filed { at: Size, signature: u64 }
+// A dominator's tests, with those that another mutant is likeliest to lack first.
+data Filed { signature: u64, tests: List<u32> }
 
 fn count_kills(mutants: [KillSet], test_count: Size) -> List<Int> {
   var counts = List.filled(test_count, 0)
@@ -56,12 +57,12 @@ fn signature(tests: [u32]) -> u64 {
   bits
 }
 
-fn is_subsumed(mutant: KillSet, mutants: [KillSet], filed: [List<Filed>]) -> Bool {
+fn is_subsumed(tests: [u32], filed: [List<Filed>]) -> Bool {
   var killers = BitSet.new()
-  for test in mutant.tests { killers.add(test) }
-  absent = ~signature(mutant.tests)
+  for test in tests { killers.add(test) }
+  absent = ~signature(tests)
 
-  mutant.tests.any(test => filed[test].any(other => {
-    (other.signature & absent) == 0 and mutants[other.at].tests.all(each => killers.has(each))
+  tests.any(test => filed[test].any(dominator => {
+    (dominator.signature & absent) == 0 and dominator.tests.all(each => killers.has(each))
   }))
 }

@@ -37,6 +37,7 @@ fn main() {
 
   http_config = http.Config {
     max_body: 65_536,
+    time_limit: 2m,         // The dominators of a large, dense matrix can take tens of seconds.
     logged_params: ["id"],  // The log shows each write's :id, so it mustn't be a secret.
   }
 

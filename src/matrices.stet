@@ -97,7 +97,7 @@ pub fn Matrices.tally_operators(self, grant: Grant) -> List<Operator> {
 pub fn Matrices.add(edit self, grant: Grant, rows: [KillRow]) {
   project = grant.project
   var header = @header(project), is_changed = false
-  for name, sent in @number_rows(project, rows) {
+  for name, sent in gather(rows, @number_tests(project, rows)) {
     stored = @mutants.get((project, name))
     if stored is some(mutant) and mutant.operator != sent.operator { fail other_operator(name) }
 
@@ -116,26 +116,34 @@ pub fn Matrices.add(edit self, grant: Grant, rows: [KillRow]) {
   @headers.put(project, header)
 }
 
-// Gathers the rows by mutant, so that each is rewritten once, and numbers any new tests.
-fn Matrices.number_rows(edit self, project: Str, rows: [KillRow]) -> Map<MutantName, Mutant> {
-  var by_name = Map<MutantName, Mutant>(), numbers = Map<TestName, u32>()
+// Gathers the rows by mutant, so that each is rewritten once.
+fn gather(rows: [KillRow], numbers: Map<TestName, u32>) -> Map<MutantName, Mutant> {
+  var by_name = Map<MutantName, Mutant>()
   for row in rows {
     edit mutant =
       by_name.get_or_insert(row.mutant, Mutant { operator: row.operator, killed_by: [] })
     if mutant.operator != row.operator { fail other_operator(row.mutant) }
-    for test in row.killed_by {
-      mutant.killed_by.push(numbers.get_or_insert_by(test, () => @number_test(project, test)))
-    }
+    for test in row.killed_by { mutant.killed_by.push(numbers[test]) }
   }
 
   by_name
 }
 
-fn Matrices.number_test(edit self, project: Str, test: TestName) -> u32 {
-  if @tests.get((project, test)) is some(number) { return number }
-  number = u32(@tests.count_under(project))
-  @tests.insert((project, test), number)
-  number
+// Returns the number of each test that the rows name, and gives any new test the next one.
+fn Matrices.number_tests(edit self, project: Str, rows: [KillRow]) -> Map<TestName, u32> {
+  var numbers = Map<TestName, u32>(), test_count = @tests.count_under(project)
+  for row in rows {
+    for test in row.killed_by {
+      if numbers.has(test) { continue }
+      numbers[test] = @tests.get((project, test)) else {
+        @tests.insert((project, test), u32(test_count))
+        test_count += 1
+        u32(test_count - 1)
+      }
+    }
+  }
+
+  numbers
 }
 
 fn other_operator(mutant: Str) -> error.Error {

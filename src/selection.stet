@@ -125,6 +125,8 @@ data Search { steps_left: Size, picked: List<Size> = [], best: Subset? = none }
 // Tries the ways to add `wanted` of the first `left` operators to those in `picked`, whose load is
 // `load`.
 fn Search.visit(edit self, choices: Choices, left: Size, wanted: Size, load: Load) {
+  claim terminates
+
   if wanted > left or @steps_left == 0 { return }
   @steps_left -= 1
 
