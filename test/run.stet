@@ -1,14 +1,28 @@
-// A check of the built server, for what a simulation can't show: real sockets and files, speed and
-// memory. It's run in an empty folder, with the program's path in PROGRAM and its address in URL.
+// A check of the built server, for what a simulation can't show: real sockets and files, the
+// largest project, and answers that take real time. It's run in an empty folder, with the program's
+// path in PROGRAM and its address in URL.
 import exec
 import json { Json }
+import random
 import settings
+import tasks
 import unix
 import web
 
-data Login is Json { name: Text, password: Text }
 data Joined is Json { token: Text }
 data Created is Json { id: Text }
+data Row is Json { mutant: Text, operator: Text, killed_by: List<Text> }
+data Upload is Json { rows: List<Row> }
+data Summary is Json { revision: Int, mutants: Int, operators: Int, tests: Int, kills: Int }
+data Dominator is Json { mutant: Text }
+data Dominators is Json { revision: Int, computed_at: Text, dominators: List<Dominator> }
+data Subset is Json { operators: List<Text> }
+
+fn confirm(holds: Bool, what: Literal) {
+  if holds { return }
+  Log.line("not true: {what}")
+  panic("a check failed")
+}
 
 // Starts the server, and waits until it says that it's ready.
 fn start() -> exec.Child {
@@ -19,13 +33,107 @@ fn start() -> exec.Child {
   server
 }
 
+// Creates a project with `count` rows, and returns its id.
+fn add_project(api: web.Client, count: Size, row_at: fn(Int) -> Row) -> Text {
+  id = api.post_json<Created>("/projects", `{"name":"large"}`).id
+  for first in 0..count by 10_000 {
+    upload(api, id, List.filled_by(min(count - first, 10_000), at => row_at(first + at)))
+  }
+
+  id
+}
+
+fn upload(api: web.Client, id: Str, take rows: List<Row>) {
+  _ = api.post_json<Summary>("/projects/{id}/kills", json.encode(Upload { rows }))
+}
+
+fn dominators(api: web.Client, id: Str) -> Dominators {
+  api.get_json<Dominators>("/projects/{id}/dominators")
+}
+
+// Fills every quota. Each even mutant has a kill set of its own, and subsumes the next mutant.
+fn add_full_project(api: web.Client) -> Text {
+  add_project(api, 200_000, i => Row {
+    mutant: "m{i}",
+    operator: "op{i % 200}",
+    killed_by: List.filled_by(49 + i % 2 * 2, k => "t{(i / 2 + k * 1_009) % 100_000}"),
+  })
+}
+
+fn check_full_project(api: web.Client, id: Str) {
+  full = Summary {
+    revision: 20,
+    mutants: 200_000,
+    operators: 200,
+    tests: 100_000,
+    kills: 10_000_000,
+  }
+
+  confirm(api.get_json<Summary>("/projects/{id}") == full, "every row is stored")
+
+  found = dominators(api, id)
+  expected = List.filled_by(100_000, i => "m{i * 2}").sorted()
+  confirm(found.dominators.map(it => it.mutant) == expected, "the even mutants dominate")
+  for _ in 0..8 {  // New connections reach different cores.
+    confirm(dominators(api, id).computed_at == found.computed_at, "the answer is cached")
+  }
+
+  sheet = api.get("/projects/{id}/dominators.csv")
+  confirm(sheet.text().count("\r\n") == 100_001, "the sheet has every dominator")
+  subset = api.get_json<Subset>("/projects/{id}/subset?tolerance=0")
+  confirm(subset.operators.size == 1, "one operator predicts a perfect score")
+}
+
+// Many large kill sets over a few tests take seconds to compare, so a row can arrive meanwhile.
+fn check_upload_during_question(api: web.Client) {
+  var rng = random.new(1), tests = List.filled_by(30, test => "t{test}")
+  id = add_project(api, 60_000, i => {
+    rng.shuffle(edit tests)
+    Row { mutant: "m{i}", operator: "AOR", killed_by: tests[..15] }
+  })
+
+  (found, _) = tasks.all(
+    () => dominators(api, id),
+    () => {
+      _ = tasks.sleep(100ms)
+      upload(api, id, [Row { mutant: "late", operator: "AOR", killed_by: ["new"] }])
+    },
+  )
+  confirm(found.dominators.any(it => it.mutant == "late"), "the answer has the late row")
+}
+
+// The full score is a half. In each of 61 operators, the killed mutants less the survivors leave a
+// remainder of 1 when divided by 61. So only all of them balance, which the search can't see.
+fn check_hard_subset(api: web.Client) {
+  var rows = List<Row>()
+  for operator in 0..61 {
+    surplus = 61 * (if operator == 0 { -31 } else { operator - 30 }) + 1
+    for i in 0..surplus.abs() {
+      killed_by: List<Text> = if surplus > 0 { ["t"] } else { [] }
+      rows.push(Row { mutant: "{operator}.{i}", operator: "op{operator}", killed_by })
+    }
+  }
+
+  id = add_project(api, rows.size, i => rows[i])
+  refusal = api.send("/projects/{id}/subset?tolerance=0", web.Request {})
+  confirm(refusal.status() == 422, "a search that can't finish is refused")
+  subset = api.get_json<Subset>("/projects/{id}/subset?tolerance=0.001")
+  confirm(subset.operators.size == 2, "a larger tolerance is answered")
+}
+
 fn main() {
   url = settings.url("URL") else panic("URL isn't set")
-  var api = web.Client { site: web.site(url) }, server = start()
-  login = Login { name: "ann", password: "a long password" }
-  token = api.post_json<Joined>("/join", json.encode(login)).token
+  var api = web.Client { site: web.site(url), timeout: 3m }, server = start()
+  token = api.post_json<Joined>("/join", `{"name":"ann","password":"a long password"}`).token
   api.auth = web.bearer_from_secret(copy token, url)
-  _ = api.post_json<Created>("/projects", `{"name":"parser"}`)
+  id = add_full_project(api)
+
+  // The rows are really on the disk.
+  _ = exec.stop(server, :kill, 0s)
+  server = start()
+  check_full_project(api, id)
+  check_upload_during_question(api)
+  check_hard_subset(api)
 
   // On Windows, :term is a kill.
   stopped = exec.stop(server, :term, 10s)
