@@ -30,6 +30,8 @@ pub fn ask<T: Json + Copy + Owned>(
   question: Question,
   compute: pure fn(Matrices, Grant) -> T,
 ) -> Stamped<T> {
+  claim if succeeds { last current_revision(caller, id) returned result.revision }
+
   grant = access.grant(database.state(), database.members(), caller, id)
   for _ in 0..max_tries {
     key = Key { project: id, revision: current_revision(caller, id), question }

@@ -95,6 +95,9 @@ pub fn Matrices.tally_operators(self, grant: Grant) -> List<Operator> {
 // Adds the rows to the matrix. If it already has all that they say, nothing changes. A failure can
 // come after some edits, so the change has to fail too.
 pub fn Matrices.add(edit self, grant: Grant, rows: [KillRow]) {
+  // Only this project's revision can move, so every other project's answers stay cached.
+  claim @headers.differs_only_at((old self).headers, grant.project)
+
   project = grant.project
   var header = @header(project), is_changed = false
   for name, sent in gather(rows, @number_tests(project, rows)) {
