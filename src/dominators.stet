@@ -44,6 +44,8 @@ pub fn find(mutants: [KillSet], test_count: Size) -> List<Size> {
   var index = Index.new(test_count), found = List<Size>()
   for done, at in order {
     invariant every a in found { a < mutants.size and mutants[a].tests.size > 0 }
+
+    // The index stands for the dominators found so far, which subsume every mutant that's done.
     invariant every m in 0..mutants.size {
       index.covers(mutants[m].tests)
         == any a in found { subsumes(mutants[a].tests, mutants[m].tests) }
@@ -57,15 +59,12 @@ pub fn find(mutants: [KillSet], test_count: Size) -> List<Size> {
       every i in done..order.size { mutants[a].tests.size <= mutants[order[i]].tests.size }
     }
 
-    invariant found.all_distinct(a => a)
-    invariant every a in found {
-      every b in found { a == b or not subsumes(mutants[a].tests, mutants[b].tests) }
-    }
-
     tests = mutants[at].tests
     if tests.is_empty() or index.has_subsumer(tests) { continue }
+
+    // It has no fewer kills than an earlier dominator, so to subsume one it would have to equal it.
     prove every a in found { not subsumes(tests, mutants[a].tests) } by {
-      no_larger_superset_is_equal(tests, mutants[a].tests)
+      superset_of_no_greater_size_is_equal(tests, mutants[a].tests)
     }
 
     index.add(tests, kills_by_test)
@@ -76,7 +75,7 @@ pub fn find(mutants: [KillSet], test_count: Size) -> List<Size> {
   found
 }
 
-proof fn no_larger_superset_is_equal(tests: [u32], other_tests: [u32]) {
+proof fn superset_of_no_greater_size_is_equal(tests: [u32], other_tests: [u32]) {
   require tests.all_distinct(test => test), other_tests.size <= tests.size
   claim if subsumes(tests, other_tests) { subsumes(other_tests, tests) }
 
@@ -150,12 +149,7 @@ fn signature(tests: [u32]) -> u64 {
   claim every test in tests { (bit_of(test) & ~result) == 0 }
 
   var bits: u64 = 0
-  for at, test in tests {
-    invariant has_only_bits_of(bits, tests[..at])
-    invariant every each in tests[..at] { (bit_of(each) & ~bits) == 0 }
-
-    bits |= bit_of(test)
-  }
+  for test in tests { bits |= bit_of(test) }
 
   bits
 }

@@ -120,8 +120,6 @@ fn Goal.fewest_mutants(self) -> Size {
   claim result > 0 and every fewer in 1..result { not @has_close_score(fewer) }
 
   for mutants in 1..@whole.mutants {
-    invariant every fewer in 1..mutants { not @has_close_score(fewer) }
-
     below = @whole.killed * mutants / @whole.mutants
     if @load(Tally { mutants, killed: below }).fits() { return mutants }
     if @load(Tally { mutants, killed: below + 1 }).fits() { return mutants }

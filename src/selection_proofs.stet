@@ -27,18 +27,6 @@ spec fn Goal.has_close_score(self, mutants: Int) -> Bool {
   @accepts(mutants, below) or @accepts(mutants, below + 1)
 }
 
-proof fn nearest_is_accepted(goal: Goal, mutants: Int, killed: Int) {
-  require goal.whole.mutants > 0
-  claim if goal.accepts(mutants, killed) { goal.has_close_score(mutants) }
-}
-
-proof fn loads_add_up(goal: Goal, mutants: Int, killed: Int, more: Tally) {
-  claim goal.over(mutants + more.mutants, killed + more.killed)
-    == goal.over(mutants, killed) + goal.over(more.mutants, more.killed)
-  claim goal.under(mutants + more.mutants, killed + more.killed)
-    == goal.under(mutants, killed) + goal.under(more.mutants, more.killed)
-}
-
 spec fn are_floors(rows: [List<Load>], loads: [Load]) -> Bool {
   rows.size == loads.size + 1
     and every left, row in rows { row.size == left + 1 and row[0] == Load {} }
@@ -79,12 +67,8 @@ proof fn floor_is_low_enough(choices: Choices, left: Int, wanted: Int, mutants: 
 
   decreases left
 
-  if wanted == 0 {
-    nearest_is_accepted(choices.goal, mutants, killed)
-  } else {
+  if wanted > 0 {
     next = choices.operators[left - 1].tally
-    loads_add_up(choices.goal, mutants, killed, next)
-    prove are_next_floors(choices.floors[left], choices.floors[left - 1], choices.loads[left - 1])
     floor_is_low_enough(choices, left - 1, wanted - 1, mutants + next.mutants, killed + next.killed)
     if wanted < left {
       floor_is_low_enough(choices, left - 1, wanted, mutants, killed)
@@ -107,12 +91,9 @@ proof fn subset_is_reached(
   decreases left
 
   if subset.size > 0 {
-    prove choices.operators[..left].has(subset[0])
     next = choices.operators[left - 1]
     if subset.find(next) is some(at) {
       rest = subset.without(at)
-      prove mutants_in(subset) == mutants_in(rest) + next.tally.mutants
-      prove killed_in(subset) == killed_in(rest) + next.tally.killed
       subset_is_reached(
         choices,
         left - 1,
