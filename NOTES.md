@@ -22,3 +22,25 @@
 5. An upload to one project leaves every other project's answers cached.
 6. An upload is stored whole or not at all, and its kills are kept until I delete the project.
 7. Only I and my project's own keys can read it or add to it.
+
+## Other rules
+- A mutant's kill set is the union of all its rows. Names are compared exactly.
+- A mutant's name may have 500 bytes, an operator's or a project's 200, and a test's 1,000.
+- An upload that gives a mutant a second operator gets 409 `other_operator`, and one that would pass
+  a quota gets 409 too.
+- An upload that says nothing new stores nothing, so the project's answers stay cached.
+- Dominators are listed by name, in byte order. Of mutants with the same kill set, the first is the
+  one reported.
+- A subset has at least one operator, and a score that's exactly at the tolerance is within it. A
+  project with no mutants gets 409 `no_mutants`.
+- Of the smallest subsets, the one with the fewest mutants is suggested, since it's cheapest to run.
+  If the search runs out of steps while comparing them, it's the cheapest found so far.
+- A search that has found no subset after 500 million steps, or a few seconds, gets 422 `too_hard`.
+  That takes dozens of operators and a tolerance near 0.
+- If a row is stored while an answer is being computed, it's computed again. After three tries the
+  request gets 503 `still_changing`.
+- Answers are cached in a 32nd of the server's memory. A restart or a lack of room drops them, and
+  they're then computed again.
+- In the sheet, a name that a spreadsheet would run as a formula has a ' before it. The JSON answer
+  has the exact name.
+- Someone else's project gets 404, as if it didn't exist.
