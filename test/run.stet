@@ -100,6 +100,30 @@ fn check_upload_during_question(api: web.Client) {
     },
   )
   confirm(found.dominators.any(it => it.mutant == "late"), "the answer has the late row")
+
+  // If rows never stop arriving, no answer is ever current, so the question is refused.
+  upload(api, id, [Row { mutant: "later", operator: "AOR", killed_by: [] }])
+  (refusal, _) = tasks.race(
+    () => api.send("/projects/{id}/dominators", web.Request {}),
+    () => {
+      // The reply cancels an upload. Any other failure cancels the question, which fails the check.
+      keep_uploading(api, id) catch _ {}
+    },
+  )
+
+  is_refused = refusal is :response(response)
+    and response.status == 503
+    and response.text().contains("still_changing")
+  confirm(is_refused, "a question is refused while rows keep arriving")
+}
+
+fn keep_uploading(api: web.Client, id: Str) {
+  var count = 0
+  while not tasks.is_canceled() {
+    count += 1
+    upload(api, id, [Row { mutant: "later {count}", operator: "AOR", killed_by: [] }])
+    _ = tasks.sleep(20ms)
+  }
 }
 
 // The full score is a half. In each of 61 operators, the killed mutants less the survivors leave a
