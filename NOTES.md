@@ -39,8 +39,11 @@
   That takes dozens of operators and a tolerance near 0.
 - If a row is stored while an answer is being computed, it's computed again. After three tries the
   request gets 503 `still_changing`.
-- Answers are cached in a 32nd of the server's memory. A restart or a lack of room drops them, and
-  they're then computed again.
+- Answers are cached in a 32nd of the server's memory. A project's are forgotten when its rows
+  change or it's deleted, so only answers that can still be served take room. If those don't fit,
+  the project that was asked about longest ago loses its answers. A restart drops them all.
+- Callers who ask the same question at once take turns, and share the first one's answer. One that's
+  too large for the cache is computed for each of them.
 - In the sheet, a name that a spreadsheet would run as a formula has a ' before it. The JSON answer
   has the exact name.
 - Someone else's project gets 404, as if it didn't exist.

@@ -6,5 +6,5 @@ limits src/main.stet
   may read $BACKUP_SENT
   // `including` lets an operator link a subfolder to another disk, which they name in MORE_DATA.
   may edit ($DATA or data) including $MORE_DATA
-  // A cached answer goes to whoever asks with its key, so this module checks the caller first.
-  only src/answer_cache may use cached.any_answer
+  // The shelves give an answer to whoever asks, so this module checks the caller first.
+  only src/answer_cache may use src/answer_cache.Kept

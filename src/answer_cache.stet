@@ -1,51 +1,46 @@
 // Keeps each project's answers until its matrix changes.
 //
-// An entry's key has the matrix's revision, which goes up in the same change that stores a row. So
-// nothing has to be told to forget, and no other project's entries are touched.
+// An answer is served only if it has the matrix's revision, which goes up in the same change that
+// stores a row. So forgetting an outdated one is only a matter of room. server/cached can't do
+// that for the store, which is why the answers are kept in shelves.stet.
+import bytes
 import error
-import json { Json }
-import server/cached
+import runtime
+import semaphore { Semaphore }
+import tasks
 import server/http { Request, SignedIn }
 import ./access { Grant }
-import ./matrices { Matrices }
-import ./selection { Tolerance }
+import ./reports { Answer, Question }
+import ./shelves { Shelves, Weight }
 import ./state { database }
 
-pub type Question = dominators | subset(Tolerance)
+// This gives an answer to whoever asks, so package.stet lets no other module call it.
+pub locked port Kept = Shelves { find, keep, forget_before }
 
-data Key is Json { project: Text, revision: Int, question: Question }
-
-// An answer, with the revision of the matrix that it was computed from.
-pub data Stamped<T> { revision: Int, computed_at: Moment, answer: T }
-pub Stamped<T: Json> is Json
+// The shelves get a 32nd of the server's memory, or 32 MiB if that isn't known.
+pub fn new_shelves() -> Shelves {
+  memory = runtime.read(:memory_limit) else (1 << 30)
+  Shelves.new(Weight(memory / 32))
+}
 
 const max_tries = 3
 
-// Returns the answer for the matrix as it is when this returns. `compute` mustn't depend on
-// anything but its arguments and `question`.
-pub fn ask<T: Json + Copy + Owned>(
+// Returns the answer for the matrix as it is when this returns.
+pub fn ask(
   caller: SignedIn<Text>,
   request: Request,
   id: Str,
   question: Question,
-  compute: pure fn(Matrices, Grant) -> T,
-) -> Stamped<T> {
+) -> Frozen<Answer> {
   claim if succeeds { last current_revision(caller, id) returned result.revision }
 
-  grant = access.grant(database.state(), database.members(), caller, id)
   for _ in 0..max_tries {
-    key = Key { project: id, revision: current_revision(caller, id), question }
-    stamped = cached.any_answer("answers", forever, key, () => {
-      computed_at = Clock.now()
-      database.read(request, state => Stamped {
-        revision: state.matrices.revision(grant),
-        computed_at,
-        answer: compute(state.matrices, grant),
-      })
+    answer = find(caller, id, question) else in_turn(id, question, () => {
+      find(caller, id, question) else compute(caller, request, id, question)
     })
 
     // A row may have been stored while the answer was being computed.
-    if current_revision(caller, id) == stamped.revision { return stamped }
+    if current_revision(caller, id) == answer.revision { return answer }
   }
 
   fail error.with_client_message(
@@ -58,4 +53,78 @@ pub fn ask<T: Json + Copy + Owned>(
 fn current_revision(caller: SignedIn<Text>, id: Str) -> Int {
   state = database.state()
   state.matrices.revision(access.grant(state, database.members(), caller, id))
+}
+
+fn find(caller: SignedIn<Text>, id: Str, question: Question) -> Frozen<Answer>? {
+  revision = current_revision(caller, id)
+  answer = try Kept.find(id, question)
+  if answer.revision == revision { answer } else { none }
+}
+
+// What an answer's place on a shelf takes, and a share of the shelf itself.
+const bytes_per_place = 512
+
+fn compute(
+  caller: SignedIn<Text>,
+  request: Request,
+  id: Str,
+  question: Question,
+) -> Frozen<Answer> {
+  grant = access.grant(database.state(), database.members(), caller, id)
+  now = Clock.now()
+  (answer, size) = database.read(request, state => {
+    answer = reports.answer(state.matrices, grant, question, now)
+    size = bytes.memory_size(answer) else panic("an answer is plain data")
+    (Frozen.of(answer), size)
+  })
+
+  Kept.keep(answer, Weight(size + bytes_per_place))
+
+  // An upload or a deletion in the meantime came too early to forget this answer.
+  forget_outdated(id)
+  answer
+}
+
+// Frees the room of the project's answers that can no longer be served. Call it after a change to
+// the project.
+pub fn forget_outdated(id: Str) {
+  state = database.state()
+  if state.projects.has(id) {
+    Kept.forget_before(id, state.matrices.revision_of(id))
+  } else {
+    forget(id)
+  }
+}
+
+pub fn forget(id: Str) { Kept.forget_before(id, Int.max_value()) }
+
+// The questions whose answers are being computed, each with the callers who are waiting.
+type Queues { by_question: Map<(Text, Question), Semaphore> = Map() }
+
+locked port Turns = Queues { handle }
+default Turns = Queues {}
+
+fn Queues.handle(
+  edit self,
+  take key: (Text, Question),
+  request: semaphore.Request,
+) -> semaphore.Response {
+  edit queue = @by_question.get_or_insert_by(key, () => Semaphore.new(1))
+  response = queue.handle(request)
+  if queue.is_idle() { _ = @by_question.swap_remove(key) }
+  response
+}
+
+// Callers who ask the same thing take turns, so that only the first has to compute it.
+fn in_turn(
+  id: Str,
+  question: Question,
+  work: fn() -> Frozen<Answer> fails error.Error,
+) -> Frozen<Answer> {
+  semaphore.with_permit_from(
+    request => Turns.handle((id, question), request),
+    work,
+  ) catch tasks.CancelReason(_) {
+    fail error.unavailable("the request ended while it waited for an answer")
+  }
 }

@@ -23,21 +23,21 @@ pub fn add_routes(edit router: http.Router<Text>) {
 data DominatorsReply is Json { revision: Int, computed_at: Moment, dominators: List<Dominator> }
 
 fn show_dominators(caller: SignedIn<Text>, request: Request, id: Str) -> DominatorsReply {
-  found = answer_cache.ask(caller, request, id, :dominators, reports.dominators_of)
+  found = answer_cache.ask(caller, request, id, :dominators)
   DominatorsReply {
     revision: found.revision,
     computed_at: found.computed_at,
-    dominators: take found.answer,
+    dominators: found.dominators(),
   }
 }
 
 // Names come from builds and the sheet may be opened in a spreadsheet, so a name that would run as
 // a formula gets a ' before it. Other names are left as they are, to be pasted into build settings.
 fn download_dominators(caller: SignedIn<Text>, request: Request, id: Str) -> Response {
-  found = answer_cache.ask(caller, request, id, :dominators, reports.dominators_of)
+  found = answer_cache.ask(caller, request, id, :dominators)
   var sheet = csv.Writer.for_people(',')
   sheet.write_row(["mutant", "operator"])
-  for dominator in found.answer { sheet.write_row([dominator.mutant, dominator.operator]) }
+  for dominator in found.dominators() { sheet.write_row([dominator.mutant, dominator.operator]) }
   sheets.download("dominators.csv", sheet)
 }
 
@@ -52,11 +52,8 @@ data SubsetReply is Json {
 }
 
 fn show_subset(caller: SignedIn<Text>, request: Request, id: Str, wanted: Wanted) -> SubsetReply {
-  found = answer_cache.ask(caller, request, id, :subset(wanted.tolerance), (stored, grant) => {
-    reports.advise(stored, grant, wanted.tolerance)
-  })
-
-  match found.answer {
+  found = answer_cache.ask(caller, request, id, :subset(wanted.tolerance))
+  match found.advice() {
     :suggestion(suggestion) => SubsetReply {
       revision: found.revision,
       computed_at: found.computed_at,

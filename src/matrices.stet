@@ -216,7 +216,7 @@ fn Matrices.has_superseded(self, before: Matrices, project: Str) -> Bool {
   @revision_of(project) > before.revision_of(project) or @discarded.has(project)
 }
 
-fn Matrices.revision_of(self, project: Str) -> Size {
+pub fn Matrices.revision_of(self, project: Str) -> Size {
   @headers.read(project, header => header.revision) else 0
 }
 

@@ -62,8 +62,8 @@ test "a project may fill its quota, and no more" {
   expect (broken is none) == (extra == 0)
 }
 
-// Stores a first row with no Grant, for the tests of `State.rules`.
-pub fn seed(edit matrices: Matrices, project: Str) {
-  matrices.headers.put(project, Header { revision: 1, operators: ["AOR"] })
+// Stores a first row with no Grant, for other modules' tests.
+pub fn seed(edit matrices: Matrices, project: Str, revision: Size = 1) {
+  matrices.headers.put(project, Header { revision, operators: ["AOR"] })
   matrices.mutants.put((project, "m"), Mutant { operator: "AOR", killed_by: [] })
 }

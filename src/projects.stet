@@ -4,6 +4,7 @@ import server/http { Created, Reply, Request, Response, SignedIn }
 import server/jobs
 import server/verbs { Verbs }
 import ./access
+import ./answer_cache
 import ./matrices { Summary }
 import ./state { database, Project, ProjectName }
 
@@ -46,10 +47,13 @@ fn show(caller: SignedIn<Text>, id: Str) -> Summary {
 }
 
 fn delete(caller: SignedIn<Text>, request: Request, id: Str) -> Response {
-  database.write(request, caller, (state, tx) => {
+  response = database.write(request, caller, (state, tx) => {
     access.require_owner(state, caller, id)
     tx.allow_when_full()
     state.remove_project(edit tx, id)
     http.empty(204)
   })
+
+  answer_cache.forget_outdated(id)
+  response
 }

@@ -5,11 +5,46 @@ import ./dominators
 import ./matrices { Matrices }
 import ./selection { Score, Tally, Tolerance }
 
+pub type Question = dominators | subset(Tolerance)
+pub type Report = dominators(List<Dominator>) | subset(Advice)
+
+// A report, stamped with the revision of the matrix that it was computed from.
+pub type Answer {
+  pub readonly project: Text,
+  pub readonly question: Question,
+  pub readonly revision: Size,
+  pub readonly computed_at: Moment,
+  pub readonly report: Report,
+}
+
+pub fn answer(stored: Matrices, grant: Grant, question: Question, now: Moment) -> Answer {
+  Answer {
+    project: grant.project,
+    question,
+    revision: stored.revision(grant),
+    computed_at: now,
+    report: match question {
+      :dominators => :dominators(dominators_of(stored, grant))
+      :subset(tolerance) => :subset(advise(stored, grant, tolerance))
+    },
+  }
+}
+
+pub fn Answer.dominators(self) -> [Dominator] {
+  :dominators(found) = @report else panic("it answers another question")
+  found
+}
+
+pub fn Answer.advice(self) -> Advice {
+  :subset(advice) = @report else panic("it answers another question")
+  advice
+}
+
 // `kills` is how many tests kill it.
 pub data Dominator is Json { mutant: Text, operator: Text, kills: Int }
 
 // Returns them in the order of their names.
-pub fn dominators_of(stored: Matrices, grant: Grant) -> List<Dominator> {
+fn dominators_of(stored: Matrices, grant: Grant) -> List<Dominator> {
   matrix = stored.load(grant)
   dominators.find(matrix.kill_sets, matrix.test_count).map(at => Dominator {
     mutant: matrix.names[at],
@@ -21,15 +56,14 @@ pub fn dominators_of(stored: Matrices, grant: Grant) -> List<Dominator> {
 // `score` is rounded, for people to read. The search uses the counts.
 pub data Scored is Json { mutants: Int, killed: Int, score: Score }
 
-pub data Suggestion is Json { operators: List<Text>, predicted: Scored, full: Scored }
+pub data Suggestion { operators: List<Text>, predicted: Scored, full: Scored }
 
 pub type Advice = suggestion(Suggestion) | no_mutants | too_hard
-pub Advice is Json
 
 // A search of this many steps takes a few seconds.
 const max_search_steps = 500_000_000
 
-pub fn advise(stored: Matrices, grant: Grant, tolerance: Tolerance) -> Advice {
+fn advise(stored: Matrices, grant: Grant, tolerance: Tolerance) -> Advice {
   operators = stored.tally_operators(grant)
   if operators.is_empty() { return :no_mutants }
 

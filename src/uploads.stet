@@ -3,6 +3,7 @@ import json { Json }
 import server/http { Request, Response, SignedIn }
 import server/verbs { Verbs }
 import ./access
+import ./answer_cache
 import ./matrices { KillRow }
 import ./state { database }
 
@@ -17,9 +18,12 @@ type KillRows = List<KillRow> where it.size <= 10_000, "can have at most 10,000 
 data Upload is Json { rows: KillRows }
 
 fn add_rows(caller: SignedIn<Text>, request: Request, id: Str, sent: Upload) -> Response {
-  database.write(request, caller, (state, tx) => {
+  response = database.write(request, caller, (state, tx) => {
     grant = access.grant(state, tx.members, caller, id)
     state.matrices.add(grant, sent.rows)
     http.json_of(200, state.matrices.summary(grant))
   })
+
+  answer_cache.forget_outdated(id)
+  response
 }

@@ -1,55 +1,14 @@
 // A check of the built server, for what a simulation can't show: real sockets and files, the
-// largest project, and answers that take real time. It's run in an empty folder, with the program's
-// path in PROGRAM and its address in URL.
+// largest project, and answers that take real time.
 import exec
 import json { Json }
 import random
-import settings
 import tasks
 import unix
 import web
+import ./support/steps { Row, Summary, add_project, confirm, dominators, sign_up, start, upload }
 
-data Joined is Json { token: Text }
-data Created is Json { id: Text }
-data Row is Json { mutant: Text, operator: Text, killed_by: List<Text> }
-data Upload is Json { rows: List<Row> }
-data Summary is Json { revision: Int, mutants: Int, operators: Int, tests: Int, kills: Int }
-data Dominator is Json { mutant: Text }
-data Dominators is Json { revision: Int, computed_at: Text, dominators: List<Dominator> }
 data Subset is Json { operators: List<Text> }
-
-fn confirm(holds: Bool, what: Literal) {
-  if holds { return }
-  Log.line("not true: {what}")
-  panic("a check failed")
-}
-
-// Starts the server, and waits until it says that it's ready.
-fn start() -> exec.Child {
-  program = settings.program("PROGRAM") else panic("PROGRAM isn't set")
-  options = exec.Start { output: :pipe, error: :inherit, overrides: exec.any_environment() }
-  :started(server) = exec.start(program, options) else panic("the server didn't start")
-  if Exec.stream(server, :output)?.next() is none { panic("the server didn't start") }
-  server
-}
-
-// Creates a project with `count` rows, and returns its id.
-fn add_project(api: web.Client, count: Size, row_at: fn(Int) -> Row) -> Text {
-  id = api.post_json<Created>("/projects", `{"name":"large"}`).id
-  for first in 0..count by 10_000 {
-    upload(api, id, List.filled_by(min(count - first, 10_000), at => row_at(first + at)))
-  }
-
-  id
-}
-
-fn upload(api: web.Client, id: Str, take rows: List<Row>) {
-  _ = api.post_json<Summary>("/projects/{id}/kills", json.encode(Upload { rows }))
-}
-
-fn dominators(api: web.Client, id: Str) -> Dominators {
-  api.get_json<Dominators>("/projects/{id}/dominators")
-}
 
 // Fills every quota. Each even mutant has a kill set of its own, and subsumes the next mutant.
 fn add_full_project(api: web.Client) -> Text {
@@ -146,10 +105,8 @@ fn check_hard_subset(api: web.Client) {
 }
 
 fn main() {
-  url = settings.url("URL") else panic("URL isn't set")
-  var api = web.Client { site: web.site(url), timeout: 3m }, server = start()
-  token = api.post_json<Joined>("/join", `{"name":"ann","password":"a long password"}`).token
-  api.auth = web.bearer_from_secret(copy token, url)
+  var server = start()
+  api = sign_up("ann")
   id = add_full_project(api)
 
   // The rows are really on the disk.

@@ -1,0 +1,73 @@
+import ./access
+import ./matrices { Matrices }
+
+fn answer_at(project: Str, revision: Size, question: Question) -> Frozen<Answer> {
+  var stored = Matrices()
+  matrices.seed(edit stored, project, revision)
+  Frozen.of(reports.answer(stored, access.grant_for(project), question, Moment.epoch()))
+}
+
+fn Shelves.revision_for(edit self, project: Text, question: Question = :dominators) -> Size? {
+  @find(project, question)?.revision
+}
+
+test "a project's new answers take the room of its old ones, however many there have been" {
+  var shelves = Shelves.new(100)
+  shelves.keep(answer_at("idle", 1, :dominators), 10)
+  for revision in 1..50 { shelves.keep(answer_at("busy", revision, :dominators), 90) }
+  expect shelves.revision_for("idle") == 1 and shelves.revision_for("busy") == 49
+}
+
+test "a lack of room drops the project that was asked about longest ago" {
+  var shelves = Shelves.new(100)
+  for project in ["a", "b"] { shelves.keep(answer_at(project, 1, :dominators), 50) }
+  expect shelves.revision_for("a") == 1
+  shelves.keep(answer_at("c", 1, :dominators), 1)
+  expect shelves.revision_for("a") == 1 and shelves.revision_for("b") is none
+}
+
+test "an answer that's larger than all the room drops nothing" {
+  var shelves = Shelves.new(100)
+  shelves.keep(answer_at("a", 1, :subset(0)), 10)
+  shelves.keep(answer_at(each("a", "b"), 1, :dominators), 101)
+  expect shelves.revision_for("a", :subset(0)) == 1 and shelves.by_project.free_weight == 90
+}
+
+test "a project that outgrows all the room keeps its latest answer" {
+  var shelves = Shelves.new(100)
+  shelves.keep(answer_at("a", 1, :subset(0)), 60)
+  shelves.keep(answer_at("a", 1, :dominators), 60)
+  expect shelves.revision_for("a") == 1 and shelves.revision_for("a", :subset(0)) is none
+}
+
+type Project = first | second
+type Revision = Size where 1 <= it <= 3
+type Step = keep(Project, Revision, Bool) | forget_before(Project, Revision)
+
+fn question_if(is_subset: Bool) -> Question {
+  if is_subset { :subset(0) } else { :dominators }
+}
+
+test "while there's room, the shelves hold just each project's newest answers" (steps: List<Step>) {
+  var shelves = Shelves.new(4), model = List<(Project, Revision, Bool)>()
+  for step in steps {
+    match step {
+      :keep(project, revision, is_subset) => {
+        shelves.keep(answer_at(project.name, revision, question_if(is_subset)), 1)
+        model.retain(kept => kept.0 != project or kept.1 >= revision)
+        if not model.any(kept => kept.0 == project and kept.1 > revision) {
+          model.push_unique((project, revision, is_subset))
+        }
+      }
+      :forget_before(project, revision) => {
+        shelves.forget_before(project.name, revision)
+        model.retain(kept => kept.0 != project or kept.1 >= revision)
+      }
+    }
+
+    expect shelves.by_project.free_weight == 4 - model.size
+    for (project, revision, is_subset) in model {
+      expect shelves.revision_for(project.name, question_if(is_subset)) == revision
+    }
+  }
+}

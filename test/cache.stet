@@ -1,0 +1,58 @@
+// Checks that answers which can no longer be served take no room from an idle project's. The
+// server's cache holds 8 MiB here, so three of the large answers fit in it and four don't.
+import exec
+import web
+import ./support/steps { Row, add_project, confirm, dominators, sign_up, start, upload }
+
+// Creates a project whose answer takes over 2 MiB, and asks for that.
+fn add_large_answer(api: web.Client) -> Text {
+  id = add_project(api, 4_000, i => {
+    Row { mutant: i.zero_pad(500), operator: "AOR", killed_by: ["t{i}"] }
+  })
+
+  _ = dominators(api, id)
+  id
+}
+
+fn add_survivor(api: web.Client, id: Str, name: Str) {
+  upload(api, id, [Row { mutant: name, operator: "AOR", killed_by: [] }])
+}
+
+fn main() {
+  server = start([exec.EnvVar { name: "STET_MEMORY", value: "256M" }])
+  (ann, bo) = (sign_up("ann"), sign_up("bo"))
+  idle = add_project(ann, 1, _ => Row { mutant: "m", operator: "AOR", killed_by: ["t"] })
+  first = dominators(ann, idle).computed_at
+
+  // Asking about the idle project makes it the last to be dropped, so each case is checked only
+  // after it has gone through more than all the room.
+  busy = add_large_answer(bo)
+  for round in 0..10 {
+    add_survivor(bo, busy, "new {round}")
+    _ = bo.get("/projects/{busy}/dominators.csv")
+  }
+
+  confirm(dominators(ann, idle).computed_at == first, "earlier revisions take no room")
+
+  for _ in 0..4 { add_survivor(bo, add_large_answer(bo), "new") }
+  confirm(dominators(ann, idle).computed_at == first, "an upload frees its project's room")
+
+  for _ in 0..4 {
+    _ = bo.request("/projects/{add_large_answer(bo)}", web.Request { method: "DELETE" })
+  }
+
+  confirm(dominators(ann, idle).computed_at == first, "deleting a project frees its room")
+
+  for name in ["cy", "di", "ed", "flo"] {
+    leaver = sign_up(name)
+    _ = add_large_answer(leaver)
+    _ = leaver.request("/me", web.Request { method: "DELETE" })
+  }
+
+  confirm(dominators(ann, idle).computed_at == first, "leaving frees a member's room")
+
+  // The cache does have a limit, or the checks above would show nothing.
+  for _ in 0..4 { _ = add_large_answer(bo) }
+  confirm(dominators(ann, idle).computed_at != first, "a lack of room drops the oldest answer")
+  _ = exec.stop(server, :term, 10s)
+}

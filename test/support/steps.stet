@@ -1,0 +1,61 @@
+// The steps that the scripts share. A script is run in an empty folder, with the program's path in
+// PROGRAM and its address in URL.
+import exec
+import json { Json }
+import settings
+import web
+
+data Joined is Json { token: Text }
+data Created is Json { id: Text }
+pub data Row is Json { mutant: Text, operator: Text, killed_by: List<Text> }
+data Upload is Json { rows: List<Row> }
+pub data Summary is Json { revision: Int, mutants: Int, operators: Int, tests: Int, kills: Int }
+pub data Dominator is Json { mutant: Text }
+pub data Dominators is Json { revision: Int, computed_at: Text, dominators: List<Dominator> }
+
+pub fn confirm(holds: Bool, what: Literal) {
+  if holds { return }
+  Log.line("not true: {what}")
+  panic("a check failed")
+}
+
+// Starts the server, and waits until it says that it's ready.
+pub fn start(variables: [exec.EnvVar] = []) -> exec.Child {
+  program = settings.program("PROGRAM") else panic("PROGRAM isn't set")
+  options = exec.Start {
+    output: :pipe,
+    error: :inherit,
+    settings: variables,
+    overrides: exec.any_environment(),
+  }
+
+  :started(server) = exec.start(program, options) else panic("the server didn't start")
+  if Exec.stream(server, :output)?.next() is none { panic("the server didn't start") }
+  server
+}
+
+pub fn sign_up(name: Str) -> web.Client {
+  url = settings.url("URL") else panic("URL isn't set")
+  var api = web.Client { site: web.site(url), timeout: 3m }
+  login = json.object().put("name", name).put("password", "a long password").finish()
+  api.auth = web.bearer_from_secret(copy api.post_json<Joined>("/join", login).token, url)
+  api
+}
+
+// Creates a project with `count` rows, and returns its id.
+pub fn add_project(api: web.Client, count: Size, row_at: fn(Int) -> Row) -> Text {
+  id = api.post_json<Created>("/projects", `{"name":"large"}`).id
+  for first in 0..count by 10_000 {
+    upload(api, id, List.filled_by(min(count - first, 10_000), at => row_at(first + at)))
+  }
+
+  id
+}
+
+pub fn upload(api: web.Client, id: Str, take rows: List<Row>) {
+  _ = api.post_json<Summary>("/projects/{id}/kills", json.encode(Upload { rows }))
+}
+
+pub fn dominators(api: web.Client, id: Str) -> Dominators {
+  api.get_json<Dominators>("/projects/{id}/dominators")
+}
