@@ -61,6 +61,19 @@ fn find(caller: SignedIn<Text>, id: Str, question: Question) -> Frozen<Answer>? 
   if answer.revision == revision { answer } else { none }
 }
 
+// Computing takes no time in a simulation, so a test provides this to make it take some.
+port Pace {
+  after_computing() within forever
+}
+
+type FullSpeed {}
+
+FullSpeed is Pace {
+  fn after_computing(self) -> Pace.after_computing { :ok }
+}
+
+default Pace = FullSpeed {}
+
 // What an answer's place on a shelf takes, and a share of the shelf itself.
 const bytes_per_place = 512
 
@@ -78,6 +91,7 @@ fn compute(
     (Frozen.of(answer), size)
   })
 
+  _ = Pace.after_computing()
   Kept.keep(answer, Weight(size + bytes_per_place))
 
   // An upload or a deletion in the meantime came too early to forget this answer.

@@ -1,5 +1,5 @@
 import tasks
-import server/scenarios { TestClient, power_loss, start, wait }
+import server/scenarios { Reply, TestClient, checkpoint, power_loss, start, wait }
 import ./client { add_key, add_project, row, send_rows, sign_up, upload }
 import ./main
 
@@ -94,5 +94,97 @@ test "the answers after a power failure have every acknowledged row" {
     power_loss()
     start([])
     expect ann.get("{project}/dominators").int_at("dominators.size") == 2
+  })
+}
+
+// Makes each computation take a second of simulated time.
+type OneSecond {}
+
+OneSecond is Pace {
+  fn after_computing(self) -> Pace.after_computing {
+    _ = tasks.sleep(1s)
+    :ok
+  }
+}
+
+// Asks a question, and takes a step in the middle of each of its first `tries` computations.
+fn ask_during(client: TestClient, path: Str, tries: Size, step: concurrent fn(Int)) -> Reply {
+  (reply, _) = tasks.all(
+    () => client.get(path),
+    () => tasks.map_index(tries, i => {
+      wait(500ms + 1s * i)
+      step(i)
+    }),
+  )
+
+  reply
+}
+
+fn add_killed_mutant(client: TestClient, project: Str, number: Int) {
+  upload(client, project, [row("m{number}", "AOR", "t{number}")])
+}
+
+test "a row that's stored during a computation is in the answer" with Pace = OneSecond {} {
+  scenarios.run(main.main, () => {
+    ann = sign_up("ann")
+    project = add_project(ann)
+    upload(ann, project, [row("first", "AOR", "a")])
+    (question, late) = (each("dominators", "dominators.csv", "subset?tolerance=0"), each(1, 2))
+    reply = ask_during(ann, "{project}/{question}", late, i => add_killed_mutant(ann, project, i))
+
+    expect Pace.after_computing.calls.size == late + 1
+    mutants = match question {
+      "dominators" => reply.int_at("dominators.size")
+      "dominators.csv" => reply.body.count(",AOR")
+      else => reply.int_at("full.mutants")
+    }
+
+    expect mutants == late + 1
+  })
+}
+
+test "a question is refused if a row is stored during each of three tries"
+    with Pace = OneSecond {} {
+  scenarios.run(main.main, () => {
+    ann = sign_up("ann")
+    project = add_project(ann)
+    reply = ask_during(ann, "{project}/dominators", 3, i => add_killed_mutant(ann, project, i))
+    expect reply.status() == 503 and reply.text_at("error") == "still_changing"
+    expect ann.get("{project}/dominators").int_at("dominators.size") == 3
+  })
+}
+
+test "another project's upload doesn't make a computation start again" with Pace = OneSecond {} {
+  scenarios.run(main.main, () => {
+    ann = sign_up("ann")
+    (project, other) = (add_project(ann), add_project(ann))
+    reply = ask_during(ann, "{project}/dominators", 1, i => add_killed_mutant(ann, other, i))
+    expect reply.status() == 200 and Pace.after_computing.calls.size == 1
+  })
+}
+
+test "a caller who loses the project during a computation gets no answer" with Pace = OneSecond {} {
+  scenarios.run(main.main, () => {
+    ann = sign_up("ann")
+    project = add_project(ann)
+    (build, key) = add_key(ann, project)
+    add_killed_mutant(ann, project, 0)
+    removed = each(project, key)
+    reply = ask_during(build, "{project}/dominators", 1, _ => {
+      expect ann.delete(removed).status() == 204
+    })
+
+    expect reply.status() == 404
+  })
+}
+
+test "callers who ask at once share a computation, and wait for no other" with Pace = OneSecond {} {
+  scenarios.run(main.main, () => {
+    ann = sign_up("ann")
+    projects = [add_project(ann), add_project(ann)]
+    since = checkpoint()
+    statuses = tasks.map_index(6, i => ann.get("{projects[i % 2]}/dominators").status())
+    expect statuses == List.filled(6, 200) and Pace.after_computing.calls.size == 2
+    expect checkpoint().at - since.at < 2_000
   })
 }

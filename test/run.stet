@@ -6,7 +6,9 @@ import random
 import tasks
 import unix
 import web
-import ./support/steps { Row, Summary, add_project, confirm, dominators, sign_up, start, upload }
+import ./support/steps {
+  Dominators, Row, Summary, add_project, confirm, dominators, sign_up, start, upload,
+}
 
 data Subset is Json { operators: List<Text> }
 
@@ -44,6 +46,7 @@ fn check_full_project(api: web.Client, id: Str) {
 }
 
 // Many large kill sets over a few tests take seconds to compare, so a row can arrive meanwhile.
+// These checks hold whichever ends first. src/answer_cache.tests forces each order.
 fn check_upload_during_question(api: web.Client) {
   var rng = random.new(1), tests = List.filled_by(30, test => "t{test}")
   id = add_project(api, 60_000, i => {
@@ -58,32 +61,11 @@ fn check_upload_during_question(api: web.Client) {
       upload(api, id, [Row { mutant: "late", operator: "AOR", killed_by: ["new"] }])
     },
   )
-  confirm(found.dominators.any(it => it.mutant == "late"), "the answer has the late row")
-
-  // If rows never stop arriving, no answer is ever current, so the question is refused.
-  upload(api, id, [Row { mutant: "later", operator: "AOR", killed_by: [] }])
-  (refusal, _) = tasks.race(
-    () => api.send("/projects/{id}/dominators", web.Request {}),
-    () => {
-      // The reply cancels an upload. Any other failure cancels the question, which fails the check.
-      keep_uploading(api, id) catch _ {}
-    },
-  )
-
-  is_refused = refusal is :response(response)
-    and response.status == 503
-    and response.text().contains("still_changing")
-  confirm(is_refused, "a question is refused while rows keep arriving")
+  confirm(has_late_row(found) == (found.revision == 7), "the answer has its revision's rows")
+  confirm(has_late_row(dominators(api, id)), "the next answer has the late row")
 }
 
-fn keep_uploading(api: web.Client, id: Str) {
-  var count = 0
-  while not tasks.is_canceled() {
-    count += 1
-    upload(api, id, [Row { mutant: "later {count}", operator: "AOR", killed_by: [] }])
-    _ = tasks.sleep(20ms)
-  }
-}
+fn has_late_row(found: Dominators) -> Bool { found.dominators.any(it => it.mutant == "late") }
 
 // The full score is a half. In each of 61 operators, the killed mutants less the survivors leave a
 // remainder of 1 when divided by 61. So only all of them balance, which the search can't see.
