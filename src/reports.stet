@@ -60,14 +60,11 @@ pub data Suggestion { operators: List<Text>, predicted: Scored, full: Scored }
 
 pub type Advice = suggestion(Suggestion) | no_mutants | too_hard
 
-// A search of this many steps takes a few seconds.
-const max_search_steps = 500_000_000
-
 fn advise(stored: Matrices, grant: Grant, tolerance: Tolerance) -> Advice {
   operators = stored.tally_operators(grant)
   if operators.is_empty() { return :no_mutants }
 
-  chosen = selection.smallest(operators, tolerance, max_search_steps) else return :too_hard
+  chosen = selection.smallest(operators, tolerance, selection.enough_steps) else return :too_hard
   :suggestion(Suggestion {
     operators: chosen.map(operator => operator.name).sorted(),
     predicted: scored(selection.total(chosen)),

@@ -41,6 +41,9 @@ pub spec fn predicts(subset: [Operator], operators: [Operator], tolerance: Toler
   mutants > 0 and distance * 1_000_000 <= tolerance.units * all_mutants * mutants
 }
 
+// A search of this many steps takes a few seconds.
+pub const enough_steps = 500_000_000
+
 // Returns the fewest operators whose score is within `tolerance` of the score of them all. Of
 // several such sets, it returns the one with the fewest mutants that it finds in `max_steps`.
 // Returns none if that many steps aren't enough to find any.
@@ -62,6 +65,17 @@ pub fn smallest(operators: [Operator], tolerance: Tolerance, max_steps: Size) ->
     }
   }
 
+  // Given enough steps, it never refuses 26 operators, or 200 if four of them would do.
+  claim terminates
+  claim if max_steps >= enough_steps and operators.size <= 26 { result is not none }
+  claim if max_steps >= enough_steps and operators.size <= 200 and result is none {
+    every other: List<Operator> {
+      if is_subset(other, operators) and other.size <= 4 {
+        not predicts(other, operators, tolerance)
+      }
+    }
+  }
+
   goal = Goal { whole: total(operators), tolerance }
 
   // Once the operators that move the score most are settled, the rest have little reach, so a
@@ -74,6 +88,7 @@ pub fn smallest(operators: [Operator], tolerance: Tolerance, max_steps: Size) ->
   for size in 1..ranked.size + 1 {
     invariant search.best is none and search.picked.is_empty()
     invariant every smaller in 0..size { not choices.can_finish(ranked.size, smaller, 0, 0) }
+    invariant max_steps - search.steps_left <= steps_through(ranked.size, size - 1)
 
     search.visit(choices, ranked.size, size, start)
     if search.best is some(best) {
@@ -91,7 +106,26 @@ pub fn smallest(operators: [Operator], tolerance: Tolerance, max_steps: Size) ->
       return chosen
     }
 
-    if search.steps_left == 0 { return none }
+    if search.steps_left == 0 {
+      proof few_operators_take_few_steps(ranked.size, size)
+      proof small_subsets_take_few_steps(ranked.size, size)
+      proof permutation_distinct(operators, ranked, it => it.name)
+      prove every other: List<Operator> {
+        if is_subset(other, operators) and other.size < size {
+          not predicts(other, operators, tolerance)
+        }
+      } by {
+        subset_is_reached(choices, ranked.size, other, 0, 0)
+      }
+
+      return none
+    }
+  }
+
+  // The loop always returns, so this panic is never reached.
+  prove false by {
+    permutation_distinct(operators, ranked, it => it.name)
+    subset_is_reached(choices, ranked.size, ranked, 0, 0)
   }
 
   panic("all the operators together have exactly the full score")
@@ -216,6 +250,7 @@ fn Search.visit(edit self, choices: Choices, left: Size, wanted: Size, load: Loa
   proved require load.lacking == choices.fewest_mutants - choices.mutants_at(@picked)
   claim terminates
   claim @picked == old @picked and @steps_left <= old @steps_left
+  claim old @steps_left - @steps_left <= most_steps(left, wanted)
 
   // Whatever it finds is within the tolerance, and it misses nothing while it has steps left.
   claim @best == old @best

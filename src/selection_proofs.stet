@@ -144,3 +144,81 @@ proof fn totals_at(choices: Choices, positions: [Size], chosen: [Operator]) {
   claim mutants_in(chosen) == choices.mutants_at(positions)
   claim killed_in(chosen) == choices.killed_at(positions)
 }
+
+// The steps that `Search.visit` would take if it cut no branch off.
+spec fn most_steps(left: Int, wanted: Int) -> Int {
+  claim result >= 0
+  decreases left
+
+  if wanted < 0 or wanted > left { return 0 }
+  if wanted == 0 { return 1 }
+  1 + most_steps(left - 1, wanted - 1) + most_steps(left - 1, wanted)
+}
+
+// The same for all the sizes up to `size`.
+spec fn steps_through(count: Int, size: Int) -> Int {
+  claim result >= 0
+  decreases size + 1
+
+  if size < 0 { 0 } else { steps_through(count, size - 1) + most_steps(count, size) }
+}
+
+proof fn one_more_operator(count: Int, size: Int) {
+  require count > 0 and size >= 0
+  claim steps_through(count, size)
+    <= min(size, count) + 1 + steps_through(count - 1, size - 1) + steps_through(count - 1, size)
+  decreases size
+
+  if size > 0 { one_more_operator(count, size - 1) }
+}
+
+proof fn steps_double(count: Int, size: Int) {
+  require 0 <= count <= 26
+  claim steps_through(count, size) <= 4 * (1 << count) - count - 3
+  decreases (count, size + 1)
+
+  prove count + 3 <= 4 * (1 << count) by { cases count }
+
+  if size >= 0 {
+    if count > 0 {
+      one_more_operator(count, size)
+      steps_double(count - 1, size - 1)
+      steps_double(count - 1, size)
+    } else {
+      steps_double(0, size - 1)
+    }
+  }
+}
+
+proof fn few_operators_take_few_steps(count: Int, size: Int) {
+  require count >= 0
+  claim if count <= 26 { steps_through(count, size) < enough_steps }
+
+  if count <= 26 { steps_double(count, size) }
+}
+
+proof fn steps_for_small_sizes(count: Int) {
+  require count >= 0
+  claim most_steps(count, 1) == 2 * count
+  claim most_steps(count, 2) <= count * count
+  claim 3 * most_steps(count, 3) <= count * count * count + 3 * count
+  claim 12 * most_steps(count, 4) <= count * count * count * count + 12 * count * count
+  decreases count
+
+  if count > 0 { steps_for_small_sizes(count - 1) }
+}
+
+proof fn small_subsets_take_few_steps(count: Int, size: Int) {
+  require count >= 0
+  claim if count <= 200 and size <= 4 { steps_through(count, size) < enough_steps }
+
+  steps_for_small_sizes(count)
+  if count <= 200 {
+    prove count * count <= 40_000
+    prove count * count * count <= 8_000_000
+    prove count * count * count * count <= 1_600_000_000
+    prove if size <= 4 { steps_through(count, size) < enough_steps } by {
+      unfold steps_through(count, size) 6
+    }
+  }
+}
