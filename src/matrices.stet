@@ -1,5 +1,7 @@
 // Each project's stored kill matrix. The tables are private, so other modules need a Grant to reach
 // a matrix.
+part matrices_proofs
+
 import bitset { BitSet }
 import error
 import json { Json }
@@ -46,6 +48,17 @@ pub fn Matrices.new() -> Matrices { Matrices {} }
 fn Matrices.header(self, project: Str) -> Header { @headers.get(project) else Header {} }
 
 pub fn Matrices.revision(self, grant: Grant) -> Size { @revision_of(grant.project) }
+
+// The matrix in the spec's words. This is none if the project has no such mutant.
+pub spec fn Matrices.operator_of(self, project: Text, mutant: MutantName) -> OperatorName? {
+  @mutants.row((project, mutant))?.operator
+}
+
+pub spec fn Matrices.kills(self, project: Text, test: TestName, mutant: MutantName) -> Bool {
+  @tests.row((project, test)) is some(number)
+    and @mutants.row((project, mutant)) is some(stored)
+    and stored.killed_by.has(number)
+}
 
 pub data Summary is Json { revision: Int, mutants: Int, operators: Int, tests: Int, kills: Int }
 
@@ -95,23 +108,77 @@ pub fn Matrices.tally_operators(self, grant: Grant) -> List<Operator> {
 // Adds the rows to the matrix. If it already has all that they say, nothing changes. A failure can
 // come after some edits, so the change has to fail too.
 pub fn Matrices.add(edit self, grant: Grant, rows: [KillRow]) {
-  // Only this project's revision can move, so every other project's answers stay cached.
-  claim @headers.differs_only_at((old self).headers, grant.project)
+  spec project = grant.project
+  spec before = old self
 
-  project = grant.project
+  // It refuses only rows that would give a mutant a second operator.
+  claim fails
+    == (has_two_operators(rows) or any row in rows {
+      before.operator_of(project, row.mutant) is some(operator) and operator != row.operator
+    })
+
+  // The matrix then has every mutant and kill that it had or was sent, and no others.
+  claim if succeeds {
+    every row in rows { @operator_of(project, row.mutant) == row.operator }
+  }
+
+  claim if succeeds {
+    every mutant: MutantName {
+      @operator_of(project, mutant) == before.operator_of(project, mutant)
+        or before.operator_of(project, mutant) is none and says_mutant(rows, mutant)
+    }
+  }
+
+  claim if succeeds and before.is_well_numbered(project) {
+    @is_well_numbered(project) and every test: TestName {
+      every mutant: MutantName {
+        @kills(project, test, mutant)
+          == (before.kills(project, test, mutant) or says_kill(rows, test, mutant))
+      }
+    }
+  }
+
+  // Any change raises this project's revision. Other projects keep their rows and revisions, so
+  // their answers stay cached.
+  claim if succeeds and before.is_well_numbered(project) {
+    @revision_of(project) > before.revision_of(project) or @has_same_rows(before)
+  }
+
+  claim if succeeds { @is_same_except(before, project) }
+  claim @headers.differs_only_at(before.headers, project)
+
+  numbers = @number_tests(grant.project, rows)
+  by_name = gather(rows, numbers)
+  @merge_all(grant.project, by_name)
+  proof upload_is_stored(before, self, project, rows, numbers, by_name)
+}
+
+fn Matrices.merge_all(edit self, project: Text, by_name: Map<MutantName, Mutant>) {
+  spec before = old self
+
+  claim identical(@tests, before.tests) and identical(@discarded, before.discarded)
+  claim @headers.differs_only_at(before.headers, project)
+  claim fails == any name, sent in by_name { clashes(before.mutants.row((project, name)), sent) }
+  claim if succeeds { @has_merged(before, project, by_name) }
+  claim if succeeds {
+    @revision_of(project) > before.revision_of(project) or identical(self, before)
+  }
+
   var header = @header(project), is_changed = false
-  for name, sent in gather(rows, @number_tests(project, rows)) {
-    stored = @mutants.get((project, name))
-    if stored is some(mutant) and mutant.operator != sent.operator { fail other_operator(name) }
+  for name, sent in by_name {
+    invariant identical(self, Matrices { ..before, mutants: @mutants })
+    invariant is_changed or identical(self, before)
+    invariant header.revision == before.revision_of(project)
+    invariant every key: (Text, MutantName) {
+      if key.0 == project and by_name.get(key.1) is some(done) and not _rest.has(key.1) {
+        not clashes(before.mutants.row(key), done)
+          and is_merged(@mutants.row(key), before.mutants.row(key), done)
+      } else {
+        identical(@mutants.row(key), before.mutants.row(key))
+      }
+    }
 
-    known: List<u32> = stored?.killed_by else []
-    killed_by = KillSet.of(known + sent.killed_by).tests
-    if stored is not none and killed_by.size == known.size { continue }
-
-    header.kills += killed_by.size - known.size
-    header.operators.push_unique(sent.operator)
-    @mutants.put((project, name), Mutant { operator: sent.operator, killed_by })
-    is_changed = true
+    if @merge(project, name, sent, edit header) { is_changed = true }
   }
 
   if not is_changed { return }
@@ -119,34 +186,96 @@ pub fn Matrices.add(edit self, grant: Grant, rows: [KillRow]) {
   @headers.put(project, header)
 }
 
+// Returns whether the stored mutant had to change.
+fn Matrices.merge(
+  edit self,
+  project: Text,
+  name: MutantName,
+  sent: Mutant,
+  edit header: Header,
+) -> Bool {
+  spec was = (old self).mutants.row((project, name))
+
+  claim identical(self, Matrices { ..old self, mutants: @mutants })
+  claim @mutants.differs_only_at((old self).mutants, (project, name))
+  claim header.revision == old header.revision
+  claim fails == clashes(was, sent)
+  claim if succeeds { is_merged(@mutants.row((project, name)), was, sent) }
+  claim if succeeds { result or identical(self, old self) }
+
+  stored = @mutants.get((project, name))
+  if stored is some(mutant) and mutant.operator != sent.operator { fail other_operator(name) }
+
+  known: List<u32> = stored?.killed_by else []
+  killed_by = KillSet.of(known + sent.killed_by).tests
+  if stored is not none and killed_by == known { return false }
+
+  header.kills += killed_by.size - known.size
+  header.operators.push_unique(sent.operator)
+  @mutants.put((project, name), Mutant { operator: sent.operator, killed_by })
+  true
+}
+
 // Gathers the rows by mutant, so that each is rewritten once.
 fn gather(rows: [KillRow], numbers: Map<TestName, u32>) -> Map<MutantName, Mutant> {
+  claim fails == has_two_operators(rows)
+  claim if succeeds { is_gathered(result, rows, numbers) }
+
   var by_name = Map<MutantName, Mutant>()
-  for row in rows {
+  for done, row in rows {
+    invariant is_gathered(by_name, rows[..done], numbers)
+
     edit mutant =
       by_name.get_or_insert(row.mutant, Mutant { operator: row.operator, killed_by: [] })
     if mutant.operator != row.operator { fail other_operator(row.mutant) }
-    for test in row.killed_by { mutant.killed_by.push(numbers[test]) }
+    mutant.killed_by.append(numbers_of(row.killed_by, numbers))
   }
 
   by_name
 }
 
+fn numbers_of(tests: [TestName], numbers: Map<TestName, u32>) -> List<u32> {
+  claim every number: u32 { result.has(number) == has_number(tests, numbers, number) }
+
+  tests.map(test => numbers[test])
+}
+
 // Returns the number of each test that the rows name, and gives any new test the next one.
-fn Matrices.number_tests(edit self, project: Str, rows: [KillRow]) -> Map<TestName, u32> {
+fn Matrices.number_tests(edit self, project: Text, rows: [KillRow]) -> Map<TestName, u32> {
+  claim identical(self, Matrices { ..old self, tests: @tests })
+  claim @has_numbered(old self, project, result)
+  claim every test: TestName { result.has(test) == says_test(rows, test) }
+
+  named = tests_in(rows)
   var numbers = Map<TestName, u32>(), test_count = @tests.count_under(project)
-  for row in rows {
-    for test in row.killed_by {
-      if numbers.has(test) { continue }
-      numbers[test] = @tests.get((project, test)) else {
-        @tests.insert((project, test), u32(test_count))
-        test_count += 1
-        u32(test_count - 1)
-      }
+  for test in named {
+    invariant identical(self, Matrices { ..old self, tests: @tests })
+    invariant @has_numbered(old self, project, numbers) and test_count == @test_count(project)
+    invariant every each: TestName {
+      numbers.has(each) == (named.has(each) and not _rest.has(each))
+    }
+
+    numbers[test] = @tests.get((project, test)) else {
+      @tests.insert((project, test), u32(test_count))
+      test_count += 1
+      u32(test_count - 1)
     }
   }
 
   numbers
+}
+
+fn tests_in(rows: [KillRow]) -> Set<TestName> {
+  claim every test: TestName { result.has(test) == says_test(rows, test) }
+
+  var tests = Set<TestName>()
+  for done, row in rows {
+    invariant every test: TestName { tests.has(test) == says_test(rows[..done], test) }
+
+    tests.extend(row.killed_by)
+  }
+
+  tests
 }
 
 fn other_operator(mutant: Str) -> error.Error {

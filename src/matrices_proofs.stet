@@ -1,0 +1,211 @@
+// The terms of the claims about the stored rows.
+part of matrices
+
+spec fn says_mutant(rows: [KillRow], mutant: MutantName) -> Bool {
+  any row in rows { row.mutant == mutant }
+}
+
+spec fn says_test(rows: [KillRow], test: TestName) -> Bool {
+  any row in rows { row.killed_by.has(test) }
+}
+
+spec fn says_kill(rows: [KillRow], test: TestName, mutant: MutantName) -> Bool {
+  any row in rows { row.mutant == mutant and row.killed_by.has(test) }
+}
+
+spec fn has_two_operators(rows: [KillRow]) -> Bool {
+  any a in rows {
+    any b in rows { a.mutant == b.mutant and a.operator != b.operator }
+  }
+}
+
+spec fn has_number(tests: [TestName], numbers: Map<TestName, u32>, number: u32) -> Bool {
+  any test in tests { numbers.get(test) == number }
+}
+
+spec fn is_killed_by(mutant: Mutant?, number: u32) -> Bool {
+  mutant is some(found) and found.killed_by.has(number)
+}
+
+spec fn is_gathered(
+  by_name: Map<MutantName, Mutant>,
+  rows: [KillRow],
+  numbers: Map<TestName, u32>,
+) -> Bool {
+  (every row in rows { by_name.get(row.mutant)?.operator == row.operator })
+    and every name: MutantName {
+      by_name.has(name) == says_mutant(rows, name) and every number: u32 {
+        is_killed_by(by_name.get(name), number) == any row in rows {
+          row.mutant == name and has_number(row.killed_by, numbers, number)
+        }
+      }
+    }
+}
+
+spec fn clashes(stored: Mutant?, sent: Mutant) -> Bool {
+  stored is some(mutant) and mutant.operator != sent.operator
+}
+
+spec fn is_merged(now: Mutant?, was: Mutant?, sent: Mutant) -> Bool {
+  now is some(mutant)
+    and mutant.operator == sent.operator
+    and mutant.killed_by.all_distinct(number => number)
+    and every number: u32 {
+      mutant.killed_by.has(number) == (is_killed_by(was, number) or sent.killed_by.has(number))
+    }
+}
+
+spec fn Matrices.test_count(self, project: Text) -> Int { @tests.count_in(:under(project)) }
+
+spec fn Matrices.has_distinct_numbers(self, project: Text) -> Bool {
+  every test: TestName {
+    if @tests.row((project, test)) is some(number) {
+      number < @test_count(project)
+        and every other: TestName { other == test or @tests.row((project, other)) != number }
+    }
+  }
+}
+
+// Whether each of the project's tests has a number of its own, and its mutants list only those.
+pub spec fn Matrices.is_well_numbered(self, project: Text) -> Bool {
+  @has_distinct_numbers(project) and every name: MutantName {
+    if @mutants.row((project, name)) is some(mutant) {
+      mutant.killed_by.all_distinct(number => number) and every number in mutant.killed_by {
+        any test: TestName { @tests.row((project, test)) == number }
+      }
+    }
+  }
+}
+
+// Whether the project has the tests in `numbers`, and no other test has come or gone.
+spec fn Matrices.has_numbered(
+  self,
+  before: Matrices,
+  project: Text,
+  numbers: Map<TestName, u32>,
+) -> Bool {
+  (every test, number in numbers { @tests.row((project, test)) == number })
+    and (every key: (Text, TestName) {
+      @tests.row(key) == before.tests.row(key)
+        or (key.0 == project and numbers.has(key.1) and before.tests.row(key) is none)
+    })
+    and (every other: Text {
+      other == project or @test_count(other) == before.test_count(other)
+    })
+    and if before.has_distinct_numbers(project) { @has_distinct_numbers(project) }
+}
+
+spec fn Matrices.has_same_rows(self, before: Matrices) -> Bool {
+  identical(@headers, before.headers)
+    and identical(@mutants, before.mutants)
+    and every key: (Text, TestName) { @tests.row(key) == before.tests.row(key) }
+}
+
+spec fn Matrices.is_same_except(self, before: Matrices, project: Text) -> Bool {
+  identical(@discarded, before.discarded)
+    and (every other: Text {
+      other == project or @test_count(other) == before.test_count(other)
+    })
+    and (every key: (Text, TestName) {
+      key.0 == project or @tests.row(key) == before.tests.row(key)
+    })
+    and every key: (Text, MutantName) {
+      key.0 == project or identical(@mutants.row(key), before.mutants.row(key))
+    }
+}
+
+spec fn Matrices.has_merged(
+  self,
+  before: Matrices,
+  project: Text,
+  by_name: Map<MutantName, Mutant>,
+) -> Bool {
+  every key: (Text, MutantName) {
+    if key.0 == project and by_name.get(key.1) is some(sent) {
+      is_merged(@mutants.row(key), before.mutants.row(key), sent)
+    } else {
+      identical(@mutants.row(key), before.mutants.row(key))
+    }
+  }
+}
+
+spec fn says_number(
+  rows: [KillRow],
+  numbers: Map<TestName, u32>,
+  name: MutantName,
+  number: u32,
+) -> Bool {
+  any row in rows {
+    row.mutant == name and has_number(row.killed_by, numbers, number)
+  }
+}
+
+// What the steps of `Matrices.add` have done to the tests' numbers, in terms of their names.
+proof fn upload_is_stored(
+  before: Matrices,
+  after: Matrices,
+  project: Text,
+  rows: [KillRow],
+  numbers: Map<TestName, u32>,
+  by_name: Map<MutantName, Mutant>,
+) {
+  require after.has_numbered(before, project, numbers)
+  require every test: TestName { numbers.has(test) == says_test(rows, test) }
+  require is_gathered(by_name, rows, numbers) and after.has_merged(before, project, by_name)
+
+  claim if before.is_well_numbered(project) { after.is_well_numbered(project) }
+  claim if before.is_well_numbered(project) {
+    every test: TestName {
+      every mutant: MutantName {
+        after.kills(project, test, mutant)
+          == (before.kills(project, test, mutant) or says_kill(rows, test, mutant))
+      }
+    }
+  }
+
+  // A new test comes with a kill, so it changes a mutant too.
+  claim if before.is_well_numbered(project) and identical(after.mutants, before.mutants) {
+    every key: (Text, TestName) { after.tests.row(key) == before.tests.row(key) }
+  }
+
+  if before.is_well_numbered(project) {
+    prove every name: MutantName {
+      every number: u32 {
+        is_killed_by(after.mutants.row((project, name)), number)
+          == (is_killed_by(before.mutants.row((project, name)), number)
+            or says_number(rows, numbers, name, number))
+      }
+    }
+
+    prove every name: MutantName {
+      every number: u32 {
+        if is_killed_by(after.mutants.row((project, name)), number) {
+          any test: TestName { after.tests.row((project, test)) == number }
+        }
+      }
+    } by {
+      cases says_number(rows, numbers, name, number)
+    }
+
+    prove every test: TestName {
+      every name: MutantName {
+        if after.tests.row((project, test)) is some(number) {
+          says_number(rows, numbers, name, number) == says_kill(rows, test, name)
+            and is_killed_by(before.mutants.row((project, name)), number)
+              == before.kills(project, test, name)
+        }
+      }
+    }
+
+    prove every test: TestName {
+      every name: MutantName {
+        after.kills(project, test, name)
+          == (before.kills(project, test, name) or says_kill(rows, test, name))
+      }
+    }
+
+    prove every row in rows {
+      every test in row.killed_by { after.kills(project, test, row.mutant) }
+    }
+  }
+}
