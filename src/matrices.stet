@@ -60,6 +60,17 @@ pub spec fn Matrices.kills(self, project: Text, test: TestName, mutant: MutantNa
     and stored.killed_by.has(number)
 }
 
+pub spec fn Matrices.is_killed(self, project: Text, mutant: MutantName) -> Bool {
+  any test: TestName { @kills(project, test, mutant) }
+}
+
+// One mutant subsumes another if it's killed, and every test that kills it kills the other too.
+pub spec fn Matrices.subsumes(self, project: Text, mutant: MutantName, other: MutantName) -> Bool {
+  @is_killed(project, mutant) and every test: TestName {
+    if @kills(project, test, mutant) { @kills(project, test, other) }
+  }
+}
+
 pub data Summary is Json { revision: Int, mutants: Int, operators: Int, tests: Int, kills: Int }
 
 pub fn Matrices.summary(self, grant: Grant) -> Summary {
@@ -75,21 +86,50 @@ pub fn Matrices.summary(self, grant: Grant) -> Summary {
 
 // Each list has an item for each mutant, in the order of their names.
 pub data Matrix {
-  names: List<Text> = [],
+  names: List<MutantName> = [],
   operators: List<Text> = [],
   kill_sets: List<KillSet> = [],
   test_count: Size,
 }
 
 pub fn Matrices.load(self, grant: Grant) -> Matrix {
+  spec project = grant.project
+
+  // It has each of the project's mutants once, and no other project's.
+  claim result.operators.size == result.names.size and result.kill_sets.size == result.names.size
+  claim result.names.all_distinct(name => name)
+  claim every at, name in result.names { @operator_of(project, name) == result.operators[at] }
+  claim every name: MutantName {
+    @operator_of(project, name) is none or result.names.has(name)
+  }
+
+  // The tests' numbers say just what their names do.
+  claim if @is_well_numbered(project) {
+    every at, name in result.names {
+      @is_killed(project, name) == (result.kill_sets[at].tests.size > 0)
+        and every other_at, other in result.names {
+          @subsumes(project, name, other)
+            == dominators.subsumes(result.kill_sets[at].tests, result.kill_sets[other_at].tests)
+        }
+    }
+  }
+
   var matrix = Matrix { test_count: @tests.count_under(grant.project) }
   for row in @mutants.all().under(grant.project) {
+    invariant @has_loaded(project, matrix)
+    invariant every name: MutantName {
+      matrix.names.has(name)
+        == (@mutants.row((project, name)) is not none
+          and not _rest.rows_left().has((project, name)))
+    }
+
     mutant = row.value()
     matrix.names.push(row.key().1)
     matrix.operators.push(mutant.operator)
     matrix.kill_sets.push(KillSet.of(mutant.killed_by))
   }
 
+  proof if @is_well_numbered(project) { numbers_stand_for_names(self, project, matrix) }
   matrix
 }
 

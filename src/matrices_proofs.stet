@@ -209,3 +209,63 @@ proof fn upload_is_stored(
     }
   }
 }
+
+// Whether each of the matrix's mutants is a different one of the project's, as it's stored.
+spec fn Matrices.has_loaded(self, project: Text, matrix: Matrix) -> Bool {
+  matrix.operators.size == matrix.names.size
+    and matrix.kill_sets.size == matrix.names.size
+    and matrix.names.all_distinct(name => name)
+    and every at, name in matrix.names {
+      @mutants.row((project, name)) is some(mutant)
+        and mutant.operator == matrix.operators[at]
+        and has_same_numbers(matrix.kill_sets[at].tests, mutant.killed_by)
+    }
+}
+
+spec fn has_same_numbers(tests: [u32], others: [u32]) -> Bool {
+  every number: u32 { tests.has(number) == others.has(number) }
+}
+
+proof fn numbers_stand_for_names(stored: Matrices, project: Text, matrix: Matrix) {
+  require stored.has_loaded(project, matrix) and stored.is_well_numbered(project)
+
+  spec (names, sets) = (matrix.names, matrix.kill_sets)
+
+  claim every a, name in names { stored.is_killed(project, name) == (sets[a].tests.size > 0) } by {
+    killed_by_name(stored, project, name, sets[a].tests)
+  }
+
+  claim every a, name in names {
+    every b, other in names {
+      stored.subsumes(project, name, other) == dominators.subsumes(sets[a].tests, sets[b].tests)
+    }
+  } by {
+    subsumes_by_name(stored, project, name, sets[a].tests, other, sets[b].tests)
+  }
+}
+
+spec fn Matrices.has_numbers(self, project: Text, name: MutantName, tests: [u32]) -> Bool {
+  @mutants.row((project, name)) is some(mutant) and has_same_numbers(tests, mutant.killed_by)
+}
+
+proof fn killed_by_name(stored: Matrices, project: Text, name: MutantName, tests: [u32]) {
+  require stored.is_well_numbered(project) and stored.has_numbers(project, name, tests)
+  claim stored.is_killed(project, name) == (tests.size > 0)
+
+  if tests.size > 0 { prove tests.has(tests[0]) }
+}
+
+proof fn subsumes_by_name(
+  stored: Matrices,
+  project: Text,
+  name: MutantName,
+  tests: [u32],
+  other: MutantName,
+  other_tests: [u32],
+) {
+  require stored.is_well_numbered(project) and stored.has_numbers(project, name, tests)
+  require stored.has_numbers(project, other, other_tests)
+  claim stored.subsumes(project, name, other) == dominators.subsumes(tests, other_tests)
+
+  killed_by_name(stored, project, name, tests)
+}

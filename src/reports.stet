@@ -2,7 +2,7 @@
 import json { Json }
 import ./access { Grant }
 import ./dominators
-import ./matrices { Matrices }
+import ./matrices { Matrices, MutantName }
 import ./selection { Score, Tally, Tolerance }
 
 pub type Question = dominators | subset(Tolerance)
@@ -41,10 +41,27 @@ pub fn Answer.advice(self) -> Advice {
 }
 
 // `kills` is how many tests kill it.
-pub data Dominator is Json { mutant: Text, operator: Text, kills: Int }
+pub data Dominator is Json { mutant: MutantName, operator: Text, kills: Int }
+
+// Rules 1 and 2, in terms of the stored rows.
+spec fn are_dominators(found: [Dominator], stored: Matrices, project: Text) -> Bool {
+  (every it in found {
+    stored.operator_of(project, it.mutant) == it.operator and stored.is_killed(project, it.mutant)
+  })
+    and (every mutant: MutantName {
+      if stored.is_killed(project, mutant) {
+        any it in found { stored.subsumes(project, it.mutant, mutant) }
+      }
+    })
+    and every i, a in found {
+      every j, b in found { i == j or not stored.subsumes(project, a.mutant, b.mutant) }
+    }
+}
 
 // Returns them in the order of their names.
 fn dominators_of(stored: Matrices, grant: Grant) -> List<Dominator> {
+  claim if stored.is_well_numbered(grant.project) { are_dominators(result, stored, grant.project) }
+
   matrix = stored.load(grant)
   dominators.find(matrix.kill_sets, matrix.test_count).map(at => Dominator {
     mutant: matrix.names[at],
