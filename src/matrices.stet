@@ -71,6 +71,31 @@ pub spec fn Matrices.subsumes(self, project: Text, mutant: MutantName, other: Mu
   }
 }
 
+pub spec fn Matrices.mutants_of(self, project: Text) -> [MutantName] {
+  opaque
+
+  claim result.all_distinct(name => name)
+  claim every name: MutantName {
+    result.has(name) == (@operator_of(project, name) is not none)
+  }
+
+  @mutants.entries().filter(entry => entry.0.0 == project).map(entry => entry.0.1)
+}
+
+// Those of the mutants that have one of these operators.
+pub spec fn Matrices.made_by(
+  self,
+  project: Text,
+  mutants: [MutantName],
+  operators: [Text],
+) -> [MutantName] {
+  mutants.filter(name => @operator_of(project, name) is some(it) and operators.has(it))
+}
+
+pub spec fn Matrices.count_killed(self, project: Text, mutants: [MutantName]) -> Int {
+  mutants.count(name => @is_killed(project, name))
+}
+
 pub data Summary is Json { revision: Int, mutants: Int, operators: Int, tests: Int, kills: Int }
 
 pub fn Matrices.summary(self, grant: Grant) -> Summary {
@@ -134,15 +159,63 @@ pub fn Matrices.load(self, grant: Grant) -> Matrix {
 }
 
 pub fn Matrices.tally_operators(self, grant: Grant) -> List<Operator> {
+  spec project = grant.project
+  spec all = @mutants_of(project)
+
+  // It lists each of the project's operators once, with the right counts.
+  claim result.all_distinct(it => it.name)
+  claim every name in all {
+    any it in result { @operator_of(project, name) == it.name }
+  }
+
+  claim every it in result {
+    it.tally.mutants > 0 and @is_tally(project, all, it.name, it.tally)
+  }
+
   var tallies = Map<Text, Tally>()
+  spec var seen = List<MutantName>()
   for row in @mutants.all().under(grant.project) {
+    invariant seen.all_distinct(name => name)
+    invariant every name: MutantName {
+      seen.has(name)
+        == (@mutants.row((project, name)) is not none
+          and not _rest.rows_left().has((project, name)))
+    }
+
+    invariant every operator: Text {
+      @is_tally(project, seen, operator, tallies.get(operator) else Tally {})
+    }
+
+    invariant every _, tally in tallies { tally.mutants > 0 }
+    invariant every name in seen { @operator_of(project, name) is some(it) and tallies.has(it) }
+
     mutant = row.value()
+    spec name = row.key().1
+    proof if @is_well_numbered(project) { killed_by_name(self, project, name, mutant.killed_by) }
     edit tally = tallies.get_or_insert(mutant.operator, Tally {})
     tally.mutants += 1
     if not mutant.killed_by.is_empty() { tally.killed += 1 }
+    spec seen = seen + [name]
+  }
+
+  prove every operator, tally in tallies { @is_tally(project, all, operator, tally) } by {
+    order_is_ignored(self, project, seen, all, operator, tally)
   }
 
   tallies.map((name, tally) => Operator { name, tally })
+}
+
+pub spec fn Matrices.is_tally(
+  self,
+  project: Text,
+  mutants: [MutantName],
+  operator: Text,
+  tally: Tally,
+) -> Bool {
+  tally.mutants == @made_by(project, mutants, [operator]).size
+    and if @is_well_numbered(project) {
+      tally.killed == @count_killed(project, @made_by(project, mutants, [operator]))
+    }
 }
 
 // Adds the rows to the matrix. If it already has all that they say, nothing changes. A failure can

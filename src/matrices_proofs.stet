@@ -269,3 +269,23 @@ proof fn subsumes_by_name(
 
   killed_by_name(stored, project, name, tests)
 }
+
+proof fn order_is_ignored(
+  stored: Matrices,
+  project: Text,
+  mutants: [MutantName],
+  reordered: [MutantName],
+  operator: Text,
+  tally: Tally,
+) {
+  require mutants.all_distinct(name => name) and reordered.all_distinct(name => name)
+  require every name: MutantName { mutants.has(name) == reordered.has(name) }
+  require stored.is_tally(project, mutants, operator, tally)
+  claim stored.is_tally(project, reordered, operator, tally)
+
+  prove is_permutation(mutants, reordered)
+  prove is_permutation(
+    stored.made_by(project, mutants, [operator]),
+    stored.made_by(project, reordered, [operator]),
+  )
+}

@@ -1,9 +1,11 @@
 // Works out the answers that engineers ask for, from a stored matrix.
+part reports_proofs
+
 import json { Json }
 import ./access { Grant }
 import ./dominators
 import ./matrices { Matrices, MutantName }
-import ./selection { Score, Tally, Tolerance }
+import ./selection { Operator, Score, Tally, Tolerance }
 
 pub type Question = dominators | subset(Tolerance)
 pub type Report = dominators(List<Dominator>) | subset(Advice)
@@ -77,13 +79,81 @@ pub data Suggestion { operators: List<Text>, predicted: Scored, full: Scored }
 
 pub type Advice = suggestion(Suggestion) | no_mutants | too_hard
 
+// Whether the score of these operators' mutants is within the tolerance of the score of them all.
+spec fn predicts(names: [Text], stored: Matrices, project: Text, tolerance: Tolerance) -> Bool {
+  all = stored.mutants_of(project)
+  part = stored.made_by(project, all, names)
+  (killed, all_killed) = (stored.count_killed(project, part), stored.count_killed(project, all))
+  distance = (killed * all.size - all_killed * part.size).abs()
+  part.size > 0 and distance * 1_000_000 <= tolerance.units * all.size * part.size
+}
+
+spec fn has_at_most_operators(count: Int, stored: Matrices, project: Text) -> Bool {
+  any names: List<Text> { names.size <= count and covers(names, stored, project) }
+}
+
+spec fn covers(names: [Text], stored: Matrices, project: Text) -> Bool {
+  every mutant in stored.mutants_of(project) {
+    stored.operator_of(project, mutant) is some(operator) and names.has(operator)
+  }
+}
+
+spec fn Scored.counts(self, mutants: [MutantName], stored: Matrices, project: Text) -> Bool {
+  @mutants == mutants.size and @killed == stored.count_killed(project, mutants)
+}
+
+// Rule 3, in terms of the stored rows, and when there may be no suggestion.
+spec fn is_advice(advice: Advice, stored: Matrices, project: Text, tolerance: Tolerance) -> Bool {
+  all = stored.mutants_of(project)
+  match advice {
+    :suggestion(it) => predicts(it.operators, stored, project, tolerance)
+      and none_predicts(it.operators.size - 1, stored, project, tolerance)
+      and it.predicted.counts(stored.made_by(project, all, it.operators), stored, project)
+      and it.full.counts(all, stored, project)
+    :no_mutants => all.is_empty()
+    :too_hard => not has_at_most_operators(26, stored, project)
+      and if has_at_most_operators(200, stored, project) {
+        none_predicts(4, stored, project, tolerance)
+      }
+  }
+}
+
+// Whether no `size` operators predict the score, and no fewer do.
+spec fn none_predicts(size: Int, stored: Matrices, project: Text, tolerance: Tolerance) -> Bool {
+  every names: List<Text> {
+    names.size > size or not predicts(names, stored, project, tolerance)
+  }
+}
+
 fn advise(stored: Matrices, grant: Grant, tolerance: Tolerance) -> Advice {
+  spec project = grant.project
+  claim if stored.is_well_numbered(project) { is_advice(result, stored, project, tolerance) }
+
   operators = stored.tally_operators(grant)
   if operators.is_empty() { return :no_mutants }
 
-  chosen = selection.smallest(operators, tolerance, selection.enough_steps) else return :too_hard
+  chosen = selection.smallest(operators, tolerance, selection.enough_steps) else {
+    proof if stored.is_well_numbered(project) {
+      no_more_tallies_than_operators(operators, 26, stored, project)
+      no_more_tallies_than_operators(operators, 200, stored, project)
+      no_names_predict(operators, 4, stored, project, tolerance)
+    }
+
+    return :too_hard
+  }
+
+  names = chosen.map(operator => operator.name).sorted()
+  proof if stored.is_well_numbered(project) {
+    prove every name: Text {
+      names.has(name) == any it in chosen { it.name == name }
+    }
+
+    subset_matches_names(chosen, names, operators, stored, project, tolerance)
+    no_names_predict(operators, chosen.size - 1, stored, project, tolerance)
+  }
+
   :suggestion(Suggestion {
-    operators: chosen.map(operator => operator.name).sorted(),
+    operators: names,
     predicted: scored(selection.total(chosen)),
     full: scored(selection.total(operators)),
   })
