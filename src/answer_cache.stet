@@ -9,18 +9,39 @@ import runtime
 import semaphore { Semaphore }
 import tasks
 import server/http { Request, SignedIn }
+import server/saved_state
 import ./access { Grant }
 import ./reports { Answer, Question }
 import ./shelves { Shelves, Weight }
-import ./state { database }
+import ./state { database, State }
 
 // This gives an answer to whoever asks, so package.stet lets no other module call it.
-pub locked port Kept = Shelves { find, keep, forget_before }
+pub port Kept {
+  find(project: Text, question: Question) -> Frozen<Answer>?
+    claim if result is some(answer) { answer.project == project and answer.question == question }
+
+  keep(answer: Frozen<Answer>, weight: Weight)
+  forget_before(project: Text, revision: Int)
+}
+
+pub locked type InMemory { shelves: Shelves }
 
 // The shelves get a 32nd of the server's memory, or 32 MiB if that isn't known.
-pub fn new_shelves() -> Shelves {
+pub fn InMemory.new() -> InMemory {
   memory = runtime.read(:memory_limit) else (1 << 30)
-  Shelves.new(Weight(memory / 32))
+  InMemory { shelves: Shelves.new(Weight(memory / 32)) }
+}
+
+pub InMemory is Kept {
+  fn find(edit self, project: Text, question: Question) -> Frozen<Answer>? {
+    @shelves.find(project, question)
+  }
+
+  fn keep(edit self, answer: Frozen<Answer>, weight: Weight) { @shelves.keep(answer, weight) }
+
+  fn forget_before(edit self, project: Text, revision: Int) {
+    @shelves.forget_before(project, revision)
+  }
 }
 
 const max_tries = 3
@@ -32,6 +53,7 @@ pub fn ask(
   id: Str,
   question: Question,
 ) -> Frozen<Answer> {
+  claim if succeeds { result.project == id and result.question == question }
   claim if succeeds { last current_revision(caller, id) returned result.revision }
 
   for _ in 0..max_tries {
@@ -51,11 +73,21 @@ pub fn ask(
 
 // Fails if the caller has lost the right to read the project.
 fn current_revision(caller: SignedIn<Text>, id: Str) -> Int {
+  claim if succeeds { access.grant(caller: caller, id: id) returned _ }
+  claim if succeeds {
+    last saved_state.Database<State>.state(_) returned state
+      and state.matrices.revision_of(id) == result
+  }
+
   state = database.state()
   state.matrices.revision(access.grant(state, database.members(), caller, id))
 }
 
 fn find(caller: SignedIn<Text>, id: Str, question: Question) -> Frozen<Answer>? {
+  claim if succeeds and result is some(answer) {
+    answer.project == id and answer.question == question
+  }
+
   revision = current_revision(caller, id)
   answer = try Kept.find(id, question)
   if answer.revision == revision { answer } else { none }
@@ -83,6 +115,8 @@ fn compute(
   id: Str,
   question: Question,
 ) -> Frozen<Answer> {
+  claim if succeeds { result.project == id and result.question == question }
+
   grant = access.grant(database.state(), database.members(), caller, id)
   now = Clock.now()
   (answer, size) = database.read(request, state => {
@@ -102,6 +136,8 @@ fn compute(
 // Frees the room of the project's answers that can no longer be served. Call it after a change to
 // the project.
 pub fn forget_outdated(id: Str) {
+  claim before Kept.forget_before(project, _) { project == id }
+
   state = database.state()
   if state.projects.has(id) {
     Kept.forget_before(id, state.matrices.revision_of(id))

@@ -23,6 +23,12 @@ pub fn add_routes(edit router: http.Router<Text>) {
 data DominatorsReply is Json { revision: Int, computed_at: Moment, dominators: List<Dominator> }
 
 fn show_dominators(caller: SignedIn<Text>, request: Request, id: Str) -> DominatorsReply {
+  claim if succeeds {
+    last answer_cache.ask(caller, _, id, :dominators) returned found
+      and result.revision == found.revision
+      and result.dominators == found.dominators()
+  }
+
   found = answer_cache.ask(caller, request, id, :dominators)
   DominatorsReply {
     revision: found.revision,
@@ -52,6 +58,15 @@ data SubsetReply is Json {
 }
 
 fn show_subset(caller: SignedIn<Text>, request: Request, id: Str, wanted: Wanted) -> SubsetReply {
+  claim if succeeds {
+    last answer_cache.ask(caller, _, id, :subset(wanted.tolerance)) returned found
+      and result.revision == found.revision
+      and found.advice() is :suggestion(it)
+      and result.operators == it.operators
+      and result.predicted == it.predicted
+      and result.full == it.full
+  }
+
   found = answer_cache.ask(caller, request, id, :subset(wanted.tolerance))
   match found.advice() {
     :suggestion(suggestion) => SubsetReply {

@@ -8,7 +8,7 @@ import ./matrices { Matrices, MutantName }
 import ./selection { Operator, Score, Tally, Tolerance }
 
 pub type Question = dominators | subset(Tolerance)
-pub type Report = dominators(List<Dominator>) | subset(Advice)
+type Report = dominators(List<Dominator>) | subset(Advice)
 
 // A report, stamped with the revision of the matrix that it was computed from.
 pub type Answer {
@@ -16,10 +16,25 @@ pub type Answer {
   pub readonly question: Question,
   pub readonly revision: Size,
   pub readonly computed_at: Moment,
-  pub readonly report: Report,
+  report: Report,
+  pub readonly source: ProofOnly<Matrices>,
 }
+  // However long it's been cached, it's the right answer for the rows that had its revision.
+  claim @revision == @source.revision_of(@project)
+  claim match (@question, @report) {
+    (:dominators, :dominators(found)) => if @source.is_well_numbered(@project) {
+      are_dominators(found, @source, @project)
+    }
+    (:subset(tolerance), :subset(advice)) => if @source.is_well_numbered(@project) {
+      is_advice(advice, @source, @project, tolerance)
+    }
+    else => false
+  }
 
 pub fn answer(stored: Matrices, grant: Grant, question: Question, now: Moment) -> Answer {
+  claim result.project == grant.project and result.question == question
+  claim identical(result.source, stored)
+
   Answer {
     project: grant.project,
     question,
@@ -29,15 +44,26 @@ pub fn answer(stored: Matrices, grant: Grant, question: Question, now: Moment) -
       :dominators => :dominators(dominators_of(stored, grant))
       :subset(tolerance) => :subset(advise(stored, grant, tolerance))
     },
+    source: proof_only(stored),
   }
 }
 
 pub fn Answer.dominators(self) -> [Dominator] {
+  proved require @question is :dominators
+  claim never panics
+  claim if @source.is_well_numbered(@project) { are_dominators(result, @source, @project) }
+
   :dominators(found) = @report else panic("it answers another question")
   found
 }
 
 pub fn Answer.advice(self) -> Advice {
+  proved require @question is :subset(_)
+  claim never panics
+  claim if @question is :subset(tolerance) and @source.is_well_numbered(@project) {
+    is_advice(result, @source, @project, tolerance)
+  }
+
   :subset(advice) = @report else panic("it answers another question")
   advice
 }

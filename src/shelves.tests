@@ -30,7 +30,7 @@ test "an answer that's larger than all the room drops nothing" {
   var shelves = Shelves.new(100)
   shelves.keep(answer_at("a", 1, :subset(0)), 10)
   shelves.keep(answer_at(each("a", "b"), 1, :dominators), 101)
-  expect shelves.revision_for("a", :subset(0)) == 1 and shelves.by_project.free_weight == 90
+  expect shelves.revision_for("a", :subset(0)) == 1 and shelves.used == 10
 }
 
 test "a project that outgrows all the room keeps its latest answer" {
@@ -65,9 +65,27 @@ test "while there's room, the shelves hold just each project's newest answers" (
       }
     }
 
-    expect shelves.by_project.free_weight == 4 - model.size
+    expect shelves.used == model.size
     for (project, revision, is_subset) in model {
       expect shelves.revision_for(project.name, question_if(is_subset)) == revision
     }
+  }
+}
+
+type Load = Weight where it <= 12
+
+// `make_room` panics if a shelf is missing from `last_asked`.
+test "however tight the room, each shelf can be dropped" (steps: List<(Step, Load)>) {
+  var shelves = Shelves.new(10)
+  for (step, weight) in steps {
+    match step {
+      :keep(project, revision, is_subset) => {
+        shelves.keep(answer_at(project.name, revision, question_if(is_subset)), weight)
+      }
+      :forget_before(project, revision) => shelves.forget_before(project.name, revision)
+    }
+
+    expect shelves.last_asked.entries.map(it => it.key).sorted()
+      == shelves.by_project.keys().sorted()
   }
 }

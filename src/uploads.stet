@@ -18,6 +18,10 @@ type KillRows = List<KillRow> where it.size <= 10_000, "can have at most 10,000 
 data Upload is Json { rows: KillRows }
 
 fn add_rows(caller: SignedIn<Text>, request: Request, id: Str, sent: Upload) -> Response {
+  claim if succeeds { answer_cache.forget_outdated(id) called }
+  claim before answer_cache.Kept.forget_before(project, _) { project == id }
+  claim answer_cache.Kept.keep never called
+
   response = database.write(request, caller, (state, tx) => {
     grant = access.grant(state, tx.members, caller, id)
     state.matrices.add(grant, sent.rows)
