@@ -8,3 +8,4 @@ limits src/main.stet
   may edit ($DATA or data) including $MORE_DATA
   // The shelves give an answer to whoever asks, so this module checks the caller first.
   only src/answer_cache may use src/answer_cache.Kept
+  nobody may use saved_state.Tx.skip_proof

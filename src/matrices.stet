@@ -402,6 +402,8 @@ pub fn Matrices.discard(edit self, project: Str, now: Moment) {
   @discarded.put(project, now)
 }
 
+pub fn Matrices.is_discarded(self, project: Str) -> Bool { @discarded.has(project) }
+
 pub fn Matrices.sweep_times(self) -> store.Times<Text> { @discarded.times(it => it.due) }
 
 const rows_per_sweep = 2_000
@@ -409,12 +411,14 @@ const rows_per_sweep = 2_000
 // Removes some of a discarded matrix's rows. The tests go last, since a question that was asked
 // before the project was deleted may yet load the mutants that are left.
 pub fn Matrices.sweep(edit self, project: Str) {
-  is_done = @mutants.remove_range(:under(project), rows_per_sweep).is_empty()
-    and @tests.remove_range(:under(project), rows_per_sweep).is_empty()
-  if is_done {
-    @discarded.remove(project)
+  if not @discarded.update(project, time => time += 1ms) { panic("it isn't discarded") }
+
+  if @mutants.count_under(project) > 0 {
+    _ = @mutants.remove_range(:under(project), rows_per_sweep)
+  } else if @tests.count_under(project) > 0 {
+    _ = @tests.remove_range(:under(project), rows_per_sweep)
   } else {
-    _ = @discarded.update(project, time => time += 1ms)
+    @discarded.remove(project)
   }
 }
 
@@ -451,6 +455,24 @@ pub fn Matrices.guard_rules(self, before: Matrices, edit tx: Tx, exists: fn(Str)
     @all_revised(before, project => @is_within_quota(project)),
     message: "A project may have 200,000 mutants, 200 operators, 100,000 tests and 10,000,000 kills.",
   )
+}
+
+// What every change is proved to do to a matrix that isn't discarded. It loses no mutant or kill,
+// and it has the same rows unless its revision has gone up.
+pub spec fn Matrices.follows(self, before: Matrices) -> Bool {
+  every project: Text {
+    if not @is_discarded(project) and not before.is_discarded(project) {
+      @revision_of(project) >= before.revision_of(project) and every mutant: MutantName {
+        is_same_revision = @revision_of(project) == before.revision_of(project)
+        was = before.operator_of(project, mutant)
+        (@operator_of(project, mutant) == was or was is none and not is_same_revision)
+          and every test: TestName {
+            @kills(project, test, mutant) == before.kills(project, test, mutant)
+              or @kills(project, test, mutant) and not is_same_revision
+          }
+      }
+    }
+  }
 }
 
 // Whether the project's answers from `before` can no longer be served.

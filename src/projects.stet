@@ -28,7 +28,7 @@ data ProjectReply is Json { id: Text, name: Text }
 fn create(caller: SignedIn<Text>, request: Request, new: NewProject) -> Response {
   database.write(request, caller, (state, tx) => {
     id = tx.new_id()
-    state.projects.insert(id, Project { owner: tx.user_id, name: new.name })
+    state.add_project(id, Project { owner: tx.user_id, name: new.name })
     Created(ProjectReply { id, name: new.name }).respond()
   })
 }

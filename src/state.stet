@@ -26,6 +26,24 @@ pub State is store.Tables
 
 pub const database = saved_state.Database<State>.new()
 
+// What the proofs of the answers rely on. Every change is proved to keep it true.
+spec fn State.is_valid(self) -> Bool {
+  every id: Text {
+    if @matrices.is_discarded(id) {
+      @projects.row(id) is none
+    } else {
+      @matrices.is_well_numbered(id)
+    }
+  }
+}
+
+pub proof fn new_state_is_valid() { claim State {}.is_valid() }
+
+pub fn State.add_project(edit self, id: Str, take project: Project) {
+  if @matrices.is_discarded(id) { panic("an id is never used again") }
+  @projects.insert(id, project)
+}
+
 pub fn State.remove_project(edit self, edit tx: Tx, id: Str) {
   State { projects: _, matrices: _ } = self  // A new table won't compile until it's listed here.
   @projects.remove(id)
@@ -64,5 +82,10 @@ pub State is saved_state.Stored {
     tx.guard_rule("only its owner and its keys add to a project", by_insider)
 
     after.matrices.guard_rules(before.matrices, edit tx, id => projects.has(id))
+
+    if not tx.skips_proof {
+      proved require if before.is_valid() { after.is_valid() }
+      proved require if before.is_valid() { after.matrices.follows(before.matrices) }
+    }
   }
 }
