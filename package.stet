@@ -8,4 +8,6 @@ limits src/main.stet
   may edit ($DATA or data) including $MORE_DATA
   // The shelves give an answer to whoever asks, so this module checks the caller first.
   only src/answer_cache may use src/answer_cache.Kept
+  // This needs no Grant, so it's only for the cache and its claims.
+  only src/answer_cache, src/reports may use src/matrices.Matrices.revision_of
   nobody may use saved_state.Tx.skip_proof

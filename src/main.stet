@@ -12,6 +12,7 @@ import server/saved_state
 import ./accounts
 import ./answer_cache
 import ./answers
+import ./privacy
 import ./project_keys
 import ./projects
 import ./state { database }

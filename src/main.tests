@@ -57,6 +57,22 @@ test "nobody else can tell that Ann has another project" with scenarios {
   })
 }
 
+test "nobody else can tell what Ann uploads, or what she asks" with scenarios {
+  two_worlds.run(with_server, worlds => {
+    (ann, bo) = (set_up_customer("ann").people[0], set_up_customer("bo"))
+    project = add_project(ann)
+    _ = worlds.secretly(owner: ann, outsiders: bo.people + [anonymous()], () => {
+      // Bo has a mutant and a test with these names too.
+      upload(ann, project, [row("bo 1", "secret op", "secret bo"), row("secret", "AOR", "")])
+      _ = ann.get("{project}/subset?tolerance=0")
+      ann.get("{project}/dominators")
+    })
+
+    own = bo.people[0].get("/projects").text_at("projects.0.id")
+    worlds.also_get(["{project}/subset?tolerance=0", "/projects/{own}/subset?tolerance=0"])
+  })
+}
+
 test "an old session needs the password to delete the account" with scenarios {
   with_server(() => {
     ann = sign_up("ann")

@@ -272,6 +272,7 @@ fn Matrices.merge_all(edit self, project: Text, by_name: Map<MutantName, Mutant>
   claim identical(@tests, before.tests) and identical(@discarded, before.discarded)
   claim @headers.differs_only_at(before.headers, project)
   claim fails == any name, sent in by_name { clashes(before.mutants.row((project, name)), sent) }
+  claim @has_same_mutant_counts_except(before, project)
   claim if succeeds { @has_merged(before, project, by_name) }
   claim if succeeds {
     @revision_of(project) > before.revision_of(project) or identical(self, before)
@@ -280,6 +281,7 @@ fn Matrices.merge_all(edit self, project: Text, by_name: Map<MutantName, Mutant>
   var header = @header(project), is_changed = false
   for name, sent in by_name {
     invariant identical(self, Matrices { ..before, mutants: @mutants })
+    invariant @has_same_mutant_counts_except(before, project)
     invariant is_changed or identical(self, before)
     invariant header.revision == before.revision_of(project)
     invariant every key: (Text, MutantName) {

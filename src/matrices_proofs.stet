@@ -101,8 +101,15 @@ spec fn Matrices.has_same_rows(self, before: Matrices) -> Bool {
     and every key: (Text, TestName) { @tests.row(key) == before.tests.row(key) }
 }
 
+spec fn Matrices.has_same_mutant_counts_except(self, before: Matrices, project: Text) -> Bool {
+  every other: Text {
+    other == project or @mutants.count_in(:under(other)) == before.mutants.count_in(:under(other))
+  }
+}
+
 spec fn Matrices.is_same_except(self, before: Matrices, project: Text) -> Bool {
   identical(@discarded, before.discarded)
+    and @has_same_mutant_counts_except(before, project)
     and (every other: Text {
       other == project or @test_count(other) == before.test_count(other)
     })
