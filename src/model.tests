@@ -33,7 +33,12 @@ fn Model.check_dominators(self, client: TestClient, project: Str) {
     expect named.operator == @mutants[named.mutant].operator
     expect named.kills == killers.size and named.kills > 0
     expect reported.count(other => killers.has_all(@mutants[other.mutant].killers)) == 1
+    expect @mutants.all((name, mutant) => mutant.killers != killers or name >= named.mutant)
   }
+
+  expect reported.map(named => named.mutant).is_sorted()
+  lines = reported.map(named => "{named.mutant},{named.operator}\r\n").join("")
+  expect client.get("{project}/dominators.csv").body == "\u{feff}mutant,operator\r\n{lines}"
 
   for _, mutant in @mutants {
     if mutant.killers.is_empty() { continue }
