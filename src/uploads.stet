@@ -4,7 +4,7 @@ import server/http { Request, Response, SignedIn }
 import server/verbs { Verbs }
 import ./access
 import ./answer_cache
-import ./matrices { KillRow }
+import ./matrices { KillRow, Matrices }
 import ./state { database }
 
 pub fn add_routes(edit router: http.Router<Text>) {
@@ -18,6 +18,9 @@ type KillRows = List<KillRow> where it.size <= 10_000, "can have at most 10,000 
 data Upload is Json { rows: KillRows }
 
 fn add_rows(caller: SignedIn<Text>, request: Request, id: Str, sent: Upload) -> Response {
+  claim before Matrices.add(_, grant, rows) { grant.project == id and rows == sent.rows }
+
+  // It forgets this project's outdated answers, and touches no other's.
   claim if succeeds { answer_cache.forget_outdated(id) called }
   claim before answer_cache.Kept.forget_before(project, _) { project == id }
   claim answer_cache.Kept.keep never called
