@@ -280,10 +280,8 @@ fn Matrices.merge_all(edit self, project: Text, by_name: Map<MutantName, Mutant>
 
   var header = @header(project), is_changed = false
   for name, sent in by_name {
-    invariant identical(self, Matrices { ..before, mutants: @mutants })
     invariant @has_same_mutant_counts_except(before, project)
     invariant is_changed or identical(self, before)
-    invariant header.revision == before.revision_of(project)
     invariant every key: (Text, MutantName) {
       if key.0 == project and by_name.get(key.1) is some(done) and not _rest.has(key.1) {
         not clashes(before.mutants.row(key), done)
@@ -364,7 +362,6 @@ fn Matrices.number_tests(edit self, project: Text, rows: [KillRow]) -> Map<TestN
   named = tests_in(rows)
   var numbers = Map<TestName, u32>(), test_count = @tests.count_under(project)
   for test in named {
-    invariant identical(self, Matrices { ..old self, tests: @tests })
     invariant @has_numbered(old self, project, numbers) and test_count == @test_count(project)
     invariant every each: TestName {
       numbers.has(each) == (named.has(each) and not _rest.has(each))
@@ -384,11 +381,7 @@ fn tests_in(rows: [KillRow]) -> Set<TestName> {
   claim every test: TestName { result.has(test) == says_test(rows, test) }
 
   var tests = Set<TestName>()
-  for done, row in rows {
-    invariant every test: TestName { tests.has(test) == says_test(rows[..done], test) }
-
-    tests.extend(row.killed_by)
-  }
+  for row in rows { tests.extend(row.killed_by) }
 
   tests
 }

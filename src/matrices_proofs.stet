@@ -238,9 +238,7 @@ proof fn numbers_stand_for_names(stored: Matrices, project: Text, matrix: Matrix
 
   spec (names, sets) = (matrix.names, matrix.kill_sets)
 
-  claim every a, name in names { stored.is_killed(project, name) == (sets[a].tests.size > 0) } by {
-    killed_by_name(stored, project, name, sets[a].tests)
-  }
+  claim every a, name in names { stored.is_killed(project, name) == (sets[a].tests.size > 0) }
 
   claim every a, name in names {
     every b, other in names {
@@ -258,8 +256,6 @@ spec fn Matrices.has_numbers(self, project: Text, name: MutantName, tests: [u32]
 proof fn killed_by_name(stored: Matrices, project: Text, name: MutantName, tests: [u32]) {
   require stored.is_well_numbered(project) and stored.has_numbers(project, name, tests)
   claim stored.is_killed(project, name) == (tests.size > 0)
-
-  if tests.size > 0 { prove tests.has(tests[0]) }
 }
 
 proof fn subsumes_by_name(
@@ -273,8 +269,6 @@ proof fn subsumes_by_name(
   require stored.is_well_numbered(project) and stored.has_numbers(project, name, tests)
   require stored.has_numbers(project, other, other_tests)
   claim stored.subsumes(project, name, other) == dominators.subsumes(tests, other_tests)
-
-  killed_by_name(stored, project, name, tests)
 }
 
 proof fn order_is_ignored(

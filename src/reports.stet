@@ -159,6 +159,7 @@ fn advise(stored: Matrices, grant: Grant, tolerance: Tolerance) -> Advice {
   if operators.is_empty() { return :no_mutants }
 
   chosen = selection.smallest(operators, tolerance, selection.enough_steps) else {
+    // The search's limits count tallies, and there's one for each operator.
     proof if stored.is_well_numbered(project) {
       no_more_tallies_than_operators(operators, 26, stored, project)
       no_more_tallies_than_operators(operators, 200, stored, project)
@@ -169,11 +170,9 @@ fn advise(stored: Matrices, grant: Grant, tolerance: Tolerance) -> Advice {
   }
 
   names = chosen.map(operator => operator.name).sorted()
-  proof if stored.is_well_numbered(project) {
-    prove every name: Text {
-      names.has(name) == any it in chosen { it.name == name }
-    }
 
+  // The chosen tallies count just these names' mutants, and any fewer names are a smaller subset.
+  proof if stored.is_well_numbered(project) {
     subset_matches_names(chosen, names, operators, stored, project, tolerance)
     no_names_predict(operators, chosen.size - 1, stored, project, tolerance)
   }

@@ -47,7 +47,6 @@ proof fn tallies_add_up(operators: [Operator], stored: Matrices, project: Text) 
     earlier = operators[..operators.size - 1]
     tallies_add_up(earlier, stored, project)
     one_more_name(earlier.map(it => it.name), last.name, all, stored, project)
-    prove operators.map(it => it.name) == earlier.map(it => it.name) + [last.name]
   }
 }
 
@@ -142,12 +141,6 @@ proof fn no_more_tallies_than_operators(
   prove every names: List<Text> {
     if covers(names, stored, project) { operators.size <= names.size }
   } by {
-    prove every it in operators { names.has(it.name) } by {
-      mutant = stored.made_by(project, stored.mutants_of(project), [it.name])[0]
-      prove stored.mutants_of(project).has(mutant)
-        and stored.operator_of(project, mutant) == it.name
-    }
-
     pigeonhole(operators, it => it.name, names)
   }
 }

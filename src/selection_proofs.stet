@@ -177,8 +177,6 @@ proof fn steps_double(count: Int, size: Int) {
   claim steps_through(count, size) <= 4 * (1 << count) - count - 3
   decreases (count, size + 1)
 
-  prove count + 3 <= 4 * (1 << count) by { cases count }
-
   if size >= 0 {
     if count > 0 {
       one_more_operator(count, size)
