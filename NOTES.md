@@ -12,6 +12,9 @@
    may upload to it and read its answers.
 4. **What if the smallest subset can't be found in time?** The problem is NP-hard. The service then
    refuses, and never suggests a subset that it hasn't shown to be the smallest.
+5. **Do other projects' answers stay cached whatever their size?** Only while all the answers that
+   can still be served fit in the cache. Nothing limits one member's share of it, so a member with
+   large projects, or who asks for very many tolerances, can push out the others' answers.
 
 ## Rules that must always hold
 1. Every mutant that some test kills is subsumed by a reported dominator.

@@ -55,24 +55,51 @@ full project with short names takes about 200 MB, and its dominators took 1 to 1
 
 ## What's proved, and what's tested
 
-**Proved,** of the two searches, for every input:
-- Every killed mutant is subsumed by a reported dominator. Each dominator is killed and none
-  subsumes another, so no two have the same kill set.
-- If a subset is suggested, its score is within the tolerance, and no smaller subset's is. That the
-  search finds one in time is only tested, and so is how it breaks ties.
+The proofs are about calls that return, and take the store and the other libraries at their word.
+That no request panics, as by an overflow or a lack of memory, is only tested, up to a full project.
 
-Storing rows, loading them for those searches and writing the replies are only tested, against a
-plain model and at full size.
+**The answers** are proved right for the stored rows, by the names of their mutants and tests:
+- Every killed mutant is subsumed by a reported dominator. Each dominator is a killed mutant of that
+  project, with its own operator, and none subsumes another, so no two have the same kill set.
+- A suggested subset's score is within the tolerance, no smaller subset's is, and the counts of
+  mutants and kills that come with it are right.
+- The subset search ends. It never gives up on a project with 26 operators or fewer, or on one within
+  the quota when four operators would do. That it answers others in time is only tested.
+- The JSON replies hold those answers unchanged.
 
-**Also proved:**
-- A JSON answer or a sheet is sent only if the last look at the project's revision gave the one that
-  the answer is stamped with. That it's stamped with the right one is only tested.
-- Adding rows changes no other project's revision. That its answers then stay cached is only tested.
+Only tested: the dominators' order and `kills`, which of several equal answers is given, the rounded
+`score`, and writing the JSON text and the sheet.
+
+**Storing rows** is proved:
+- An accepted upload leaves its project with exactly the mutants and kills that it had or was sent,
+  and changes no other project. Adding rows fails only if a mutant would get a second operator.
+- No route or job loses a mutant or a kill before its project is deleted, or changes a matrix
+  without raising its revision.
+- Every change keeps each project's tests numbered in the way that the other proofs rely on. That
+  starts from an empty store, and isn't checked of data that's already on the disk.
+
+Only tested: reading the request's JSON, the sizes in the reply, that a repeated upload keeps the
+revision, and that an upload is stored whole or not at all through crashes and disk faults.
+
+**The cache** is proved:
+- Every answer, cached or not, is stamped with the revision of the rows that it was computed from.
+  One is served only for its own project and question, and only if the last look at the store gave
+  that revision. That the rows were read from the store is only tested.
+- An upload forgets no other project's answers. A project keeps answers for one revision only, and a
+  new one costs other projects nothing if it fits once that project's older ones are gone.
+
+Only tested: that an upload or a deletion frees its project's room, that a kept answer is used, which
+project loses its answers when there's no room, and that callers who ask at once share a computation.
+So is computing again when a row arrives meanwhile, on simulated time.
+
+**Privacy** is proved in part:
 - The access check admits just a project's owner and its own keys, given who sign-in says is calling.
-  That each route makes the right check is only tested.
+  An answer is served only after that check has passed.
+- Someone else's project and its uploads make no difference to what an outsider gets from the access
+  checks, including their refusals, or to the sizes of their own matrices.
 
-**Checked on every change,** which is refused otherwise: a changed matrix has a higher revision, no
-kill is lost before its project is deleted, only the owner and its keys add rows, and the quotas hold.
+That the other routes make the right check, and that no other reply gives a project away, are only
+tested. Timing isn't covered, and nor is a `computed_at` that changes because the cache was full.
 
-**Only tested:** that an upload is stored whole or not at all through crashes and disk faults,
-uploads and questions that race, the sheet's format, and deleting.
+**Checked on every change,** which is refused otherwise: only a project's owner creates or deletes
+it, only the owner and its keys add rows, and the quotas hold.
