@@ -64,3 +64,13 @@ test "a project's keys end when its owner leaves" {
     expect becomes_true(10s, () => build.get(project).status() == 401)
   })
 }
+
+test "a stranger can't tell that a project has all the keys that it may have" {
+  scenarios.run(main.main, () => {
+    (ann, bo) = (sign_up("ann"), sign_up("bo"))
+    project = add_project(ann)
+    for _ in 0..100 { _ = add_key(ann, project) }
+    expect ann.post("{project}/keys", `{"label":"ci"}`).text_at("error") == "too_many_keys"
+    expect bo.post("{project}/keys", `{"label":"mine"}`).status() == 404
+  })
+}
