@@ -73,21 +73,6 @@ test "nobody else can tell what Ann uploads, or what she asks" with scenarios {
   })
 }
 
-// A refusal for a limit or a clash has to come after the access check, or it gives the project
-// away.
-test "nobody else can tell that Ann's project is at its limits" with scenarios {
-  set_time_limit(5m)
-  two_worlds.run(with_server, worlds => {
-    (ann, bo) = (sign_up("ann"), set_up_customer("bo"))
-    project = add_project(ann)
-    _ = worlds.secretly(owner: ann, outsiders: bo.people + [anonymous()], () => {
-      upload(ann, project, List.filled_by(200, i => row("bo {i}", "op{i}", "")))
-      for _ in 0..100 { _ = add_key(ann, project) }
-      ann.get(project)
-    })
-  })
-}
-
 test "an old session needs the password to delete the account" with scenarios {
   with_server(() => {
     ann = sign_up("ann")

@@ -28,6 +28,7 @@ fn create(caller: SignedIn<Text>, request: Request, id: Str) -> Response {
     rights is :team(team) and was_found_to_own(caller, team)
   }
 
+  access.require_owner(database.state(), caller, id)
   api_keys.create(
     request,
     caller,
@@ -37,7 +38,7 @@ fn create(caller: SignedIn<Text>, request: Request, id: Str) -> Response {
     password_grace: 600s,
     rights: :team(id),
     respond: (state, _, key) => {
-      access.require_owner(state, caller, id)
+      access.require_owner(state, caller, id)  // The project may have been deleted meanwhile.
       http.json_of(201, key)
     },
   )

@@ -1,4 +1,4 @@
-import server/scenarios { becomes_true, kill, start, stored_rows }
+import server/scenarios { anonymous, becomes_true, kill, start, stored_rows }
 import ./client { add_key, add_project, row, send_rows, sign_up, upload }
 import ./main
 
@@ -38,5 +38,50 @@ test "a member's matrices go when they leave" {
     expect matrix_row_count() == 3
     expect ann.delete("/me").status() == 204
     expect becomes_true(10s, () => matrix_row_count() == 0)
+  })
+}
+
+// Each request that names a project: its method, the rest of its path and its body. Some of them
+// would be refused even if the owner sent them.
+fn requests_about_a_project(key_path: Str) -> List<(Text, Text, Text)> {
+  [
+    ("GET", "", ""),
+    ("GET", "/dominators", ""),
+    ("GET", "/dominators.csv", ""),
+    ("GET", "/subset?tolerance=0", ""),
+    ("GET", "/subset?tolerance=2", ""),
+    ("POST", "/kills", `{"rows":[]}`),
+    ("POST", "/kills", `{"rows":[{"mutant":"m0","operator":"op1","killed_by":[]}]}`),
+    ("POST", "/kills", `{"rows":[{"mutant":"new","operator":"new","killed_by":[]}]}`),
+    ("GET", "/keys", ""),
+    ("POST", "/keys", `{"label":"ci"}`),
+    ("POST", "/keys", `{"label":"ci","password":"not the password"}`),
+    ("POST", "/keys", "\{}"),
+    ("DELETE", key_path, ""),
+    ("DELETE", "/keys/unknown", ""),
+    ("DELETE", "", ""),
+  ]
+}
+
+// A refusal for a limit or a clash would give the project away if it came before the access check.
+// two_worlds can't finish with this many keys, since it tries every pair of ids.
+test "to an outsider, a project that's empty or at its limits is like one that doesn't exist" {
+  scenarios.run(main.main, () => {
+    (ann, bo) = (sign_up("ann"), sign_up("bo"))
+    (bos_build, _) = add_key(bo, add_project(bo))
+    project = add_project(ann)
+    (_, key) = add_key(ann, project)
+    if each(false, true) {
+      upload(ann, project, List.filled_by(200, i => row("m{i}", "op{i}", "")))
+      for _ in 1..100 { _ = add_key(ann, project) }
+    }
+
+    for outsider in [bo, bos_build, anonymous()] {
+      for (method, rest, body) in requests_about_a_project(key.trim_prefix(project)) {
+        real = outsider.call(method, "{project}{rest}", body)
+        made_up = outsider.call(method, "/projects/unknown{rest}", body)
+        expect (real.status(), real.body) == (made_up.status(), made_up.body)
+      }
+    }
   })
 }
