@@ -67,6 +67,18 @@ fn check_upload_during_question(api: web.Client) {
 
 fn has_late_row(found: Dominators) -> Bool { found.dominators.any(it => it.mutant == "late") }
 
+// Nearly every test kills nearly every mutant, so two kill sets agree on most tests. They all have
+// the same size and no two are equal, so each is a dominator.
+fn check_dense_project(api: web.Client) {
+  var rng = random.new(1), tests = List.filled_by(131, test => "{test}"), seen = Set<List<Text>>()
+  id = add_project(api, 78_000, i => {
+    while not seen.add(tests[128..].sorted()) { rng.shuffle(edit tests) }
+    Row { mutant: "m{i}", operator: "AOR", killed_by: tests[..128] }
+  })
+
+  confirm(dominators(api, id).dominators.size == 78_000, "a dense project is answered in time")
+}
+
 // The full score is a half. In each of 61 operators, the killed mutants less the survivors leave a
 // remainder of 1 when divided by 61. So only all of them balance, which the search can't see.
 fn check_hard_subset(api: web.Client) {
@@ -96,6 +108,7 @@ fn main() {
   server = start()
   check_full_project(api, id)
   check_upload_during_question(api)
+  check_dense_project(api)
   check_hard_subset(api)
 
   // On Windows, :term is a kill.
