@@ -42,11 +42,18 @@ pub fn sign_up(name: Str) -> web.Client {
   api
 }
 
+pub type PartSize = Size where 1 <= it <= 10_000
+
 // Creates a project with `count` rows, and returns its id.
-pub fn add_project(api: web.Client, count: Size, row_at: fn(Int) -> Row) -> Text {
+pub fn add_project(
+  api: web.Client,
+  count: Size,
+  per_upload: PartSize = 10_000,
+  row_at: fn(Int) -> Row,
+) -> Text {
   id = api.post_json<Created>("/projects", `{"name":"large"}`).id
-  for first in 0..count by 10_000 {
-    upload(api, id, List.filled_by(min(count - first, 10_000), at => row_at(first + at)))
+  for first in 0..count by per_upload {
+    upload(api, id, List.filled_by(min(count - first, per_upload), at => row_at(first + at)))
   }
 
   id
