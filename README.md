@@ -51,7 +51,10 @@ Ten minutes after logging in, making a key or deleting the account also needs `p
 
 An upload may have 10,000 rows and 8 MiB, so send a larger run in parts. A project may have 200,000
 mutants, 200 operators, 100,000 tests and 10,000,000 kills, and a member may have 100 projects. A
-full project with short names takes about 200 MB, and its dominators took 1 to 13 seconds.
+full project with short names takes about 200 MB, and its dominators took up to 20 seconds. To time
+them for many shapes of matrix, which takes about five minutes, run this after `stet build`:
+
+    PROGRAM=$PWD/tmp/main DATA=$(mktemp -d) URL=http://127.0.0.1:8080 stet run slow/shapes.stet
 
 ## What's proved, and what's tested
 
@@ -67,8 +70,8 @@ That no request panics, as by an overflow or a lack of memory, is only tested, u
   the quota when four operators would do. That it answers others in time is only tested.
 - The JSON replies hold those answers unchanged.
 
-Only tested: the dominators' order and `kills`, which of several equal answers is given, the rounded
-`score`, and writing the JSON text and the sheet.
+Only tested: that the dominators are found in time, their order and `kills`, which of several equal
+answers is given, the rounded `score`, and writing the JSON text and the sheet.
 
 **Storing rows** is proved:
 - An accepted upload leaves its project with exactly the mutants and kills that it had or was sent,

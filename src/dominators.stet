@@ -1,6 +1,7 @@
 // Finds the dominator mutants of a kill matrix. Those are the killed mutants whose kill sets are
 // minimal, with one for each such set.
 import bitset { BitSet }
+import ./columns { Columns }
 
 // The tests that kill one mutant, by their numbers. They're in ascending order, with no repeats.
 pub type KillSet { pub readonly tests: List<u32> = [] }
@@ -41,18 +42,24 @@ pub fn find(mutants: [KillSet], test_count: Size) -> List<Size> {
   var order: List<Size> = List.filled_by(mutants.size, at => at)
   order.sort_by(at => mutants[at].tests.size)
 
-  var index = Index.new(test_count), found = List<Size>()
+  // A dominator that a rare test kills goes in the index, where few mutants will be compared with
+  // it. Any other would be compared with too many, so its columns mark all that it subsumes at
+  // once.
+  common = Columns.of(mutants, kills_by_test)
+  var index = Index.new(test_count), marked = BitSet.new(), found = List<Size>()
   for done, at in order {
     invariant every a in found { a < mutants.size and mutants[a].tests.size > 0 }
 
-    // The index stands for the dominators found so far, which subsume every mutant that's done.
+    // The two stand for the dominators found so far, which subsume every mutant that's done.
     invariant every m in 0..mutants.size {
-      index.covers(mutants[m].tests)
+      (marked.has(m) or index.covers(mutants[m].tests))
         == any a in found { subsumes(mutants[a].tests, mutants[m].tests) }
     }
 
     invariant every i in 0..done {
-      mutants[order[i]].tests.size == 0 or index.covers(mutants[order[i]].tests)
+      mutants[order[i]].tests.size == 0
+        or marked.has(order[i])
+        or index.covers(mutants[order[i]].tests)
     }
 
     invariant every a in found {
@@ -60,14 +67,14 @@ pub fn find(mutants: [KillSet], test_count: Size) -> List<Size> {
     }
 
     tests = mutants[at].tests
-    if tests.is_empty() or index.has_subsumer(tests) { continue }
+    if tests.is_empty() or marked.has(at) or index.has_subsumer(tests) { continue }
 
     // It has no fewer kills than an earlier dominator, so to subsume one it would have to equal it.
     prove every a in found { not subsumes(tests, mutants[a].tests) } by {
       superset_of_no_greater_size_is_equal(tests, mutants[a].tests)
     }
 
-    index.add(tests, kills_by_test)
+    if not common.mark_subsumed(mutants, at, edit marked) { index.add(tests, kills_by_test) }
     found.push(at)
   }
 
@@ -91,7 +98,7 @@ fn count_kills(mutants: [KillSet], test_count: Size) -> List<Int> {
   counts
 }
 
-// The dominators that have been found so far. Each is filed under just one of its tests, since any
+// Dominators that have been found so far. Each is filed under just one of its tests, since any
 // mutant that it subsumes is killed by that test too.
 type Index { by_test: List<List<Filed>> }
   claim every test, shelf in @by_test {

@@ -1,7 +1,15 @@
 import random
 
+// Survivors change no answer, but they make tests rare. So this tries the columns, the index, and
+// mixtures of the two.
 fn dominators_of(matrix: [List<u32>]) -> List<Size> {
-  find(matrix.map(tests => KillSet.of(tests)), 256)
+  mutants = matrix.map(tests => KillSet.of(tests))
+  found = find(mutants, 256)
+  for survivors_each in [16, 22, 32, 64] {
+    expect find(mutants + List.filled(survivors_each * mutants.size, KillSet {}), 256) == found
+  }
+
+  found
 }
 
 // The definition, with no index: a killed mutant is reported unless another has a smaller kill set
