@@ -1,5 +1,6 @@
-// Checks that answers which can no longer be served take no room from an idle project's. The
-// server's cache holds 8 MiB here, so three of the large answers fit in it and four don't.
+// Checks that an idle project's answer isn't pushed out by answers that can no longer be served, or
+// by one member's. The server's cache holds 8 MiB here, so three of the large answers fit in it and
+// four don't.
 import exec
 import web
 import ./support/steps { Row, add_project, confirm, dominators, sign_up, start, upload }
@@ -51,8 +52,19 @@ fn main() {
 
   confirm(dominators(ann, idle).computed_at == first, "leaving frees a member's room")
 
-  // The cache does have a limit, or the checks above would show nothing.
+  // Each of these answers takes over 512 bytes.
+  tiny = add_project(bo, 1, _ => Row { mutant: "m", operator: "AOR", killed_by: [] })
+  for units in 0..16_384 {
+    _ = bo.get("/projects/{tiny}/subset?tolerance=0.{units.zero_pad(6)}")
+  }
+
+  confirm(dominators(ann, idle).computed_at == first, "many tolerances cost only their asker")
+
   for _ in 0..4 { _ = add_large_answer(bo) }
+  confirm(dominators(ann, idle).computed_at == first, "many projects cost only their owner")
+
+  // The cache does have a limit, or the checks above would show nothing.
+  for name in ["gil", "hal", "ida", "jo"] { _ = add_large_answer(sign_up(name)) }
   confirm(dominators(ann, idle).computed_at != first, "a lack of room drops the oldest answer")
   _ = exec.stop(server, :term, 10s)
 }
