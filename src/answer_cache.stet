@@ -20,7 +20,7 @@ pub port Kept {
   find(project: Text, question: Question) -> Frozen<Answer>?
     claim if result is some(answer) { answer.project == project and answer.question == question }
 
-  keep(answer: Frozen<Answer>, weight: Weight)
+  keep(answer: Frozen<Answer>, owner: Text, weight: Weight)
   forget_before(project: Text, revision: Int)
 }
 
@@ -37,7 +37,9 @@ pub InMemory is Kept {
     @shelves.find(project, question)
   }
 
-  fn keep(edit self, answer: Frozen<Answer>, weight: Weight) { @shelves.keep(answer, weight) }
+  fn keep(edit self, answer: Frozen<Answer>, owner: Text, weight: Weight) {
+    @shelves.keep(answer, owner, weight)
+  }
 
   fn forget_before(edit self, project: Text, revision: Int) {
     @shelves.forget_before(project, revision)
@@ -126,7 +128,9 @@ fn compute(
   })
 
   _ = Pace.after_computing()
-  Kept.keep(answer, Weight(size + bytes_per_place))
+  if database.state().projects.get(id) is some(project) {
+    Kept.keep(answer, project.owner, Weight(size + bytes_per_place))
+  }
 
   // An upload or a deletion in the meantime came too early to forget this answer.
   forget_outdated(id)

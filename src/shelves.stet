@@ -10,7 +10,13 @@ import ./reports { Answer, Question }
 // A number of bytes.
 pub type Weight = Int where 0 <= it <= 1 << 48
 
-type Shelf { revision: Size, weight: Weight = 0, answers: Map<Question, Frozen<Answer>> = Map() }
+// `owner` is the id of the member who owns the project.
+type Shelf {
+  owner: Text,
+  revision: Size,
+  weight: Weight = 0,
+  answers: Map<Question, Frozen<Answer>> = Map(),
+}
 
 pub type Shelves {
   room: Weight,
@@ -51,6 +57,10 @@ spec fn Shelves.used_from(self, project: Text, revision: Int) -> Int {
   }
 }
 
+spec fn Shelves.used_by(self, owner: Text) -> Int {
+  @by_project.values().sum(shelf => if shelf.owner == owner { shelf.weight } else { 0 })
+}
+
 pub fn Shelves.find(edit self, project: Text, question: Question) -> Frozen<Answer>? {
   claim identical(result, @answer(project, question))
   claim if result is some(answer) { answer.project == project and answer.question == question }
@@ -61,10 +71,21 @@ pub fn Shelves.find(edit self, project: Text, question: Question) -> Frozen<Answ
 }
 
 // Keeps the answer, unless it's larger than all the room, or its project has a newer one.
-pub fn Shelves.keep(edit self, answer: Frozen<Answer>, weight: Weight) {
+pub fn Shelves.keep(edit self, answer: Frozen<Answer>, owner: Text, weight: Weight) {
   // Other projects lose nothing if it fits once its own project's outdated answers are gone.
   claim if (old self).used_from(answer.project, answer.revision) + weight <= @room {
     @keeps_others(old self, answer.project)
+  }
+
+  // However much one member asks for, the others lose nothing while they take at most half of the
+  // room, and this one answer fits beside them.
+  spec others = old @used - (old self).used_by(owner)
+  claim if 2 * others <= @room and others + weight <= @room {
+    every project, shelf in old @by_project {
+      shelf.owner == owner
+        or project == answer.project
+        or identical(@by_project.get(project), shelf)
+    }
   }
 
   claim if weight <= @room {
@@ -86,7 +107,7 @@ pub fn Shelves.keep(edit self, answer: Frozen<Answer>, weight: Weight) {
 
   @last_asked.remove(project)
   @make_room(weight, project)
-  edit shelf = @by_project.get_or_insert(project, Shelf { revision: answer.revision })
+  edit shelf = @by_project.get_or_insert(project, Shelf { owner, revision: answer.revision })
   shelf.answers[answer.question] = answer
   shelf.weight += weight
   @used += weight

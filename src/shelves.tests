@@ -7,36 +7,44 @@ fn answer_at(project: Str, revision: Size, question: Question) -> Frozen<Answer>
   Frozen.of(reports.answer(stored, access.grant_for(project), question, Moment.epoch()))
 }
 
+// Keeps an answer for a project whose owner has no other.
+fn Shelves.keep_own(edit self, answer: Frozen<Answer>, weight: Weight) {
+  @keep(answer, "{answer.project}'s owner", weight)
+}
+
 fn Shelves.revision_for(edit self, project: Text, question: Question = :dominators) -> Size? {
   @find(project, question)?.revision
 }
 
 test "a project's new answers take the room of its old ones, however many there have been" {
   var shelves = Shelves.new(100)
-  shelves.keep(answer_at("idle", 1, :dominators), 10)
-  for revision in 1..50 { shelves.keep(answer_at("busy", revision, :dominators), 90) }
+  shelves.keep_own(answer_at("idle", 1, :dominators), 10)
+  for revision in 1..50 {
+    shelves.keep_own(answer_at("busy", revision, :dominators), 90)
+  }
+
   expect shelves.revision_for("idle") == 1 and shelves.revision_for("busy") == 49
 }
 
 test "a lack of room drops the project that was asked about longest ago" {
   var shelves = Shelves.new(100)
-  for project in ["a", "b"] { shelves.keep(answer_at(project, 1, :dominators), 50) }
+  for project in ["a", "b"] { shelves.keep_own(answer_at(project, 1, :dominators), 50) }
   expect shelves.revision_for("a") == 1
-  shelves.keep(answer_at("c", 1, :dominators), 1)
+  shelves.keep_own(answer_at("c", 1, :dominators), 1)
   expect shelves.revision_for("a") == 1 and shelves.revision_for("b") is none
 }
 
 test "an answer that's larger than all the room drops nothing" {
   var shelves = Shelves.new(100)
-  shelves.keep(answer_at("a", 1, :subset(0)), 10)
-  shelves.keep(answer_at(each("a", "b"), 1, :dominators), 101)
+  shelves.keep_own(answer_at("a", 1, :subset(0)), 10)
+  shelves.keep_own(answer_at(each("a", "b"), 1, :dominators), 101)
   expect shelves.revision_for("a", :subset(0)) == 1 and shelves.used == 10
 }
 
 test "a project that outgrows all the room keeps its latest answer" {
   var shelves = Shelves.new(100)
-  shelves.keep(answer_at("a", 1, :subset(0)), 60)
-  shelves.keep(answer_at("a", 1, :dominators), 60)
+  shelves.keep_own(answer_at("a", 1, :subset(0)), 60)
+  shelves.keep_own(answer_at("a", 1, :dominators), 60)
   expect shelves.revision_for("a") == 1 and shelves.revision_for("a", :subset(0)) is none
 }
 
@@ -53,7 +61,7 @@ test "while there's room, the shelves hold just each project's newest answers" (
   for step in steps {
     match step {
       :keep(project, revision, is_subset) => {
-        shelves.keep(answer_at(project.name, revision, question_if(is_subset)), 1)
+        shelves.keep_own(answer_at(project.name, revision, question_if(is_subset)), 1)
         model.retain(kept => kept.0 != project or kept.1 >= revision)
         if not model.any(kept => kept.0 == project and kept.1 > revision) {
           model.push_unique((project, revision, is_subset))
@@ -80,7 +88,7 @@ test "however tight the room, each shelf can be dropped" (steps: List<(Step, Loa
   for (step, weight) in steps {
     match step {
       :keep(project, revision, is_subset) => {
-        shelves.keep(answer_at(project.name, revision, question_if(is_subset)), weight)
+        shelves.keep_own(answer_at(project.name, revision, question_if(is_subset)), weight)
       }
       :forget_before(project, revision) => shelves.forget_before(project.name, revision)
     }
@@ -88,4 +96,21 @@ test "however tight the room, each shelf can be dropped" (steps: List<(Step, Loa
     expect shelves.last_asked.entries.map(it => it.key).sorted()
       == shelves.by_project.keys().sorted()
   }
+}
+
+type Number = Int where 0 <= it < 4
+
+test "whatever one member asks, the others keep half of the room" (
+  asked: List<(Number, Bool, Load)>,
+) {
+  var shelves = Shelves.new(24)
+  for project in ["a", "b"] { shelves.keep_own(answer_at(project, 1, :dominators), 5) }
+  for (number, is_subset, weight) in asked {
+    shelves.keep(answer_at("{number}", 1, question_if(is_subset)), "bo", weight)
+    expect shelves.revision_for("{number}", question_if(is_subset)) == 1
+  }
+
+  // Nor does Bo's use of the room cost them anything when a third member needs some.
+  shelves.keep_own(answer_at("c", 1, :dominators), 1)
+  for project in ["a", "b", "c"] { expect shelves.revision_for(project) == 1 }
 }
