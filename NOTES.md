@@ -12,9 +12,10 @@
    may upload to it and read its answers.
 4. **What if the smallest subset can't be found in time?** The problem is NP-hard. The service then
    refuses, and never suggests a subset that it hasn't shown to be the smallest.
-5. **Do other projects' answers stay cached whatever their size?** Only while all the answers that
-   can still be served fit in the cache. Nothing limits one member's share of it, so a member with
-   large projects, or who asks for very many tolerances, can push out the others' answers.
+5. **Who loses answers when the cache is full?** A member who has over half of it pays first, and
+   then the project that was asked about longest ago. So others can still be pushed out by several
+   accounts together, or by one answer that doesn't fit beside theirs. The alternative is never to
+   drop a current answer, and then a full cache would keep no new ones.
 
 ## Rules that must always hold
 1. Every mutant that some test kills is subsumed by a reported dominator.
@@ -25,6 +26,8 @@
 5. An upload to one project leaves every other project's answers cached.
 6. An upload is stored whole or not at all, and its kills are kept until I delete the project.
 7. Only I and my project's own keys can read it or add to it.
+8. However much one member asks, the others' answers stay cached while they take at most half of the
+   cache, and each new answer fits beside them.
 
 ## Other rules
 - A mutant's kill set is the union of all its rows. Names are compared exactly.
@@ -44,7 +47,8 @@
   request gets 503 `still_changing`.
 - Answers are cached in a 32nd of the server's memory. A project's are forgotten when its rows
   change or it's deleted, so only answers that can still be served take room. If those don't fit,
-  the project that was asked about longest ago loses its answers. A restart drops them all.
+  the project that was asked about longest ago loses its answers, but a member who would have over
+  half of the room loses theirs first. A restart drops them all.
 - Callers who ask the same question at once take turns, and share the first one's answer. One that's
   too large for the cache is computed for each of them.
 - In the sheet, a name that a spreadsheet would run as a formula has a ' before it. The JSON answer

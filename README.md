@@ -90,10 +90,12 @@ revision, and that an upload is stored whole or not at all through crashes and d
   that revision. That the rows were read from the store is only tested.
 - An upload forgets no other project's answers. A project keeps answers for one revision only, and a
   new one costs other projects nothing if it fits once that project's older ones are gone.
+- One member's new answer costs the others nothing while theirs take at most half of the cache, and
+  it fits beside them.
 
 Only tested: that an upload or a deletion frees its project's room, that a kept answer is used, which
-project loses its answers when there's no room, and that callers who ask at once share a computation.
-So is computing again when a row arrives meanwhile, on simulated time.
+project loses its answers otherwise, and that callers who ask at once share a computation. So is
+computing again when a row arrives meanwhile, on simulated time.
 
 **Privacy** is proved in part:
 - The access check admits just a project's owner and its own keys, given who sign-in says is calling.

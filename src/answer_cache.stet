@@ -119,6 +119,12 @@ fn compute(
 ) -> Frozen<Answer> {
   claim if succeeds { result.project == id and result.question == question }
 
+  // The answer counts toward its project's owner's share, whoever asked.
+  claim before Kept.keep(kept, owner, _) {
+    last saved_state.Database<State>.state(_) returned state
+      and state.projects.row(kept.project)?.owner == owner
+  }
+
   grant = access.grant(database.state(), database.members(), caller, id)
   now = Clock.now()
   (answer, size) = database.read(request, state => {

@@ -1,10 +1,10 @@
 // The answers that are kept in memory. Each project has one shelf, for one revision of its matrix,
-// so the answers that an upload has outdated can't pile up and push out another project's.
+// so the answers that an upload has outdated can't pile up and push out another project's. Nor
+// can one member's, since whoever has over half of the room is the first to lose some.
 //
 // These methods run under a lock, where a panic would end the server.
 must only panic explicitly
 
-import lru { Lru }
 import ./reports { Answer, Question }
 
 // A number of bytes.
@@ -14,6 +14,7 @@ pub type Weight = Int where 0 <= it <= 1 << 48
 type Shelf {
   owner: Text,
   revision: Size,
+  last_asked: Int,
   weight: Weight = 0,
   answers: Map<Question, Frozen<Answer>> = Map(),
 }
@@ -22,9 +23,7 @@ pub type Shelves {
   room: Weight,
   used: Int = 0,
   by_project: Map<Text, Shelf> = Map(),
-
-  // When there's no room, the project that was asked about longest ago loses its shelf.
-  last_asked: Lru<Text, ()> = Lru.new(max_entries: Int.max_value(), max_weight: 0),
+  clock: Int = 0,  // It ticks for each question, and gives the shelves their `last_asked`.
 }
   claim @used == @by_project.values().sum(shelf => shelf.weight) and @used <= @room
   claim every project, shelf in @by_project {
@@ -57,17 +56,34 @@ spec fn Shelves.used_from(self, project: Text, revision: Int) -> Int {
   }
 }
 
-spec fn Shelves.used_by(self, owner: Text) -> Int {
-  @by_project.values().sum(shelf => if shelf.owner == owner { shelf.weight } else { 0 })
+spec fn Shelves.used_by(self, owner: Text) -> Int { weight_of(@by_project.entry_list(), owner) }
+
+spec fn weight_of(shelves: [MapEntry<Text, Shelf>], owner: Text) -> Int {
+  shelves.sum(it => if it.value.owner == owner { it.value.weight } else { 0 })
+}
+
+proof fn part_of_used(shelves: Shelves, owner: Text) {
+  claim 0 <= shelves.used_by(owner) <= shelves.used
 }
 
 pub fn Shelves.find(edit self, project: Text, question: Question) -> Frozen<Answer>? {
   claim identical(result, @answer(project, question))
   claim if result is some(answer) { answer.project == project and answer.question == question }
-  claim identical(@by_project, old @by_project)
+  claim every other: Text {
+    identical(@by_project.get(other)?.answers, (old @by_project).get(other)?.answers)
+  }
 
-  _ = @last_asked.find_index(project)
+  @touch(project)
   (try @by_project.get(project)).answers.get(question)
+}
+
+fn Shelves.touch(edit self, project: Text) {
+  claim @room == old @room and @used == old @used
+  claim @keeps_others(old self, project)
+  claim every owner: Text { @used_by(owner) == (old self).used_by(owner) }
+
+  @clock += 1
+  if edit @by_project.get(project) is some(shelf) { shelf.last_asked = @clock }
 }
 
 // Keeps the answer, unless it's larger than all the room, or its project has a newer one.
@@ -100,29 +116,92 @@ pub fn Shelves.keep(edit self, answer: Frozen<Answer>, owner: Text, weight: Weig
   @forget_before(project, answer.revision)
   if @by_project.get(project) is some(shelf) {
     if shelf.revision > answer.revision or shelf.answers.has(answer.question) { return }
-
-    // A project that would need more than all the room starts again with an empty shelf.
-    if shelf.weight + weight > @room { @forget(project) }
   }
 
-  @last_asked.remove(project)
-  @make_room(weight, project)
-  edit shelf = @by_project.get_or_insert(project, Shelf { owner, revision: answer.revision })
+  @touch(project)
+  @make_room(weight, owner)
+  edit shelf = @by_project.get_or_insert(project, Shelf {
+    owner,
+    revision: answer.revision,
+    last_asked: @clock,
+  })
+
   shelf.answers[answer.question] = answer
   shelf.weight += weight
   @used += weight
-  _ = @last_asked.put(project, (), weight: 0)
 }
 
-// Drops the shelves of projects other than `spared`, until `weight` more fits.
-fn Shelves.make_room(edit self, weight: Weight, spared: Text) {
-  claim @room == old @room and @used + weight <= @room
-  claim identical(@by_project.get(spared), (old @by_project).get(spared))
+// Drops shelves until `weight` more fits. If one member would have over half of the room, theirs go
+// first.
+fn Shelves.make_room(edit self, weight: Weight, owner: Text) {
+  claim @room == old @room and (@used + weight <= @room or @used == 0)
   claim if old @used + weight <= @room { identical(self, old self) }
 
-  while @used + weight > @room {
-    (oldest, _) = @last_asked.pop_oldest() else panic("every other shelf is in `last_asked`")
-    if oldest != spared { @forget(oldest) }
+  spec others = old @used - (old self).used_by(owner)
+  claim every project: Text {
+    identical(@by_project.get(project), (old @by_project).get(project))
+      or not @by_project.has(project)
+        and ((old @by_project).get(project)?.owner == owner
+          or 2 * others > @room
+          or others + weight > @room)
+  }
+
+  if @used + weight <= @room { return }
+
+  if @member_over_half(weight, owner) is some(member) { @drop_oldest(weight, member) }
+  @drop_oldest(weight, none)
+}
+
+// The member who would have over half of the room if `owner` had `weight` more. If `owner` is one
+// of two such members, it's them.
+fn Shelves.member_over_half(self, weight: Weight, owner: Text) -> Text? {
+  claim if 2 * (@used_by(owner) + weight) > @room { result == owner }
+
+  var by_member = Map<Text, Int>()
+  for _, shelf in @by_project {
+    invariant every member: Text {
+      (by_member.get(member) else 0) + weight_of(_rest.entry_list(), member) == @used_by(member)
+    }
+
+    proof part_of_used(self, shelf.owner)
+    by_member.get_or_insert(shelf.owner, 0) += shelf.weight
+  }
+
+  proof part_of_used(self, owner)
+  if (by_member.get(owner) else 0) + weight > @room / 2 { return owner }
+  for member, used in by_member {
+    if used > @room / 2 { return member }
+  }
+
+  none
+}
+
+// Drops the shelves that were asked about longest ago, until `weight` more fits or none is left.
+// Given an `owner`, it drops only theirs.
+fn Shelves.drop_oldest(edit self, weight: Weight, owner: Text?) {
+  claim @room == old @room
+  claim if old @used + weight <= @room { identical(self, old self) }
+  claim @used + weight <= @room
+    or @used == if owner is some(member) { old @used - (old self).used_by(member) } else { 0 }
+  claim every project: Text {
+    identical(@by_project.get(project), (old @by_project).get(project))
+      or not @by_project.has(project)
+        and (owner is none or (old @by_project).get(project)?.owner == owner)
+  }
+
+  var projects = @by_project.keys()
+  projects.sort_by(project => @by_project[project].last_asked)
+  for done, project in projects {
+    invariant if owner is some(member) {
+      @used - @used_by(member) == old @used - (old self).used_by(member)
+    }
+
+    invariant every each, shelf in @by_project {
+      projects[done..].has(each) or owner is some(member) and shelf.owner != member
+    }
+
+    if @used + weight <= @room { return }
+    if owner is none or @by_project.get(project)?.owner == owner { @forget(project) }
   }
 }
 
@@ -130,6 +209,10 @@ fn Shelves.make_room(edit self, weight: Weight, spared: Text) {
 pub fn Shelves.forget_before(edit self, project: Text, revision: Int) {
   claim @keeps_others(old self, project) and @room == old @room
   claim @used == (old self).used_from(project, revision)
+  claim every owner: Text {
+    @used - @used_by(owner) <= old @used - (old self).used_by(owner)
+  }
+
   claim if (old @by_project).get(project) is some(shelf) and shelf.revision >= revision {
     identical(self, old self)
   } else {
@@ -140,6 +223,5 @@ pub fn Shelves.forget_before(edit self, project: Text, revision: Int) {
 }
 
 fn Shelves.forget(edit self, project: Text) {
-  @last_asked.remove(project)
   if @by_project.swap_remove(project) is some(shelf) { @used -= shelf.weight }
 }

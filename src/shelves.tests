@@ -82,19 +82,21 @@ test "while there's room, the shelves hold just each project's newest answers" (
 
 type Load = Weight where it <= 12
 
-// `make_room` panics if a shelf is missing from `last_asked`.
-test "however tight the room, each shelf can be dropped" (steps: List<(Step, Load)>) {
+test "however tight the room, an answer that fits in it is kept" (steps: List<(Step, Load)>) {
   var shelves = Shelves.new(10)
   for (step, weight) in steps {
     match step {
       :keep(project, revision, is_subset) => {
         shelves.keep_own(answer_at(project.name, revision, question_if(is_subset)), weight)
+        if weight <= 10 {
+          shelf = shelves.by_project[project.name]
+          expect shelf.revision > revision or shelf.answers.has(question_if(is_subset))
+        }
       }
       :forget_before(project, revision) => shelves.forget_before(project.name, revision)
     }
 
-    expect shelves.last_asked.entries.map(it => it.key).sorted()
-      == shelves.by_project.keys().sorted()
+    expect shelves.used <= 10
   }
 }
 
