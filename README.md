@@ -74,8 +74,9 @@ Only tested: that the dominators are found in time, their order and `kills`, whi
 answers is given, the rounded `score`, and writing the JSON text and the sheet.
 
 **Storing rows** is proved:
-- An accepted upload leaves its project with exactly the mutants and kills that it had or was sent,
-  and changes no other project. Adding rows fails only if a mutant would get a second operator.
+- An upload's change succeeds only if its project then has every mutant and kill that was sent.
+- Adding rows leaves a project with exactly the mutants and kills that it had or was sent, and
+  changes no other project. It fails only if a mutant would get a second operator.
 - No route or job loses a mutant or a kill before its project is deleted, or changes a matrix
   without raising its revision.
 - Every change keeps each project's tests numbered in the way that the other proofs rely on. That
@@ -85,9 +86,9 @@ Only tested: reading the request's JSON, the sizes in the reply, that a repeated
 revision, and that an upload is stored whole or not at all through crashes and disk faults.
 
 **The cache** is proved:
-- Every answer, cached or not, is stamped with the revision of the rows that it was computed from.
+- Every answer, cached or not, is computed from the store's rows and stamped with their revision.
   One is served only for its own project and question, and only if the last look at the store gave
-  that revision. That the rows were read from the store is only tested.
+  that revision.
 - An upload forgets no other project's answers. A project keeps answers for one revision only, and a
   new one costs other projects nothing if it fits once that project's older ones are gone.
 - One member's new answer costs the others nothing while theirs take at most half of the cache, and
@@ -99,7 +100,8 @@ computing again when a row arrives meanwhile, on simulated time.
 
 **Privacy** is proved in part:
 - The access check admits just a project's owner and its own keys, given who sign-in says is calling.
-  An answer is served only after that check has passed.
+  An answer is served only after that check has passed, and a project's keys are made, listed or
+  revoked only after the check for its owner has.
 - Someone else's project and its uploads make no difference to what an outsider gets from the access
   checks, including their refusals, or to the sizes of their own matrices.
 

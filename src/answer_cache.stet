@@ -128,6 +128,8 @@ fn compute(
   grant = access.grant(database.state(), database.members(), caller, id)
   now = Clock.now()
   (answer, size) = database.read(request, state => {
+    claim identical(result.0.source, state.matrices)
+
     answer = reports.answer(state.matrices, grant, question, now)
     size = bytes.memory_size(answer) else panic("an answer is plain data")
     (Frozen.of(answer), size)

@@ -1,11 +1,12 @@
 // The route that takes a run's kill rows.
 import json { Json }
 import server/http { Request, Response, SignedIn }
+import server/saved_state
 import server/verbs { Verbs }
 import ./access
 import ./answer_cache
 import ./matrices { KillRow, Matrices }
-import ./state { database }
+import ./state { database, State }
 
 pub fn add_routes(edit router: http.Router<Text>) {
   router.with(http.Options { ..access.members_and_keys, max_body: 8 << 20, cpu: 5s }, group => {
@@ -19,6 +20,10 @@ data Upload is Json { rows: KillRows }
 
 fn add_rows(caller: SignedIn<Text>, request: Request, id: Str, sent: Upload) -> Response {
   claim before Matrices.add(_, grant, rows) { grant.project == id and rows == sent.rows }
+  claim if succeeds {
+    last saved_state.Database<State>.write(_, _, _, _) returned response
+      and identical(response, result)
+  }
 
   // It forgets this project's outdated answers, and touches no other's.
   claim if succeeds { answer_cache.forget_outdated(id) called }
@@ -26,6 +31,14 @@ fn add_rows(caller: SignedIn<Text>, request: Request, id: Str, sent: Upload) -> 
   claim answer_cache.Kept.keep never called
 
   response = database.write(request, caller, (state, tx) => {
+    // An upload is only acknowledged if the change has all of its mutants and kills.
+    claim if succeeds and (old state).matrices.is_well_numbered(id) {
+      every row in sent.rows {
+        state.matrices.operator_of(id, row.mutant) == row.operator
+          and every test in row.killed_by { state.matrices.kills(id, test, row.mutant) }
+      }
+    }
+
     grant = access.grant(state, tx.members, caller, id)
     state.matrices.add(grant, sent.rows)
     http.json_of(200, state.matrices.summary(grant))
