@@ -16,6 +16,9 @@
    then the project that was asked about longest ago. So others can still be pushed out by several
    accounts together, or by one answer that doesn't fit beside theirs. The alternative is never to
    drop a current answer, and then a full cache would keep no new ones.
+6. **Is the sheet for a spreadsheet, or for pasting as it is?** It's made safe for a spreadsheet, so
+   `f(a,-b)` is written `f(a,'-b)`, which a build wouldn't know. A spreadsheet may also turn `007` or
+   `12:30` into a number or a time. The alternative is exact names, which could run as formulas.
 
 ## Rules that must always hold
 1. Every mutant that some test kills is subsumed by a reported dominator.
@@ -51,6 +54,7 @@
   half of the room loses theirs first. A restart drops them all.
 - Callers who ask the same question at once take turns, and share the first one's answer. One that's
   too large for the cache is computed for each of them.
-- In the sheet, a name that a spreadsheet would run as a formula has a ' before it. The JSON answer
-  has the exact name.
+- In the sheet, a name that a spreadsheet would run as a formula has a ' before it, and so does
+  such a part after a comma, a semicolon, a tab or a line ending. The JSON answer has the exact
+  name.
 - Someone else's project gets 404, as if it didn't exist.

@@ -37,8 +37,8 @@ fn show_dominators(caller: SignedIn<Text>, request: Request, id: Str) -> Dominat
   }
 }
 
-// Names come from builds and the sheet may be opened in a spreadsheet, so a name that would run as
-// a formula gets a ' before it. Other names are left as they are, to be pasted into build settings.
+// Names come from builds and the sheet may be opened in a spreadsheet, so any part of a name that
+// could run as a formula gets a ' before it.
 fn download_dominators(caller: SignedIn<Text>, request: Request, id: Str) -> Response {
   found = answer_cache.ask(caller, request, id, :dominators)
   var sheet = csv.Writer.for_people(',')

@@ -99,3 +99,16 @@ test "the sheet has the current dominators, and none of its cells is a formula" 
     ]
   })
 }
+
+// NOTES.md asks the owner whether that's wanted.
+test "the sheet also marks a sign after a separator, so only the JSON answer has such a name exactly" {
+  scenarios.run(main.main, () => {
+    ann = sign_up("ann")
+    project = add_project(ann)
+    (name, cell) = each(("f(a,-b)", "f(a,'-b)"), ("i;++i", "i;'++i"), ("'=1", "''=1"))
+    upload(ann, project, [row(name, "AOR", "a")])
+    sheet = csv.decode<SheetRow>(ann.get("{project}/dominators.csv").body, ',')
+    expect sheet == [SheetRow { mutant: cell, operator: "AOR" }]
+    expect ann.get("{project}/dominators").text_at("dominators.0.mutant") == name
+  })
+}
