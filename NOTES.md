@@ -19,6 +19,13 @@
 6. **Is the sheet for a spreadsheet, or for pasting as it is?** It's made safe for a spreadsheet, so
    `f(a,-b)` is written `f(a,'-b)`, which a build wouldn't know. A spreadsheet may also turn `007` or
    `12:30` into a number or a time. The alternative is exact names, which could run as formulas.
+7. **Who may sign up, and how much may they store?** Anyone may, and one member's quotas come to
+   about 20 GB. On a smaller server they can fill its memory, and then uploads and large answers
+   fail for everyone until a project is deleted. The alternatives are invitations, or a quota for
+   each member that suits the server.
+8. **Does every answer have to be cached?** One that's larger than the whole cache isn't, so callers
+   who ask at once wait for a computation each. The largest takes about 150 MB, which needs a server
+   with 5 GB. The alternative is to give the cache more of the memory.
 
 ## Rules that must always hold
 1. Every mutant that some test kills is subsumed by a reported dominator.
