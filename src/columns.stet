@@ -26,14 +26,6 @@ pub fn Columns.of(mutants: [KillSet], kills_by_test: [Int]) -> Columns {
   })
 
   for at, mutant in mutants {
-    invariant every test: u32 {
-      if test < by_test.size and by_test[test] is some(column) {
-        every m: Int {
-          column.has(m) == (0 <= m < at and mutants[m].tests.has(test))
-        }
-      }
-    }
-
     for done, each in mutant.tests {
       invariant every test: u32 {
         if test < by_test.size and by_test[test] is some(column) {
