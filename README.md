@@ -51,7 +51,7 @@ Ten minutes after logging in, making a key or deleting the account also needs `p
 
 An upload may have 10,000 rows and 8 MiB, so send a larger run in parts. A project may have 200,000
 mutants, 200 operators, 100,000 tests and 10,000,000 kills, and a member may have 100 projects. A
-full project with short names takes about 200 MB, and its dominators took up to 20 seconds. To time
+full project with short names takes about 200 MB, and its dominators took up to 30 seconds. To time
 them for many shapes of matrix, which takes about five minutes, run this after `stet build`:
 
     PROGRAM=$PWD/tmp/main DATA=$(mktemp -d) URL=http://127.0.0.1:8080 stet run slow/shapes.stet
@@ -86,9 +86,9 @@ Only tested: reading the request's JSON, the sizes in the reply, that a repeated
 revision, and that an upload is stored whole or not at all through crashes and disk faults.
 
 **The cache** is proved:
-- Every answer, cached or not, is computed from the store's rows and stamped with their revision.
-  One is served only for its own project and question, and only if the last look at the store gave
-  that revision.
+- Every answer, cached or not, is stamped with the revision of the rows that it was computed from,
+  and the read that computes one uses the store's rows. One is served only for its own project and
+  question, and only if the last look at the store gave that revision.
 - An upload forgets no other project's answers. A project keeps answers for one revision only, and a
   new one costs other projects nothing if it fits once that project's older ones are gone.
 - One member's new answer costs the others nothing while theirs take at most half of the cache, and
@@ -100,8 +100,8 @@ computing again when a row arrives meanwhile, on simulated time.
 
 **Privacy** is proved in part:
 - The access check admits just a project's owner and its own keys, given who sign-in says is calling.
-  An answer is served only after that check has passed, and a project's keys are made, listed or
-  revoked only after the check for its owner has.
+  An answer is served only after that check has passed, and the three key routes make, list or
+  revoke a project's keys only after the check for its owner has.
 - Someone else's project and its uploads make no difference to what an outsider gets from the access
   checks, including their refusals, or to the sizes of their own matrices.
 

@@ -45,7 +45,7 @@ fn check_full_project(api: web.Client, id: Str) {
   confirm(subset.operators.size == 1, "one operator predicts a perfect score")
 }
 
-// Many large kill sets over a few tests take seconds to compare, so a row can arrive meanwhile.
+// Many large kill sets over a few tests take a while to compare, so a row can arrive meanwhile.
 // These checks hold whichever ends first. src/answer_cache.tests forces each order.
 fn check_upload_during_question(api: web.Client) {
   var rng = random.new(1), tests = List.filled_by(30, test => "t{test}")
