@@ -1,5 +1,5 @@
 import csv
-import server/scenarios
+import server/scenarios { TestClient, wait }
 import ./client { add_key, add_project, row, sign_up, upload }
 import ./main
 
@@ -110,5 +110,62 @@ test "the sheet also marks a sign after a separator, so only the JSON answer has
     sheet = csv.decode<SheetRow>(ann.get("{project}/dominators.csv").body, ',')
     expect sheet == [SheetRow { mutant: cell, operator: "AOR" }]
     expect ann.get("{project}/dominators").text_at("dominators.0.mutant") == name
+  })
+}
+
+fn add_project_with_signs(owner: TestClient) -> Text {
+  project = add_project(owner)
+  upload(owner, project, [
+    row("calc.c:7:f(a,-b)", "UOI", "a"),
+    row("@app/sum.ts:3", "+ to -", "b"),
+    row("'-b", `say "hi"`, "c"),
+  ])
+
+  project
+}
+
+test "the exact sheet has the names as they were uploaded, from the JSON's cached answer" {
+  scenarios.run(main.main, () => {
+    ann = sign_up("ann")
+    project = add_project_with_signs(ann)
+    computed_at = ann.get("{project}/dominators").text_at("computed_at")
+    wait(1s)
+
+    reply = ann.get("{project}/dominators.csv?names=exact")
+    expect csv.decode<SheetRow>(reply.body, ',') == [
+      SheetRow { mutant: "'-b", operator: `say "hi"` },
+      SheetRow { mutant: "@app/sum.ts:3", operator: "+ to -" },
+      SheetRow { mutant: "calc.c:7:f(a,-b)", operator: "UOI" },
+    ]
+
+    expect reply.body.starts_with("mutant,operator\r\n")
+    expect reply.header("content-type") == "text/csv; charset=utf-8"
+    expect ann.get("{project}/dominators").text_at("computed_at") == computed_at
+  })
+}
+
+test "the sheet is safe unless the exact one is asked for, and both have the same access" {
+  scenarios.run(main.main, () => {
+    (ann, bo) = (sign_up("ann"), sign_up("bo"))
+    project = add_project_with_signs(ann)
+    (build, _) = add_key(ann, project)
+    sheet = "{project}/dominators.csv"
+    lines = [
+      "\u{feff}mutant,operator",
+      `"''-b","say ""hi"""`,
+      `"'@app/sum.ts:3","'+ to -"`,
+      `"calc.c:7:f(a,'-b)","UOI"`,
+    ]
+
+    for query in ["", "?names=safe"] {
+      expect ann.get("{sheet}{query}").body == "{lines.join("\r\n")}\r\n"
+    }
+
+    for names in ["raw", "", "EXACT", "safe&names=exact"] {
+      expect ann.get("{sheet}?names={names}").status() == 400
+    }
+
+    expect build.get("{sheet}?names=exact").body == ann.get("{sheet}?names=exact").body
+    expect bo.get("{sheet}?names=exact").status() == 404
   })
 }
