@@ -169,3 +169,42 @@ test "the sheet is safe unless the exact one is asked for, and both have the sam
     expect bo.get("{sheet}?names=exact").status() == 404
   })
 }
+
+// What CSV or a spreadsheet gives a meaning to, and a few characters that neither does.
+const alphabet: List<Char> = "=+-@'\",;\t\r\n \\\u{0}\u{feff}é1f".char_list()
+
+type Letter = Int where 0 <= it < 18
+type Spelling = List<Letter> where 1 <= it.size <= 8
+
+fn spell(spelling: Spelling) -> Text { spelling.map(letter => "{alphabet[letter]}").join("") }
+
+// Whether a spreadsheet would run it, with any of the usual separators. -1 is just a number.
+fn has_formula(cell: Str) -> Bool {
+  cell.split_in(ascii_set(",;\t\r\n")).any(part => {
+    part.get(0) is some('=' | '@') or (part.get(0) is some('+' | '-') and part.contains("f"))
+  })
+}
+
+test "whatever the names, one sheet has them exactly and the other has no formula" (
+  spellings: List<(Spelling, Spelling)>,
+) {
+  scenarios.run(main.main, () => {
+    ann = sign_up("ann")
+    project = add_project(ann)
+    operators = Map.of(spellings, ((mutant, operator)) => (spell(mutant), spell(operator)))
+    names = operators.keys().sorted()
+
+    // Each mutant is killed by a test of its own, so they all dominate.
+    upload(ann, project, names.map(name => {
+      client.Row { mutant: name, operator: operators[name], killed_by: [name] }
+    }))
+
+    var table: List<List<Text>> = [["mutant", "operator"]]
+    for name in names { table.push([name, operators[name]]) }
+    expect csv.rows(ann.get("{project}/dominators.csv?names=exact").body, ',') == table
+
+    safe = csv.rows(ann.get("{project}/dominators.csv").body, ',')
+    expect safe.map(cells => cells.map(cell => csv.unescape_formula(cell))) == table
+    expect not safe.any(cells => cells.any(cell => has_formula(cell)))
+  })
+}
