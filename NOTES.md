@@ -16,14 +16,11 @@
    then the project that was asked about longest ago. So others can still be pushed out by several
    accounts together, or by one answer that doesn't fit beside theirs. The alternative is never to
    drop a current answer, and then a full cache would keep no new ones.
-6. **Is the sheet for a spreadsheet, or for pasting as it is?** It's made safe for a spreadsheet, so
-   `f(a,-b)` is written `f(a,'-b)`, which a build wouldn't know. A spreadsheet may also turn `007` or
-   `12:30` into a number or a time. The alternative is exact names, which could run as formulas.
-7. **Who may sign up, and how much may they store?** Anyone may, and one member's quotas come to
+6. **Who may sign up, and how much may they store?** Anyone may, and one member's quotas come to
    about 20 GB. On a smaller server they can fill its memory, and then uploads and large answers
    fail for everyone until a project is deleted. The alternatives are invitations, or a quota for
    each member that suits the server.
-8. **Does every answer have to be cached?** One that's larger than the whole cache isn't, so callers
+7. **Does every answer have to be cached?** One that's larger than the whole cache isn't, so callers
    who ask at once wait for a computation each. The largest takes about 150 MB, which needs a server
    with 5 GB. The alternative is to give the cache more of the memory.
 
@@ -38,6 +35,8 @@
 7. Only I and my project's own keys can read it or add to it.
 8. However much one member asks, the others' answers stay cached while they take at most half of the
    cache, and each new answer fits beside them.
+9. The exact sheet has every dominator's name and operator just as I uploaded them, and no cell of
+   the safe sheet runs as a formula.
 
 ## Other rules
 - A mutant's kill set is the union of all its rows. Names are compared exactly.
@@ -61,7 +60,8 @@
   half of the room loses theirs first. A restart drops them all.
 - Callers who ask the same question at once take turns, and share the first one's answer. One that's
   too large for the cache is computed for each of them.
-- In the sheet, a name that a spreadsheet would run as a formula has a ' before it, and so does
-  such a part after a comma, a semicolon, a tab or a line ending. The JSON answer has the exact
-  name.
+- In the safe sheet, a name that a spreadsheet would run as a formula has a ' before it, and so does
+  such a part after a comma, a semicolon, a tab or a line ending. A spreadsheet may still turn `007`
+  or `12:30` into a number or a time. Only the safe sheet begins with a byte-order mark.
+- Both sheets and the JSON share one cached answer. Any other `names`, even an empty one, gets 400.
 - Someone else's project gets 404, as if it didn't exist.

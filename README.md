@@ -26,7 +26,12 @@ Upload a run, with a row for every mutant, including those that survived. Then a
       {"mutant":"m4","operator":"LCR","killed_by":[]}]}'
     curl -s $PROJECT/dominators -H "$KEY"               # m2
     curl -s "$PROJECT/subset?tolerance=0.05" -H "$KEY"  # ROR, which scores 0.5 as the whole does
-    curl -s $PROJECT/dominators.csv -H "$KEY"
+    curl -s "$PROJECT/dominators.csv?names=exact" -H "$KEY"
+
+There are two sheets, with the same rows. **For build settings or a script, use `names=exact`,** which
+is ordinary CSV and has every name as it was uploaded. Don't open that one in a spreadsheet, which
+could run a name as a formula. **For a spreadsheet, use `names=safe`,** the default. It has a `'`
+before whatever could run, as in `f(a,'-b)`, so a build wouldn't know some of its names.
 
 ## Routes
 
@@ -41,7 +46,7 @@ Upload a run, with a row for every mutant, including those that survived. Then a
 | `POST /projects/ID/kills` | owner or key | Adds `rows` to the matrix, and returns its size |
 | `GET /projects/ID` | owner or key | The matrix's `revision` and size |
 | `GET /projects/ID/dominators` | owner or key | Each dominator's `mutant`, `operator` and number of `kills` |
-| `GET /projects/ID/dominators.csv` | owner or key | The dominators and their operators, as a sheet |
+| `GET /projects/ID/dominators.csv?names=N` | owner or key | The dominators and their operators, as a `safe` or an `exact` sheet |
 | `GET /projects/ID/subset?tolerance=T` | owner or key | The `operators`, with the `predicted` and `full` scores |
 | `GET /healthz` | anyone | Whether the server is up |
 

@@ -37,11 +37,23 @@ fn show_dominators(caller: SignedIn<Text>, request: Request, id: Str) -> Dominat
   }
 }
 
-// Names come from builds and the sheet may be opened in a spreadsheet, so any part of a name that
-// could run as a formula gets a ' before it.
-fn download_dominators(caller: SignedIn<Text>, request: Request, id: Str) -> Response {
+// Names come from builds, so in the safe sheet any part of one that a spreadsheet could run as a
+// formula gets a ' before it. A build wouldn't know such a name, and needs the exact sheet.
+type Names = safe | exact
+data SheetQuery is http.Query { names: Names = :safe }
+
+fn download_dominators(
+  caller: SignedIn<Text>,
+  request: Request,
+  id: Str,
+  query: SheetQuery,
+) -> Response {
   found = answer_cache.ask(caller, request, id, :dominators)
-  var sheet = csv.Writer.for_people(',')
+  var sheet = match query.names {
+    :safe => csv.Writer.for_people(',')
+    :exact => csv.Writer.for_programs(',')
+  }
+
   sheet.write_row(["mutant", "operator"])
   for dominator in found.dominators() { sheet.write_row([dominator.mutant, dominator.operator]) }
   sheets.download("dominators.csv", sheet)

@@ -100,8 +100,7 @@ test "the sheet has the current dominators, and none of its cells is a formula" 
   })
 }
 
-// NOTES.md asks the owner whether that's wanted.
-test "the sheet also marks a sign after a separator, so only the JSON answer has such a name exactly" {
+test "the safe sheet also marks a sign after a separator, which the JSON answer doesn't" {
   scenarios.run(main.main, () => {
     ann = sign_up("ann")
     project = add_project(ann)

@@ -48,6 +48,8 @@ fn requests_about_a_project(key_path: Str) -> List<(Text, Text, Text)> {
     ("GET", "", ""),
     ("GET", "/dominators", ""),
     ("GET", "/dominators.csv", ""),
+    ("GET", "/dominators.csv?names=exact", ""),
+    ("GET", "/dominators.csv?names=raw", ""),
     ("GET", "/subset?tolerance=0", ""),
     ("GET", "/subset?tolerance=2", ""),
     ("POST", "/kills", `{"rows":[]}`),
