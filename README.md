@@ -73,10 +73,11 @@ That no request panics, as by an overflow or a lack of memory, is only tested, u
   mutants and kills that come with it are right.
 - The subset search ends. It never gives up on a project with 26 operators or fewer, or on one within
   the quota when four operators would do. That it answers others in time is only tested.
-- The JSON replies hold those answers unchanged.
+- The JSON replies hold those answers unchanged. So does the exact sheet, to a CSV reader. The safe
+  sheet differs only by its marks, and comes from the CSV library's writer that allows no formula.
 
 Only tested: that the dominators are found in time, their order and `kills`, which of several equal
-answers is given, the rounded `score`, and writing the JSON text and the sheet.
+answers is given, the rounded `score`, writing the JSON text, and reading `names`.
 
 **Storing rows** is proved:
 - An upload's change succeeds only if its project then has every mutant and kill that was sent.

@@ -48,15 +48,51 @@ fn download_dominators(
   id: Str,
   query: SheetQuery,
 ) -> Response {
+  claim if succeeds {
+    last sheets.download(_, _) returned response and identical(response, result)
+  }
+
+  claim before sheets.download(_, sheet) {
+    last answer_cache.ask(caller, _, id, :dominators) returned found
+      and is_sheet(sheet, found.dominators(), query.names)
+  }
+
   found = answer_cache.ask(caller, request, id, :dominators)
-  var sheet = match query.names {
+  sheets.download("dominators.csv", sheet_of(found.dominators(), query.names))
+}
+
+spec fn table_of(dominators: [Dominator]) -> [List<Text>] {
+  [["mutant", "operator"]] + dominators.map(it => [it.mutant, it.operator])
+}
+
+// A CSV reader finds the dominators in it, with no marks if it's exact. If it's safe, the library
+// promises that nothing in it is a formula.
+spec fn is_sheet(sheet: csv.Writer, dominators: [Dominator], names: Names) -> Bool {
+  csv.is_written_table(sheet.pending_text(), table_of(dominators), ',', names is :safe)
+    and sheet.is_for_spreadsheet() == (names is :safe)
+}
+
+fn sheet_of(dominators: [Dominator], names: Names) -> csv.Writer {
+  claim is_sheet(result, dominators, names)
+
+  spec table = table_of(dominators)
+  var sheet = match names {
     :safe => csv.Writer.for_people(',')
     :exact => csv.Writer.for_programs(',')
   }
 
   sheet.write_row(["mutant", "operator"])
-  for dominator in found.dominators() { sheet.write_row([dominator.mutant, dominator.operator]) }
-  sheets.download("dominators.csv", sheet)
+  proof csv.written_table_grows(sheet.pending_text(), "", table, 0, sheet)
+  for done, dominator in dominators {
+    invariant csv.is_written_table(sheet.pending_text(), table[..done + 1], ',', names is :safe)
+    invariant sheet.separator_byte() == ',' and sheet.escapes_formulas() == (names is :safe)
+
+    spec before = sheet.pending_text()
+    sheet.write_row([dominator.mutant, dominator.operator])
+    proof csv.written_table_grows(sheet.pending_text(), before, table, done + 1, sheet)
+  }
+
+  sheet
 }
 
 data Wanted is http.Query { tolerance: Tolerance }
