@@ -34,11 +34,15 @@ pub fn start(variables: [exec.EnvVar] = []) -> exec.Child {
   server
 }
 
-pub fn sign_up(name: Str) -> web.Client {
+pub fn sign_up(name: Str) -> web.Client { sign_in("join", name) }
+
+pub fn log_in(name: Str) -> web.Client { sign_in("login", name) }
+
+fn sign_in(route: Str, name: Str) -> web.Client {
   url = settings.url("URL") else panic("URL isn't set")
   var api = web.Client { site: web.site(url), timeout: 3m }
   login = json.object().put("name", name).put("password", "a long password").finish()
-  api.auth = web.bearer_from_secret(copy api.post_json<Joined>("/join", login).token, url)
+  api.auth = web.bearer_from_secret(copy api.post_json<Joined>("/{route}", login).token, url)
   api
 }
 
@@ -65,4 +69,13 @@ pub fn upload(api: web.Client, id: Str, take rows: List<Row>) {
 
 pub fn dominators(api: web.Client, id: Str) -> Dominators {
   api.get_json<Dominators>("/projects/{id}/dominators")
+}
+
+// Like `upload`, but returns a refusal too.
+pub fn send_rows(api: web.Client, id: Str, take rows: List<Row>) -> web.SendResult {
+  body = json.encode(Upload { rows }).into_bytes()
+  api.send(
+    "/projects/{id}/kills",
+    web.Request { method: "POST", body: :bytes("application/json", body) },
+  )
 }

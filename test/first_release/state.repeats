@@ -1,0 +1,1 @@
+Í1Û¾UQ€ý·¹Ù”°þ9tz}€„q/W'ŸS†…¤îÏ
