@@ -1,3 +1,4 @@
+import json { Json }
 import tasks
 import server/scenarios { Reply, TestClient, run_command, start, wait }
 import ./client { Row, add_key, add_project, row, send_rows, sign_up, upload }
@@ -81,5 +82,82 @@ test "the server doesn't start unless the quota is a whole number from 1 up" {
     value = each("abc", "0", "-1", "1.5", "1e3", "200MB", "", "9223372036854775808")
     ended = run_command("MEMBER_QUOTA={value}")
     expect ended.exit_code == 2 and ended.stderr.contains("MEMBER_QUOTA")
+  })
+}
+
+// The rest of this file checks drawn steps against the ticket's words. The model shares no code
+// with the server.
+
+// Ann has the projects 0 and 1, and Bo has 2 and 3.
+type Slot = Int where 0 <= it < 4
+type Quota = Int where 1 <= it <= 500
+type Name = Int where 0 <= it < 4
+type Step = send(Slot, List<(Name, [Bool; 4])>) | replace(Slot) | restart(Quota)
+
+data Listed is Json { id: Text, bytes: Int }
+data Usage is Json { projects: List<Listed>, bytes: Int, quota: Int }
+
+// Mutants, operators and tests all use these, so that a name can be counted in each role.
+const names: List<Text> = ["a", "é", "a longer name", "b"]
+
+fn drawn_row(mutant: Name, is_killed_by: [Bool; 4]) -> Row {
+  var killed_by = List<Text>()
+  for test, kills in is_killed_by {
+    if kills { killed_by.extend([names[test], names[test]]) }
+  }
+
+  Row { mutant: names[mutant], operator: names[mutant / 2], killed_by }
+}
+
+// What a project that was sent these rows counts.
+fn model_bytes(rows: [Row]) -> Int {
+  mutants = Set.of(rows.map(it => (it.mutant, it.operator))).keys()
+  tests = Set.of(rows.flat_map(it => it.killed_by)).keys()
+  kills = Set.of(rows.flat_map(it => it.killed_by.map(test => (it.mutant, test))))
+  mutants.sum(((name, operator)) => 20 + name.size + operator.size)
+    + tests.sum(name => 20 + name.size)
+    + 4 * kills.size
+}
+
+test "a member is shown what they have stored, and refused just when it would pass the quota" (
+  first_quota: Quota,
+  steps: List<Step>,
+) {
+  set_time_limit(120s)
+  with_quota(first_quota, () => {
+    members = [sign_up("ann"), sign_up("bo")]
+    var projects = List.filled_by(4, slot => add_project(members[slot / 2]))
+    var stored = List.filled(4, List<Row>()), quota = first_quota
+    for step in steps {
+      match step {
+        :send(slot, drawn) => {
+          rows = drawn.map(((mutant, is_killed_by)) => drawn_row(mutant, is_killed_by))
+          (was, now) = (model_bytes(stored[slot]), model_bytes(stored[slot] + rows))
+          reply = send_rows(members[slot / 2], projects[slot], rows)
+          if now > was and now + model_bytes(stored[slot ^ 1]) > quota {
+            expect is_over_quota(reply)
+          } else {
+            expect reply.status() == 200
+            stored[slot].extend(rows)
+          }
+        }
+        :replace(slot) => {
+          expect members[slot / 2].delete(projects[slot]).status() == 204
+          projects[slot] = add_project(members[slot / 2])
+          stored[slot] = []
+        }
+        :restart(new_quota) => {
+          quota = new_quota
+          start(["MEMBER_QUOTA={quota}"])
+        }
+      }
+
+      for at, member in members {
+        own = [2 * at, 2 * at + 1].map(slot => (projects[slot], model_bytes(stored[slot])))
+        usage = json.decode<Usage>(member.get("/projects").body)
+        expect usage.projects.map(it => ("/projects/{it.id}", it.bytes)).sorted() == own.sorted()
+        expect (usage.bytes, usage.quota) == (own.sum(it => it.1), quota)
+      }
+    }
   })
 }

@@ -74,8 +74,8 @@ pub fn dominators(api: web.Client, id: Str) -> Dominators {
 // Like `upload`, but returns a refusal too.
 pub fn send_rows(api: web.Client, id: Str, take rows: List<Row>) -> web.SendResult {
   body = json.encode(Upload { rows }).into_bytes()
-  api.send(
-    "/projects/{id}/kills",
-    web.Request { method: "POST", body: :bytes("application/json", body) },
-  )
+  api.send("/projects/{id}/kills", web.Request {
+    method: "POST",
+    body: :bytes("application/json", body),
+  })
 }
