@@ -9,6 +9,12 @@ mutants, and the fewest operators whose mutants alone predict its full mutation 
     tmp/main
 
 It listens on `HOST` and `PORT` (127.0.0.1:8080), and keeps its data in the folder `DATA` (data).
+`MEMBER_QUOTA` is how many bytes each member may store, as a whole number from 1 up. Without it,
+that's a quarter of the server's memory, which is `STET_MEMORY`, or the container's or the machine's.
+
+**Run it on a network whose users are trusted.** Anyone who can reach it may sign up, and several
+accounts together can still fill a server.
+
 Sign up, create a project, and make a key for its build:
 
     URL=http://127.0.0.1:8080
@@ -39,7 +45,7 @@ before whatever could run, as in `f(a,'-b)`, so a build wouldn't know some of it
 |-|-|-|
 | `POST /join`, `POST /login` | anyone | Takes `name` and `password`, and returns a `token` |
 | `POST /logout`, `DELETE /me` | member | Ends the session, or deletes the account and its projects |
-| `POST /projects`, `GET /projects` | member | Creates a project with a `name`, or lists theirs |
+| `POST /projects`, `GET /projects` | member | Creates a project with a `name`, or lists theirs with each one's `bytes`, and the member's `bytes` and `quota` |
 | `DELETE /projects/ID` | owner | Deletes it, with its matrix and keys |
 | `POST`, `GET /projects/ID/keys` | owner | Makes a key with a `label`, or lists the keys. A key's text is shown once |
 | `DELETE /projects/ID/keys/KEY_ID` | owner | Revokes a key |
@@ -53,6 +59,11 @@ before whatever could run, as in `f(a,'-b)`, so a build wouldn't know some of it
 Scores and tolerances go from 0 to 1, with up to six places, so 0.05 is five percentage points. A
 JSON answer has the `revision` that it's for, and its `computed_at` stays the same while it's cached.
 Ten minutes after logging in, making a key or deleting the account also needs `password` in the body.
+
+A member's quota covers all the projects that they own, whoever uploads to them. Each mutant counts
+20 bytes, plus those of its name and its operator's. Each test counts 20 plus its name's, and each
+kill counts 4. What's sent twice counts once. An upload that would add bytes and leave the owner over
+the quota gets 409 `member_quota`, and stores nothing. Deleting a project frees its bytes at once.
 
 An upload may have 10,000 rows and 8 MiB, so send a larger run in parts. A project may have 200,000
 mutants, 200 operators, 100,000 tests and 10,000,000 kills, and a member may have 100 projects. A

@@ -15,6 +15,7 @@ import ./answers
 import ./privacy
 import ./project_keys
 import ./projects
+import ./quota { Quota }
 import ./state { database }
 import ./uploads
 
@@ -45,7 +46,12 @@ fn main() {
 
   // Check the settings first, since opening the data may upgrade it, and that can't be undone.
   http_config.validate(host)
-  with saved_state.Store = database.open(), answer_cache.Kept = answer_cache.InMemory() {
+  member_quota = Quota.from_settings()
+  with settings.Given = settings.give(member_quota),
+      saved_state.Store = database.open(),
+      answer_cache.Kept = answer_cache.InMemory() {
+    quota.count_all()
+
     // Up to four cores serve requests. They share what's provided above, and each has its own
     // copy of anything that's created inside this call.
     cores.each(config.core_count(port), _ => {

@@ -38,6 +38,9 @@ pub type Matrices {
 
   // The deleted projects that may still have rows, and when to remove some more.
   discarded: store.Table<Text, Moment, store.InMemory, SweepTimes> = store.Table(),
+
+  // Each project's bytes, where they've been counted since the server started.
+  counted: store.Table<Text, Int, store.Unsaved> = store.Table(),
 }
 
 pub Matrices is store.Tables
@@ -107,6 +110,27 @@ pub fn Matrices.summary(self, grant: Grant) -> Summary {
     tests: @tests.count_under(grant.project),
     kills: header.kills,
   }
+}
+
+// What the project counts toward its owner's quota.
+pub fn Matrices.bytes_of(self, project: Text) -> Int {
+  @counted.get(project) else @count_bytes(project)
+}
+
+pub fn Matrices.recount(edit self, project: Text) { @counted.put(project, @count_bytes(project)) }
+
+fn Matrices.count_bytes(self, project: Text) -> Int {
+  var bytes = 0
+  for row in @tests.all().under(project) { bytes += test_bytes(row.key().1) }
+  for row in @mutants.all().under(project) { bytes += mutant_bytes(row.key().1, row.value()) }
+
+  bytes
+}
+
+fn test_bytes(name: TestName) -> Int { 20 + name.size }
+
+fn mutant_bytes(name: MutantName, mutant: Mutant) -> Int {
+  20 + name.size + mutant.operator.size + 4 * mutant.killed_by.size
 }
 
 // Each list has an item for each mutant, in the order of their names.
@@ -260,13 +284,16 @@ pub fn Matrices.add(edit self, grant: Grant, rows: [KillRow]) {
   claim if succeeds { @is_same_except(before, project) }
   claim @headers.differs_only_at(before.headers, project)
 
-  numbers = @number_tests(grant.project, rows)
+  bytes_before = @bytes_of(grant.project)
+  var bytes = bytes_before
+  numbers = @number_tests(grant.project, rows, edit bytes)
   by_name = gather(rows, numbers)
-  @merge_all(grant.project, by_name)
+  @merge_all(grant.project, by_name, edit bytes)
+  if bytes != bytes_before { @counted.put(grant.project, bytes) }
   proof upload_is_stored(before, self, project, rows, numbers, by_name)
 }
 
-fn Matrices.merge_all(edit self, project: Text, by_name: Map<MutantName, Mutant>) {
+fn Matrices.merge_all(edit self, project: Text, by_name: Map<MutantName, Mutant>, edit bytes: Int) {
   spec before = old self
 
   claim identical(@tests, before.tests) and identical(@discarded, before.discarded)
@@ -291,7 +318,7 @@ fn Matrices.merge_all(edit self, project: Text, by_name: Map<MutantName, Mutant>
       }
     }
 
-    if @merge(project, name, sent, edit header) { is_changed = true }
+    if @merge(project, name, sent, edit header, edit bytes) { is_changed = true }
   }
 
   if not is_changed { return }
@@ -306,6 +333,7 @@ fn Matrices.merge(
   name: MutantName,
   sent: Mutant,
   edit header: Header,
+  edit bytes: Int,
 ) -> Bool {
   spec was = (old self).mutants.row((project, name))
 
@@ -325,7 +353,10 @@ fn Matrices.merge(
 
   header.kills += killed_by.size - known.size
   header.operators.push_unique(sent.operator)
-  @mutants.put((project, name), Mutant { operator: sent.operator, killed_by })
+  merged = Mutant { operator: sent.operator, killed_by }
+  bytes += mutant_bytes(name, merged)
+  if stored is some(mutant) { bytes -= mutant_bytes(name, mutant) }
+  @mutants.put((project, name), merged)
   true
 }
 
@@ -354,7 +385,12 @@ fn numbers_of(tests: [TestName], numbers: Map<TestName, u32>) -> List<u32> {
 }
 
 // Returns the number of each test that the rows name, and gives any new test the next one.
-fn Matrices.number_tests(edit self, project: Text, rows: [KillRow]) -> Map<TestName, u32> {
+fn Matrices.number_tests(
+  edit self,
+  project: Text,
+  rows: [KillRow],
+  edit bytes: Int,
+) -> Map<TestName, u32> {
   claim identical(self, Matrices { ..old self, tests: @tests })
   claim @has_numbered(old self, project, result)
   claim every test: TestName { result.has(test) == says_test(rows, test) }
@@ -369,6 +405,7 @@ fn Matrices.number_tests(edit self, project: Text, rows: [KillRow]) -> Map<TestN
 
     numbers[test] = @tests.get((project, test)) else {
       @tests.insert((project, test), u32(test_count))
+      bytes += test_bytes(test)
       test_count += 1
       u32(test_count - 1)
     }
@@ -394,6 +431,7 @@ fn other_operator(mutant: Str) -> error.Error {
 // A matrix can be too large to remove in one change, so this leaves its rows for `sweep`.
 pub fn Matrices.discard(edit self, project: Str, now: Moment) {
   @headers.remove(project)
+  @counted.remove(project)
   @discarded.put(project, now)
 }
 
@@ -425,7 +463,7 @@ pub fn Matrices.all_revised(self, before: Matrices, rule: fn(Str) -> Bool) -> Bo
 // The matrices' part of `State.rules`. `exists` says whether there's a project with that id.
 pub fn Matrices.guard_rules(self, before: Matrices, edit tx: Tx, exists: fn(Str) -> Bool) {
   // A new table won't compile until it's listed here.
-  Matrices { headers, tests, mutants, discarded } = self
+  Matrices { headers, tests, mutants, discarded, counted: _ } = self
 
   only_deleted = discarded.all_changes(before.discarded, (id, _, _) => not exists(id))
   tx.guard_rule("only a deleted project's matrix is discarded", only_deleted)

@@ -6,6 +6,7 @@ import server/verbs { Verbs }
 import ./access
 import ./answer_cache
 import ./matrices { Summary }
+import ./quota { Usage }
 import ./state { database, Project, ProjectName }
 
 pub fn add_routes(edit router: http.Router<Text>) {
@@ -33,12 +34,8 @@ fn create(caller: SignedIn<Text>, request: Request, new: NewProject) -> Response
   })
 }
 
-data ProjectList is Json { projects: List<ProjectReply> }
-
-fn list(caller: SignedIn<Text>) -> ProjectList {
-  state = database.state()
-  owned = state.projects.all_with_key(it => it.owner, caller.id).to_list()
-  ProjectList { projects: owned.map(((id, project)) => ProjectReply { id, name: project.name }) }
+fn list(caller: SignedIn<Text>, request: Request) -> Usage {
+  database.read(request, state => quota.usage(state, caller.id))
 }
 
 fn show(caller: SignedIn<Text>, id: Str) -> Summary {

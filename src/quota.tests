@@ -1,6 +1,6 @@
 import json { Json }
 import tasks
-import server/scenarios { Reply, TestClient, run_command, start, wait }
+import server/scenarios { Reply, TestClient, run_command, set_disk_fault, start, wait }
 import ./client { Row, add_key, add_project, row, send_rows, sign_up, upload }
 import ./main
 
@@ -77,6 +77,22 @@ test "of two uploads at the same moment that don't both fit, just one is accepte
   })
 }
 
+test "a server with no room left still starts, and counts every byte" {
+  with_quota(200, () => {
+    ann = sign_up("ann")
+    project = add_project(ann)
+    upload(ann, project, four_rows())
+    if each(false, true) { set_disk_fault(:full) } else { runtime.simulate_memory_shortage(true) }
+    start([])
+    expect bytes_of(ann) == 160
+
+    set_disk_fault(:ok)
+    wait(1m)
+    expect is_over_quota(send_rows(ann, project, [row("m5", "AOR", "one too many")]))
+    expect ann.delete(project).status() == 204 and bytes_of(ann) == 0
+  })
+}
+
 test "the server doesn't start unless the quota is a whole number from 1 up" {
   scenarios.run(main.main, autostart: false, () => {
     value = each("abc", "0", "-1", "1.5", "1e3", "200MB", "", "9223372036854775808")
@@ -90,12 +106,12 @@ test "the server doesn't start unless the quota is a whole number from 1 up" {
 
 // Ann has the projects 0 and 1, and Bo has 2 and 3.
 type Slot = Int where 0 <= it < 4
-type Quota = Int where 1 <= it <= 500
+type Allowance = Int where 1 <= it <= 500
 type Name = Int where 0 <= it < 4
-type Step = send(Slot, List<(Name, [Bool; 4])>) | replace(Slot) | restart(Quota)
+type Step = send(Slot, List<(Name, [Bool; 4])>) | replace(Slot) | restart(Allowance)
 
 data Listed is Json { id: Text, bytes: Int }
-data Usage is Json { projects: List<Listed>, bytes: Int, quota: Int }
+data Listing is Json { projects: List<Listed>, bytes: Int, quota: Int }
 
 // Mutants, operators and tests all use these, so that a name can be counted in each role.
 const names: List<Text> = ["a", "é", "a longer name", "b"]
@@ -120,7 +136,7 @@ fn model_bytes(rows: [Row]) -> Int {
 }
 
 test "a member is shown what they have stored, and refused just when it would pass the quota" (
-  first_quota: Quota,
+  first_quota: Allowance,
   steps: List<Step>,
 ) {
   set_time_limit(120s)
@@ -154,7 +170,7 @@ test "a member is shown what they have stored, and refused just when it would pa
 
       for at, member in members {
         own = [2 * at, 2 * at + 1].map(slot => (projects[slot], model_bytes(stored[slot])))
-        usage = json.decode<Usage>(member.get("/projects").body)
+        usage = json.decode<Listing>(member.get("/projects").body)
         expect usage.projects.map(it => ("/projects/{it.id}", it.bytes)).sorted() == own.sorted()
         expect (usage.bytes, usage.quota) == (own.sum(it => it.1), quota)
       }

@@ -5,6 +5,7 @@ import server/saved_state { Tx }
 import server/store
 import ./access
 import ./matrices { Matrices }
+import ./quota
 
 pub type ProjectName = Text where 1 <= it.size <= 200
 
@@ -80,6 +81,9 @@ pub State is saved_state.Stored {
     // The matrices' own rules make a change to any of a project's rows change its revision too.
     by_insider = after.matrices.all_revised(before.matrices, id => access.is_insider(after, tx, id))
     tx.guard_rule("only its owner and its keys add to a project", by_insider)
+
+    fits = after.matrices.all_revised(before.matrices, id => not quota.is_passed(before, after, id))
+    tx.guard_rule("no change takes a member over their quota", fits)
 
     after.matrices.guard_rules(before.matrices, edit tx, id => projects.has(id))
 

@@ -1,5 +1,8 @@
 // These tests break each rule in `State.rules` on purpose. The routes never do, so nothing else
 // would notice if a rule were weakened or removed.
+import settings
+
+with settings.Given = settings.give(quota.Quota { bytes: 50 })
 
 // Returns whether the rules let `user_id` make this edit, starting from a State in which Ann has
 // the project "0".
@@ -35,6 +38,18 @@ test "only its owner and its keys add to a project" {
 test "a member has at most 100 projects" {
   expect is_allowed("ann", state => for i in 1..100 { add_project(edit state, "ann", i) })
   expect not is_allowed("ann", state => for i in 1..101 { add_project(edit state, "ann", i) })
+}
+
+// Each seeded project counts 24 bytes.
+test "no change takes a member over their quota" {
+  count = each(2, 3)
+  expect (count == 2) == is_allowed(
+    "ann",
+    state => for i in 0..count {
+      add_project(edit state, "ann", i)
+      matrices.seed(edit state.matrices, "{i}")
+    },
+  )
 }
 
 test "a removed member's projects are deleted, and nobody else's are" {

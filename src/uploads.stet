@@ -6,6 +6,7 @@ import server/verbs { Verbs }
 import ./access
 import ./answer_cache
 import ./matrices { KillRow, Matrices }
+import ./quota
 import ./state { database, State }
 
 pub fn add_routes(edit router: http.Router<Text>) {
@@ -40,7 +41,9 @@ fn add_rows(caller: SignedIn<Text>, request: Request, id: Str, sent: Upload) -> 
     }
 
     grant = access.grant(state, tx.members, caller, id)
+    before = copy state
     state.matrices.add(grant, sent.rows)
+    quota.check(before, state, id)
     http.json_of(200, state.matrices.summary(grant))
   })
 
