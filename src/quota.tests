@@ -1,6 +1,6 @@
 import json { Json }
 import tasks
-import server/scenarios { Reply, TestClient, run_command, set_disk_fault, start, wait }
+import server/scenarios { Reply, TestClient, run_command, set_disk_fault, start, stored_rows, wait }
 import ./client { Row, add_key, add_project, row, send_rows, sign_up, upload }
 import ./main
 
@@ -74,6 +74,21 @@ test "of two uploads at the same moment that don't both fit, just one is accepte
     expect replies.count(reply => reply.status() == 200) == 1
     expect replies.count(reply => is_over_quota(reply)) == 1
     expect bytes_of(ann) == 160
+  })
+}
+
+test "a deleted project's rows don't pile up beside the ones that take their bytes" {
+  with_quota(300_000, () => {
+    ann = sign_up("ann")
+    rows = List.filled_by(10_000, i => row("{i}", "AOR", ""))
+    (project, next) = (add_project(ann), add_project(ann))
+    upload(ann, project, rows)
+
+    // A slow disk holds up the sweep, as a crowd of uploads would.
+    set_disk_fault(:slow(1s))
+    expect ann.delete(project).status() == 204 and bytes_of(ann) == 0
+    for half in rows.chunks(5_000) { upload(ann, next, half) }
+    expect stored_rows("matrices.mutants").size == rows.size
   })
 }
 
