@@ -1,19 +1,13 @@
 // Checks that one member can't fill a server that has 1 GiB and no MEMBER_QUOTA.
-import codec
 import exec
 import json { Json }
 import web
-import ./support/steps { Row, add_project, confirm, dominators, send_rows, sign_up, start }
+import ./support/steps {
+  Row, add_project, confirm, dominators, long_rows, send_rows, sign_up, start,
+}
 
 data Refusal is Json { error: Text }
 data Usage is Json { bytes: Int, quota: Int }
-
-// The store would keep a prefix that names share only once, so these are random.
-fn long_rows() -> List<Row> {
-  List.filled_by(10_000, _ => {
-    Row { mutant: codec.hex(Random.bytes(200)), operator: "AOR", killed_by: [] }
-  })
-}
 
 // Fills one project after another, and returns the code of the first refusal.
 fn upload_until_refused(api: web.Client) -> Text {

@@ -1,5 +1,6 @@
 // The steps that the scripts share. A script is run in an empty folder, with the program's path in
 // PROGRAM and its address in URL.
+import codec
 import exec
 import json { Json }
 import settings
@@ -44,6 +45,13 @@ fn sign_in(route: Str, name: Str) -> web.Client {
   login = json.object().put("name", name).put("password", "a long password").finish()
   api.auth = web.bearer_from_secret(copy api.post_json<Joined>("/{route}", login).token, url)
   api
+}
+
+// The store would keep a prefix that names share only once, so these are random.
+pub fn long_rows() -> List<Row> {
+  List.filled_by(10_000, _ => {
+    Row { mutant: codec.hex(Random.bytes(200)), operator: "AOR", killed_by: [] }
+  })
 }
 
 pub type PartSize = Size where 1 <= it <= 10_000
