@@ -27,6 +27,9 @@
   whose message gives the quota. Exactly at a quota is allowed.
 - A member who is over a quota that was lowered loses nothing. They can still read, ask, delete,
   create a project, and send rows that say nothing new.
+- A deleted project's rows are swept away over the next moments. While those and the owner's other
+  rows are over the quota, uploads to the owner's projects wait. One that has waited for a minute
+  gets 503 `still_deleting`, and stores nothing.
 - Projects from before there was a quota of bytes count in full.
 - With a `MEMBER_QUOTA` that's empty, written as `1e3` or `200MB`, or 2^63 or more, the server doesn't
   start, and says why. If the server's memory isn't known, it's taken to be 1 GiB.

@@ -72,6 +72,9 @@ them for many shapes of matrix, which takes about five minutes, run this after `
 
     PROGRAM=$PWD/tmp/main DATA=$(mktemp -d) URL=http://127.0.0.1:8080 stet run slow/shapes.stet
 
+slow/refills.stet is run in the same way. It checks that deleting and refilling projects doesn't fill
+a server.
+
 ## What's proved, and what's tested
 
 The proofs are about calls that return, and take the store and the other libraries at their word.

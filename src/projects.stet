@@ -11,14 +11,16 @@ import ./state { database, Project, ProjectName }
 
 pub fn add_routes(edit router: http.Router<Text>) {
   router.write("POST /projects", create)
-  router.read("GET /projects", list)
+
+  // This has to count the rows if the server was too full to keep their counts.
+  router.with(http.Options { cpu: 10s }, group => group.read("GET /projects", list))
   router.with(access.members_and_keys, group => group.read("GET /projects/:id", show))
   router.write("DELETE /projects/:id", delete)
   router.background(
     () => jobs.when_due(
       database,
       state => state.matrices.sweep_times(),
-      (state, _, id) => state.matrices.sweep(id),
+      (state, _, id) => state.sweep(id),
     )
   )
 }

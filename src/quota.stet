@@ -3,8 +3,10 @@ import error
 import json { Json }
 import runtime
 import settings
+import server/http { SignedIn }
 import server/rules
-import ./access { Grant }
+import server/store
+import ./access
 import ./state { database, State }
 
 pub data Quota { bytes: Int }
@@ -62,4 +64,25 @@ pub fn check(before: State, after: State, id: Str) {
       code: "member_quota",
     )
   }
+}
+
+// A deleted project's bytes are free at once, but its rows take memory until they're swept. Uploads
+// could outrun that, so they wait while their owner's rows, old and new, are over the quota.
+pub fn wait_for_sweep(caller: SignedIn<Text>, id: Str) {
+  state = database.state()
+
+  // The upload itself refuses an outsider.
+  _ = access.grant(state, database.members(), caller, id) catch _ { return }
+  project = state.projects.get(id) else panic("it was granted")
+  if store.on_sync.wait_until(1m, () => not is_crowded(database.state(), project.owner)) { return }
+
+  fail error.with_client_message(
+    error.unavailable("the sweep is behind", code: "still_deleting"),
+    "deleted projects are still being removed, so send this again later",
+  )
+}
+
+fn is_crowded(state: State, member: Str) -> Bool {
+  unswept = state.leftovers.sum_by(it => it.owner, member)
+  unswept > 0 and unswept + usage(state, member).bytes > limit()
 }

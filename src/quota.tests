@@ -92,6 +92,29 @@ test "a deleted project's rows don't pile up beside the ones that take their byt
   })
 }
 
+test "only the owner's uploads wait for a sweep, and for a minute at most" {
+  with_quota(300_000, () => {
+    (ann, bo) = (sign_up("ann").with_timeout(2m), sign_up("bo"))
+    (project, next, bos) = (add_project(ann), add_project(ann), add_project(bo))
+    upload(ann, project, List.filled_by(10_000, i => row("{i}", "AOR", "")))
+    start(["MEMBER_QUOTA=200"])
+
+    set_disk_fault(:slow(12s))
+    expect ann.delete(project).status() == 204
+    (anns, _) = tasks.all(
+      () => send_rows(ann, next, four_rows()),
+      () => {
+        expect send_rows(bo, next, four_rows()).status() == 404
+        upload(bo, bos, four_rows())
+      },
+    )
+
+    expect anns.status() == 503 and anns.text_at("error") == "still_deleting"
+    set_disk_fault(:ok)
+    upload(ann, next, four_rows())
+  })
+}
+
 test "a server with no room left still starts, and counts every byte" {
   with_quota(200, () => {
     ann = sign_up("ann")

@@ -18,9 +18,21 @@ pub ProjectIndexes is store.Indexes<Text, Project> {
   fn add_keys(edit self, _id: Text, project: Project) { @owner.add(project.owner) }
 }
 
+// A deleted project whose rows are still being swept away, and what it counted.
+pub data Leftover { owner: Text, bytes: Size }
+
+pub data LeftoverIndexes { owner: store.Index<Text> }
+
+pub LeftoverIndexes is store.Indexes<Text, Leftover> {
+  fn add_keys(edit self, _id: Text, leftover: Leftover) {
+    @owner.add_amount(leftover.owner, leftover.bytes)
+  }
+}
+
 pub type State {
   pub projects: store.Table<Text, Project, store.InMemory, ProjectIndexes> = store.Table(),
   pub matrices: Matrices = Matrices(),
+  pub leftovers: store.Table<Text, Leftover, store.Unsaved, LeftoverIndexes> = store.Table(),
 }
 
 pub State is store.Tables
@@ -46,10 +58,21 @@ pub fn State.add_project(edit self, id: Str, take project: Project) {
 }
 
 pub fn State.remove_project(edit self, edit tx: Tx, id: Str) {
-  State { projects: _, matrices: _ } = self  // A new table won't compile until it's listed here.
+  // A new table won't compile until it's listed here.
+  State { projects: _, matrices: _, leftovers: _ } = self
+
+  if @projects.get(id) is some(project) {
+    @leftovers.put(id, Leftover { owner: project.owner, bytes: Size(@matrices.bytes_of(id)) })
+  }
+
   @projects.remove(id)
   @matrices.discard(id, tx.now)
   api_keys.revoke_team_keys(edit tx, id)
+}
+
+pub fn State.sweep(edit self, id: Str) {
+  @matrices.sweep(id)
+  if not @matrices.is_discarded(id) { @leftovers.remove(id) }
 }
 
 // Deletes a removed member's projects. The library calls it as that member.
@@ -66,7 +89,7 @@ pub State is saved_state.Stored {
   // saved. Test each rule in state.tests.
   fn rules(before: State, after: State, edit tx: Tx) {
     // A new table won't compile until it's listed here.
-    State { projects, matrices: _ } = after
+    State { projects, matrices: _, leftovers: _ } = after
 
     by_owner = projects.all_old_rows(before.projects, project => project.owner == tx.user_id)
       and projects.all_new_values(before.projects, it => it.owner, owner => owner == tx.user_id)

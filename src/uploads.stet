@@ -31,6 +31,7 @@ fn add_rows(caller: SignedIn<Text>, request: Request, id: Str, sent: Upload) -> 
   claim before answer_cache.Kept.forget_before(project, _) { project == id }
   claim answer_cache.Kept.keep never called
 
+  quota.wait_for_sweep(caller, id)
   response = database.write(request, caller, (state, tx) => {
     // An upload is only acknowledged if the change has all of its mutants and kills.
     claim if succeeds and (old state).matrices.is_well_numbered(id) {
