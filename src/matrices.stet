@@ -1,6 +1,6 @@
 // Each project's stored kill matrix. The tables are private, so other modules need a Grant to reach
 // a matrix.
-part matrices_proofs
+part matrices_bytes, matrices_proofs
 
 import bitset { BitSet }
 import error
@@ -114,17 +114,49 @@ pub fn Matrices.summary(self, grant: Grant) -> Summary {
 
 // What the project counts toward its owner's quota.
 pub fn Matrices.bytes_of(self, project: Text) -> Int {
+  claim if @is_counted(project) { result == @bytes_stored(project) }
+
   @counted.get(project) else @count_bytes(project)
 }
 
-pub fn Matrices.recount(edit self, project: Text) { @counted.put(project, @count_bytes(project)) }
+pub fn Matrices.recount(edit self, project: Text) {
+  if not @is_discarded(project) { @counted.put(project, @count_bytes(project)) }
+}
 
 fn Matrices.count_bytes(self, project: Text) -> Int {
-  var bytes = 0
-  for row in @tests.all().under(project) { bytes += test_bytes(row.key().1) }
-  for row in @mutants.all().under(project) { bytes += mutant_bytes(row.key().1, row.value()) }
+  claim result == @bytes_stored(project)
 
-  bytes
+  var of_tests = 0, of_mutants = 0
+  spec var tests = List<TestName>()
+  for row in @tests.all().under(project) {
+    invariant tests.all_distinct(name => name)
+    invariant of_tests == tests.sum(name => test_weight(@tests, project, name))
+    invariant every name: TestName {
+      tests.has(name)
+        == (@tests.row((project, name)) is not none and not _rest.rows_left().has((project, name)))
+    }
+
+    of_tests += test_bytes(row.key().1)
+    spec tests = tests + [row.key().1]
+  }
+
+  spec var mutants = List<MutantName>()
+  for row in @mutants.all().under(project) {
+    invariant mutants.all_distinct(name => name)
+    invariant of_mutants == mutants.sum(name => mutant_weight(@mutants, project, name))
+    invariant every name: MutantName {
+      mutants.has(name)
+        == (@mutants.row((project, name)) is not none
+          and not _rest.rows_left().has((project, name)))
+    }
+
+    of_mutants += mutant_bytes(row.key().1, row.value())
+    spec mutants = mutants + [row.key().1]
+  }
+
+  proof tests_add_up(@tests, project, tests)
+  proof mutants_add_up(@mutants, project, mutants)
+  of_tests + of_mutants
 }
 
 fn test_bytes(name: TestName) -> Int { 20 + name.size }
@@ -284,6 +316,13 @@ pub fn Matrices.add(edit self, grant: Grant, rows: [KillRow]) {
   claim if succeeds { @is_same_except(before, project) }
   claim @headers.differs_only_at(before.headers, project)
 
+  // Its count stays right, and no other project's bytes change.
+  claim if succeeds and before.is_counted(project) and not before.is_discarded(project) {
+    @is_counted(project)
+  }
+
+  claim if succeeds { @has_same_bytes_except(before, project) }
+
   bytes_before = @bytes_of(grant.project)
   var bytes = bytes_before
   numbers = @number_tests(grant.project, rows, edit bytes)
@@ -291,13 +330,18 @@ pub fn Matrices.add(edit self, grant: Grant, rows: [KillRow]) {
   @merge_all(grant.project, by_name, edit bytes)
   if bytes != bytes_before { @counted.put(grant.project, bytes) }
   proof upload_is_stored(before, self, project, rows, numbers, by_name)
+  proof others_keep_bytes(before, self, project)
 }
 
 fn Matrices.merge_all(edit self, project: Text, by_name: Map<MutantName, Mutant>, edit bytes: Int) {
   spec before = old self
 
   claim identical(@tests, before.tests) and identical(@discarded, before.discarded)
-  claim @headers.differs_only_at(before.headers, project)
+  claim @headers.differs_only_at(before.headers, project) and identical(@counted, before.counted)
+  claim if succeeds {
+    bytes - old bytes == mutants_total(@mutants, project) - mutants_total(before.mutants, project)
+  }
+
   claim fails == any name, sent in by_name { clashes(before.mutants.row((project, name)), sent) }
   claim @has_same_mutant_counts_except(before, project)
   claim if succeeds { @has_merged(before, project, by_name) }
@@ -309,6 +353,8 @@ fn Matrices.merge_all(edit self, project: Text, by_name: Map<MutantName, Mutant>
   for name, sent in by_name {
     invariant @has_same_mutant_counts_except(before, project)
     invariant is_changed or identical(self, before)
+    invariant bytes - old bytes
+      == mutants_total(@mutants, project) - mutants_total(before.mutants, project)
     invariant every key: (Text, MutantName) {
       if key.0 == project and by_name.get(key.1) is some(done) and not _rest.has(key.1) {
         not clashes(before.mutants.row(key), done)
@@ -343,6 +389,10 @@ fn Matrices.merge(
   claim fails == clashes(was, sent)
   claim if succeeds { is_merged(@mutants.row((project, name)), was, sent) }
   claim if succeeds { result or identical(self, old self) }
+  claim if succeeds {
+    bytes - old bytes
+      == mutants_total(@mutants, project) - mutants_total((old self).mutants, project)
+  }
 
   stored = @mutants.get((project, name))
   if stored is some(mutant) and mutant.operator != sent.operator { fail other_operator(name) }
@@ -357,6 +407,7 @@ fn Matrices.merge(
   bytes += mutant_bytes(name, merged)
   if stored is some(mutant) { bytes -= mutant_bytes(name, mutant) }
   @mutants.put((project, name), merged)
+  proof mutant_is_put((old self).mutants, @mutants, project, name)
   true
 }
 
@@ -394,17 +445,22 @@ fn Matrices.number_tests(
   claim identical(self, Matrices { ..old self, tests: @tests })
   claim @has_numbered(old self, project, result)
   claim every test: TestName { result.has(test) == says_test(rows, test) }
+  claim bytes - old bytes == tests_total(@tests, project) - tests_total((old self).tests, project)
 
   named = tests_in(rows)
   var numbers = Map<TestName, u32>(), test_count = @tests.count_under(project)
   for test in named {
     invariant @has_numbered(old self, project, numbers) and test_count == @test_count(project)
+    invariant bytes - old bytes
+      == tests_total(@tests, project) - tests_total((old self).tests, project)
     invariant every each: TestName {
       numbers.has(each) == (named.has(each) and not _rest.has(each))
     }
 
     numbers[test] = @tests.get((project, test)) else {
+      spec was = @tests
       @tests.insert((project, test), u32(test_count))
+      proof test_is_put(was, @tests, project, test)
       bytes += test_bytes(test)
       test_count += 1
       u32(test_count - 1)
@@ -453,6 +509,8 @@ pub fn Matrices.sweep(edit self, project: Str) {
   } else {
     @discarded.remove(project)
   }
+
+  proof others_keep_bytes(old self, self, project)
 }
 
 // Whether `rule` is true of each project whose revision has gone up since `before`.

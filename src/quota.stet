@@ -42,6 +42,18 @@ pub data ProjectUsage is Json { id: Text, name: Text, bytes: Int }
 pub data Usage is Json { projects: List<ProjectUsage>, bytes: Int, quota: Int }
 
 pub fn usage(state: State, member: Str) -> Usage {
+  // It lists each of the member's projects once, and nobody else's, with the bytes that it stores.
+  claim result.projects.all_distinct(it => it.id)
+  claim every id: Text {
+    (any it in result.projects { it.id == id }) == (state.projects.row(id)?.owner == member)
+  }
+
+  claim if state.is_valid() {
+    every it in result.projects { it.bytes == state.matrices.bytes_stored(it.id) }
+  }
+
+  claim result.bytes == result.projects.sum(it => it.bytes)
+
   owned = state.projects.all_with_key(it => it.owner, member).to_list()
   projects = owned.map(((id, project)) => {
     ProjectUsage { id, name: project.name, bytes: state.matrices.bytes_of(id) }

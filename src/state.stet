@@ -40,13 +40,14 @@ pub State is store.Tables
 pub const database = saved_state.Database<State>.new()
 
 // What the proofs of the answers rely on. Every change is proved to keep it true.
-spec fn State.is_valid(self) -> Bool {
+pub spec fn State.is_valid(self) -> Bool {
   every id: Text {
-    if @matrices.is_discarded(id) {
-      @projects.row(id) is none
-    } else {
-      @matrices.is_well_numbered(id)
-    }
+    @matrices.is_counted(id)
+      and if @matrices.is_discarded(id) {
+        @projects.row(id) is none
+      } else {
+        @matrices.is_well_numbered(id)
+      }
   }
 }
 
