@@ -105,6 +105,17 @@ answers is given, the rounded `score`, writing the JSON text, and reading `names
 Only tested: reading the request's JSON, the sizes in the reply, that a repeated upload keeps the
 revision, and that an upload is stored whole or not at all through crashes and disk faults.
 
+**A member's quota** is proved:
+- An upload's change leaves each member within the quota, or with no more bytes than they had. The
+  quota check refuses only an upload that adds bytes and leaves the project's owner over.
+- The list of a member's projects has just those that they own. Each one's bytes are what its stored
+  rows count, and the member's are their sum, so nobody else's rows come into it. No route or job
+  leaves a count out of date.
+
+Only tested: reading `MEMBER_QUOTA` and its default, the refusal's code and message, that a refused
+upload stores nothing, sending the list, that older data opens, and that uploads wait for deleted
+rows to be swept. So is that one member doesn't fill the memory, on a server with 1 GiB.
+
 **The cache** is proved:
 - Every answer, cached or not, is stamped with the revision of the rows that it was computed from,
   and the read that computes one uses the store's rows. One is served only for its own project and
@@ -129,4 +140,4 @@ That the other routes make the right check, and that no other reply gives a proj
 tested. Timing isn't covered, and nor is a `computed_at` that changes because the cache was full.
 
 **Checked on every change,** which is refused otherwise: only a project's owner creates or deletes
-it, only the owner and its keys add rows, and the quotas hold.
+it, only the owner and its keys add rows, and the quotas hold, including the owner's quota of bytes.

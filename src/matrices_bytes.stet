@@ -4,7 +4,7 @@ part of matrices
 type TestRows = store.Table<(Text, TestName), u32>
 type MutantRows = store.Table<(Text, MutantName), Mutant>
 
-// What the project's stored rows count, in the ticket's words.
+// What the project's stored rows count, in README.md's words.
 pub spec fn Matrices.bytes_stored(self, project: Text) -> Int {
   tests_total(@tests, project) + mutants_total(@mutants, project)
 }

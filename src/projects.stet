@@ -37,7 +37,9 @@ fn create(caller: SignedIn<Text>, request: Request, new: NewProject) -> Response
 }
 
 fn list(caller: SignedIn<Text>, request: Request) -> Usage {
-  database.read(request, state => quota.usage(state, caller.id))
+  claim before quota.usage(_, member, _) { member == caller.id }
+
+  database.read(request, state => quota.usage(state, caller.id, quota.limit()))
 }
 
 fn show(caller: SignedIn<Text>, id: Str) -> Summary {

@@ -38,41 +38,70 @@ pub fn count_all() {
   }
 }
 
+spec fn projects_of(state: State, member: Text) -> [Text] {
+  opaque
+
+  claim result.all_distinct(id => id)
+  claim every id: Text { result.has(id) == (state.projects.row(id)?.owner == member) }
+
+  state.projects.entries().filter(entry => entry.1.owner == member).map(entry => entry.0)
+}
+
+pub spec fn stored_by(state: State, member: Text) -> Int {
+  projects_of(state, member).sum(id => state.matrices.bytes_stored(id))
+}
+
+spec fn is_counted(state: State) -> Bool {
+  every id: Text { state.matrices.is_counted(id) }
+}
+
 pub data ProjectUsage is Json { id: Text, name: Text, bytes: Int }
 pub data Usage is Json { projects: List<ProjectUsage>, bytes: Int, quota: Int }
 
-pub fn usage(state: State, member: Str) -> Usage {
+pub fn usage(state: State, member: Str, quota: Int) -> Usage {
   // It lists each of the member's projects once, and nobody else's, with the bytes that it stores.
-  claim result.projects.all_distinct(it => it.id)
-  claim every id: Text {
-    (any it in result.projects { it.id == id }) == (state.projects.row(id)?.owner == member)
+  claim is_permutation(result.projects.map(it => it.id), projects_of(state, member))
+  claim if is_counted(state) {
+    result.bytes == stored_by(state, member)
+      and every it in result.projects { it.bytes == state.matrices.bytes_stored(it.id) }
   }
 
-  claim if state.is_valid() {
-    every it in result.projects { it.bytes == state.matrices.bytes_stored(it.id) }
+  ids = state.projects.all_with_key(it => it.owner, member).keys()
+  prove ids.all_distinct(id => id)
+  prove every id in ids { state.projects.row(id)?.owner == member }
+  prove every id: Text {
+    if state.projects.row(id)?.owner == member { ids.has(id) }
   }
 
-  claim result.bytes == result.projects.sum(it => it.bytes)
-
-  owned = state.projects.all_with_key(it => it.owner, member).to_list()
-  projects = owned.map(((id, project)) => {
+  prove every id: Text { ids.has(id) == projects_of(state, member).has(id) }
+  prove is_permutation(ids, projects_of(state, member))
+  projects = ids.map(id => {
+    project = state.projects.get(id) else panic("it's in the index")
     ProjectUsage { id, name: project.name, bytes: state.matrices.bytes_of(id) }
   })
 
-  Usage { projects, bytes: projects.sum(it => it.bytes), quota: limit() }
+  prove projects.map(it => it.id) == ids
+  proof permutation_sum(ids, projects_of(state, member), id => state.matrices.bytes_stored(id))
+  Usage { projects, bytes: projects.sum(it => it.bytes), quota }
 }
 
 // Whether a change has added bytes to the project, and left its owner over the quota.
-pub fn is_passed(before: State, after: State, id: Str) -> Bool {
+pub fn is_passed(before: State, after: State, id: Str, quota: Int) -> Bool {
   after.matrices.bytes_of(id) > before.matrices.bytes_of(id)
     and after.projects.get(id) is some(project)
-    and usage(after, project.owner).bytes > limit()
+    and usage(after, project.owner, quota).bytes > quota
 }
 
-pub fn check(before: State, after: State, id: Str) {
-  if is_passed(before, after, id) {
+pub fn check(before: State, after: State, id: Str, quota: Int) {
+  claim if is_counted(before) and is_counted(after) and after.projects.row(id) is some(project) {
+    fails
+      == (after.matrices.bytes_stored(id) > before.matrices.bytes_stored(id)
+        and stored_by(after, project.owner) > quota)
+  }
+
+  if is_passed(before, after, id, quota) {
     fail error.conflict(
-      "this upload would take the project's owner over their quota of {limit()} bytes",
+      "this upload would take the project's owner over their quota of {quota} bytes",
       code: "member_quota",
     )
   }
@@ -96,5 +125,30 @@ pub fn wait_for_sweep(caller: SignedIn<Text>, id: Str) {
 
 fn is_crowded(state: State, member: Str) -> Bool {
   unswept = state.leftovers.sum_by(it => it.owner, member)
-  unswept > 0 and unswept + usage(state, member).bytes > limit()
+  unswept > 0 and unswept + usage(state, member, limit()).bytes > limit()
+}
+
+// If one project's bytes haven't gone up, or it's someone else's, a member's haven't either.
+pub proof fn only_its_owner_gains(before: State, after: State, id: Text) {
+  require identical(after.projects, before.projects)
+  require after.matrices.has_same_bytes_except(before.matrices, id)
+
+  claim every member: Text {
+    if after.projects.row(id)?.owner != member
+        or after.matrices.bytes_stored(id) <= before.matrices.bytes_stored(id) {
+      stored_by(after, member) <= stored_by(before, member)
+    }
+  } by {
+    prove is_permutation(projects_of(after, member), projects_of(before, member))
+    permutation_sum(
+      projects_of(after, member),
+      projects_of(before, member),
+      each => before.matrices.bytes_stored(each),
+    )
+    sum_le(
+      projects_of(after, member),
+      each => after.matrices.bytes_stored(each),
+      each => before.matrices.bytes_stored(each),
+    )
+  }
 }

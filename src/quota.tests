@@ -139,7 +139,7 @@ test "the server doesn't start unless the quota is a whole number from 1 up" {
   })
 }
 
-// The rest of this file checks drawn steps against the ticket's words. The model shares no code
+// The rest of this file checks drawn steps against README.md's words. The model shares no code
 // with the server.
 
 // Ann has the projects 0 and 1, and Bo has 2 and 3.

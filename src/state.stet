@@ -106,7 +106,10 @@ pub State is saved_state.Stored {
     by_insider = after.matrices.all_revised(before.matrices, id => access.is_insider(after, tx, id))
     tx.guard_rule("only its owner and its keys add to a project", by_insider)
 
-    fits = after.matrices.all_revised(before.matrices, id => not quota.is_passed(before, after, id))
+    fits = after.matrices.all_revised(
+      before.matrices,
+      id => not quota.is_passed(before, after, id, quota.limit()),
+    )
     tx.guard_rule("no change takes a member over their quota", fits)
 
     after.matrices.guard_rules(before.matrices, edit tx, id => projects.has(id))

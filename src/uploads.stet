@@ -32,6 +32,7 @@ fn add_rows(caller: SignedIn<Text>, request: Request, id: Str, sent: Upload) -> 
   claim answer_cache.Kept.keep never called
 
   quota.wait_for_sweep(caller, id)
+  limit = quota.limit()
   response = database.write(request, caller, (state, tx) => {
     // An upload is only acknowledged if the change has all of its mutants and kills.
     claim if succeeds and (old state).matrices.is_well_numbered(id) {
@@ -41,10 +42,18 @@ fn add_rows(caller: SignedIn<Text>, request: Request, id: Str, sent: Upload) -> 
       }
     }
 
+    // It takes nobody over the quota, or further over.
+    claim if succeeds and (old state).is_valid() {
+      every member: Text {
+        quota.stored_by(state, member) <= max(limit, quota.stored_by(old state, member))
+      }
+    }
+
     grant = access.grant(state, tx.members, caller, id)
     before = copy state
     state.matrices.add(grant, sent.rows)
-    quota.check(before, state, id)
+    quota.check(before, state, id, limit)
+    proof quota.only_its_owner_gains(before, state, id)
     http.json_of(200, state.matrices.summary(grant))
   })
 
