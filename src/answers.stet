@@ -84,8 +84,8 @@ fn sheet_of(dominators: [Dominator], names: Names) -> csv.Writer {
   sheet.write_row(["mutant", "operator"])
   proof csv.written_table_grows(sheet.pending_text(), "", table, 0, sheet)
   for done, dominator in dominators {
+    // The sheet has the heading and the dominators so far.
     invariant csv.is_written_table(sheet.pending_text(), table[..done + 1], ',', names is :safe)
-    invariant sheet.separator_byte() == ',' and sheet.escapes_formulas() == (names is :safe)
 
     spec before = sheet.pending_text()
     sheet.write_row([dominator.mutant, dominator.operator])

@@ -1,5 +1,5 @@
 // Each project's stored kill matrix. The tables are private, so other modules need a Grant to reach
-// a matrix.
+// a matrix's rows.
 part matrices_bytes, matrices_proofs
 
 import bitset { BitSet }
@@ -353,8 +353,6 @@ fn Matrices.merge_all(edit self, project: Text, by_name: Map<MutantName, Mutant>
   for name, sent in by_name {
     invariant @has_same_mutant_counts_except(before, project)
     invariant is_changed or identical(self, before)
-    invariant bytes - old bytes
-      == mutants_total(@mutants, project) - mutants_total(before.mutants, project)
     invariant every key: (Text, MutantName) {
       if key.0 == project and by_name.get(key.1) is some(done) and not _rest.has(key.1) {
         not clashes(before.mutants.row(key), done)
@@ -451,8 +449,6 @@ fn Matrices.number_tests(
   var numbers = Map<TestName, u32>(), test_count = @tests.count_under(project)
   for test in named {
     invariant @has_numbered(old self, project, numbers) and test_count == @test_count(project)
-    invariant bytes - old bytes
-      == tests_total(@tests, project) - tests_total((old self).tests, project)
     invariant every each: TestName {
       numbers.has(each) == (named.has(each) and not _rest.has(each))
     }

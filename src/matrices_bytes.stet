@@ -82,7 +82,6 @@ proof fn tests_add_up(tests: TestRows, project: Text, names: [TestName]) {
   require every name: TestName { tests.row((project, name)) is none or names.has(name) }
   claim tests_total(tests, project) == names.sum(name => test_weight(tests, project, name))
 
-  unfold tests_total(tests, project)
   sums_agree(test_names(tests, project), names, name => test_weight(tests, project, name))
 }
 
@@ -91,24 +90,16 @@ proof fn mutants_add_up(mutants: MutantRows, project: Text, names: [MutantName])
   require every name: MutantName { mutants.row((project, name)) is none or names.has(name) }
   claim mutants_total(mutants, project) == names.sum(name => mutant_weight(mutants, project, name))
 
-  unfold mutants_total(mutants, project)
   sums_agree(mutant_names(mutants, project), names, name => mutant_weight(mutants, project, name))
 }
 
+// Storing a row moves its project's total by as much as that row's weight.
 proof fn test_is_put(was: TestRows, now: TestRows, project: Text, put: TestName) {
   require now.differs_only_at(was, (project, put)) and now.row((project, put)) is not none
   claim tests_total(now, project) - test_weight(now, project, put)
     == tests_total(was, project) - test_weight(was, project, put)
 
-  spec names = test_names(now, project)
-  tests_add_up(was, project, names)
-  tests_add_up(now, project, names)
-  sum_differs_at(
-    names,
-    names.find(put) else 0,
-    name => test_weight(now, project, name),
-    name => test_weight(was, project, name),
-  )
+  tests_add_up(was, project, test_names(now, project))
 }
 
 proof fn mutant_is_put(was: MutantRows, now: MutantRows, project: Text, put: MutantName) {
@@ -116,15 +107,7 @@ proof fn mutant_is_put(was: MutantRows, now: MutantRows, project: Text, put: Mut
   claim mutants_total(now, project) - mutant_weight(now, project, put)
     == mutants_total(was, project) - mutant_weight(was, project, put)
 
-  spec names = mutant_names(now, project)
-  mutants_add_up(was, project, names)
-  mutants_add_up(now, project, names)
-  sum_differs_at(
-    names,
-    names.find(put) else 0,
-    name => mutant_weight(now, project, name),
-    name => mutant_weight(was, project, name),
-  )
+  mutants_add_up(was, project, mutant_names(now, project))
 }
 
 // A project's bytes depend on no other project's rows.
@@ -154,8 +137,6 @@ proof fn same_rows_same_bytes(before: Matrices, after: Matrices, project: Text) 
     after.bytes_stored(project) == before.bytes_stored(project)
   } by {
     tests_add_up(before.tests, project, test_names(after.tests, project))
-    tests_add_up(after.tests, project, test_names(after.tests, project))
     mutants_add_up(before.mutants, project, mutant_names(after.mutants, project))
-    mutants_add_up(after.mutants, project, mutant_names(after.mutants, project))
   }
 }

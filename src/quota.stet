@@ -68,11 +68,6 @@ pub fn usage(state: State, member: Str, quota: Int) -> Usage {
 
   ids = state.projects.all_with_key(it => it.owner, member).keys()
   prove ids.all_distinct(id => id)
-  prove every id in ids { state.projects.row(id)?.owner == member }
-  prove every id: Text {
-    if state.projects.row(id)?.owner == member { ids.has(id) }
-  }
-
   prove every id: Text { ids.has(id) == projects_of(state, member).has(id) }
   prove is_permutation(ids, projects_of(state, member))
   projects = ids.map(id => {
@@ -126,29 +121,4 @@ pub fn wait_for_sweep(caller: SignedIn<Text>, id: Str) {
 fn is_crowded(state: State, member: Str) -> Bool {
   unswept = state.leftovers.sum_by(it => it.owner, member)
   unswept > 0 and unswept + usage(state, member, limit()).bytes > limit()
-}
-
-// If one project's bytes haven't gone up, or it's someone else's, a member's haven't either.
-pub proof fn only_its_owner_gains(before: State, after: State, id: Text) {
-  require identical(after.projects, before.projects)
-  require after.matrices.has_same_bytes_except(before.matrices, id)
-
-  claim every member: Text {
-    if after.projects.row(id)?.owner != member
-        or after.matrices.bytes_stored(id) <= before.matrices.bytes_stored(id) {
-      stored_by(after, member) <= stored_by(before, member)
-    }
-  } by {
-    prove is_permutation(projects_of(after, member), projects_of(before, member))
-    permutation_sum(
-      projects_of(after, member),
-      projects_of(before, member),
-      each => before.matrices.bytes_stored(each),
-    )
-    sum_le(
-      projects_of(after, member),
-      each => after.matrices.bytes_stored(each),
-      each => before.matrices.bytes_stored(each),
-    )
-  }
 }

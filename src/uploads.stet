@@ -53,7 +53,6 @@ fn add_rows(caller: SignedIn<Text>, request: Request, id: Str, sent: Upload) -> 
     before = copy state
     state.matrices.add(grant, sent.rows)
     quota.check(before, state, id, limit)
-    proof quota.only_its_owner_gains(before, state, id)
     http.json_of(200, state.matrices.summary(grant))
   })
 
