@@ -23,7 +23,7 @@
   that has changed enough to renumber its mutants needs a new project. Names are compared exactly.
 - A mutant's name may have 500 bytes, an operator's or a project's 200, and a test's 1,000.
 - An upload that gives a mutant a second operator gets 409 `other_operator`, and one that would pass
-  a project's quota gets 409 `conflict`. If it also passes the member's, it gets `member_quota`,
+  a project's quota gets 409 `conflict`. One that passes the member's gets `member_quota` instead,
   whose message gives the quota. Exactly at a quota is allowed.
 - A member who is over a quota that was lowered loses nothing. They can still read, ask, delete,
   create a project, and send rows that say nothing new.

@@ -105,17 +105,20 @@ pub fn check(before: State, after: State, id: Str, quota: Int) {
 // A deleted project's bytes are free at once, but its rows take memory until they're swept. Uploads
 // could outrun that, so they wait while their owner's rows, old and new, are over the quota.
 pub fn wait_for_sweep(caller: SignedIn<Text>, id: Str) {
-  state = database.state()
-
-  // The upload itself refuses an outsider.
-  _ = access.grant(state, database.members(), caller, id) catch _ { return }
-  project = state.projects.get(id) else panic("it was granted")
-  if store.on_sync.wait_until(1m, () => not is_crowded(database.state(), project.owner)) { return }
+  owner = owner_of(caller, id) else return  // The upload itself refuses an outsider.
+  if store.on_sync.wait_until(1m, () => not is_crowded(database.state(), owner)) { return }
 
   fail error.with_client_message(
     error.unavailable("the sweep is behind", code: "still_deleting"),
     "deleted projects are still being removed, so send this again later",
   )
+}
+
+// This is apart so that the wait doesn't hold a State, and with it the deleted rows.
+fn owner_of(caller: SignedIn<Text>, id: Str) -> Text? {
+  state = database.state()
+  _ = access.grant(state, database.members(), caller, id) catch _ { return none }
+  state.projects.get(id)?.owner
 }
 
 fn is_crowded(state: State, member: Str) -> Bool {

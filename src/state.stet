@@ -39,7 +39,7 @@ pub State is store.Tables
 
 pub const database = saved_state.Database<State>.new()
 
-// What the proofs of the answers rely on. Every change is proved to keep it true.
+// What the proofs of the answers and the quota rely on. Every change is proved to keep it true.
 pub spec fn State.is_valid(self) -> Bool {
   every id: Text {
     @matrices.is_counted(id)

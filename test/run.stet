@@ -39,8 +39,11 @@ fn check_full_project(api: web.Client, id: Str) {
     confirm(dominators(api, id).computed_at == found.computed_at, "the answer is cached")
   }
 
-  sheet = api.get("/projects/{id}/dominators.csv")
-  confirm(sheet.text().count("\r\n") == 100_001, "the sheet has every dominator")
+  for names in ["safe", "exact"] {
+    sheet = api.get("/projects/{id}/dominators.csv?names={names}")
+    confirm(sheet.text().count("\r\n") == 100_001, "each sheet has every dominator")
+  }
+
   subset = api.get_json<Subset>("/projects/{id}/subset?tolerance=0")
   confirm(subset.operators.size == 1, "one operator predicts a perfect score")
 }
