@@ -7,29 +7,44 @@
    no smaller subset does.
 4. Once a kill row is stored, I'm never served an answer that was computed before it.
 5. An upload to one project leaves every other project's answers cached.
-6. An upload is stored whole or not at all, and its kills are kept until I delete the project.
-7. Only I and my project's own keys can read it or add to it.
+6. An upload or a run's part is stored whole or not at all. Nothing but finishing one of its own
+   runs, or deleting it, takes a kill from my project.
+7. Only I and my project's own keys can read it, add to it or use its runs.
 8. However much one member asks, the others' answers stay cached while they take at most half of the
    cache, and each new answer fits beside them.
 9. The exact sheet has every dominator's name and operator just as I uploaded them, and no cell of
    the safe sheet runs as a formula.
-10. No upload takes a member over their quota, even when several arrive at once, and the bytes that
-    I'm shown are those of what I have stored.
+10. No upload or part takes a member over their quota, even when several arrive at once, and the
+    bytes that I'm shown are those of what I have stored, including my open runs.
 11. What another member stores never counts against me, or shows in my numbers.
+12. Once a run is finished, the matrix has exactly its mutants, operators and kills, and I'm never
+    served an answer from the matrix that it replaced.
+13. No answer comes from part of a run, or from a mix of old and new, even if the server is killed
+    while finishing.
 
 ## Other rules
 - A project has one owner. Builds and teammates use its keys.
-- Runs only add. A mutant's kill set is the union of all its rows, and it keeps its operator, so code
-  that has changed enough to renumber its mutants needs a new project. Names are compared exactly.
+- Uploads only add. A mutant's kill set is the union of all its rows, and it keeps its operator, so
+  code that has changed enough to renumber its mutants needs a run. Names are compared exactly.
+- A run's label is read as a key's is. It may be empty or used twice, and over 200 characters gets
+  400 `bad_label`. Any of a project's keys may use any of its runs, which outlast the key that opened
+  them, and never expire.
+- A finish's `mutants` and `kills` are compared with the run's distinct ones, so what was sent twice
+  counts once. A negative `kills` gets 400. A repeated finish isn't compared with anything.
+- A run that holds just what the matrix does still counts as finished, and drops the earlier runs.
+  The order of its rows and parts makes no difference.
+- Replacing a full project with a full run doesn't hold up other members' uploads for two seconds.
 - A mutant's name may have 500 bytes, an operator's or a project's 200, and a test's 1,000.
 - An upload that gives a mutant a second operator gets 409 `other_operator`, and one that would pass
   a project's quota gets 409 `conflict`. One that passes the member's gets `member_quota` instead,
   whose message gives the quota. Exactly at a quota is allowed.
 - A member who is over a quota that was lowered loses nothing. They can still read, ask, delete,
   create a project, and send rows that say nothing new.
-- A deleted project's rows are swept away over the next moments. While those and the owner's other
-  rows are over the quota, uploads to the owner's projects wait. One that has waited for a minute
-  gets 503 `still_deleting`, and stores nothing.
+- The rows of a deleted project, a dropped run or a replaced matrix are swept away over the next
+  moments. While those and the owner's other rows are over the quota, uploads and parts for the
+  owner's projects wait. One that has waited for a minute gets 503 `still_deleting`, and stores
+  nothing.
+- A run can be finished or dropped even when the server's memory or disk is full.
 - Projects from before there was a quota of bytes count in full.
 - With a `MEMBER_QUOTA` that's empty, written as `1e3` or `200MB`, or 2^63 or more, the server doesn't
   start, and says why. If the server's memory isn't known, it's taken to be 1 GiB.
