@@ -18,7 +18,7 @@ pub type TestName = Text where 1 <= it.size <= 1_000
 // What one run found about one mutant. If it survived, `killed_by` is empty.
 pub data KillRow is Json { mutant: MutantName, operator: OperatorName, killed_by: List<TestName> }
 
-// A project's tests are numbered from 0, so that their long names are stored only once.
+// A matrix's tests are numbered from 0, so that their long names are stored only once.
 data Mutant { operator: OperatorName, killed_by: List<u32> }
 
 // `revision` counts the uploads that have changed the matrix.
@@ -27,19 +27,19 @@ data Header { revision: Size = 0, kills: Size = 0, operators: List<OperatorName>
 data SweepTimes { due: store.Due }
 
 SweepTimes is store.Indexes<Text, Moment> {
-  fn add_keys(edit self, _project: Text, time: Moment) { @due.add(time) }
+  fn add_keys(edit self, _matrix: Text, time: Moment) { @due.add(time) }
 }
 
-// Every key begins with a project's id.
+// Every key begins with a matrix's id.
 pub type Matrices {
   headers: store.Table<Text, Header> = store.Table(),
   tests: store.Table<(Text, TestName), u32> = store.Table(),
   mutants: store.Table<(Text, MutantName), Mutant> = store.Table(),
 
-  // The deleted projects that may still have rows, and when to remove some more.
+  // The matrices that are no longer used but may still have rows, and when to remove some more.
   discarded: store.Table<Text, Moment, store.InMemory, SweepTimes> = store.Table(),
 
-  // Each project's bytes, where they've been counted since the server started.
+  // Each matrix's bytes, where they've been counted since the server started.
   counted: store.Table<Text, Int, store.Unsaved> = store.Table(),
 }
 
@@ -47,93 +47,95 @@ pub Matrices is store.Tables
 
 pub fn Matrices.new() -> Matrices { Matrices {} }
 
-// A project has no header until its first row is stored.
-fn Matrices.header(self, project: Str) -> Header { @headers.get(project) else Header {} }
+// The id of the matrix that the project's answers come from.
+pub fn Matrices.matrix_of(self, project: Str) -> Text { project }
+
+// A matrix has no header until its first row is stored.
+fn Matrices.header(self, matrix: Str) -> Header { @headers.get(matrix) else Header {} }
 
 pub fn Matrices.revision(self, grant: Grant) -> Size { @revision_of(grant.project) }
 
-// The matrix in the spec's words. This is none if the project has no such mutant.
-pub spec fn Matrices.operator_of(self, project: Text, mutant: MutantName) -> OperatorName? {
-  @mutants.row((project, mutant))?.operator
+// A matrix in the spec's words. This is none if it has no such mutant.
+pub spec fn Matrices.operator_of(self, matrix: Text, mutant: MutantName) -> OperatorName? {
+  @mutants.row((matrix, mutant))?.operator
 }
 
-pub spec fn Matrices.kills(self, project: Text, test: TestName, mutant: MutantName) -> Bool {
-  @tests.row((project, test)) is some(number)
-    and @mutants.row((project, mutant)) is some(stored)
+pub spec fn Matrices.kills(self, matrix: Text, test: TestName, mutant: MutantName) -> Bool {
+  @tests.row((matrix, test)) is some(number)
+    and @mutants.row((matrix, mutant)) is some(stored)
     and stored.killed_by.has(number)
 }
 
-pub spec fn Matrices.is_killed(self, project: Text, mutant: MutantName) -> Bool {
-  any test: TestName { @kills(project, test, mutant) }
+pub spec fn Matrices.is_killed(self, matrix: Text, mutant: MutantName) -> Bool {
+  any test: TestName { @kills(matrix, test, mutant) }
 }
 
 // One mutant subsumes another if it's killed, and every test that kills it kills the other too.
-pub spec fn Matrices.subsumes(self, project: Text, mutant: MutantName, other: MutantName) -> Bool {
-  @is_killed(project, mutant) and every test: TestName {
-    if @kills(project, test, mutant) { @kills(project, test, other) }
+pub spec fn Matrices.subsumes(self, matrix: Text, mutant: MutantName, other: MutantName) -> Bool {
+  @is_killed(matrix, mutant) and every test: TestName {
+    if @kills(matrix, test, mutant) { @kills(matrix, test, other) }
   }
 }
 
-pub spec fn Matrices.mutants_of(self, project: Text) -> [MutantName] {
+pub spec fn Matrices.mutants_of(self, matrix: Text) -> [MutantName] {
   opaque
 
   claim result.all_distinct(name => name)
-  claim every name: MutantName {
-    result.has(name) == (@operator_of(project, name) is not none)
-  }
+  claim every name: MutantName { result.has(name) == (@operator_of(matrix, name) is not none) }
 
-  @mutants.entries().filter(entry => entry.0.0 == project).map(entry => entry.0.1)
+  @mutants.entries().filter(entry => entry.0.0 == matrix).map(entry => entry.0.1)
 }
 
 // Those of the mutants that have one of these operators.
 pub spec fn Matrices.made_by(
   self,
-  project: Text,
+  matrix: Text,
   mutants: [MutantName],
   operators: [Text],
 ) -> [MutantName] {
-  mutants.filter(name => @operator_of(project, name) is some(it) and operators.has(it))
+  mutants.filter(name => @operator_of(matrix, name) is some(it) and operators.has(it))
 }
 
-pub spec fn Matrices.count_killed(self, project: Text, mutants: [MutantName]) -> Int {
-  mutants.count(name => @is_killed(project, name))
+pub spec fn Matrices.count_killed(self, matrix: Text, mutants: [MutantName]) -> Int {
+  mutants.count(name => @is_killed(matrix, name))
 }
 
 pub data Summary is Json { revision: Int, mutants: Int, operators: Int, tests: Int, kills: Int }
 
 pub fn Matrices.summary(self, grant: Grant) -> Summary {
-  header = @header(grant.project)
+  matrix = @matrix_of(grant.project)
+  header = @header(matrix)
   Summary {
     revision: header.revision,
-    mutants: @mutants.count_under(grant.project),
+    mutants: @mutants.count_under(matrix),
     operators: header.operators.size,
-    tests: @tests.count_under(grant.project),
+    tests: @tests.count_under(matrix),
     kills: header.kills,
   }
 }
 
-// What the project counts toward its owner's quota.
-pub fn Matrices.bytes_of(self, project: Text) -> Int {
-  claim if @is_counted(project) { result == @bytes_stored(project) }
+// What the matrix counts toward its owner's quota.
+pub fn Matrices.bytes_of(self, matrix: Text) -> Int {
+  claim if @is_counted(matrix) { result == @bytes_stored(matrix) }
 
-  @counted.get(project) else @count_bytes(project)
+  @counted.get(matrix) else @count_bytes(matrix)
 }
 
-pub fn Matrices.recount(edit self, project: Text) {
-  if not @is_discarded(project) { @counted.put(project, @count_bytes(project)) }
+pub fn Matrices.recount(edit self, matrix: Text) {
+  if not @is_discarded(matrix) { @counted.put(matrix, @count_bytes(matrix)) }
 }
 
-fn Matrices.count_bytes(self, project: Text) -> Int {
-  claim result == @bytes_stored(project)
+fn Matrices.count_bytes(self, matrix: Text) -> Int {
+  claim result == @bytes_stored(matrix)
 
   var of_tests = 0, of_mutants = 0
   spec var tests = List<TestName>()
-  for row in @tests.all().under(project) {
+  for row in @tests.all().under(matrix) {
     invariant tests.all_distinct(name => name)
-    invariant of_tests == tests.sum(name => test_weight(@tests, project, name))
+    invariant of_tests == tests.sum(name => test_weight(@tests, matrix, name))
     invariant every name: TestName {
       tests.has(name)
-        == (@tests.row((project, name)) is not none and not _rest.rows_left().has((project, name)))
+        == (@tests.row((matrix, name)) is not none and not _rest.rows_left().has((matrix, name)))
     }
 
     of_tests += test_bytes(row.key().1)
@@ -141,21 +143,20 @@ fn Matrices.count_bytes(self, project: Text) -> Int {
   }
 
   spec var mutants = List<MutantName>()
-  for row in @mutants.all().under(project) {
+  for row in @mutants.all().under(matrix) {
     invariant mutants.all_distinct(name => name)
-    invariant of_mutants == mutants.sum(name => mutant_weight(@mutants, project, name))
+    invariant of_mutants == mutants.sum(name => mutant_weight(@mutants, matrix, name))
     invariant every name: MutantName {
       mutants.has(name)
-        == (@mutants.row((project, name)) is not none
-          and not _rest.rows_left().has((project, name)))
+        == (@mutants.row((matrix, name)) is not none and not _rest.rows_left().has((matrix, name)))
     }
 
     of_mutants += mutant_bytes(row.key().1, row.value())
     spec mutants = mutants + [row.key().1]
   }
 
-  proof tests_add_up(@tests, project, tests)
-  proof mutants_add_up(@mutants, project, mutants)
+  proof tests_add_up(@tests, matrix, tests)
+  proof mutants_add_up(@mutants, matrix, mutants)
   of_tests + of_mutants
 }
 
@@ -174,88 +175,85 @@ pub data Matrix {
 }
 
 pub fn Matrices.load(self, grant: Grant) -> Matrix {
-  spec project = grant.project
+  spec matrix = @matrix_of(grant.project)
 
-  // It has each of the project's mutants once, and no other project's.
+  // It has each of the matrix's mutants once, and no other's.
   claim result.operators.size == result.names.size and result.kill_sets.size == result.names.size
   claim result.names.all_distinct(name => name)
-  claim every at, name in result.names { @operator_of(project, name) == result.operators[at] }
-  claim every name: MutantName {
-    @operator_of(project, name) is none or result.names.has(name)
-  }
+  claim every at, name in result.names { @operator_of(matrix, name) == result.operators[at] }
+  claim every name: MutantName { @operator_of(matrix, name) is none or result.names.has(name) }
 
   // The tests' numbers say just what their names do.
-  claim if @is_well_numbered(project) {
+  claim if @is_well_numbered(matrix) {
     every at, name in result.names {
-      @is_killed(project, name) == (result.kill_sets[at].tests.size > 0)
+      @is_killed(matrix, name) == (result.kill_sets[at].tests.size > 0)
         and every other_at, other in result.names {
-          @subsumes(project, name, other)
+          @subsumes(matrix, name, other)
             == dominators.subsumes(result.kill_sets[at].tests, result.kill_sets[other_at].tests)
         }
     }
   }
 
-  var matrix = Matrix { test_count: @tests.count_under(grant.project) }
-  for row in @mutants.all().under(grant.project) {
-    invariant @has_loaded(project, matrix)
+  id = @matrix_of(grant.project)
+  var loaded = Matrix { test_count: @tests.count_under(id) }
+  for row in @mutants.all().under(id) {
+    invariant @has_loaded(matrix, loaded)
     invariant every name: MutantName {
-      matrix.names.has(name)
-        == (@mutants.row((project, name)) is not none
-          and not _rest.rows_left().has((project, name)))
+      loaded.names.has(name)
+        == (@mutants.row((matrix, name)) is not none and not _rest.rows_left().has((matrix, name)))
     }
 
     mutant = row.value()
-    matrix.names.push(row.key().1)
-    matrix.operators.push(mutant.operator)
-    matrix.kill_sets.push(KillSet.of(mutant.killed_by))
+    loaded.names.push(row.key().1)
+    loaded.operators.push(mutant.operator)
+    loaded.kill_sets.push(KillSet.of(mutant.killed_by))
   }
 
-  proof if @is_well_numbered(project) { numbers_stand_for_names(self, project, matrix) }
-  matrix
+  proof if @is_well_numbered(matrix) { numbers_stand_for_names(self, matrix, loaded) }
+  loaded
 }
 
 pub fn Matrices.tally_operators(self, grant: Grant) -> List<Operator> {
-  spec project = grant.project
-  spec all = @mutants_of(project)
+  spec matrix = @matrix_of(grant.project)
+  spec all = @mutants_of(matrix)
 
-  // It lists each of the project's operators once, with the right counts.
+  // It lists each of the matrix's operators once, with the right counts.
   claim result.all_distinct(it => it.name)
   claim every name in all {
-    any it in result { @operator_of(project, name) == it.name }
+    any it in result { @operator_of(matrix, name) == it.name }
   }
 
   claim every it in result {
-    it.tally.mutants > 0 and @is_tally(project, all, it.name, it.tally)
+    it.tally.mutants > 0 and @is_tally(matrix, all, it.name, it.tally)
   }
 
   var tallies = Map<Text, Tally>()
   spec var seen = List<MutantName>()
-  for row in @mutants.all().under(grant.project) {
+  for row in @mutants.all().under(@matrix_of(grant.project)) {
     invariant seen.all_distinct(name => name)
     invariant every name: MutantName {
       seen.has(name)
-        == (@mutants.row((project, name)) is not none
-          and not _rest.rows_left().has((project, name)))
+        == (@mutants.row((matrix, name)) is not none and not _rest.rows_left().has((matrix, name)))
     }
 
     invariant every operator: Text {
-      @is_tally(project, seen, operator, tallies.get(operator) else Tally {})
+      @is_tally(matrix, seen, operator, tallies.get(operator) else Tally {})
     }
 
     invariant every _, tally in tallies { tally.mutants > 0 }
-    invariant every name in seen { @operator_of(project, name) is some(it) and tallies.has(it) }
+    invariant every name in seen { @operator_of(matrix, name) is some(it) and tallies.has(it) }
 
     mutant = row.value()
     spec name = row.key().1
-    proof if @is_well_numbered(project) { killed_by_name(self, project, name, mutant.killed_by) }
+    proof if @is_well_numbered(matrix) { killed_by_name(self, matrix, name, mutant.killed_by) }
     edit tally = tallies.get_or_insert(mutant.operator, Tally {})
     tally.mutants += 1
     if not mutant.killed_by.is_empty() { tally.killed += 1 }
     spec seen = seen + [name]
   }
 
-  prove every operator, tally in tallies { @is_tally(project, all, operator, tally) } by {
-    order_is_ignored(self, project, seen, all, operator, tally)
+  prove every operator, tally in tallies { @is_tally(matrix, all, operator, tally) } by {
+    order_is_ignored(self, matrix, seen, all, operator, tally)
   }
 
   tallies.map((name, tally) => Operator { name, tally })
@@ -263,98 +261,101 @@ pub fn Matrices.tally_operators(self, grant: Grant) -> List<Operator> {
 
 pub spec fn Matrices.is_tally(
   self,
-  project: Text,
+  matrix: Text,
   mutants: [MutantName],
   operator: Text,
   tally: Tally,
 ) -> Bool {
-  tally.mutants == @made_by(project, mutants, [operator]).size
-    and if @is_well_numbered(project) {
-      tally.killed == @count_killed(project, @made_by(project, mutants, [operator]))
+  tally.mutants == @made_by(matrix, mutants, [operator]).size
+    and if @is_well_numbered(matrix) {
+      tally.killed == @count_killed(matrix, @made_by(matrix, mutants, [operator]))
     }
 }
 
-// Adds the rows to the matrix. If it already has all that they say, nothing changes. A failure can
-// come after some edits, so the change has to fail too.
+// Adds the rows to the project's matrix. If it already has all that they say, nothing changes. A
+// failure can come after some edits, so the change has to fail too.
 pub fn Matrices.add(edit self, grant: Grant, rows: [KillRow]) {
-  spec project = grant.project
+  @add_to(@matrix_of(grant.project), rows)
+}
+
+fn Matrices.add_to(edit self, matrix: Text, rows: [KillRow]) {
   spec before = old self
 
   // It refuses only rows that would give a mutant a second operator.
   claim fails
     == (has_two_operators(rows) or any row in rows {
-      before.operator_of(project, row.mutant) is some(operator) and operator != row.operator
+      before.operator_of(matrix, row.mutant) is some(operator) and operator != row.operator
     })
 
   // The matrix then has every mutant and kill that it had or was sent, and no others.
   claim if succeeds {
-    every row in rows { @operator_of(project, row.mutant) == row.operator }
+    every row in rows { @operator_of(matrix, row.mutant) == row.operator }
   }
 
   claim if succeeds {
     every mutant: MutantName {
-      @operator_of(project, mutant) == before.operator_of(project, mutant)
-        or before.operator_of(project, mutant) is none and says_mutant(rows, mutant)
+      @operator_of(matrix, mutant) == before.operator_of(matrix, mutant)
+        or before.operator_of(matrix, mutant) is none and says_mutant(rows, mutant)
     }
   }
 
-  claim if succeeds and before.is_well_numbered(project) {
-    @is_well_numbered(project) and every test: TestName {
+  claim if succeeds and before.is_well_numbered(matrix) {
+    @is_well_numbered(matrix) and every test: TestName {
       every mutant: MutantName {
-        @kills(project, test, mutant)
-          == (before.kills(project, test, mutant) or says_kill(rows, test, mutant))
+        @kills(matrix, test, mutant)
+          == (before.kills(matrix, test, mutant) or says_kill(rows, test, mutant))
       }
     }
   }
 
-  // Any change raises this project's revision. Other projects keep their rows and revisions, so
+  // Any change raises this matrix's revision. Other matrices keep their rows and revisions, so
   // their answers stay cached.
-  claim if succeeds and before.is_well_numbered(project) {
-    @revision_of(project) > before.revision_of(project) or @has_same_rows(before)
+  claim if succeeds and before.is_well_numbered(matrix) {
+    @revision_in(matrix) > before.revision_in(matrix) or @has_same_rows(before)
   }
 
-  claim if succeeds { @is_same_except(before, project) }
-  claim @headers.differs_only_at(before.headers, project)
+  claim if succeeds { @is_same_except(before, matrix) }
+  claim @headers.differs_only_at(before.headers, matrix)
 
-  // Its count stays right, and no other project's bytes change.
-  claim if succeeds and before.is_counted(project) and not before.is_discarded(project) {
-    @is_counted(project)
+  // Its count stays right, and no other matrix's bytes change.
+  claim if succeeds and before.is_counted(matrix) and not before.is_discarded(matrix) {
+    @is_counted(matrix)
   }
 
-  claim if succeeds { @has_same_bytes_except(before, project) }
+  claim if succeeds { @has_same_bytes_except(before, matrix) }
 
-  bytes_before = @bytes_of(grant.project)
+  bytes_before = @bytes_of(matrix)
   var bytes = bytes_before
-  numbers = @number_tests(grant.project, rows, edit bytes)
+  numbers = @number_tests(matrix, rows, edit bytes)
   by_name = gather(rows, numbers)
-  @merge_all(grant.project, by_name, edit bytes)
-  if bytes != bytes_before { @counted.put(grant.project, bytes) }
-  proof upload_is_stored(before, self, project, rows, numbers, by_name)
-  proof others_keep_bytes(before, self, project)
+  @merge_all(matrix, by_name, edit bytes)
+  if bytes != bytes_before { @counted.put(matrix, bytes) }
+  proof upload_is_stored(before, self, matrix, rows, numbers, by_name)
+  proof others_keep_bytes(before, self, matrix)
 }
 
-fn Matrices.merge_all(edit self, project: Text, by_name: Map<MutantName, Mutant>, edit bytes: Int) {
+fn Matrices.merge_all(edit self, matrix: Text, by_name: Map<MutantName, Mutant>, edit bytes: Int) {
   spec before = old self
 
   claim identical(@tests, before.tests) and identical(@discarded, before.discarded)
-  claim @headers.differs_only_at(before.headers, project) and identical(@counted, before.counted)
+  claim @headers.differs_only_at(before.headers, matrix) and identical(@counted, before.counted)
   claim if succeeds {
-    bytes - old bytes == mutants_total(@mutants, project) - mutants_total(before.mutants, project)
+    bytes - old bytes == mutants_total(@mutants, matrix) - mutants_total(before.mutants, matrix)
   }
 
-  claim fails == any name, sent in by_name { clashes(before.mutants.row((project, name)), sent) }
-  claim @has_same_mutant_counts_except(before, project)
-  claim if succeeds { @has_merged(before, project, by_name) }
+  claim fails == any name, sent in by_name { clashes(before.mutants.row((matrix, name)), sent) }
+  claim @has_same_mutant_counts_except(before, matrix)
+  claim if succeeds { @has_merged(before, matrix, by_name) }
   claim if succeeds {
-    @revision_of(project) > before.revision_of(project) or identical(self, before)
+    @revision_in(matrix) > before.revision_in(matrix) or identical(self, before)
   }
 
-  var header = @header(project), is_changed = false
+  var header = @header(matrix), is_changed = false
   for name, sent in by_name {
-    invariant @has_same_mutant_counts_except(before, project)
+    invariant @has_same_mutant_counts_except(before, matrix)
     invariant is_changed or identical(self, before)
     invariant every key: (Text, MutantName) {
-      if key.0 == project and by_name.get(key.1) is some(done) and not _rest.has(key.1) {
+      if key.0 == matrix and by_name.get(key.1) is some(done) and not _rest.has(key.1) {
         not clashes(before.mutants.row(key), done)
           and is_merged(@mutants.row(key), before.mutants.row(key), done)
       } else {
@@ -362,37 +363,36 @@ fn Matrices.merge_all(edit self, project: Text, by_name: Map<MutantName, Mutant>
       }
     }
 
-    if @merge(project, name, sent, edit header, edit bytes) { is_changed = true }
+    if @merge(matrix, name, sent, edit header, edit bytes) { is_changed = true }
   }
 
   if not is_changed { return }
   header.revision += 1
-  @headers.put(project, header)
+  @headers.put(matrix, header)
 }
 
 // Returns whether the stored mutant had to change.
 fn Matrices.merge(
   edit self,
-  project: Text,
+  matrix: Text,
   name: MutantName,
   sent: Mutant,
   edit header: Header,
   edit bytes: Int,
 ) -> Bool {
-  spec was = (old self).mutants.row((project, name))
+  spec was = (old self).mutants.row((matrix, name))
 
   claim identical(self, Matrices { ..old self, mutants: @mutants })
-  claim @mutants.differs_only_at((old self).mutants, (project, name))
+  claim @mutants.differs_only_at((old self).mutants, (matrix, name))
   claim header.revision == old header.revision
   claim fails == clashes(was, sent)
-  claim if succeeds { is_merged(@mutants.row((project, name)), was, sent) }
+  claim if succeeds { is_merged(@mutants.row((matrix, name)), was, sent) }
   claim if succeeds { result or identical(self, old self) }
   claim if succeeds {
-    bytes - old bytes
-      == mutants_total(@mutants, project) - mutants_total((old self).mutants, project)
+    bytes - old bytes == mutants_total(@mutants, matrix) - mutants_total((old self).mutants, matrix)
   }
 
-  stored = @mutants.get((project, name))
+  stored = @mutants.get((matrix, name))
   if stored is some(mutant) and mutant.operator != sent.operator { fail other_operator(name) }
 
   known: List<u32> = stored?.killed_by else []
@@ -404,8 +404,8 @@ fn Matrices.merge(
   merged = Mutant { operator: sent.operator, killed_by }
   bytes += mutant_bytes(name, merged)
   if stored is some(mutant) { bytes -= mutant_bytes(name, mutant) }
-  @mutants.put((project, name), merged)
-  proof mutant_is_put((old self).mutants, @mutants, project, name)
+  @mutants.put((matrix, name), merged)
+  proof mutant_is_put((old self).mutants, @mutants, matrix, name)
   true
 }
 
@@ -436,27 +436,27 @@ fn numbers_of(tests: [TestName], numbers: Map<TestName, u32>) -> List<u32> {
 // Returns the number of each test that the rows name, and gives any new test the next one.
 fn Matrices.number_tests(
   edit self,
-  project: Text,
+  matrix: Text,
   rows: [KillRow],
   edit bytes: Int,
 ) -> Map<TestName, u32> {
   claim identical(self, Matrices { ..old self, tests: @tests })
-  claim @has_numbered(old self, project, result)
+  claim @has_numbered(old self, matrix, result)
   claim every test: TestName { result.has(test) == says_test(rows, test) }
-  claim bytes - old bytes == tests_total(@tests, project) - tests_total((old self).tests, project)
+  claim bytes - old bytes == tests_total(@tests, matrix) - tests_total((old self).tests, matrix)
 
   named = tests_in(rows)
-  var numbers = Map<TestName, u32>(), test_count = @tests.count_under(project)
+  var numbers = Map<TestName, u32>(), test_count = @tests.count_under(matrix)
   for test in named {
-    invariant @has_numbered(old self, project, numbers) and test_count == @test_count(project)
+    invariant @has_numbered(old self, matrix, numbers) and test_count == @test_count(matrix)
     invariant every each: TestName {
       numbers.has(each) == (named.has(each) and not _rest.has(each))
     }
 
-    numbers[test] = @tests.get((project, test)) else {
+    numbers[test] = @tests.get((matrix, test)) else {
       spec was = @tests
-      @tests.insert((project, test), u32(test_count))
-      proof test_is_put(was, @tests, project, test)
+      @tests.insert((matrix, test), u32(test_count))
+      proof test_is_put(was, @tests, matrix, test)
       bytes += test_bytes(test)
       test_count += 1
       u32(test_count - 1)
@@ -481,13 +481,13 @@ fn other_operator(mutant: Str) -> error.Error {
 }
 
 // A matrix can be too large to remove in one change, so this leaves its rows for `sweep`.
-pub fn Matrices.discard(edit self, project: Str, now: Moment) {
-  @headers.remove(project)
-  @counted.remove(project)
-  @discarded.put(project, now)
+pub fn Matrices.discard(edit self, matrix: Str, now: Moment) {
+  @headers.remove(matrix)
+  @counted.remove(matrix)
+  @discarded.put(matrix, now)
 }
 
-pub fn Matrices.is_discarded(self, project: Str) -> Bool { @discarded.has(project) }
+pub fn Matrices.is_discarded(self, matrix: Str) -> Bool { @discarded.has(matrix) }
 
 pub fn Matrices.sweep_times(self) -> store.Times<Text> { @discarded.times(it => it.due) }
 
@@ -495,23 +495,23 @@ const rows_per_sweep = 2_000
 
 // Removes some of a discarded matrix's rows. The tests go last, since a question that was asked
 // before the project was deleted may yet load the mutants that are left.
-pub fn Matrices.sweep(edit self, project: Str) {
-  if not @discarded.update(project, time => time += 1ms) { panic("it isn't discarded") }
+pub fn Matrices.sweep(edit self, matrix: Str) {
+  if not @discarded.update(matrix, time => time += 1ms) { panic("it isn't discarded") }
 
-  if @mutants.count_under(project) > 0 {
-    _ = @mutants.remove_range(:under(project), rows_per_sweep)
-  } else if @tests.count_under(project) > 0 {
-    _ = @tests.remove_range(:under(project), rows_per_sweep)
+  if @mutants.count_under(matrix) > 0 {
+    _ = @mutants.remove_range(:under(matrix), rows_per_sweep)
+  } else if @tests.count_under(matrix) > 0 {
+    _ = @tests.remove_range(:under(matrix), rows_per_sweep)
   } else {
-    @discarded.remove(project)
+    @discarded.remove(matrix)
   }
 
-  proof others_keep_bytes(old self, self, project)
+  proof others_keep_bytes(old self, self, matrix)
 }
 
-// Whether `rule` is true of each project whose revision has gone up since `before`.
+// Whether `rule` is true of each matrix whose revision has gone up since `before`.
 pub fn Matrices.all_revised(self, before: Matrices, rule: fn(Str) -> Bool) -> Bool {
-  @headers.all_changes(before.headers, (project, _, now) => now is none or rule(project))
+  @headers.all_changes(before.headers, (matrix, _, now) => now is none or rule(matrix))
 }
 
 // The matrices' part of `State.rules`. `exists` says whether there's a project with that id.
@@ -539,7 +539,7 @@ pub fn Matrices.guard_rules(self, before: Matrices, edit tx: Tx, exists: fn(Str)
 
   tx.guard_rule(
     "a project is within its quota",
-    @all_revised(before, project => @is_within_quota(project)),
+    @all_revised(before, matrix => @is_within_quota(matrix)),
     message: "A project may have 200,000 mutants, 200 operators, 100,000 tests and 10,000,000 kills.",
   )
 }
@@ -547,28 +547,30 @@ pub fn Matrices.guard_rules(self, before: Matrices, edit tx: Tx, exists: fn(Str)
 // What every change is proved to do to a matrix that isn't discarded. It loses no mutant or kill,
 // and it has the same rows unless its revision has gone up.
 pub spec fn Matrices.follows(self, before: Matrices) -> Bool {
-  every project: Text {
-    if not @is_discarded(project) and not before.is_discarded(project) {
-      @revision_of(project) >= before.revision_of(project) and every mutant: MutantName {
-        is_same_revision = @revision_of(project) == before.revision_of(project)
-        was = before.operator_of(project, mutant)
-        (@operator_of(project, mutant) == was or was is none and not is_same_revision)
+  every matrix: Text {
+    if not @is_discarded(matrix) and not before.is_discarded(matrix) {
+      @revision_in(matrix) >= before.revision_in(matrix) and every mutant: MutantName {
+        is_same_revision = @revision_in(matrix) == before.revision_in(matrix)
+        was = before.operator_of(matrix, mutant)
+        (@operator_of(matrix, mutant) == was or was is none and not is_same_revision)
           and every test: TestName {
-            @kills(project, test, mutant) == before.kills(project, test, mutant)
-              or @kills(project, test, mutant) and not is_same_revision
+            @kills(matrix, test, mutant) == before.kills(matrix, test, mutant)
+              or @kills(matrix, test, mutant) and not is_same_revision
           }
       }
     }
   }
 }
 
-// Whether the project's answers from `before` can no longer be served.
-fn Matrices.has_superseded(self, before: Matrices, project: Str) -> Bool {
-  @revision_of(project) > before.revision_of(project) or @discarded.has(project)
+// Whether the matrix's answers from `before` can no longer be served.
+fn Matrices.has_superseded(self, before: Matrices, matrix: Str) -> Bool {
+  @revision_in(matrix) > before.revision_in(matrix) or @discarded.has(matrix)
 }
 
-pub fn Matrices.revision_of(self, project: Str) -> Size {
-  @headers.read(project, header => header.revision) else 0
+pub fn Matrices.revision_of(self, project: Str) -> Size { @revision_in(@matrix_of(project)) }
+
+fn Matrices.revision_in(self, matrix: Str) -> Size {
+  @headers.read(matrix, header => header.revision) else 0
 }
 
 fn keeps_kills(was: Mutant?, now: Mutant?) -> Bool {
@@ -579,10 +581,10 @@ fn keeps_kills(was: Mutant?, now: Mutant?) -> Bool {
   later.operator == earlier.operator and earlier.killed_by.all(test => killers.has(test))
 }
 
-fn Matrices.is_within_quota(self, project: Str) -> Bool {
-  header = @header(project)
-  @mutants.count_under(project) <= 200_000
+fn Matrices.is_within_quota(self, matrix: Str) -> Bool {
+  header = @header(matrix)
+  @mutants.count_under(matrix) <= 200_000
     and header.operators.size <= 200
-    and @tests.count_under(project) <= 100_000
+    and @tests.count_under(matrix) <= 100_000
     and header.kills <= 10_000_000
 }

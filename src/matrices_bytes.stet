@@ -1,62 +1,62 @@
-// The terms of the claims about a project's bytes.
+// The terms of the claims about a matrix's bytes.
 part of matrices
 
 type TestRows = store.Table<(Text, TestName), u32>
 type MutantRows = store.Table<(Text, MutantName), Mutant>
 
-// What the project's stored rows count, in README.md's words.
-pub spec fn Matrices.bytes_stored(self, project: Text) -> Int {
-  tests_total(@tests, project) + mutants_total(@mutants, project)
+// What the matrix's stored rows count, in README.md's words.
+pub spec fn Matrices.bytes_stored(self, matrix: Text) -> Int {
+  tests_total(@tests, matrix) + mutants_total(@mutants, matrix)
 }
 
-spec fn test_weight(tests: TestRows, project: Text, name: TestName) -> Int {
-  if tests.row((project, name)) is none { 0 } else { 20 + name.size }
+spec fn test_weight(tests: TestRows, matrix: Text, name: TestName) -> Int {
+  if tests.row((matrix, name)) is none { 0 } else { 20 + name.size }
 }
 
-spec fn mutant_weight(mutants: MutantRows, project: Text, name: MutantName) -> Int {
-  mutant = mutants.row((project, name)) else return 0
+spec fn mutant_weight(mutants: MutantRows, matrix: Text, name: MutantName) -> Int {
+  mutant = mutants.row((matrix, name)) else return 0
   20 + name.size + mutant.operator.size + 4 * mutant.killed_by.size
 }
 
-spec fn tests_total(tests: TestRows, project: Text) -> Int {
+spec fn tests_total(tests: TestRows, matrix: Text) -> Int {
   opaque
-  test_names(tests, project).sum(name => test_weight(tests, project, name))
+  test_names(tests, matrix).sum(name => test_weight(tests, matrix, name))
 }
 
-spec fn mutants_total(mutants: MutantRows, project: Text) -> Int {
+spec fn mutants_total(mutants: MutantRows, matrix: Text) -> Int {
   opaque
-  mutant_names(mutants, project).sum(name => mutant_weight(mutants, project, name))
+  mutant_names(mutants, matrix).sum(name => mutant_weight(mutants, matrix, name))
 }
 
-spec fn test_names(tests: TestRows, project: Text) -> [TestName] {
+spec fn test_names(tests: TestRows, matrix: Text) -> [TestName] {
   opaque
 
   claim result.all_distinct(name => name)
-  claim every name: TestName { result.has(name) == (tests.row((project, name)) is not none) }
+  claim every name: TestName { result.has(name) == (tests.row((matrix, name)) is not none) }
 
-  tests.entries().filter(entry => entry.0.0 == project).map(entry => entry.0.1)
+  tests.entries().filter(entry => entry.0.0 == matrix).map(entry => entry.0.1)
 }
 
-spec fn mutant_names(mutants: MutantRows, project: Text) -> [MutantName] {
+spec fn mutant_names(mutants: MutantRows, matrix: Text) -> [MutantName] {
   opaque
 
   claim result.all_distinct(name => name)
   claim every name: MutantName {
-    result.has(name) == (mutants.row((project, name)) is not none)
+    result.has(name) == (mutants.row((matrix, name)) is not none)
   }
 
-  mutants.entries().filter(entry => entry.0.0 == project).map(entry => entry.0.1)
+  mutants.entries().filter(entry => entry.0.0 == matrix).map(entry => entry.0.1)
 }
 
-// Whether the count that's kept for the project, if there is one, is right.
-pub spec fn Matrices.is_counted(self, project: Text) -> Bool {
-  @counted.row(project) is none
-    or not @is_discarded(project) and @counted.row(project) == @bytes_stored(project)
+// Whether the count that's kept for the matrix, if there is one, is right.
+pub spec fn Matrices.is_counted(self, matrix: Text) -> Bool {
+  @counted.row(matrix) is none
+    or not @is_discarded(matrix) and @counted.row(matrix) == @bytes_stored(matrix)
 }
 
-pub spec fn Matrices.has_same_bytes_except(self, before: Matrices, project: Text) -> Bool {
+pub spec fn Matrices.has_same_bytes_except(self, before: Matrices, matrix: Text) -> Bool {
   every other: Text {
-    if other != project {
+    if other != matrix {
       @bytes_stored(other) == before.bytes_stored(other)
         and @counted.row(other) == before.counted.row(other)
     }
@@ -76,67 +76,67 @@ proof fn sums_agree<T: Exact>(xs: [T], ys: [T], f: fn(T) -> Int) {
   filter_sum(ys, x => f(x) != 0, f)
 }
 
-// A total can be added up over any list that has each of the project's names once.
-proof fn tests_add_up(tests: TestRows, project: Text, names: [TestName]) {
+// A total can be added up over any list that has each of the matrix's names once.
+proof fn tests_add_up(tests: TestRows, matrix: Text, names: [TestName]) {
   require names.all_distinct(name => name)
-  require every name: TestName { tests.row((project, name)) is none or names.has(name) }
-  claim tests_total(tests, project) == names.sum(name => test_weight(tests, project, name))
+  require every name: TestName { tests.row((matrix, name)) is none or names.has(name) }
+  claim tests_total(tests, matrix) == names.sum(name => test_weight(tests, matrix, name))
 
-  sums_agree(test_names(tests, project), names, name => test_weight(tests, project, name))
+  sums_agree(test_names(tests, matrix), names, name => test_weight(tests, matrix, name))
 }
 
-proof fn mutants_add_up(mutants: MutantRows, project: Text, names: [MutantName]) {
+proof fn mutants_add_up(mutants: MutantRows, matrix: Text, names: [MutantName]) {
   require names.all_distinct(name => name)
-  require every name: MutantName { mutants.row((project, name)) is none or names.has(name) }
-  claim mutants_total(mutants, project) == names.sum(name => mutant_weight(mutants, project, name))
+  require every name: MutantName { mutants.row((matrix, name)) is none or names.has(name) }
+  claim mutants_total(mutants, matrix) == names.sum(name => mutant_weight(mutants, matrix, name))
 
-  sums_agree(mutant_names(mutants, project), names, name => mutant_weight(mutants, project, name))
+  sums_agree(mutant_names(mutants, matrix), names, name => mutant_weight(mutants, matrix, name))
 }
 
-// Storing a row moves its project's total by as much as that row's weight.
-proof fn test_is_put(was: TestRows, now: TestRows, project: Text, put: TestName) {
-  require now.differs_only_at(was, (project, put)) and now.row((project, put)) is not none
-  claim tests_total(now, project) - test_weight(now, project, put)
-    == tests_total(was, project) - test_weight(was, project, put)
+// Storing a row moves its matrix's total by as much as that row's weight.
+proof fn test_is_put(was: TestRows, now: TestRows, matrix: Text, put: TestName) {
+  require now.differs_only_at(was, (matrix, put)) and now.row((matrix, put)) is not none
+  claim tests_total(now, matrix) - test_weight(now, matrix, put)
+    == tests_total(was, matrix) - test_weight(was, matrix, put)
 
-  tests_add_up(was, project, test_names(now, project))
+  tests_add_up(was, matrix, test_names(now, matrix))
 }
 
-proof fn mutant_is_put(was: MutantRows, now: MutantRows, project: Text, put: MutantName) {
-  require now.differs_only_at(was, (project, put)) and now.row((project, put)) is not none
-  claim mutants_total(now, project) - mutant_weight(now, project, put)
-    == mutants_total(was, project) - mutant_weight(was, project, put)
+proof fn mutant_is_put(was: MutantRows, now: MutantRows, matrix: Text, put: MutantName) {
+  require now.differs_only_at(was, (matrix, put)) and now.row((matrix, put)) is not none
+  claim mutants_total(now, matrix) - mutant_weight(now, matrix, put)
+    == mutants_total(was, matrix) - mutant_weight(was, matrix, put)
 
-  mutants_add_up(was, project, mutant_names(now, project))
+  mutants_add_up(was, matrix, mutant_names(now, matrix))
 }
 
-// A project's bytes depend on no other project's rows.
-proof fn others_keep_bytes(before: Matrices, after: Matrices, project: Text) {
+// A matrix's bytes depend on no other matrix's rows.
+proof fn others_keep_bytes(before: Matrices, after: Matrices, matrix: Text) {
   require every key: (Text, TestName) {
-    key.0 == project or after.tests.row(key) == before.tests.row(key)
+    key.0 == matrix or after.tests.row(key) == before.tests.row(key)
   }
 
   require every key: (Text, MutantName) {
-    key.0 == project or identical(after.mutants.row(key), before.mutants.row(key))
+    key.0 == matrix or identical(after.mutants.row(key), before.mutants.row(key))
   }
 
   claim every other: Text {
-    if other != project { after.bytes_stored(other) == before.bytes_stored(other) }
+    if other != matrix { after.bytes_stored(other) == before.bytes_stored(other) }
   } by {
     same_rows_same_bytes(before, after, other)
   }
 }
 
-proof fn same_rows_same_bytes(before: Matrices, after: Matrices, project: Text) {
+proof fn same_rows_same_bytes(before: Matrices, after: Matrices, matrix: Text) {
   claim if (every name: TestName {
-    after.tests.row((project, name)) == before.tests.row((project, name))
+    after.tests.row((matrix, name)) == before.tests.row((matrix, name))
   })
       and (every name: MutantName {
-        identical(after.mutants.row((project, name)), before.mutants.row((project, name)))
+        identical(after.mutants.row((matrix, name)), before.mutants.row((matrix, name)))
       }) {
-    after.bytes_stored(project) == before.bytes_stored(project)
+    after.bytes_stored(matrix) == before.bytes_stored(matrix)
   } by {
-    tests_add_up(before.tests, project, test_names(after.tests, project))
-    mutants_add_up(before.mutants, project, mutant_names(after.mutants, project))
+    tests_add_up(before.tests, matrix, test_names(after.tests, matrix))
+    mutants_add_up(before.mutants, matrix, mutant_names(after.mutants, matrix))
   }
 }

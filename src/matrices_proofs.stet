@@ -55,44 +55,44 @@ spec fn is_merged(now: Mutant?, was: Mutant?, sent: Mutant) -> Bool {
     }
 }
 
-spec fn Matrices.test_count(self, project: Text) -> Int { @tests.count_in(:under(project)) }
+spec fn Matrices.test_count(self, matrix: Text) -> Int { @tests.count_in(:under(matrix)) }
 
-spec fn Matrices.has_distinct_numbers(self, project: Text) -> Bool {
+spec fn Matrices.has_distinct_numbers(self, matrix: Text) -> Bool {
   every test: TestName {
-    if @tests.row((project, test)) is some(number) {
-      number < @test_count(project)
-        and every other: TestName { other == test or @tests.row((project, other)) != number }
+    if @tests.row((matrix, test)) is some(number) {
+      number < @test_count(matrix)
+        and every other: TestName { other == test or @tests.row((matrix, other)) != number }
     }
   }
 }
 
-// Whether each of the project's tests has a number of its own, and its mutants list only those.
-pub spec fn Matrices.is_well_numbered(self, project: Text) -> Bool {
-  @has_distinct_numbers(project) and every name: MutantName {
-    if @mutants.row((project, name)) is some(mutant) {
+// Whether each of the matrix's tests has a number of its own, and its mutants list only those.
+pub spec fn Matrices.is_well_numbered(self, matrix: Text) -> Bool {
+  @has_distinct_numbers(matrix) and every name: MutantName {
+    if @mutants.row((matrix, name)) is some(mutant) {
       mutant.killed_by.all_distinct(number => number) and every number in mutant.killed_by {
-        any test: TestName { @tests.row((project, test)) == number }
+        any test: TestName { @tests.row((matrix, test)) == number }
       }
     }
   }
 }
 
-// Whether the project has the tests in `numbers`, and no other test has come or gone.
+// Whether the matrix has the tests in `numbers`, and no other test has come or gone.
 spec fn Matrices.has_numbered(
   self,
   before: Matrices,
-  project: Text,
+  matrix: Text,
   numbers: Map<TestName, u32>,
 ) -> Bool {
-  (every test, number in numbers { @tests.row((project, test)) == number })
+  (every test, number in numbers { @tests.row((matrix, test)) == number })
     and (every key: (Text, TestName) {
       @tests.row(key) == before.tests.row(key)
-        or (key.0 == project and numbers.has(key.1) and before.tests.row(key) is none)
+        or (key.0 == matrix and numbers.has(key.1) and before.tests.row(key) is none)
     })
     and (every other: Text {
-      other == project or @test_count(other) == before.test_count(other)
+      other == matrix or @test_count(other) == before.test_count(other)
     })
-    and if before.has_distinct_numbers(project) { @has_distinct_numbers(project) }
+    and if before.has_distinct_numbers(matrix) { @has_distinct_numbers(matrix) }
 }
 
 spec fn Matrices.has_same_rows(self, before: Matrices) -> Bool {
@@ -101,34 +101,34 @@ spec fn Matrices.has_same_rows(self, before: Matrices) -> Bool {
     and every key: (Text, TestName) { @tests.row(key) == before.tests.row(key) }
 }
 
-spec fn Matrices.has_same_mutant_counts_except(self, before: Matrices, project: Text) -> Bool {
+spec fn Matrices.has_same_mutant_counts_except(self, before: Matrices, matrix: Text) -> Bool {
   every other: Text {
-    other == project or @mutants.count_in(:under(other)) == before.mutants.count_in(:under(other))
+    other == matrix or @mutants.count_in(:under(other)) == before.mutants.count_in(:under(other))
   }
 }
 
-spec fn Matrices.is_same_except(self, before: Matrices, project: Text) -> Bool {
+spec fn Matrices.is_same_except(self, before: Matrices, matrix: Text) -> Bool {
   identical(@discarded, before.discarded)
-    and @has_same_mutant_counts_except(before, project)
+    and @has_same_mutant_counts_except(before, matrix)
     and (every other: Text {
-      other == project or @test_count(other) == before.test_count(other)
+      other == matrix or @test_count(other) == before.test_count(other)
     })
     and (every key: (Text, TestName) {
-      key.0 == project or @tests.row(key) == before.tests.row(key)
+      key.0 == matrix or @tests.row(key) == before.tests.row(key)
     })
     and every key: (Text, MutantName) {
-      key.0 == project or identical(@mutants.row(key), before.mutants.row(key))
+      key.0 == matrix or identical(@mutants.row(key), before.mutants.row(key))
     }
 }
 
 spec fn Matrices.has_merged(
   self,
   before: Matrices,
-  project: Text,
+  matrix: Text,
   by_name: Map<MutantName, Mutant>,
 ) -> Bool {
   every key: (Text, MutantName) {
-    if key.0 == project and by_name.get(key.1) is some(sent) {
+    if key.0 == matrix and by_name.get(key.1) is some(sent) {
       is_merged(@mutants.row(key), before.mutants.row(key), sent)
     } else {
       identical(@mutants.row(key), before.mutants.row(key))
@@ -147,47 +147,47 @@ spec fn says_number(
   }
 }
 
-// What the steps of `Matrices.add` have done to the tests' numbers, in terms of their names.
+// What the steps of `Matrices.add_to` have done to the tests' numbers, in terms of their names.
 proof fn upload_is_stored(
   before: Matrices,
   after: Matrices,
-  project: Text,
+  matrix: Text,
   rows: [KillRow],
   numbers: Map<TestName, u32>,
   by_name: Map<MutantName, Mutant>,
 ) {
-  require after.has_numbered(before, project, numbers)
+  require after.has_numbered(before, matrix, numbers)
   require every test: TestName { numbers.has(test) == says_test(rows, test) }
-  require is_gathered(by_name, rows, numbers) and after.has_merged(before, project, by_name)
+  require is_gathered(by_name, rows, numbers) and after.has_merged(before, matrix, by_name)
 
-  claim if before.is_well_numbered(project) { after.is_well_numbered(project) }
-  claim if before.is_well_numbered(project) {
+  claim if before.is_well_numbered(matrix) { after.is_well_numbered(matrix) }
+  claim if before.is_well_numbered(matrix) {
     every test: TestName {
       every mutant: MutantName {
-        after.kills(project, test, mutant)
-          == (before.kills(project, test, mutant) or says_kill(rows, test, mutant))
+        after.kills(matrix, test, mutant)
+          == (before.kills(matrix, test, mutant) or says_kill(rows, test, mutant))
       }
     }
   }
 
   // A new test comes with a kill, so it changes a mutant too.
-  claim if before.is_well_numbered(project) and identical(after.mutants, before.mutants) {
+  claim if before.is_well_numbered(matrix) and identical(after.mutants, before.mutants) {
     every key: (Text, TestName) { after.tests.row(key) == before.tests.row(key) }
   }
 
-  if before.is_well_numbered(project) {
+  if before.is_well_numbered(matrix) {
     prove every name: MutantName {
       every number: u32 {
-        is_killed_by(after.mutants.row((project, name)), number)
-          == (is_killed_by(before.mutants.row((project, name)), number)
+        is_killed_by(after.mutants.row((matrix, name)), number)
+          == (is_killed_by(before.mutants.row((matrix, name)), number)
             or says_number(rows, numbers, name, number))
       }
     }
 
     prove every name: MutantName {
       every number: u32 {
-        if is_killed_by(after.mutants.row((project, name)), number) {
-          any test: TestName { after.tests.row((project, test)) == number }
+        if is_killed_by(after.mutants.row((matrix, name)), number) {
+          any test: TestName { after.tests.row((matrix, test)) == number }
         }
       }
     } by {
@@ -196,36 +196,36 @@ proof fn upload_is_stored(
 
     prove every test: TestName {
       every name: MutantName {
-        if after.tests.row((project, test)) is some(number) {
+        if after.tests.row((matrix, test)) is some(number) {
           says_number(rows, numbers, name, number) == says_kill(rows, test, name)
-            and is_killed_by(before.mutants.row((project, name)), number)
-              == before.kills(project, test, name)
+            and is_killed_by(before.mutants.row((matrix, name)), number)
+              == before.kills(matrix, test, name)
         }
       }
     }
 
     prove every test: TestName {
       every name: MutantName {
-        after.kills(project, test, name)
-          == (before.kills(project, test, name) or says_kill(rows, test, name))
+        after.kills(matrix, test, name)
+          == (before.kills(matrix, test, name) or says_kill(rows, test, name))
       }
     }
 
     prove every row in rows {
-      every test in row.killed_by { after.kills(project, test, row.mutant) }
+      every test in row.killed_by { after.kills(matrix, test, row.mutant) }
     }
   }
 }
 
-// Whether each of the matrix's mutants is a different one of the project's, as it's stored.
-spec fn Matrices.has_loaded(self, project: Text, matrix: Matrix) -> Bool {
-  matrix.operators.size == matrix.names.size
-    and matrix.kill_sets.size == matrix.names.size
-    and matrix.names.all_distinct(name => name)
-    and every at, name in matrix.names {
-      @mutants.row((project, name)) is some(mutant)
-        and mutant.operator == matrix.operators[at]
-        and has_same_numbers(matrix.kill_sets[at].tests, mutant.killed_by)
+// Whether each loaded mutant is a different one of the matrix's, as it's stored.
+spec fn Matrices.has_loaded(self, matrix: Text, loaded: Matrix) -> Bool {
+  loaded.operators.size == loaded.names.size
+    and loaded.kill_sets.size == loaded.names.size
+    and loaded.names.all_distinct(name => name)
+    and every at, name in loaded.names {
+      @mutants.row((matrix, name)) is some(mutant)
+        and mutant.operator == loaded.operators[at]
+        and has_same_numbers(loaded.kill_sets[at].tests, mutant.killed_by)
     }
 }
 
@@ -233,47 +233,47 @@ spec fn has_same_numbers(tests: [u32], others: [u32]) -> Bool {
   every number: u32 { tests.has(number) == others.has(number) }
 }
 
-proof fn numbers_stand_for_names(stored: Matrices, project: Text, matrix: Matrix) {
-  require stored.has_loaded(project, matrix) and stored.is_well_numbered(project)
+proof fn numbers_stand_for_names(stored: Matrices, matrix: Text, loaded: Matrix) {
+  require stored.has_loaded(matrix, loaded) and stored.is_well_numbered(matrix)
 
-  spec (names, sets) = (matrix.names, matrix.kill_sets)
+  spec (names, sets) = (loaded.names, loaded.kill_sets)
 
-  claim every a, name in names { stored.is_killed(project, name) == (sets[a].tests.size > 0) }
+  claim every a, name in names { stored.is_killed(matrix, name) == (sets[a].tests.size > 0) }
 
   claim every a, name in names {
     every b, other in names {
-      stored.subsumes(project, name, other) == dominators.subsumes(sets[a].tests, sets[b].tests)
+      stored.subsumes(matrix, name, other) == dominators.subsumes(sets[a].tests, sets[b].tests)
     }
   } by {
-    subsumes_by_name(stored, project, name, sets[a].tests, other, sets[b].tests)
+    subsumes_by_name(stored, matrix, name, sets[a].tests, other, sets[b].tests)
   }
 }
 
-spec fn Matrices.has_numbers(self, project: Text, name: MutantName, tests: [u32]) -> Bool {
-  @mutants.row((project, name)) is some(mutant) and has_same_numbers(tests, mutant.killed_by)
+spec fn Matrices.has_numbers(self, matrix: Text, name: MutantName, tests: [u32]) -> Bool {
+  @mutants.row((matrix, name)) is some(mutant) and has_same_numbers(tests, mutant.killed_by)
 }
 
-proof fn killed_by_name(stored: Matrices, project: Text, name: MutantName, tests: [u32]) {
-  require stored.is_well_numbered(project) and stored.has_numbers(project, name, tests)
-  claim stored.is_killed(project, name) == (tests.size > 0)
+proof fn killed_by_name(stored: Matrices, matrix: Text, name: MutantName, tests: [u32]) {
+  require stored.is_well_numbered(matrix) and stored.has_numbers(matrix, name, tests)
+  claim stored.is_killed(matrix, name) == (tests.size > 0)
 }
 
 proof fn subsumes_by_name(
   stored: Matrices,
-  project: Text,
+  matrix: Text,
   name: MutantName,
   tests: [u32],
   other: MutantName,
   other_tests: [u32],
 ) {
-  require stored.is_well_numbered(project) and stored.has_numbers(project, name, tests)
-  require stored.has_numbers(project, other, other_tests)
-  claim stored.subsumes(project, name, other) == dominators.subsumes(tests, other_tests)
+  require stored.is_well_numbered(matrix) and stored.has_numbers(matrix, name, tests)
+  require stored.has_numbers(matrix, other, other_tests)
+  claim stored.subsumes(matrix, name, other) == dominators.subsumes(tests, other_tests)
 }
 
 proof fn order_is_ignored(
   stored: Matrices,
-  project: Text,
+  matrix: Text,
   mutants: [MutantName],
   reordered: [MutantName],
   operator: Text,
@@ -281,12 +281,12 @@ proof fn order_is_ignored(
 ) {
   require mutants.all_distinct(name => name) and reordered.all_distinct(name => name)
   require every name: MutantName { mutants.has(name) == reordered.has(name) }
-  require stored.is_tally(project, mutants, operator, tally)
-  claim stored.is_tally(project, reordered, operator, tally)
+  require stored.is_tally(matrix, mutants, operator, tally)
+  claim stored.is_tally(matrix, reordered, operator, tally)
 
   prove is_permutation(mutants, reordered)
   prove is_permutation(
-    stored.made_by(project, mutants, [operator]),
-    stored.made_by(project, reordered, [operator]),
+    stored.made_by(matrix, mutants, [operator]),
+    stored.made_by(matrix, reordered, [operator]),
   )
 }

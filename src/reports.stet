@@ -22,11 +22,13 @@ pub type Answer {
   // However long it's been cached, it's the right answer for the rows that had its revision.
   claim @revision == @source.revision_of(@project)
   claim match (@question, @report) {
-    (:dominators, :dominators(found)) => if @source.is_well_numbered(@project) {
-      are_dominators(found, @source, @project)
+    (:dominators, :dominators(found)) => if @source.is_well_numbered(@source.matrix_of(@project)) {
+      are_dominators(found, @source, @source.matrix_of(@project))
     }
-    (:subset(tolerance), :subset(advice)) => if @source.is_well_numbered(@project) {
-      is_advice(advice, @source, @project, tolerance)
+    (:subset(tolerance), :subset(advice)) => if @source.is_well_numbered(
+      @source.matrix_of(@project)
+    ) {
+      is_advice(advice, @source, @source.matrix_of(@project), tolerance)
     }
     else => false
   }
@@ -51,7 +53,9 @@ pub fn answer(stored: Matrices, grant: Grant, question: Question, now: Moment) -
 pub fn Answer.dominators(self) -> [Dominator] {
   proved require @question is :dominators
   claim never panics
-  claim if @source.is_well_numbered(@project) { are_dominators(result, @source, @project) }
+  claim if @source.is_well_numbered(@source.matrix_of(@project)) {
+    are_dominators(result, @source, @source.matrix_of(@project))
+  }
 
   :dominators(found) = @report else panic("it answers another question")
   found
@@ -60,8 +64,9 @@ pub fn Answer.dominators(self) -> [Dominator] {
 pub fn Answer.advice(self) -> Advice {
   proved require @question is :subset(_)
   claim never panics
-  claim if @question is :subset(tolerance) and @source.is_well_numbered(@project) {
-    is_advice(result, @source, @project, tolerance)
+  claim if @question is :subset(tolerance)
+      and @source.is_well_numbered(@source.matrix_of(@project)) {
+    is_advice(result, @source, @source.matrix_of(@project), tolerance)
   }
 
   :subset(advice) = @report else panic("it answers another question")
@@ -72,29 +77,30 @@ pub fn Answer.advice(self) -> Advice {
 pub data Dominator is Json { mutant: MutantName, operator: Text, kills: Int }
 
 // Rules 1 and 2, in terms of the stored rows.
-spec fn are_dominators(found: [Dominator], stored: Matrices, project: Text) -> Bool {
+spec fn are_dominators(found: [Dominator], stored: Matrices, matrix: Text) -> Bool {
   (every it in found {
-    stored.operator_of(project, it.mutant) == it.operator and stored.is_killed(project, it.mutant)
+    stored.operator_of(matrix, it.mutant) == it.operator and stored.is_killed(matrix, it.mutant)
   })
     and (every mutant: MutantName {
-      if stored.is_killed(project, mutant) {
-        any it in found { stored.subsumes(project, it.mutant, mutant) }
+      if stored.is_killed(matrix, mutant) {
+        any it in found { stored.subsumes(matrix, it.mutant, mutant) }
       }
     })
     and every i, a in found {
-      every j, b in found { i == j or not stored.subsumes(project, a.mutant, b.mutant) }
+      every j, b in found { i == j or not stored.subsumes(matrix, a.mutant, b.mutant) }
     }
 }
 
 // Returns them in the order of their names.
 fn dominators_of(stored: Matrices, grant: Grant) -> List<Dominator> {
-  claim if stored.is_well_numbered(grant.project) { are_dominators(result, stored, grant.project) }
+  spec matrix = stored.matrix_of(grant.project)
+  claim if stored.is_well_numbered(matrix) { are_dominators(result, stored, matrix) }
 
-  matrix = stored.load(grant)
-  dominators.find(matrix.kill_sets, matrix.test_count).map(at => Dominator {
-    mutant: matrix.names[at],
-    operator: matrix.operators[at],
-    kills: matrix.kill_sets[at].tests.size,
+  loaded = stored.load(grant)
+  dominators.find(loaded.kill_sets, loaded.test_count).map(at => Dominator {
+    mutant: loaded.names[at],
+    operator: loaded.operators[at],
+    kills: loaded.kill_sets[at].tests.size,
   })
 }
 
@@ -106,64 +112,64 @@ pub data Suggestion { operators: List<Text>, predicted: Scored, full: Scored }
 pub type Advice = suggestion(Suggestion) | no_mutants | too_hard
 
 // Whether the score of these operators' mutants is within the tolerance of the score of them all.
-spec fn predicts(names: [Text], stored: Matrices, project: Text, tolerance: Tolerance) -> Bool {
-  all = stored.mutants_of(project)
-  part = stored.made_by(project, all, names)
-  (killed, all_killed) = (stored.count_killed(project, part), stored.count_killed(project, all))
+spec fn predicts(names: [Text], stored: Matrices, matrix: Text, tolerance: Tolerance) -> Bool {
+  all = stored.mutants_of(matrix)
+  part = stored.made_by(matrix, all, names)
+  (killed, all_killed) = (stored.count_killed(matrix, part), stored.count_killed(matrix, all))
   distance = (killed * all.size - all_killed * part.size).abs()
   part.size > 0 and distance * 1_000_000 <= tolerance.units * all.size * part.size
 }
 
-spec fn has_at_most_operators(count: Int, stored: Matrices, project: Text) -> Bool {
-  any names: List<Text> { names.size <= count and covers(names, stored, project) }
+spec fn has_at_most_operators(count: Int, stored: Matrices, matrix: Text) -> Bool {
+  any names: List<Text> { names.size <= count and covers(names, stored, matrix) }
 }
 
-spec fn covers(names: [Text], stored: Matrices, project: Text) -> Bool {
-  every mutant in stored.mutants_of(project) {
-    stored.operator_of(project, mutant) is some(operator) and names.has(operator)
+spec fn covers(names: [Text], stored: Matrices, matrix: Text) -> Bool {
+  every mutant in stored.mutants_of(matrix) {
+    stored.operator_of(matrix, mutant) is some(operator) and names.has(operator)
   }
 }
 
-spec fn Scored.counts(self, mutants: [MutantName], stored: Matrices, project: Text) -> Bool {
-  @mutants == mutants.size and @killed == stored.count_killed(project, mutants)
+spec fn Scored.counts(self, mutants: [MutantName], stored: Matrices, matrix: Text) -> Bool {
+  @mutants == mutants.size and @killed == stored.count_killed(matrix, mutants)
 }
 
 // Rule 3, in terms of the stored rows, and when there may be no suggestion.
-spec fn is_advice(advice: Advice, stored: Matrices, project: Text, tolerance: Tolerance) -> Bool {
-  all = stored.mutants_of(project)
+spec fn is_advice(advice: Advice, stored: Matrices, matrix: Text, tolerance: Tolerance) -> Bool {
+  all = stored.mutants_of(matrix)
   match advice {
-    :suggestion(it) => predicts(it.operators, stored, project, tolerance)
-      and none_predicts(it.operators.size - 1, stored, project, tolerance)
-      and it.predicted.counts(stored.made_by(project, all, it.operators), stored, project)
-      and it.full.counts(all, stored, project)
+    :suggestion(it) => predicts(it.operators, stored, matrix, tolerance)
+      and none_predicts(it.operators.size - 1, stored, matrix, tolerance)
+      and it.predicted.counts(stored.made_by(matrix, all, it.operators), stored, matrix)
+      and it.full.counts(all, stored, matrix)
     :no_mutants => all.is_empty()
-    :too_hard => not has_at_most_operators(26, stored, project)
-      and if has_at_most_operators(200, stored, project) {
-        none_predicts(4, stored, project, tolerance)
+    :too_hard => not has_at_most_operators(26, stored, matrix)
+      and if has_at_most_operators(200, stored, matrix) {
+        none_predicts(4, stored, matrix, tolerance)
       }
   }
 }
 
 // Whether no `size` operators predict the score, and no fewer do.
-spec fn none_predicts(size: Int, stored: Matrices, project: Text, tolerance: Tolerance) -> Bool {
+spec fn none_predicts(size: Int, stored: Matrices, matrix: Text, tolerance: Tolerance) -> Bool {
   every names: List<Text> {
-    names.size > size or not predicts(names, stored, project, tolerance)
+    names.size > size or not predicts(names, stored, matrix, tolerance)
   }
 }
 
 fn advise(stored: Matrices, grant: Grant, tolerance: Tolerance) -> Advice {
-  spec project = grant.project
-  claim if stored.is_well_numbered(project) { is_advice(result, stored, project, tolerance) }
+  spec matrix = stored.matrix_of(grant.project)
+  claim if stored.is_well_numbered(matrix) { is_advice(result, stored, matrix, tolerance) }
 
   operators = stored.tally_operators(grant)
   if operators.is_empty() { return :no_mutants }
 
   chosen = selection.smallest(operators, tolerance, selection.enough_steps) else {
     // The search's limits count tallies, and there's one for each operator.
-    proof if stored.is_well_numbered(project) {
-      no_more_tallies_than_operators(operators, 26, stored, project)
-      no_more_tallies_than_operators(operators, 200, stored, project)
-      no_names_predict(operators, 4, stored, project, tolerance)
+    proof if stored.is_well_numbered(matrix) {
+      no_more_tallies_than_operators(operators, 26, stored, matrix)
+      no_more_tallies_than_operators(operators, 200, stored, matrix)
+      no_names_predict(operators, 4, stored, matrix, tolerance)
     }
 
     return :too_hard
@@ -172,9 +178,9 @@ fn advise(stored: Matrices, grant: Grant, tolerance: Tolerance) -> Advice {
   names = chosen.map(operator => operator.name).sorted()
 
   // The chosen tallies count just these names' mutants, and any fewer names are a smaller subset.
-  proof if stored.is_well_numbered(project) {
-    subset_matches_names(chosen, names, operators, stored, project, tolerance)
-    no_names_predict(operators, chosen.size - 1, stored, project, tolerance)
+  proof if stored.is_well_numbered(matrix) {
+    subset_matches_names(chosen, names, operators, stored, matrix, tolerance)
+    no_names_predict(operators, chosen.size - 1, stored, matrix, tolerance)
   }
 
   :suggestion(Suggestion {

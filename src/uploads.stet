@@ -35,10 +35,11 @@ fn add_rows(caller: SignedIn<Text>, request: Request, id: Str, sent: Upload) -> 
   limit = quota.limit()
   response = database.write(request, caller, (state, tx) => {
     // An upload is only acknowledged if the change has all of its mutants and kills.
-    claim if succeeds and (old state).matrices.is_well_numbered(id) {
+    claim if succeeds and (old state).matrices.is_well_numbered(state.matrices.matrix_of(id)) {
       every row in sent.rows {
-        state.matrices.operator_of(id, row.mutant) == row.operator
-          and every test in row.killed_by { state.matrices.kills(id, test, row.mutant) }
+        matrix = state.matrices.matrix_of(id)
+        state.matrices.operator_of(matrix, row.mutant) == row.operator
+          and every test in row.killed_by { state.matrices.kills(matrix, test, row.mutant) }
       }
     }
 
