@@ -10,6 +10,7 @@ limits src/main.stet
   only src/answer_cache may use src/answer_cache.Kept
   // This needs no Grant, so it's only for the cache and its claims.
   only src/answer_cache, src/reports may use src/matrices.Matrices.revision_of
-  // Nor does this, so it's only for the quota.
-  only src/quota, src/state may use src/matrices.Matrices.bytes_of
+  // Nor do these, so they're only for the quota.
+  only src/quota may use src/matrices.Matrices.bytes_of, src/matrices.Matrices.matrices_of
+  only src/state may use src/matrices.Matrices.bytes_in
   nobody may use saved_state.Tx.skip_proof

@@ -1,6 +1,7 @@
 // Who may do what. Handlers don't test the caller themselves.
 //
-// A project's owner may do anything with it. Its keys may add to its matrix and read its answers.
+// A project's owner may do anything with it. Its keys may add to its matrix, use its runs and read
+// its answers.
 import error
 import server/api_keys
 import server/http { SignedIn }
@@ -11,7 +12,8 @@ import ./state { State }
 // The options for routes that a project's key may call, as well as a member.
 pub const members_and_keys = http.Options { caller_kinds: ["_", "team_key"] }
 
-// The right to read one project's matrix and add to it. Only this module can make one.
+// The right to read one project's matrix, add to it and use its runs. Only this module can make
+// one.
 pub check Grant { pub readonly project: Text }
 
 // Someone else's project gets 404, as if it didn't exist.

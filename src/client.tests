@@ -42,3 +42,10 @@ pub fn add_key(owner: TestClient, project: Str) -> (TestClient, Text) {
     as_user("{owner.name}-build").with_header("authorization", "Bearer {reply.text_at("key")}")
   (build, "{project}/keys/{reply.text_at("id")}")
 }
+
+// Returns the new run's path.
+pub fn open_run(client: TestClient, project: Str, label: Str = "nightly") -> Text {
+  reply = client.post("{project}/runs", json.object().put("label", label).finish())
+  expect reply.status() == 201
+  "{project}/runs/{reply.text_at("id")}"
+}

@@ -16,6 +16,7 @@ import ./privacy
 import ./project_keys
 import ./projects
 import ./quota { Quota }
+import ./runs
 import ./state { database }
 import ./uploads
 
@@ -24,6 +25,7 @@ fn add_routes(edit router: http.Router<Text>) {
   projects.add_routes(edit router)
   project_keys.add_routes(edit router)
   uploads.add_routes(edit router)
+  runs.add_routes(edit router)
   answers.add_routes(edit router)
   router.health("/healthz", () => true)
 }

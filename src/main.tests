@@ -3,7 +3,7 @@ import server/access_test { Customer }
 import server/request_search
 import server/scenarios { anonymous, day, kill, start, wait }
 import server/two_worlds
-import ./client { add_key, add_project, log_in, row, sign_up, upload }
+import ./client { add_key, add_project, log_in, open_run, row, sign_up, upload }
 
 fn with_server(scenario: fn()) { scenarios.run(main, scenario) }
 
@@ -25,6 +25,7 @@ fn set_up_customer(name: Str) -> Customer {
   project = add_project(owner, name)
   upload(owner, project, [row("{name} 1", "{name} op", "{name}"), row("{name} 2", "AOR", "")])
   (build, _) = add_key(owner, project)
+  _ = open_run(build, project, "{name} run")
   (spare_build, spare_key) = add_key(owner, project)
   Customer {
     people: [owner, build],

@@ -1,6 +1,6 @@
-// Each project's stored kill matrix. The tables are private, so other modules need a Grant to reach
-// a matrix's rows.
-part matrices_bytes, matrices_proofs
+// Each project's stored kill matrix, and its open runs. The tables are private, so other modules
+// need a Grant to reach a matrix's rows.
+part matrices_bytes, matrices_proofs, matrices_runs
 
 import bitset { BitSet }
 import error
@@ -30,8 +30,8 @@ SweepTimes is store.Indexes<Text, Moment> {
   fn add_keys(edit self, _matrix: Text, time: Moment) { @due.add(time) }
 }
 
-// Every key begins with a matrix's id.
 pub type Matrices {
+  // These keys begin with a matrix's id.
   headers: store.Table<Text, Header> = store.Table(),
   tests: store.Table<(Text, TestName), u32> = store.Table(),
   mutants: store.Table<(Text, MutantName), Mutant> = store.Table(),
@@ -41,6 +41,12 @@ pub type Matrices {
 
   // Each matrix's bytes, where they've been counted since the server started.
   counted: store.Table<Text, Int, store.Unsaved> = store.Table(),
+
+  // The matrices that began as runs, until they're discarded.
+  runs: store.Table<Text, Run> = store.Table(),
+
+  // The ids of each project's open runs, oldest first.
+  open: store.Table<Text, List<Text>> = store.Table(),
 }
 
 pub Matrices is store.Tables
@@ -102,8 +108,9 @@ pub spec fn Matrices.count_killed(self, matrix: Text, mutants: [MutantName]) -> 
 
 pub data Summary is Json { revision: Int, mutants: Int, operators: Int, tests: Int, kills: Int }
 
-pub fn Matrices.summary(self, grant: Grant) -> Summary {
-  matrix = @matrix_of(grant.project)
+pub fn Matrices.summary(self, grant: Grant) -> Summary { @summary_in(@matrix_of(grant.project)) }
+
+fn Matrices.summary_in(self, matrix: Str) -> Summary {
   header = @header(matrix)
   Summary {
     revision: header.revision,
@@ -114,9 +121,15 @@ pub fn Matrices.summary(self, grant: Grant) -> Summary {
   }
 }
 
-// What the matrix counts toward its owner's quota.
-pub fn Matrices.bytes_of(self, matrix: Text) -> Int {
-  claim if @is_counted(matrix) { result == @bytes_stored(matrix) }
+// What the project and its open runs count toward its owner's quota.
+pub fn Matrices.bytes_of(self, project: Text) -> Int {
+  claim if every matrix: Text { @is_counted(matrix) } { result == @bytes_stored(project) }
+
+  @matrices_of(project).sum(matrix => @bytes_in(matrix))
+}
+
+pub fn Matrices.bytes_in(self, matrix: Text) -> Int {
+  claim if @is_counted(matrix) { result == @bytes_held(matrix) }
 
   @counted.get(matrix) else @count_bytes(matrix)
 }
@@ -126,7 +139,7 @@ pub fn Matrices.recount(edit self, matrix: Text) {
 }
 
 fn Matrices.count_bytes(self, matrix: Text) -> Int {
-  claim result == @bytes_stored(matrix)
+  claim result == @bytes_held(matrix)
 
   var of_tests = 0, of_mutants = 0
   spec var tests = List<TestName>()
@@ -324,7 +337,7 @@ fn Matrices.add_to(edit self, matrix: Text, rows: [KillRow]) {
 
   claim if succeeds { @has_same_bytes_except(before, matrix) }
 
-  bytes_before = @bytes_of(matrix)
+  bytes_before = @bytes_in(matrix)
   var bytes = bytes_before
   numbers = @number_tests(matrix, rows, edit bytes)
   by_name = gather(rows, numbers)
@@ -481,13 +494,25 @@ fn other_operator(mutant: Str) -> error.Error {
 }
 
 // A matrix can be too large to remove in one change, so this leaves its rows for `sweep`.
-pub fn Matrices.discard(edit self, matrix: Str, now: Moment) {
+fn Matrices.discard(edit self, matrix: Str, now: Moment) {
+  @runs.remove(matrix)
   @headers.remove(matrix)
   @counted.remove(matrix)
   @discarded.put(matrix, now)
 }
 
 pub fn Matrices.is_discarded(self, matrix: Str) -> Bool { @discarded.has(matrix) }
+
+// The matrices that this change has discarded.
+pub fn Matrices.discarded_since(self, before: Matrices) -> List<Text> {
+  var matrices = List<Text>()
+  _ = @discarded.all_changes(before.discarded, (matrix, was, _) => {
+    if was is none { matrices.push(matrix) }
+    true
+  })
+
+  matrices
+}
 
 pub fn Matrices.sweep_times(self) -> store.Times<Text> { @discarded.times(it => it.due) }
 
@@ -509,18 +534,25 @@ pub fn Matrices.sweep(edit self, matrix: Str) {
   proof others_keep_bytes(old self, self, matrix)
 }
 
-// Whether `rule` is true of each matrix whose revision has gone up since `before`.
+// Whether `rule` is true of each project whose matrix or runs have a new revision since `before`.
 pub fn Matrices.all_revised(self, before: Matrices, rule: fn(Str) -> Bool) -> Bool {
-  @headers.all_changes(before.headers, (matrix, _, now) => now is none or rule(matrix))
+  @headers.all_changes(before.headers, (matrix, _, now) => now is none or rule(@project_of(matrix)))
 }
 
 // The matrices' part of `State.rules`. `exists` says whether there's a project with that id.
 pub fn Matrices.guard_rules(self, before: Matrices, edit tx: Tx, exists: fn(Str) -> Bool) {
   // A new table won't compile until it's listed here.
-  Matrices { headers, tests, mutants, discarded, counted: _ } = self
+  Matrices { headers, tests, mutants, discarded, counted: _, runs: _, open } = self
 
-  only_deleted = discarded.all_changes(before.discarded, (id, _, _) => not exists(id))
-  tx.guard_rule("only a deleted project's matrix is discarded", only_deleted)
+  only_unused = discarded.all_changes(before.discarded, (id, _, _) => {
+    project = before.project_of(id)
+    not (exists(project) and @matrices_of(project).has(id))
+  })
+
+  tx.guard_rule("no matrix that's in use is discarded", only_unused)
+
+  few_open = open.all_new_values(before.open, ids => ids.size, count => count <= max_open_runs)
+  tx.guard_rule("a project has at most five open runs", few_open)
 
   is_revised = mutants.all_changes(before.mutants, ((id, _), _, _) => @has_superseded(before, id))
     and tests.all_changes(before.tests, ((id, _), _, _) => @has_superseded(before, id))
@@ -539,7 +571,7 @@ pub fn Matrices.guard_rules(self, before: Matrices, edit tx: Tx, exists: fn(Str)
 
   tx.guard_rule(
     "a project is within its quota",
-    @all_revised(before, matrix => @is_within_quota(matrix)),
+    headers.all_changes(before.headers, (id, _, now) => now is none or @is_within_quota(id)),
     message: "A project may have 200,000 mutants, 200 operators, 100,000 tests and 10,000,000 kills.",
   )
 }

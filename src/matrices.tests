@@ -1,12 +1,14 @@
 // These tests break each of the matrices' rules on purpose, as no route does.
 import server/saved_state
 
-// Returns the rule that this edit breaks, starting from a matrix in which test 0 kills "m".
+// Returns the rule that this edit breaks, starting from a matrix in which test 0 kills "m". Its
+// project has the open run "r".
 fn broken_rule(make_edit: fn(edit Matrices)) -> Text? {
   var before = Matrices {}
   before.headers.put("p", Header { revision: 1, kills: 1, operators: ["AOR"] })
   before.tests.put(("p", "a"), 0)
   put_mutant(edit before, "m", [0])
+  before.open_run(access.grant_for("p"), "r", "nightly", Moment.epoch())
 
   var after = copy before, tx = saved_state.fake_tx("ann", Moment.epoch())
   make_edit(edit after)
@@ -26,10 +28,17 @@ fn put_mutant(edit matrices: Matrices, name: MutantName, killed_by: [u32]) {
   matrices.mutants.put(("p", name), Mutant { operator: "AOR", killed_by })
 }
 
-test "only a deleted project's matrix is discarded" {
+test "no matrix that's in use is discarded" {
   expect broken_rule(m => m.discard("deleted", Moment.epoch())) is none
-  expect broken_rule(m => m.discard("p", Moment.epoch()))
-    == "only a deleted project's matrix is discarded"
+  expect broken_rule(m => m.drop_at("p", 0, Moment.epoch())) is none
+  expect broken_rule(m => m.discard(each("p", "r"), Moment.epoch()))
+    == "no matrix that's in use is discarded"
+}
+
+test "a project has at most five open runs" {
+  count = each(5, 6)
+  broken = broken_rule(m => m.open.put("p", List.filled_by(count, i => "r{i}")))
+  expect (broken is none) == (count == 5)
 }
 
 test "a changed matrix has a higher revision" {

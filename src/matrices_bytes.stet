@@ -4,8 +4,12 @@ part of matrices
 type TestRows = store.Table<(Text, TestName), u32>
 type MutantRows = store.Table<(Text, MutantName), Mutant>
 
-// What the matrix's stored rows count, in README.md's words.
-pub spec fn Matrices.bytes_stored(self, matrix: Text) -> Int {
+// What the project's stored rows count, in README.md's words.
+pub spec fn Matrices.bytes_stored(self, project: Text) -> Int {
+  @bytes_held(@matrix_of(project)) + @open_runs(project).sum(run => @bytes_held(run))
+}
+
+pub spec fn Matrices.bytes_held(self, matrix: Text) -> Int {
   tests_total(@tests, matrix) + mutants_total(@mutants, matrix)
 }
 
@@ -51,13 +55,13 @@ spec fn mutant_names(mutants: MutantRows, matrix: Text) -> [MutantName] {
 // Whether the count that's kept for the matrix, if there is one, is right.
 pub spec fn Matrices.is_counted(self, matrix: Text) -> Bool {
   @counted.row(matrix) is none
-    or not @is_discarded(matrix) and @counted.row(matrix) == @bytes_stored(matrix)
+    or not @is_discarded(matrix) and @counted.row(matrix) == @bytes_held(matrix)
 }
 
 pub spec fn Matrices.has_same_bytes_except(self, before: Matrices, matrix: Text) -> Bool {
   every other: Text {
     if other != matrix {
-      @bytes_stored(other) == before.bytes_stored(other)
+      @bytes_held(other) == before.bytes_held(other)
         and @counted.row(other) == before.counted.row(other)
     }
   }
@@ -121,7 +125,7 @@ proof fn others_keep_bytes(before: Matrices, after: Matrices, matrix: Text) {
   }
 
   claim every other: Text {
-    if other != matrix { after.bytes_stored(other) == before.bytes_stored(other) }
+    if other != matrix { after.bytes_held(other) == before.bytes_held(other) }
   } by {
     same_rows_same_bytes(before, after, other)
   }
@@ -134,7 +138,7 @@ proof fn same_rows_same_bytes(before: Matrices, after: Matrices, matrix: Text) {
       and (every name: MutantName {
         identical(after.mutants.row((matrix, name)), before.mutants.row((matrix, name)))
       }) {
-    after.bytes_stored(matrix) == before.bytes_stored(matrix)
+    after.bytes_held(matrix) == before.bytes_held(matrix)
   } by {
     tests_add_up(before.tests, matrix, test_names(after.tests, matrix))
     mutants_add_up(before.mutants, matrix, mutant_names(after.mutants, matrix))

@@ -290,3 +290,16 @@ proof fn order_is_ignored(
     stored.made_by(matrix, reordered, [operator]),
   )
 }
+
+// Whether each of the project's matrices is a different one, which no other project uses and the
+// sweep leaves alone.
+pub spec fn Matrices.has_own_matrices(self, project: Text) -> Bool {
+  runs = @open_runs(project)
+  @is_own(project, @matrix_of(project))
+    and runs.all_distinct(run => run)
+    and every run in runs { run != @matrix_of(project) and @is_own(project, run) }
+}
+
+spec fn Matrices.is_own(self, project: Text, matrix: Text) -> Bool {
+  @project_of(matrix) == project and not @is_discarded(matrix)
+}

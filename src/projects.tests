@@ -1,5 +1,5 @@
 import server/scenarios { anonymous, becomes_true, kill, start, stored_rows }
-import ./client { add_key, add_project, row, send_rows, sign_up, upload }
+import ./client { add_key, add_project, open_run, row, send_rows, sign_up, upload }
 import ./main
 
 with scenarios
@@ -43,7 +43,7 @@ test "a member's matrices go when they leave" {
 
 // Each request that names a project: its method, the rest of its path and its body. Some of them
 // would be refused even if the owner sent them.
-fn requests_about_a_project(key_path: Str) -> List<(Text, Text, Text)> {
+fn requests_about_a_project(key_path: Str, run_path: Str) -> List<(Text, Text, Text)> {
   [
     ("GET", "", ""),
     ("GET", "/dominators", ""),
@@ -61,6 +61,11 @@ fn requests_about_a_project(key_path: Str) -> List<(Text, Text, Text)> {
     ("POST", "/keys", "\{}"),
     ("DELETE", key_path, ""),
     ("DELETE", "/keys/unknown", ""),
+    ("GET", "/runs", ""),
+    ("POST", "/runs", `{"label":"ci"}`),
+    ("POST", "/runs", "\{}"),
+    ("DELETE", run_path, ""),
+    ("DELETE", "/runs/unknown", ""),
     ("DELETE", "", ""),
   ]
 }
@@ -73,13 +78,15 @@ test "to an outsider, a project that's empty or at its limits is like one that d
     (bos_build, _) = add_key(bo, add_project(bo))
     project = add_project(ann)
     (_, key) = add_key(ann, project)
+    run = open_run(ann, project)
     if each(false, true) {
       upload(ann, project, List.filled_by(200, i => row("m{i}", "op{i}", "")))
       for _ in 1..100 { _ = add_key(ann, project) }
     }
 
+    requests = requests_about_a_project(key.trim_prefix(project), run.trim_prefix(project))
     for outsider in [bo, bos_build, anonymous()] {
-      for (method, rest, body) in requests_about_a_project(key.trim_prefix(project)) {
+      for (method, rest, body) in requests {
         real = outsider.call(method, "{project}{rest}", body)
         made_up = outsider.call(method, "/projects/unknown{rest}", body)
         expect (real.status(), real.body) == (made_up.status(), made_up.body)

@@ -24,10 +24,10 @@ pub fn Quota.from_settings() -> Quota {
 
 pub fn limit() -> Int { settings.Given<Quota>.get().bytes }
 
-// Counts each project's bytes now, so that requests don't have to. A server that's too full to keep
+// Counts each matrix's bytes now, so that requests don't have to. A server that's too full to keep
 // the counts still has to start, and its requests then do the counting.
 pub fn count_all() {
-  for id in database.state().projects.all().keys() {
+  for id in matrices_in_use(database.state()) {
     database.change(rules.no_caller(), (state, tx) => {
       tx.allow_when_full()
       state.matrices.recount(id)
@@ -36,6 +36,10 @@ pub fn count_all() {
       return
     }
   }
+}
+
+fn matrices_in_use(state: State) -> List<Text> {
+  state.projects.all().keys().flat_map(id => state.matrices.matrices_of(id))
 }
 
 spec fn projects_of(state: State, member: Text) -> [Text] {

@@ -3,8 +3,8 @@
 import server/api_keys
 import server/saved_state { Tx }
 import server/store
-import ./access
-import ./matrices { Matrices }
+import ./access { Grant }
+import ./matrices { Matrices, RunLabel }
 import ./quota
 
 pub type ProjectName = Text where 1 <= it.size <= 200
@@ -18,7 +18,7 @@ pub ProjectIndexes is store.Indexes<Text, Project> {
   fn add_keys(edit self, _id: Text, project: Project) { @owner.add(project.owner) }
 }
 
-// A deleted project whose rows are still being swept away, and what it counted.
+// A discarded matrix whose rows are still being swept away, and what it counted.
 pub data Leftover { owner: Text, bytes: Size }
 
 pub data LeftoverIndexes { owner: store.Index<Text> }
@@ -43,18 +43,15 @@ pub const database = saved_state.Database<State>.new()
 pub spec fn State.is_valid(self) -> Bool {
   every id: Text {
     @matrices.is_counted(id)
-      and if @matrices.is_discarded(id) {
-        @projects.row(id) is none
-      } else {
-        @matrices.is_well_numbered(id)
-      }
+      and (@matrices.is_discarded(id) or @matrices.is_well_numbered(id))
+      and (@projects.row(id) is none or @matrices.has_own_matrices(id))
   }
 }
 
 pub proof fn new_state_is_valid() { claim State {}.is_valid() }
 
 pub fn State.add_project(edit self, id: Str, take project: Project) {
-  if @matrices.is_discarded(id) { panic("an id is never used again") }
+  if not @matrices.is_unused(id) { panic("an id is never used again") }
   @projects.insert(id, project)
 }
 
@@ -62,13 +59,14 @@ pub fn State.remove_project(edit self, edit tx: Tx, id: Str) {
   // A new table won't compile until it's listed here.
   State { projects: _, matrices: _, leftovers: _ } = self
 
-  if @projects.get(id) is some(project) {
-    @leftovers.put(id, Leftover { owner: project.owner, bytes: Size(@matrices.bytes_of(id)) })
-  }
-
   @projects.remove(id)
-  @matrices.discard(id, tx.now)
+  @matrices.remove_project(id, tx.now)
   api_keys.revoke_team_keys(edit tx, id)
+}
+
+pub fn State.open_run(edit self, grant: Grant, id: Str, label: RunLabel, now: Moment) {
+  if @projects.has(id) { panic("an id is never used again") }
+  @matrices.open_run(grant, id, label, now)
 }
 
 pub fn State.sweep(edit self, id: Str) {
@@ -85,6 +83,15 @@ pub fn State.remove_member(edit self, edit tx: Tx, _member_id: Str) {
 
 pub State is saved_state.Stored {
   keeps_members = true
+
+  // However a matrix is discarded, its owner's uploads may have to wait for its sweep.
+  fn add_to_change(before: State, edit after: State, edit _tx: Tx) {
+    for id in after.matrices.discarded_since(before.matrices) {
+      project = before.projects.get(before.matrices.project_of(id)) else panic("it was in use")
+      bytes = Size(before.matrices.bytes_in(id))
+      after.leftovers.put(id, Leftover { owner: project.owner, bytes })
+    }
+  }
 
   // This runs after every change, whichever route or job made it. If a rule is broken, nothing is
   // saved. Test each rule in state.tests.
@@ -105,6 +112,12 @@ pub State is saved_state.Stored {
     // The matrices' own rules make a change to any of a project's rows change its revision too.
     by_insider = after.matrices.all_revised(before.matrices, id => access.is_insider(after, tx, id))
     tx.guard_rule("only its owner and its keys add to a project", by_insider)
+
+    runs_by_insider = after.matrices.all_with_other_runs(
+      before.matrices,
+      id => not projects.has(id) or access.is_insider(after, tx, id),
+    )
+    tx.guard_rule("only its owner and its keys open or end a project's runs", runs_by_insider)
 
     fits = after.matrices.all_revised(
       before.matrices,

@@ -35,6 +35,12 @@ test "only its owner and its keys add to a project" {
   expect not is_allowed("ann", state => matrices.seed(edit state.matrices, "no such project"))
 }
 
+test "only its owner and its keys open or end a project's runs" {
+  user_id = each("ann", "bo", "key:unknown", "")
+  expect (user_id == "ann")
+    == is_allowed(user_id, state => state.open_run(access.grant_for("0"), "r", "", Moment.epoch()))
+}
+
 test "a member has at most 100 projects" {
   expect is_allowed("ann", state => for i in 1..100 { add_project(edit state, "ann", i) })
   expect not is_allowed("ann", state => for i in 1..101 { add_project(edit state, "ann", i) })

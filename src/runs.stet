@@ -1,0 +1,48 @@
+// The routes with which a build puts a whole run in the place of a project's matrix.
+import error
+import json { Json }
+import server/account
+import server/http { Created, Reply, Request, Response, SignedIn }
+import server/verbs { Verbs }
+import ./access
+import ./matrices { RunLabel, RunSummary }
+import ./state { database }
+
+pub fn add_routes(edit router: http.Router<Text>) {
+  // These have to count rows if the server was too full to keep their counts.
+  router.with(http.Options { ..access.members_and_keys, cpu: 10s }, group => {
+    group.write("POST /projects/:id/runs", open)
+    group.read("GET /projects/:id/runs", list)
+    group.write("DELETE /projects/:id/runs/:run_id", drop)
+  })
+}
+
+data Opened is Json { id: Text }
+
+fn open(caller: SignedIn<Text>, request: Request, id: Str) -> Response {
+  label = RunLabel.of(account.text_in(request, "label"))
+    else fail error.bad_request("a run's label can have up to 200 characters", code: "bad_label")
+
+  database.write(request, caller, (state, tx) => {
+    grant = access.grant(state, tx.members, caller, id)
+    run = tx.new_id()
+    state.open_run(grant, run, label, tx.now)
+    Created(Opened { id: run }).respond()
+  })
+}
+
+data RunList is Json { runs: List<RunSummary> }
+
+fn list(caller: SignedIn<Text>, request: Request, id: Str) -> RunList {
+  grant = access.grant(database.state(), database.members(), caller, id)
+  RunList { runs: database.read(request, state => state.matrices.list_runs(grant)) }
+}
+
+fn drop(caller: SignedIn<Text>, request: Request, id: Str, run_id: Str) -> Response {
+  database.write(request, caller, (state, tx) => {
+    grant = access.grant(state, tx.members, caller, id)
+    tx.allow_when_full()
+    state.matrices.drop_run(grant, run_id, tx.now)
+    http.empty(204)
+  })
+}
