@@ -25,13 +25,31 @@ pub fn row(mutant: Str, operator: Str, tests: Str) -> Row {
   Row { mutant, operator, killed_by: tests.words().map(test => Text(test)) }
 }
 
-pub fn send_rows(client: TestClient, project: Str, rows: [Row]) -> Reply {
-  client.post("{project}/kills", "\{\"rows\":{json.encode(rows)}}")
+// These count 160 bytes.
+pub fn four_rows() -> List<Row> {
+  [
+    row("m1", "AOR", "adds sums"),
+    row("m2", "ROR", "adds"),
+    row("m3", "ROR", ""),
+    row("m4", "LCR", ""),
+  ]
+}
+
+// This counts 78 bytes, and 138 with the next.
+pub fn part_a() -> List<Row> { [row("m1", "AOR", "sums"), row("m2", "ROR", "")] }
+
+pub fn part_b() -> List<Row> { [row("m3", "UOI", "sums divides")] }
+
+pub fn bytes_of(member: TestClient) -> Int { member.get("/projects").int_at("bytes") }
+
+// `path` is a project's or a run's.
+pub fn send_rows(client: TestClient, path: Str, rows: [Row]) -> Reply {
+  client.post("{path}/kills", "\{\"rows\":{json.encode(rows)}}")
 }
 
 // Sends rows that have to be accepted.
-pub fn upload(client: TestClient, project: Str, rows: [Row]) {
-  expect send_rows(client, project, rows).status() == 200
+pub fn upload(client: TestClient, path: Str, rows: [Row]) {
+  expect send_rows(client, path, rows).status() == 200
 }
 
 // Returns a client that signs in with a new key for the project, and the key's path.

@@ -25,7 +25,7 @@ fn set_up_customer(name: Str) -> Customer {
   project = add_project(owner, name)
   upload(owner, project, [row("{name} 1", "{name} op", "{name}"), row("{name} 2", "AOR", "")])
   (build, _) = add_key(owner, project)
-  _ = open_run(build, project, "{name} run")
+  upload(build, open_run(build, project, "{name} run"), [row("{name} 3", "AOR", "{name}")])
   (spare_build, spare_key) = add_key(owner, project)
   Customer {
     people: [owner, build],

@@ -285,10 +285,15 @@ pub spec fn Matrices.is_tally(
     }
 }
 
-// Adds the rows to the project's matrix. If it already has all that they say, nothing changes. A
-// failure can come after some edits, so the change has to fail too.
-pub fn Matrices.add(edit self, grant: Grant, rows: [KillRow]) {
-  @add_to(@matrix_of(grant.project), rows)
+// Adds the rows to an open run, or with none, to the project's matrix, and returns its new size. If
+// it already has all that they say, nothing changes. A failure can come after some edits, so the
+// change has to fail too.
+pub fn Matrices.add(edit self, grant: Grant, run: Str?, rows: [KillRow]) -> Summary {
+  if run is some(id) and not @is_open(grant, id) { fail error.not_found() }
+
+  matrix: Text = run else @matrix_of(grant.project)
+  @add_to(matrix, rows)
+  @summary_in(matrix)
 }
 
 fn Matrices.add_to(edit self, matrix: Text, rows: [KillRow]) {

@@ -25,6 +25,8 @@ pub fn Matrices.is_unused(self, id: Str) -> Bool {
     and @mutants.count_under(id) == 0
 }
 
+pub fn Matrices.is_open(self, grant: Grant, run: Str) -> Bool { @open_runs(grant.project).has(run) }
+
 // A run that has ended, or that's another project's, gets 404.
 fn Matrices.position_of(self, grant: Grant, run: Str) -> Size {
   error.found(@open_runs(grant.project).find(run))

@@ -47,7 +47,7 @@ pub fn hidden_project_changes_nothing(
   state.projects.put(secret.project, project)
 
   // A refused upload stores nothing.
-  state.matrices.add(secret, rows) catch _ { return proof_only(true) }
+  _ = state.matrices.add(secret, none, rows) catch _ { return proof_only(true) }
   after = told(state, accounts, caller, asked_id)
   proof_only(identical(before, after))
 }

@@ -64,6 +64,9 @@ fn requests_about_a_project(key_path: Str, run_path: Str) -> List<(Text, Text, T
     ("GET", "/runs", ""),
     ("POST", "/runs", `{"label":"ci"}`),
     ("POST", "/runs", "\{}"),
+    ("POST", "{run_path}/kills", `{"rows":[]}`),
+    ("POST", "{run_path}/kills", `{"rows":[{"mutant":"m0","operator":"op1","killed_by":[]}]}`),
+    ("POST", "{run_path}/kills", "\{}"),
     ("DELETE", run_path, ""),
     ("DELETE", "/runs/unknown", ""),
     ("DELETE", "", ""),
@@ -80,7 +83,10 @@ test "to an outsider, a project that's empty or at its limits is like one that d
     (_, key) = add_key(ann, project)
     run = open_run(ann, project)
     if each(false, true) {
-      upload(ann, project, List.filled_by(200, i => row("m{i}", "op{i}", "")))
+      for path in [project, run] {
+        upload(ann, path, List.filled_by(200, i => row("m{i}", "op{i}", "")))
+      }
+
       for _ in 1..100 { _ = add_key(ann, project) }
     }
 

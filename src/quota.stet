@@ -106,22 +106,25 @@ pub fn check(before: State, after: State, id: Str, quota: Int) {
   }
 }
 
-// A deleted project's bytes are free at once, but its rows take memory until they're swept. Uploads
-// could outrun that, so they wait while their owner's rows, old and new, are over the quota.
-pub fn wait_for_sweep(caller: SignedIn<Text>, id: Str) {
-  owner = owner_of(caller, id) else return  // The upload itself refuses an outsider.
+// A discarded matrix's bytes are free at once, but its rows take memory until they're swept.
+// Uploads could outrun that, so they wait while their owner's rows, old and new, are over the
+// quota.
+pub fn wait_for_sweep(caller: SignedIn<Text>, id: Str, run: Str?) {
+  // The upload itself refuses an outsider, or a run that isn't open.
+  owner = owner_of(caller, id, run) else return
   if store.on_sync.wait_until(1m, () => not is_crowded(database.state(), owner)) { return }
 
   fail error.with_client_message(
     error.unavailable("the sweep is behind", code: "still_deleting"),
-    "deleted projects are still being removed, so send this again later",
+    "deleted projects or runs are still being removed, so send this again later",
   )
 }
 
 // This is apart so that the wait doesn't hold a State, and with it the deleted rows.
-fn owner_of(caller: SignedIn<Text>, id: Str) -> Text? {
+fn owner_of(caller: SignedIn<Text>, id: Str, run: Str?) -> Text? {
   state = database.state()
-  _ = access.grant(state, database.members(), caller, id) catch _ { return none }
+  grant = access.grant(state, database.members(), caller, id) catch _ { return none }
+  if run is some(run_id) and not state.matrices.is_open(grant, run_id) { return none }
   state.projects.get(id)?.owner
 }
 

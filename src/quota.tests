@@ -1,7 +1,10 @@
 import json { Json }
 import tasks
 import server/scenarios { Reply, TestClient, run_command, set_disk_fault, start, stored_rows, wait }
-import ./client { Row, add_key, add_project, row, send_rows, sign_up, upload }
+import ./client {
+  Row, add_key, add_project, bytes_of, four_rows, open_run, part_a, part_b, row, send_rows, sign_up,
+  upload,
+}
 import ./main
 
 with scenarios
@@ -9,18 +12,6 @@ with scenarios
 fn with_quota(bytes: Int, scene: fn()) {
   scenarios.run(main.main, settings: ["MEMBER_QUOTA={bytes}"], scene)
 }
-
-// These count 160 bytes.
-fn four_rows() -> List<Row> {
-  [
-    row("m1", "AOR", "adds sums"),
-    row("m2", "ROR", "adds"),
-    row("m3", "ROR", ""),
-    row("m4", "LCR", ""),
-  ]
-}
-
-fn bytes_of(member: TestClient) -> Int { member.get("/projects").int_at("bytes") }
 
 fn is_over_quota(reply: Reply) -> Bool {
   reply.status() == 409 and reply.text_at("error") == "member_quota"
@@ -77,6 +68,42 @@ test "of two uploads at the same moment that don't both fit, just one is accepte
   })
 }
 
+test "an open run counts toward the quota until it's dropped" {
+  with_quota(250, () => {
+    ann = sign_up("ann")
+    project = add_project(ann)
+    upload(ann, project, four_rows())
+    (run, other) = (open_run(ann, project), open_run(ann, project))
+    replies = simulate(only: [], () => {
+      tasks.map_index(2, i => send_rows(ann, [run, other][i], part_a()))
+    })
+
+    expect replies.count(reply => reply.status() == 200) == 1
+    expect replies.count(reply => is_over_quota(reply)) == 1
+    expect bytes_of(ann) == 238 and is_over_quota(send_rows(ann, project, [row("m5", "AOR", "")]))
+
+    start(["MEMBER_QUOTA=100"])
+    for path in [run, other] { expect ann.delete(path).status() == 204 }
+    expect bytes_of(ann) == 160
+  })
+}
+
+test "a dropped run's rows don't pile up beside the ones that take their bytes" {
+  with_quota(300_000, () => {
+    ann = sign_up("ann")
+    rows = List.filled_by(10_000, i => row("{i}", "AOR", ""))
+    project = add_project(ann)
+    runs = List.filled_by(5, _ => open_run(ann, project))
+    upload(ann, runs[0], rows)
+
+    set_disk_fault(:slow(1s))
+    if each(false, true) { _ = open_run(ann, project) } else { _ = ann.delete(runs[0]) }
+    expect bytes_of(ann) == 0
+    for half in rows.chunks(5_000) { upload(ann, runs[1], half) }
+    expect stored_rows("matrices.mutants").size == rows.size
+  })
+}
+
 test "a deleted project's rows don't pile up beside the ones that take their bytes" {
   with_quota(300_000, () => {
     ann = sign_up("ann")
@@ -105,6 +132,7 @@ test "only the owner's uploads wait for a sweep, and for a minute at most" {
       () => send_rows(ann, next, four_rows()),
       () => {
         expect send_rows(bo, next, four_rows()).status() == 404
+        expect send_rows(ann, "{next}/runs/unknown", four_rows()).status() == 404
         upload(bo, bos, four_rows())
       },
     )

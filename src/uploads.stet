@@ -1,17 +1,18 @@
-// The route that takes a run's kill rows.
+// The routes that take kill rows, for a project's matrix or for one of its open runs.
 import json { Json }
 import server/http { Request, Response, SignedIn }
 import server/saved_state
 import server/verbs { Verbs }
 import ./access
 import ./answer_cache
-import ./matrices { KillRow, Matrices }
+import ./matrices { KillRow, Matrices, Summary }
 import ./quota
 import ./state { database, State }
 
 pub fn add_routes(edit router: http.Router<Text>) {
   router.with(http.Options { ..access.members_and_keys, max_body: 8 << 20, cpu: 5s }, group => {
     group.write("POST /projects/:id/kills", add_rows)
+    group.write("POST /projects/:id/runs/:run_id/kills", add_part)
   })
 }
 
@@ -20,10 +21,8 @@ type KillRows = List<KillRow> where it.size <= 10_000, "can have at most 10,000 
 data Upload is Json { rows: KillRows }
 
 fn add_rows(caller: SignedIn<Text>, request: Request, id: Str, sent: Upload) -> Response {
-  claim before Matrices.add(_, grant, rows) { grant.project == id and rows == sent.rows }
   claim if succeeds {
-    last saved_state.Database<State>.write(_, _, _, _) returned response
-      and identical(response, result)
+    last save(caller, _, id, none, sent) returned response and identical(response, result)
   }
 
   // It forgets this project's outdated answers, and touches no other's.
@@ -31,13 +30,45 @@ fn add_rows(caller: SignedIn<Text>, request: Request, id: Str, sent: Upload) -> 
   claim before answer_cache.Kept.forget_before(project, _) { project == id }
   claim answer_cache.Kept.keep never called
 
-  quota.wait_for_sweep(caller, id)
+  response = save(caller, request, id, none, sent)
+  answer_cache.forget_outdated(id)
+  response
+}
+
+fn add_part(
+  caller: SignedIn<Text>,
+  request: Request,
+  id: Str,
+  run_id: Str,
+  sent: Upload,
+) -> Response {
+  claim if succeeds {
+    last save(caller, _, id, run_id, sent) returned response and identical(response, result)
+  }
+
+  claim never uses answer_cache.Kept
+
+  save(caller, request, id, run_id, sent)
+}
+
+// Adds the rows to the run, or with none, to the project's matrix.
+fn save(caller: SignedIn<Text>, request: Request, id: Str, run: Str?, sent: Upload) -> Response {
+  claim before Matrices.add(_, grant, target, rows) {
+    grant.project == id and target == run and rows == sent.rows
+  }
+
+  claim if succeeds {
+    last saved_state.Database<State>.write(_, _, _, _) returned response
+      and identical(response, result)
+  }
+
+  quota.wait_for_sweep(caller, id, run)
   limit = quota.limit()
-  response = database.write(request, caller, (state, tx) => {
+  database.write(request, caller, (state, tx) => {
     // An upload is only acknowledged if the change has all of its mutants and kills.
-    claim if succeeds and (old state).matrices.is_well_numbered(state.matrices.matrix_of(id)) {
+    claim if succeeds and (old state).is_valid() {
       every row in sent.rows {
-        matrix = state.matrices.matrix_of(id)
+        matrix = run else state.matrices.matrix_of(id)
         state.matrices.operator_of(matrix, row.mutant) == row.operator
           and every test in row.killed_by { state.matrices.kills(matrix, test, row.mutant) }
       }
@@ -52,11 +83,16 @@ fn add_rows(caller: SignedIn<Text>, request: Request, id: Str, sent: Upload) -> 
 
     grant = access.grant(state, tx.members, caller, id)
     before = copy state
-    state.matrices.add(grant, sent.rows)
+    summary = state.matrices.add(grant, run, sent.rows)
     quota.check(before, state, id, limit)
-    http.json_of(200, state.matrices.summary(grant))
+    if run is none { http.json_of(200, summary) } else { http.json_of(200, sizes(summary)) }
   })
+}
 
-  answer_cache.forget_outdated(id)
-  response
+// An open run has no revision to show.
+data Sizes is Json { mutants: Int, operators: Int, tests: Int, kills: Int }
+
+fn sizes(summary: Summary) -> Sizes {
+  Summary { mutants, operators, tests, kills, revision: _ } = summary
+  Sizes { mutants, operators, tests, kills }
 }
