@@ -44,7 +44,7 @@
   moments. While those and the owner's other rows are over the quota, uploads and parts for the
   owner's projects wait. One that has waited for a minute gets 503 `still_deleting`, and stores
   nothing.
-- A run can be finished or dropped even when the server's memory or disk is full.
+- A run can be finished or dropped even when the server's memory is full.
 - Projects from before there was a quota of bytes count in full.
 - With a `MEMBER_QUOTA` that's empty, written as `1e3` or `200MB`, or 2^63 or more, the server doesn't
   start, and says why. If the server's memory isn't known, it's taken to be 1 GiB.

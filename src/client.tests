@@ -67,3 +67,7 @@ pub fn open_run(client: TestClient, project: Str, label: Str = "nightly") -> Tex
   expect reply.status() == 201
   "{project}/runs/{reply.text_at("id")}"
 }
+
+pub fn finish_run(client: TestClient, run: Str, mutants: Int) -> Reply {
+  client.post("{run}/finish", "\{\"mutants\":{mutants}}")
+}

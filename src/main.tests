@@ -3,7 +3,7 @@ import server/access_test { Customer }
 import server/request_search
 import server/scenarios { anonymous, day, kill, start, wait }
 import server/two_worlds
-import ./client { add_key, add_project, log_in, open_run, row, sign_up, upload }
+import ./client { add_key, add_project, finish_run, log_in, open_run, row, sign_up, upload }
 
 fn with_server(scenario: fn()) { scenarios.run(main, scenario) }
 
@@ -25,6 +25,9 @@ fn set_up_customer(name: Str) -> Customer {
   project = add_project(owner, name)
   upload(owner, project, [row("{name} 1", "{name} op", "{name}"), row("{name} 2", "AOR", "")])
   (build, _) = add_key(owner, project)
+  finished = open_run(build, project, "{name} run")
+  upload(build, finished, [row("{name} 1", "{name} op", "{name}"), row("{name} 2", "ROR", "")])
+  expect finish_run(build, finished, 2).status() == 200
   upload(build, open_run(build, project, "{name} run"), [row("{name} 3", "AOR", "{name}")])
   (spare_build, spare_key) = add_key(owner, project)
   Customer {
@@ -65,6 +68,9 @@ test "nobody else can tell what Ann uploads, or what she asks" with scenarios {
     _ = worlds.secretly(owner: ann, outsiders: bo.people + [anonymous()], () => {
       // Bo has a mutant and a test with these names too.
       upload(ann, project, [row("bo 1", "secret op", "secret bo"), row("secret", "AOR", "")])
+      run = open_run(ann, project, "secret run")
+      upload(ann, run, [row("bo 1", "secret op", "secret bo"), row("secret", "ROR", "")])
+      _ = finish_run(ann, run, 2)
       _ = ann.get("{project}/subset?tolerance=0")
       ann.get("{project}/dominators")
     })

@@ -21,7 +21,8 @@ pub data KillRow is Json { mutant: MutantName, operator: OperatorName, killed_by
 // A matrix's tests are numbered from 0, so that their long names are stored only once.
 data Mutant { operator: OperatorName, killed_by: List<u32> }
 
-// `revision` counts the uploads that have changed the matrix.
+// `revision` counts the uploads that have changed the matrix. A run that replaces a matrix goes on
+// from that one's.
 data Header { revision: Size = 0, kills: Size = 0, operators: List<OperatorName> = [] }
 
 data SweepTimes { due: store.Due }
@@ -47,6 +48,9 @@ pub type Matrices {
 
   // The ids of each project's open runs, oldest first.
   open: store.Table<Text, List<Text>> = store.Table(),
+
+  // Each project's most recently finished run.
+  finished: store.Table<Text, Finished> = store.Table(),
 }
 
 pub Matrices is store.Tables
@@ -54,7 +58,9 @@ pub Matrices is store.Tables
 pub fn Matrices.new() -> Matrices { Matrices {} }
 
 // The id of the matrix that the project's answers come from.
-pub fn Matrices.matrix_of(self, project: Str) -> Text { project }
+pub fn Matrices.matrix_of(self, project: Str) -> Text {
+  @finished.get(project)?.matrix else project
+}
 
 // A matrix has no header until its first row is stored.
 fn Matrices.header(self, matrix: Str) -> Header { @headers.get(matrix) else Header {} }
@@ -547,7 +553,7 @@ pub fn Matrices.all_revised(self, before: Matrices, rule: fn(Str) -> Bool) -> Bo
 // The matrices' part of `State.rules`. `exists` says whether there's a project with that id.
 pub fn Matrices.guard_rules(self, before: Matrices, edit tx: Tx, exists: fn(Str) -> Bool) {
   // A new table won't compile until it's listed here.
-  Matrices { headers, tests, mutants, discarded, counted: _, runs: _, open } = self
+  Matrices { headers, tests, mutants, discarded, counted: _, runs: _, open, finished } = self
 
   only_unused = discarded.all_changes(before.discarded, (id, _, _) => {
     project = before.project_of(id)
@@ -559,9 +565,22 @@ pub fn Matrices.guard_rules(self, before: Matrices, edit tx: Tx, exists: fn(Str)
   few_open = open.all_new_values(before.open, ids => ids.size, count => count <= max_open_runs)
   tx.guard_rule("a project has at most five open runs", few_open)
 
+  only_by_run = finished.all_changes(before.finished, (project, _, _) => {
+    matrix = @matrix_of(project)
+    not exists(project)
+      or matrix == before.matrix_of(project)
+      or before.open_runs(project).has(matrix)
+        and @revision_of(project) > before.revision_of(project)
+  })
+
+  tx.guard_rule("only its own open run replaces a matrix, at a higher revision", only_by_run)
+
   is_revised = mutants.all_changes(before.mutants, ((id, _), _, _) => @has_superseded(before, id))
     and tests.all_changes(before.tests, ((id, _), _, _) => @has_superseded(before, id))
-    and headers.all_changes(before.headers, (id, _, _) => @has_superseded(before, id))
+    and headers.all_changes(before.headers, (id, _, _) => {
+      @has_superseded(before, id) or @has_taken_over(before, id)
+    })
+
   tx.guard_rule("a changed matrix has a higher revision", is_revised)
 
   only_grows = tests.all_changes(
@@ -581,22 +600,43 @@ pub fn Matrices.guard_rules(self, before: Matrices, edit tx: Tx, exists: fn(Str)
   )
 }
 
-// What every change is proved to do to a matrix that isn't discarded. It loses no mutant or kill,
-// and it has the same rows unless its revision has gone up.
-pub spec fn Matrices.follows(self, before: Matrices) -> Bool {
-  every matrix: Text {
-    if not @is_discarded(matrix) and not before.is_discarded(matrix) {
-      @revision_in(matrix) >= before.revision_in(matrix) and every mutant: MutantName {
-        is_same_revision = @revision_in(matrix) == before.revision_in(matrix)
-        was = before.operator_of(matrix, mutant)
-        (@operator_of(matrix, mutant) == was or was is none and not is_same_revision)
-          and every test: TestName {
-            @kills(matrix, test, mutant) == before.kills(matrix, test, mutant)
-              or @kills(matrix, test, mutant) and not is_same_revision
-          }
+// Whether the matrix has lost no mutant or kill, and has the same rows unless its revision has gone
+// up.
+pub spec fn Matrices.extends(self, before: Matrices, matrix: Text) -> Bool {
+  @revision_in(matrix) >= before.revision_in(matrix) and every mutant: MutantName {
+    is_same_revision = @revision_in(matrix) == before.revision_in(matrix)
+    was = before.operator_of(matrix, mutant)
+    (@operator_of(matrix, mutant) == was or was is none and not is_same_revision)
+      and every test: TestName {
+        @kills(matrix, test, mutant) == before.kills(matrix, test, mutant)
+          or @kills(matrix, test, mutant) and not is_same_revision
       }
+  }
+}
+
+// Whether the matrix has exactly the mutants, operators and kills that `other` has in `stored`.
+pub spec fn Matrices.holds_same(self, matrix: Text, stored: Matrices, other: Text) -> Bool {
+  every mutant: MutantName {
+    @operator_of(matrix, mutant) == stored.operator_of(other, mutant) and every test: TestName {
+      @kills(matrix, test, mutant) == stored.kills(other, test, mutant)
     }
   }
+}
+
+// What every change is proved to do to a project that it doesn't create or delete. Its matrix and
+// open runs only grow, unless one of those runs takes the matrix's place, whole.
+pub spec fn Matrices.follows(self, before: Matrices, project: Text) -> Bool {
+  matrix = @matrix_of(project)
+  (every run in @open_runs(project) {
+    if before.open_runs(project).has(run) { @extends(before, run) }
+  })
+    and if matrix == before.matrix_of(project) {
+      @extends(before, matrix)
+    } else {
+      before.open_runs(project).has(matrix)
+        and @holds_same(matrix, before, matrix)
+        and @revision_of(project) == before.revision_of(project) + 1
+    }
 }
 
 // Whether the matrix's answers from `before` can no longer be served.

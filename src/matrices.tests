@@ -41,6 +41,17 @@ test "a project has at most five open runs" {
   expect (broken is none) == (count == 5)
 }
 
+test "only its own open run replaces a matrix, at a higher revision" {
+  (run, revision) = (each("r", "someone else's"), each(1, 2))
+  broken = broken_rule(m => {
+    m.headers.put(run, Header { revision })
+    m.finished.put("p", Finished { run, matrix: run })
+  })
+
+  rule = "only its own open run replaces a matrix, at a higher revision"
+  expect if run == "r" and revision == 2 { broken is none } else { broken == rule }
+}
+
 test "a changed matrix has a higher revision" {
   rule = "a changed matrix has a higher revision"
   expect broken_rule(m => put_mutant(edit m, "n", [])) == rule

@@ -5,6 +5,9 @@ pub type RunLabel = Text where it.char_count() <= 200
 
 data Run { project: Text, label: RunLabel }
 
+// `matrix` is the project's matrix from then on.
+data Finished { run: Text, matrix: Text }
+
 const max_open_runs = 5
 
 // Their ids, oldest first.
@@ -20,7 +23,8 @@ pub fn Matrices.project_of(self, matrix: Str) -> Text { @runs.get(matrix)?.proje
 
 // Whether a new project or run could have this id, and start out empty.
 pub fn Matrices.is_unused(self, id: Str) -> Bool {
-  not (@is_discarded(id) or @runs.has(id) or @open.has(id) or @headers.has(id))
+  not (@is_discarded(id) or @runs.has(id) or @open.has(id) or @finished.has(id))
+    and not @headers.has(id)
     and @tests.count_under(id) == 0
     and @mutants.count_under(id) == 0
 }
@@ -51,9 +55,49 @@ fn Matrices.drop_at(edit self, project: Str, at: Size, now: Moment) {
   @open.put(project, runs)
 }
 
+type MutantCount = Int where it >= 1
+type KillCount = Int where it >= 0
+
+// What the build believes that it sent.
+pub data Expected is Json { mutants: MutantCount, kills: KillCount? = none }
+
+// Puts the run in the place of the project's matrix, and drops the runs that were opened before it.
+// No row is touched, so this is quick however large they are.
+pub fn Matrices.finish(edit self, grant: Grant, run: Str, expected: Expected, now: Moment) {
+  project = grant.project
+  if @finished.get(project)?.run == run { return }  // The build is retrying.
+
+  at = @position_of(grant, run)
+  check_complete(@summary_in(run), expected)
+
+  (runs, matrix) = (@open_runs(project), @matrix_of(project))
+  @headers.put(run, Header { ..@header(run), revision: @revision_in(matrix) + 1 })
+  @finished.put(project, Finished { run, matrix: run })
+  @discard(matrix, now)
+
+  for earlier in runs[..at] { @discard(earlier, now) }
+  @open.put(project, runs[at + 1..])
+}
+
+fn check_complete(run: Summary, expected: Expected) {
+  if run.mutants != expected.mutants or expected.kills is some(kills) and kills != run.kills {
+    fail error.conflict(
+      "the run has {run.mutants} mutants and {run.kills} kills",
+      code: "incomplete",
+    )
+  }
+}
+
+// Whether the run has become its project's matrix since `before`.
+fn Matrices.has_taken_over(self, before: Matrices, run: Str) -> Bool {
+  project = @project_of(run)
+  @matrix_of(project) == run and before.matrix_of(project) != run
+}
+
 pub fn Matrices.remove_project(edit self, project: Str, now: Moment) {
   for matrix in @matrices_of(project) { @discard(matrix, now) }
   @open.remove(project)
+  @finished.remove(project)
 }
 
 pub data RunSummary is Json {
@@ -74,7 +118,8 @@ pub fn Matrices.list_runs(self, grant: Grant) -> List<RunSummary> {
   })
 }
 
-// Whether `rule` is true of each project that has gained or lost a run since `before`.
+// Whether `rule` is true of each project that has opened or ended a run since `before`.
 pub fn Matrices.all_with_other_runs(self, before: Matrices, rule: fn(Str) -> Bool) -> Bool {
   @open.all_changes(before.open, (project, _, _) => rule(project))
+    and @finished.all_changes(before.finished, (project, _, _) => rule(project))
 }

@@ -67,6 +67,8 @@ fn requests_about_a_project(key_path: Str, run_path: Str) -> List<(Text, Text, T
     ("POST", "{run_path}/kills", `{"rows":[]}`),
     ("POST", "{run_path}/kills", `{"rows":[{"mutant":"m0","operator":"op1","killed_by":[]}]}`),
     ("POST", "{run_path}/kills", "\{}"),
+    ("POST", "{run_path}/finish", `{"mutants":200}`),
+    ("POST", "{run_path}/finish", `{"mutants":0}`),
     ("DELETE", run_path, ""),
     ("DELETE", "/runs/unknown", ""),
     ("DELETE", "", ""),

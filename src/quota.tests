@@ -2,8 +2,8 @@ import json { Json }
 import tasks
 import server/scenarios { Reply, TestClient, run_command, set_disk_fault, start, stored_rows, wait }
 import ./client {
-  Row, add_key, add_project, bytes_of, four_rows, open_run, part_a, part_b, row, send_rows, sign_up,
-  upload,
+  Row, add_key, add_project, bytes_of, finish_run, four_rows, open_run, part_a, part_b, row,
+  send_rows, sign_up, upload,
 }
 import ./main
 
@@ -85,6 +85,40 @@ test "an open run counts toward the quota until it's dropped" {
     start(["MEMBER_QUOTA=100"])
     for path in [run, other] { expect ann.delete(path).status() == 204 }
     expect bytes_of(ann) == 160
+  })
+}
+
+test "a member who is over the quota can open and finish a run, which frees the old bytes" {
+  with_quota(250, () => {
+    ann = sign_up("ann")
+    project = add_project(ann)
+    upload(ann, project, four_rows())
+    run = open_run(ann, project)
+    upload(ann, run, part_a())
+    expect bytes_of(ann) == 238 and is_over_quota(send_rows(ann, run, part_b()))
+    expect ann.get("{project}/runs").int_at("runs.0.mutants") == 2
+
+    start(["MEMBER_QUOTA=100"])
+    next = open_run(ann, project)
+    expect finish_run(ann, run, 2).status() == 200 and bytes_of(ann) == 78
+    for path in [next, open_run(ann, project)] {
+      expect is_over_quota(send_rows(ann, path, part_a()))
+    }
+  })
+}
+
+test "a server whose memory is full still finishes and drops runs" {
+  with_quota(1_000, () => {
+    ann = sign_up("ann")
+    project = add_project(ann)
+    upload(ann, project, four_rows())
+    runs = List.filled_by(2, _ => open_run(ann, project))
+    for run in runs { upload(ann, run, part_a()) }
+
+    runtime.simulate_memory_shortage(true)
+    if each(false, true) { start([]) }
+    expect finish_run(ann, runs[0], 2).status() == 200 and bytes_of(ann) == 156
+    expect ann.delete(runs[1]).status() == 204 and bytes_of(ann) == 78
   })
 }
 

@@ -1,8 +1,8 @@
 import tasks
 import server/scenarios { TestClient, becomes_true, kill, start, stored_rows, wait }
 import ./client {
-  add_key, add_project, bytes_of, four_rows, open_run, part_a, part_b, row, send_rows, sign_up,
-  upload,
+  add_key, add_project, bytes_of, finish_run, four_rows, open_run, part_a, part_b, row, send_rows,
+  sign_up, upload,
 }
 import ./main
 
@@ -64,9 +64,13 @@ test "a project's runs go with it, or with its owner" {
   scenarios.run(main.main, () => {
     ann = sign_up("ann")
     project = add_project(ann)
-    for _ in 0..2 { upload(ann, open_run(ann, project), part_a()) }
+    upload(ann, project, four_rows())
+    runs = List.filled_by(3, _ => open_run(ann, project))
+    for run in runs { upload(ann, run, part_a()) }
+    if each(false, true) { expect finish_run(ann, runs[1], 2).status() == 200 }
+
     expect ann.delete(each(project, "/me")).status() == 204
-    tables = ["headers", "tests", "mutants", "runs", "open", "discarded"]
+    tables = ["headers", "tests", "mutants", "runs", "open", "finished", "discarded"]
     expect becomes_true(10s, () => tables.all(name => stored_rows("matrices.{name}").is_empty()))
   })
 }
@@ -143,5 +147,121 @@ test "parts that arrive at once lose none of each other's kills" {
     })
 
     expect send_rows(ann, run, []).body == `{"mutants":1,"operators":1,"tests":4,"kills":4}`
+  })
+}
+
+fn dominators(client: TestClient, project: Str) -> List<Text> {
+  reply = client.get("{project}/dominators")
+  List.filled_by(
+    Size(reply.int_at("dominators.size")),
+    at => reply.text_at("dominators.{at}.mutant"),
+  )
+}
+
+fn is_incomplete(reply: scenarios.Reply) -> Bool {
+  reply.status() == 409 and reply.text_at("error") == "incomplete"
+}
+
+// The ticket's case 2.
+fn finish_nightly(nightly: Nightly) {
+  Nightly { ann, build, project, run } = nightly
+  other = add_project(ann)
+  upload(ann, other, four_rows())
+  others = ask(ann, other)
+
+  for body in [`{"mutants":4}`, `{"mutants":2,"kills":3}`, `{"mutants":3,"kills":2}`] {
+    expect is_incomplete(build.post("{run}/finish", body))
+  }
+
+  for body in [`{"mutants":0}`, "\{}", `{"mutants":3,"kills":-1}`] {
+    expect build.post("{run}/finish", body).status() == 400
+  }
+
+  expect send_rows(build, project, [row("m9", "AOR", "nine")]).int_at("revision") == 2
+  expect dominators(ann, project) == ["m2", "m9"]
+  expect build.post("{run}/finish", `{"mutants":3,"kills":3}`).body
+    == `{"revision":3,"mutants":3,"operators":3,"tests":2,"kills":3}`
+
+  expect dominators(build, project) == ["m1"]
+  expect ask(ann, project, "dominators.csv?names=exact") == "mutant,operator\r\nm1,AOR\r\n"
+  expect ask(ann, project, "dominators.csv") == "\u{feff}mutant,operator\r\nm1,AOR\r\n"
+  subset = ann.get("{project}/subset?tolerance=0.05")
+  expect subset.json_at("operators") == `["AOR","ROR","UOI"]`
+  expect (subset.int_at("full.killed"), subset.int_at("full.mutants")) == (2, 3)
+
+  expect labels(ann, project) == [] and ann.get("/projects").int_at("projects.0.bytes") == 138
+  expect ask(ann, other) == others
+}
+
+test "a finished run replaces everything, and later uploads add to it" {
+  scenarios.run(main.main, () => {
+    nightly = send_nightly()
+    finish_nightly(nightly)
+
+    Nightly { ann, build, project, run } = nightly
+    upload(build, project, [row("m9", "SDL", "nine")])
+    expect dominators(ann, project) == ["m1", "m9"]
+    expect finish_run(build, run, 1).body
+      == `{"revision":4,"mutants":4,"operators":4,"tests":3,"kills":4}`
+    expect send_rows(build, run, part_a()).status() == 404 and build.delete(run).status() == 404
+
+    // The rows that it replaced are swept away, and no others. The other project has four.
+    expect becomes_true(10s, () => stored_rows("matrices.discarded").is_empty())
+    expect stored_rows("matrices.mutants").size == 8
+  })
+}
+
+test "finishing drops the runs that were opened earlier, and leaves later ones open" {
+  scenarios.run(main.main, () => {
+    ann = sign_up("ann")
+    project = add_project(ann)
+    [r1, _, r3, r4, r5, r6] = List.filled_by(6, i => open_run(ann, project, "r{i + 1}")) else {
+      panic("there are six")
+    }
+
+    expect send_rows(ann, r1, part_a()).status() == 404
+    for (run, part) in [(r3, part_b()), (r4, part_a()), (r5, part_b())] { upload(ann, run, part) }
+    expect is_incomplete(finish_run(ann, r4, 1)) and labels(ann, project).size == 5
+
+    expect finish_run(ann, r4, 2).int_at("revision") == 1 and dominators(ann, project) == ["m1"]
+    expect finish_run(ann, r3, 1).status() == 404 and labels(ann, project) == ["r5", "r6"]
+    expect is_incomplete(finish_run(ann, r6, 1))
+    expect finish_run(ann, r5, 1).int_at("revision") == 2 and dominators(ann, project) == ["m3"]
+    expect finish_run(ann, r4, 2).status() == 404
+    expect ann.delete(r6).status() == 204 and labels(ann, project) == []
+  })
+}
+
+// Sends a part to the run, finishes it and drops it, and returns each status.
+fn use_run(client: TestClient, run: Str) -> List<Int> {
+  [send_rows(client, run, part_b()), finish_run(client, run, 2), client.delete(run)].map(
+    reply => Int(reply.status())
+  )
+}
+
+test "a run can only be reached through its own project" {
+  scenarios.run(main.main, () => {
+    (ann, bo) = (sign_up("ann"), sign_up("bo"))
+    (project, other) = (add_project(ann), add_project(ann))
+    (others_build, _) = add_key(ann, other)
+    (finished, run) = (open_run(ann, project), open_run(ann, project))
+    for path in [finished, run] { upload(ann, path, part_a()) }
+    expect finish_run(ann, finished, 2).status() == 200
+    list = ann.get("{project}/runs").body
+
+    for outsider in [bo, others_build] {
+      expect outsider.post("{project}/runs", `{"label":"mine"}`).status() == 404
+      expect outsider.get("{project}/runs").status() == 404
+      for path in [finished, run] { expect use_run(outsider, path) == [404, 404, 404] }
+    }
+
+    // A project's first matrix has the project's id, which isn't a run's.
+    own_id = "{other}/runs/{other.trim_prefix("/projects/")}"
+    for path in [run.replace(project, other), finished.replace(project, other), own_id] {
+      expect use_run(ann, path) == [404, 404, 404]
+    }
+
+    expect ann.get("{project}/runs").body == list
+    expect ann.delete(project).status() == 204 and bytes_of(ann) == 0
   })
 }

@@ -48,6 +48,14 @@ pub spec fn State.is_valid(self) -> Bool {
   }
 }
 
+spec fn State.follows(self, before: State) -> Bool {
+  every id: Text {
+    if @projects.row(id) is not none and before.projects.row(id) is not none {
+      @matrices.follows(before.matrices, id)
+    }
+  }
+}
+
 pub proof fn new_state_is_valid() { claim State {}.is_valid() }
 
 pub fn State.add_project(edit self, id: Str, take project: Project) {
@@ -129,7 +137,7 @@ pub State is saved_state.Stored {
 
     if not tx.skips_proof {
       proved require if before.is_valid() { after.is_valid() }
-      proved require if before.is_valid() { after.matrices.follows(before.matrices) }
+      proved require if before.is_valid() { after.follows(before) }
     }
   }
 }
