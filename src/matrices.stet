@@ -1,6 +1,6 @@
 // Each project's stored kill matrix, and its open runs. The tables are private, so other modules
 // need a Grant to reach a matrix's rows.
-part matrices_bytes, matrices_proofs, matrices_runs
+part matrices_bytes, matrices_comparison, matrices_proofs, matrices_runs
 
 import bitset { BitSet }
 import error

@@ -87,3 +87,32 @@ pub fn seed(edit matrices: Matrices, project: Str, revision: Size = 1) {
   matrices.headers.put(project, Header { revision, operators: ["AOR"] })
   matrices.mutants.put((project, "m"), Mutant { operator: "AOR", killed_by: [] })
 }
+
+fn add_kill(edit stored: Matrices, run: Str?, test: TestName) {
+  row = KillRow { mutant: "m", operator: "AOR", killed_by: [test] }
+  _ = stored.add(access.grant_for("p"), run, [row])
+}
+
+test "a comparison isn't used once the matrix or the run has changed" {
+  (grant, now) = (access.grant_for("p"), Moment.epoch())
+  var stored = Matrices {}
+  for run in ["q", "r"] { stored.open_run(grant, run, "", now) }
+  add_kill(edit stored, none, "a")
+  add_kill(edit stored, "q", "other")
+  add_kill(edit stored, "r", "a")
+
+  comparison = stored.compare(grant, "r")
+  expect stored.is_same("p", "r", comparison) == true
+  expect stored.is_same("p", "q", comparison) is none
+
+  // The sizes are the same again after either of these.
+  if each(false, true) {
+    add_kill(edit stored, none, "b")
+    add_kill(edit stored, "r", "c")
+  } else {
+    _ = stored.finish(grant, "q", Expected { mutants: 1 }, stored.compare(grant, "q"), now)
+  }
+
+  expect stored.finish(grant, "r", Expected { mutants: 1 }, comparison, now) is :needs_comparison
+  expect stored.is_same(stored.matrix_of("p"), "r", stored.compare(grant, "r")) == false
+}

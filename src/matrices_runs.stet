@@ -5,7 +5,7 @@ pub type RunLabel = Text where it.char_count() <= 200
 
 data Run { project: Text, label: RunLabel }
 
-// `matrix` is the project's matrix from then on.
+// `matrix` is the project's matrix from then on. That's the run, unless they held the same rows.
 data Finished { run: Text, matrix: Text }
 
 const max_open_runs = 5
@@ -61,22 +61,38 @@ type KillCount = Int where it >= 0
 // What the build believes that it sent.
 pub data Expected is Json { mutants: MutantCount, kills: KillCount? = none }
 
+pub type Outcome = finished | needs_comparison
+
 // Puts the run in the place of the project's matrix, and drops the runs that were opened before it.
 // No row is touched, so this is quick however large they are.
-pub fn Matrices.finish(edit self, grant: Grant, run: Str, expected: Expected, now: Moment) {
+pub fn Matrices.finish(
+  edit self,
+  grant: Grant,
+  run: Str,
+  expected: Expected,
+  comparison: Comparison?,
+  now: Moment,
+) -> Outcome {
   project = grant.project
-  if @finished.get(project)?.run == run { return }  // The build is retrying.
+  if @finished.get(project)?.run == run { return :finished }  // The build is retrying.
 
   at = @position_of(grant, run)
   check_complete(@summary_in(run), expected)
 
   (runs, matrix) = (@open_runs(project), @matrix_of(project))
-  @headers.put(run, Header { ..@header(run), revision: @revision_in(matrix) + 1 })
-  @finished.put(project, Finished { run, matrix: run })
-  @discard(matrix, now)
+  is_same = @is_same(matrix, run, comparison) else return :needs_comparison
+  if is_same {
+    @finished.put(project, Finished { run, matrix })
+    @discard(run, now)
+  } else {
+    @headers.put(run, Header { ..@header(run), revision: @revision_in(matrix) + 1 })
+    @finished.put(project, Finished { run, matrix: run })
+    @discard(matrix, now)
+  }
 
   for earlier in runs[..at] { @discard(earlier, now) }
   @open.put(project, runs[at + 1..])
+  :finished
 }
 
 fn check_complete(run: Summary, expected: Expected) {

@@ -7,11 +7,12 @@ import server/http { Created, Reply, Request, Response, SignedIn }
 import server/verbs { Verbs }
 import ./access
 import ./answer_cache
-import ./matrices { Expected, RunLabel, RunSummary }
+import ./matrices { Comparison, Expected, RunLabel, RunSummary }
 import ./state { database }
 
 pub fn add_routes(edit router: http.Router<Text>) {
-  // These have to count rows if the server was too full to keep their counts.
+  // These have to count rows if the server was too full to keep their counts, and a finish may have
+  // to compare two full matrices.
   router.with(http.Options { ..access.members_and_keys, cpu: 10s }, group => {
     group.write("POST /projects/:id/runs", open)
     group.read("GET /projects/:id/runs", list)
@@ -48,15 +49,41 @@ fn finish(
   run_id: Str,
   expected: Expected,
 ) -> Response {
-  response = database.write(request, caller, (state, tx) => {
+  // This only goes round a third time if the matrix or the run changed while they were compared,
+  // and their sizes are still the same.
+  var comparison: Comparison? = none
+  loop {
+    if try_to_finish(caller, request, id, run_id, expected, comparison) is some(response) {
+      answer_cache.forget_outdated(id)
+      return response
+    }
+
+    grant = access.grant(database.state(), database.members(), caller, id)
+    comparison = database.read(request, state => state.matrices.compare(grant, run_id))
+  }
+}
+
+// Returns none, and changes nothing, if the run has to be compared with the matrix first.
+fn try_to_finish(
+  caller: SignedIn<Text>,
+  request: Request,
+  id: Str,
+  run_id: Str,
+  expected: Expected,
+  comparison: Comparison?,
+) -> Response? {
+  database.write(request, caller, (state, tx) => {
     grant = access.grant(state, tx.members, caller, id)
     tx.allow_when_full()
-    state.matrices.finish(grant, run_id, expected, tx.now)
-    http.json_of(200, state.matrices.summary(grant))
-  })
+    if state.matrices.finish(grant, run_id, expected, comparison, tx.now) is :needs_comparison {
+      tx.rollback()  // so that this request may write again
+      fail error.conflict(code: "needs_comparison")
+    }
 
-  answer_cache.forget_outdated(id)
-  response
+    http.json_of(200, state.matrices.summary(grant))
+  }) catch error.Error { code: "needs_comparison", .. } {
+    return none
+  }
 }
 
 fn drop(caller: SignedIn<Text>, request: Request, id: Str, run_id: Str) -> Response {

@@ -1,8 +1,8 @@
 import tasks
 import server/scenarios { TestClient, becomes_true, kill, start, stored_rows, wait }
 import ./client {
-  add_key, add_project, bytes_of, finish_run, four_rows, open_run, part_a, part_b, row, send_rows,
-  sign_up, upload,
+  Row, add_key, add_project, bytes_of, finish_run, four_rows, open_run, part_a, part_b, row,
+  send_rows, sign_up, upload,
 }
 import ./main
 
@@ -263,5 +263,59 @@ test "a run can only be reached through its own project" {
 
     expect ann.get("{project}/runs").body == list
     expect ann.delete(project).status() == 204 and bytes_of(ann) == 0
+  })
+}
+
+test "a run that holds just what the matrix does keeps its revision and its cached answers" {
+  scenarios.run(main.main, () => {
+    nightly = send_nightly()
+    finish_nightly(nightly)
+
+    Nightly { ann, build, project, run: first } = nightly
+    answer = ask(ann, project)
+    (earlier, run) = (open_run(build, project), open_run(build, project))
+    for part in [part_a(), part_b()] { upload(build, run, part) }
+    expect finish_run(build, run, 3).int_at("revision") == 3
+    expect ask(ann, project) == answer and labels(ann, project) == []
+    expect ann.get("/projects").int_at("projects.0.bytes") == 138
+
+    expect send_rows(build, project, [row("m2", "ROR", "adds")]).int_at("revision") == 4
+    for _ in 0..2 {
+      expect finish_run(build, run, 3).body
+        == `{"revision":4,"mutants":3,"operators":3,"tests":3,"kills":4}`
+      expect dominators(ann, project) == ["m1", "m2"]
+      start([])
+    }
+
+    expect send_rows(build, run, part_a()).status() == 404
+    for path in [first, earlier] { expect finish_run(build, path, 3).status() == 404 }
+  })
+}
+
+test "a run of the same size is compared by its names, and not by its tests' numbers" {
+  scenarios.run(main.main, () => {
+    ann = sign_up("ann")
+    project = add_project(ann)
+    upload(ann, project, [row("m1", "AOR", "a"), row("m2", "ROR", "b")])
+    cases: List<(List<Row>, Int)> = [
+      ([row("m2", "ROR", "b"), row("m1", "AOR", "a")], 1),
+      ([row("m1", "AOR", "b"), row("m2", "ROR", "a")], 2),
+      ([row("m1", "ROR", "a"), row("m2", "AOR", "b")], 2),
+      ([row("m1", "AOR", "a"), row("m3", "ROR", "b")], 2),
+      ([row("m1", "AOR", "a"), row("m2", "ROR", "c")], 2),
+      ([row("m1", "AOR", "a b"), row("m2", "ROR", "")], 2),
+    ]
+
+    (rows, revision) = cases[each(0..cases.size)]
+    run = open_run(ann, project)
+    upload(ann, run, rows)
+
+    // The try that finds that they have to be compared doesn't use up an idempotency key.
+    keyed = ann.with_header("idempotency-key", "k")
+    for _ in 0..2 {
+      expect finish_run(keyed, run, 2).int_at("revision") == revision
+    }
+
+    expect send_rows(ann, project, rows).int_at("revision") == revision
   })
 }
