@@ -204,11 +204,16 @@ test "the server doesn't start unless the quota is a whole number from 1 up" {
 // The rest of this file checks drawn steps against README.md's words. The model shares no code
 // with the server.
 
-// Ann has the projects 0 and 1, and Bo has 2 and 3.
+// Ann has the projects 0 and 1, and Bo has 2 and 3. Each has one open run.
 type Slot = Int where 0 <= it < 4
 type Allowance = Int where 1 <= it <= 500
 type Name = Int where 0 <= it < 4
-type Step = send(Slot, List<(Name, [Bool; 4])>) | replace(Slot) | restart(Allowance)
+
+type Step =
+  | send(Slot, is_part: Bool, List<(Name, [Bool; 4])>)
+  | end_run(Slot, is_finished: Bool)
+  | replace(Slot)
+  | restart(Allowance)
 
 data Listed is Json { id: Text, bytes: Int }
 data Listing is Json { projects: List<Listed>, bytes: Int, quota: Int }
@@ -235,6 +240,28 @@ fn model_bytes(rows: [Row]) -> Int {
     + 4 * kills.size
 }
 
+data ModelProject { path: Text, run: Text, rows: List<Row> = [], run_rows: List<Row> = [] }
+
+fn ModelProject.new(owner: TestClient) -> ModelProject {
+  path = add_project(owner)
+  ModelProject { path, run: open_run(owner, path) }
+}
+
+fn ModelProject.bytes(self) -> Int { model_bytes(@rows) + model_bytes(@run_rows) }
+
+fn ModelProject.end_run(edit self, owner: TestClient, is_finished: Bool) {
+  mutants = Set.of(@run_rows.map(it => it.mutant)).size
+  if is_finished and mutants > 0 {
+    expect finish_run(owner, @run, mutants).status() == 200
+    @rows = @run_rows
+  } else {
+    expect owner.delete(@run).status() == 204
+  }
+
+  @run = open_run(owner, @path)
+  @run_rows = []
+}
+
 test "a member is shown what they have stored, and refused just when it would pass the quota" (
   first_quota: Allowance,
   steps: List<Step>,
@@ -242,25 +269,27 @@ test "a member is shown what they have stored, and refused just when it would pa
   set_time_limit(120s)
   with_quota(first_quota, () => {
     members = [sign_up("ann"), sign_up("bo")]
-    var projects = List.filled_by(4, slot => add_project(members[slot / 2]))
-    var stored = List.filled(4, List<Row>()), quota = first_quota
+    var projects = List.filled_by(4, slot => ModelProject(members[slot / 2])), quota = first_quota
     for step in steps {
       match step {
-        :send(slot, drawn) => {
+        :send(slot, is_part, drawn) => {
           rows = drawn.map(((mutant, is_killed_by)) => drawn_row(mutant, is_killed_by))
-          (was, now) = (model_bytes(stored[slot]), model_bytes(stored[slot] + rows))
-          reply = send_rows(members[slot / 2], projects[slot], rows)
-          if now > was and now + model_bytes(stored[slot ^ 1]) > quota {
+          var grown = copy projects[slot]
+          if is_part { grown.run_rows.extend(rows) } else { grown.rows.extend(rows) }
+
+          (was, now) = (projects[slot].bytes(), grown.bytes())
+          reply = send_rows(members[slot / 2], if is_part { grown.run } else { grown.path }, rows)
+          if now > was and now + projects[slot ^ 1].bytes() > quota {
             expect is_over_quota(reply)
           } else {
             expect reply.status() == 200
-            stored[slot].extend(rows)
+            projects[slot] = grown
           }
         }
+        :end_run(slot, is_finished) => projects[slot].end_run(members[slot / 2], is_finished)
         :replace(slot) => {
-          expect members[slot / 2].delete(projects[slot]).status() == 204
-          projects[slot] = add_project(members[slot / 2])
-          stored[slot] = []
+          expect members[slot / 2].delete(projects[slot].path).status() == 204
+          projects[slot] = ModelProject(members[slot / 2])
         }
         :restart(new_quota) => {
           quota = new_quota
@@ -269,7 +298,7 @@ test "a member is shown what they have stored, and refused just when it would pa
       }
 
       for at, member in members {
-        own = [2 * at, 2 * at + 1].map(slot => (projects[slot], model_bytes(stored[slot])))
+        own = [2 * at, 2 * at + 1].map(slot => (projects[slot].path, projects[slot].bytes()))
         usage = json.decode<Listing>(member.get("/projects").body)
         expect usage.projects.map(it => ("/projects/{it.id}", it.bytes)).sorted() == own.sorted()
         expect (usage.bytes, usage.quota) == (own.sum(it => it.1), quota)
