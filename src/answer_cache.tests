@@ -1,6 +1,6 @@
 import tasks
 import server/scenarios { Reply, TestClient, checkpoint, power_loss, start, wait }
-import ./client { add_key, add_project, row, send_rows, sign_up, upload }
+import ./client { add_key, add_project, finish_run, open_run, row, send_rows, sign_up, upload }
 import ./main
 
 with scenarios
@@ -140,6 +140,23 @@ test "a row that's stored during a computation is in the answer" with Pace = One
     }
 
     expect mutants == late + 1
+  })
+}
+
+test "a finish during a computation makes it start again, and a part doesn't"
+    with Pace = OneSecond {} {
+  scenarios.run(main.main, () => {
+    ann = sign_up("ann")
+    project = add_project(ann)
+    add_killed_mutant(ann, project, 0)
+    (run, finishes) = (open_run(ann, project), each(false, true))
+    reply = ask_during(ann, "{project}/dominators", 1, _ => {
+      add_killed_mutant(ann, run, 1)
+      if finishes { expect finish_run(ann, run, 1).status() == 200 }
+    })
+
+    expect (reply.text_at("dominators.0.mutant"), Pace.after_computing.calls.size)
+      == if finishes { ("m1", 2) } else { ("m0", 1) }
   })
 }
 

@@ -1,5 +1,5 @@
 import tasks
-import server/scenarios { TestClient, becomes_true, kill, start, stored_rows, wait }
+import server/scenarios { TestClient, becomes_true, kill, set_disk_fault, start, stored_rows, wait }
 import ./client {
   Row, add_key, add_project, bytes_of, finish_run, four_rows, open_run, part_a, part_b, row,
   send_rows, sign_up, upload,
@@ -317,5 +317,88 @@ test "a run of the same size is compared by its names, and not by its tests' num
     }
 
     expect send_rows(ann, project, rows).int_at("revision") == revision
+  })
+}
+
+test "whatever fails during a finish, there's the old matrix with the run open, or the new one" {
+  scenarios.run(main.main, () => {
+    ann = sign_up("ann")
+    project = add_project(ann)
+    upload(ann, project, four_rows())
+    (_, run) = (open_run(ann, project, "earlier"), open_run(ann, project))
+    upload(ann, run, part_a())
+    reply = simulate(() => finish_run(ann, run, 2))
+
+    seen = (dominators(ann, project), labels(ann, project), bytes_of(ann))
+    expect seen == (["m1"], [], 78)
+      or seen == (["m2"], ["earlier", "nightly"], 238) and reply.end is not :status(200)
+    expect finish_run(ann, run, 2).body
+      == `{"revision":2,"mutants":2,"operators":2,"tests":1,"kills":1}`
+  })
+}
+
+test "of builds that finish at once, the later run wins, and each answer is a whole matrix's" {
+  scenarios.run(main.main, () => {
+    ann = sign_up("ann")
+    project = add_project(ann)
+
+    // They all have the same size, so a finish has to compare them. The last may be like the first.
+    names: List<Text> = ["a", "b", each("a", "c")]
+    paths = [project, open_run(ann, project), open_run(ann, project)]
+    for at, path in paths {
+      upload(ann, path, List.filled_by(2, i => row("{names[at]}{i}", "AOR", "{names[at]}{i}")))
+    }
+
+    if each(false, true) { set_disk_fault(:slow(100ms)) }
+    statuses = simulate(only: [], () => tasks.map_index(3, i => {
+      status = finish_run(ann, paths[min(i + 1, 2)], 2).status()
+      seen = dominators(ann, project)
+      expect seen == ["{names[2]}0", "{names[2]}1"] or i == 0 and seen == ["b0", "b1"]
+      status
+    }))
+
+    expect statuses is [200 | 404, 200, 200]
+    revision = if statuses[0] == 200 { 3 } else if names[2] == "a" { 1 } else { 2 }
+    expect ann.get(project).int_at("revision") == revision and labels(ann, project) == []
+  })
+}
+
+test "a part that races with a finish is in the matrix just if it was acknowledged" {
+  scenarios.run(main.main, () => {
+    ann = sign_up("ann")
+    project = add_project(ann)
+    run = open_run(ann, project)
+    for path in [project, run] { upload(ann, path, part_a()) }
+    (finished, part) = simulate(
+      only: [],
+      () => tasks.all(
+        () => finish_run(ann, run, 2),
+        () => send_rows(ann, run, [row("m2", "ROR", "late")]),
+      ),
+    )
+
+    expect finished.status() == 200 and part.status() is 200 | 404
+    expect (finished.int_at("revision"), dominators(ann, project))
+      == if part.status() == 200 { (2, ["m1", "m2"]) } else { (1, ["m1"]) }
+  })
+}
+
+test "an upload that races with a finish is replaced, or else is added to the run's rows" {
+  scenarios.run(main.main, () => {
+    ann = sign_up("ann")
+    project = add_project(ann)
+    run = open_run(ann, project)
+    for path in [project, run] { upload(ann, path, part_a()) }
+    (finished, sent) = simulate(
+      only: [],
+      () => tasks.all(
+        () => finish_run(ann, run, 2),
+        () => send_rows(ann, project, [row("m2", "ROR", "late")]),
+      ),
+    )
+
+    seen = (finished.int_at("revision"), dominators(ann, project))
+    expect sent.int_at("revision") == 2 and finished.int_at("kills") == 1
+    expect seen == (3, ["m1"]) or seen == (1, ["m1", "m2"])
   })
 }
