@@ -7,19 +7,10 @@ import tasks
 import unix
 import web
 import ./support/steps {
-  Dominators, Row, Summary, add_project, confirm, dominators, sign_up, start, upload,
+  Dominators, Row, Summary, add_project, confirm, dominators, full_row, sign_up, start, upload,
 }
 
 data Subset is Json { operators: List<Text> }
-
-// Fills every quota. Each even mutant has a kill set of its own, and subsumes the next mutant.
-fn add_full_project(api: web.Client) -> Text {
-  add_project(api, 200_000, i => Row {
-    mutant: "m{i}",
-    operator: "op{i % 200}",
-    killed_by: List.filled_by(49 + i % 2 * 2, k => "t{(i / 2 + k * 1_009) % 100_000}"),
-  })
-}
 
 fn check_full_project(api: web.Client, id: Str) {
   full = Summary {
@@ -104,7 +95,7 @@ fn check_hard_subset(api: web.Client) {
 fn main() {
   var server = start()
   api = sign_up("ann")
-  id = add_full_project(api)
+  id = add_project(api, 200_000, i => full_row(i))
 
   // The rows are really on the disk.
   _ = exec.stop(server, :kill, 0s)

@@ -54,6 +54,16 @@ pub fn long_rows() -> List<Row> {
   })
 }
 
+// 200,000 of these fill every quota. Each mutant whose number is `shift` over an even one has a
+// kill set of its own, and subsumes the other mutant of its pair.
+pub fn full_row(i: Int, shift: Int = 0) -> Row {
+  Row {
+    mutant: "m{i}",
+    operator: "op{i % 200}",
+    killed_by: List.filled_by(49 + (i + shift) % 2 * 2, k => "t{(i / 2 + k * 1_009) % 100_000}"),
+  }
+}
+
 pub type PartSize = Size where 1 <= it <= 10_000
 
 // Creates a project with `count` rows, and returns its id.
@@ -73,6 +83,19 @@ pub fn add_project(
 
 pub fn upload(api: web.Client, id: Str, take rows: List<Row>) {
   _ = api.post_json<Summary>("/projects/{id}/kills", json.encode(Upload { rows }))
+}
+
+pub fn open_run(api: web.Client, id: Str) -> Url {
+  opened = api.post_json<Created>("/projects/{id}/runs", `{"label":"nightly"}`)
+  "/projects/{id}/runs/{opened.id}"
+}
+
+pub fn send_part(api: web.Client, run: Url, take rows: List<Row>) {
+  _ = api.post("{run}/kills", :json(json.encode(Upload { rows })))
+}
+
+pub fn finish_run(api: web.Client, run: Url, mutants: Int) -> Summary {
+  api.post_json<Summary>("{run}/finish", json.object().put("mutants", mutants).finish())
 }
 
 pub fn dominators(api: web.Client, id: Str) -> Dominators {
