@@ -295,6 +295,33 @@ pub spec fn Matrices.is_tally(
 // it already has all that they say, nothing changes. A failure can come after some edits, so the
 // change has to fail too.
 pub fn Matrices.add(edit self, grant: Grant, run: Str?, rows: [KillRow]) -> Summary {
+  // The rows go where they were sent.
+  claim if succeeds and (old self).is_sound() and (old self).has_own_matrices(grant.project) {
+    every row in rows {
+      matrix = run else @matrix_of(grant.project)
+      @operator_of(matrix, row.mutant) == row.operator
+        and every test in row.killed_by { @kills(matrix, test, row.mutant) }
+    }
+  }
+
+  // A part leaves the project's own matrix alone.
+  claim if succeeds and run is not none and (old self).has_own_matrices(grant.project) {
+    @has_same_matrix(old self, grant.project)
+  }
+
+  // Other projects keep their sizes and their bytes.
+  claim if succeeds {
+    every other: Text { @spares(old self, grant.project, other) }
+  }
+
+  claim if succeeds and (old self).is_sound() and (old self).has_own_matrices(grant.project) {
+    @is_sound() and every other: Text {
+      if other != grant.project and (old self).has_own_matrices(other) {
+        @bytes_stored(other) == (old self).bytes_stored(other)
+      }
+    }
+  }
+
   if run is some(id) and not @is_open(grant, id) { fail error.not_found() }
 
   matrix: Text = run else @matrix_of(grant.project)
@@ -512,6 +539,16 @@ fn Matrices.discard(edit self, matrix: Str, now: Moment) {
   @discarded.put(matrix, now)
 }
 
+fn Matrices.discard_all(edit self, matrices: [Text], now: Moment) {
+  claim @has_discarded(old self, matrices)
+
+  for done, matrix in matrices {
+    invariant @has_discarded(old self, matrices[..done])
+
+    @discard(matrix, now)
+  }
+}
+
 pub fn Matrices.is_discarded(self, matrix: Str) -> Bool { @discarded.has(matrix) }
 
 // The matrices that this change has discarded.
@@ -611,6 +648,13 @@ pub spec fn Matrices.extends(self, before: Matrices, matrix: Text) -> Bool {
         @kills(matrix, test, mutant) == before.kills(matrix, test, mutant)
           or @kills(matrix, test, mutant) and not is_same_revision
       }
+  }
+}
+
+// So what's true of each change is true of any number of them.
+pub proof fn extending_adds_up(first: Matrices, second: Matrices, third: Matrices, matrix: Text) {
+  claim if second.extends(first, matrix) and third.extends(second, matrix) {
+    third.extends(first, matrix)
   }
 }
 

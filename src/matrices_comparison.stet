@@ -15,8 +15,21 @@ pub type Comparison {
     @is_same == @source.holds_same(@matrix, @source, @run)
   }
 
+// What `State.is_valid` and `State.follows` say of any comparison that was made on an earlier state
+// of the store: if it's of this matrix and this open run, they've only grown since.
+spec fn Matrices.comes_after(self, comparison: Comparison?, matrix: Text, run: Text) -> Bool {
+  if comparison is some(known) and known.matrix == matrix and known.run == run {
+    known.source.is_well_numbered(matrix)
+      and known.source.is_well_numbered(run)
+      and @extends(known.source, matrix)
+      and @extends(known.source, run)
+  }
+}
+
 // Returns none if the run isn't open.
 pub fn Matrices.compare(self, grant: Grant, run: Str) -> Comparison? {
+  claim if result is some(comparison) { identical(comparison.source, self) }
+
   if not @is_open(grant, run) { return none }
 
   matrix = @matrix_of(grant.project)
@@ -31,6 +44,10 @@ pub fn Matrices.compare(self, grant: Grant, run: Str) -> Comparison? {
 
 // Returns none if it takes a new Comparison to tell.
 fn Matrices.is_same(self, matrix: Str, run: Str, comparison: Comparison?) -> Bool? {
+  claim if result == true and @comes_after(comparison, matrix, run) {
+    @holds_same(matrix, self, run)
+  }
+
   if (Summary { ..@summary_in(matrix), revision: 0 })
       != (Summary { ..@summary_in(run), revision: 0 }) {
     return false
@@ -44,13 +61,38 @@ fn Matrices.is_same(self, matrix: Str, run: Str, comparison: Comparison?) -> Boo
 
 // Whether `whole` has every mutant that `matrix` does, with its operator and its kills.
 fn Matrices.is_part_of(self, matrix: Text, whole: Text) -> Bool {
+  claim if @is_well_numbered(matrix) {
+    result == every name: MutantName { @is_found_in(matrix, name, whole) }
+  }
+
   numbers = @match_tests(matrix, whole)
   for row in @mutants.all().under(matrix) {
+    invariant if @is_well_numbered(matrix) {
+      every name: MutantName {
+        _rest.rows_left().has((matrix, name)) or @is_found_in(matrix, name, whole)
+      }
+    }
+
     twin = @mutants.get((whole, row.key().1)) else return false
     if not is_covered(row.value(), twin, numbers) { return false }
   }
 
   true
+}
+
+spec fn Matrices.is_found_in(self, matrix: Text, name: MutantName, whole: Text) -> Bool {
+  @operator_of(matrix, name) is none
+    or @operator_of(whole, name) == @operator_of(matrix, name) and every test: TestName {
+      if @kills(matrix, test, name) { @kills(whole, test, name) }
+    }
+}
+
+spec fn Matrices.are_matched(self, matrix: Text, other: Text, numbers: Map<u32, u32>) -> Bool {
+  every test: TestName {
+    if @tests.row((matrix, test)) is some(number) {
+      numbers.get(number) == @tests.row((other, test))
+    }
+  }
 }
 
 fn is_covered(mutant: Mutant, twin: Mutant, numbers: Map<u32, u32>) -> Bool {
@@ -62,8 +104,19 @@ fn is_covered(mutant: Mutant, twin: Mutant, numbers: Map<u32, u32>) -> Bool {
 // Each matrix numbers its tests as they arrive. For each test that both have, this maps its number
 // in the first to its number in the other.
 fn Matrices.match_tests(self, matrix: Text, other: Text) -> Map<u32, u32> {
+  claim if @has_distinct_numbers(matrix) { @are_matched(matrix, other, result) }
+
   var numbers = Map<u32, u32>()
   for row in @tests.all().under(matrix) {
+    invariant if @has_distinct_numbers(matrix) {
+      every test: TestName {
+        if @tests.row((matrix, test)) is some(number) {
+          numbers.get(number)
+            == if _rest.rows_left().has((matrix, test)) { none } else { @tests.row((other, test)) }
+        }
+      }
+    }
+
     if @tests.get((other, row.key().1)) is some(number) { numbers[row.value()] = number }
   }
 

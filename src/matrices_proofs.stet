@@ -303,3 +303,86 @@ pub spec fn Matrices.has_own_matrices(self, project: Text) -> Bool {
 spec fn Matrices.is_own(self, project: Text, matrix: Text) -> Bool {
   @project_of(matrix) == project and not @is_discarded(matrix)
 }
+
+// Whether the project's answers are as they were, and so is its revision.
+pub spec fn Matrices.has_same_matrix(self, before: Matrices, project: Text) -> Bool {
+  matrix = @matrix_of(project)
+  matrix == before.matrix_of(project)
+    and @revision_in(matrix) == before.revision_in(matrix)
+    and @holds_same(matrix, before, matrix)
+}
+
+// Whether every count that's kept is right, and every matrix that may be read is well numbered.
+pub spec fn Matrices.is_sound(self) -> Bool {
+  every matrix: Text {
+    @is_counted(matrix) and (@is_discarded(matrix) or @is_well_numbered(matrix))
+  }
+}
+
+spec fn Matrices.has_same_records(self, before: Matrices, matrix: Text) -> Bool {
+  identical(@headers.row(matrix), before.headers.row(matrix))
+    and @counted.row(matrix) == before.counted.row(matrix)
+    and @discarded.row(matrix) == before.discarded.row(matrix)
+    and identical(@runs.row(matrix), before.runs.row(matrix))
+}
+
+spec fn Matrices.has_discarded(self, before: Matrices, matrices: [Text]) -> Bool {
+  identical(@tests, before.tests)
+    and identical(@mutants, before.mutants)
+    and identical(@open, before.open)
+    and identical(@finished, before.finished)
+    and every matrix: Text {
+      if matrices.has(matrix) {
+        @is_discarded(matrix) and @counted.row(matrix) is none
+      } else {
+        @has_same_records(before, matrix)
+      }
+    }
+}
+
+// Whether no row has changed, and nothing else has that's another project's.
+pub spec fn Matrices.is_same_outside(self, before: Matrices, project: Text) -> Bool {
+  identical(@tests, before.tests)
+    and identical(@mutants, before.mutants)
+    and @open.differs_only_at(before.open, project)
+    and @finished.differs_only_at(before.finished, project)
+    and every matrix: Text {
+      before.project_of(matrix) == project or @has_same_records(before, matrix)
+    }
+}
+
+// Whether each matrix is as it was, unless it's discarded.
+pub spec fn Matrices.has_only_lost(self, before: Matrices) -> Bool {
+  identical(@tests, before.tests)
+    and identical(@mutants, before.mutants)
+    and every matrix: Text { @is_discarded(matrix) or @has_same_records(before, matrix) }
+}
+
+pub spec fn Matrices.has_same_runs(self, before: Matrices, project: Text) -> Bool {
+  @matrix_of(project) == before.matrix_of(project)
+    and @open_runs(project) == before.open_runs(project)
+}
+
+// Whether all that's shown of the project's matrix and runs is as it was.
+pub spec fn Matrices.looks_same(self, before: Matrices, project: Text) -> Bool {
+  @has_same_runs(before, project)
+    and @has_same_size(before, @matrix_of(project))
+    and every run in @open_runs(project) { @has_same_size(before, run) }
+}
+
+spec fn Matrices.has_same_size(self, before: Matrices, matrix: Text) -> Bool {
+  @has_same_records(before, matrix)
+    and @mutants.count_in(:under(matrix)) == before.mutants.count_in(:under(matrix))
+    and @test_count(matrix) == before.test_count(matrix)
+    and @bytes_held(matrix) == before.bytes_held(matrix)
+}
+
+// Whether a change to the project has kept the matrices sound, and left the other project alone.
+pub spec fn Matrices.spares(self, before: Matrices, project: Text, other: Text) -> Bool {
+  if before.is_sound() and before.has_own_matrices(project) {
+    @is_sound()
+      and if other != project and before.has_own_matrices(other) {
+        @has_own_matrices(other) and @looks_same(before, other)
+      }
+  }
+}

@@ -37,15 +37,24 @@ fn Matrices.position_of(self, grant: Grant, run: Str) -> Size {
 }
 
 pub fn Matrices.open_run(edit self, grant: Grant, run: Str, label: RunLabel, now: Moment) {
+  claim if (old self).has_own_matrices(grant.project) { @has_same_matrix(old self, grant.project) }
+  claim if (old self).has_own_matrices(grant.project) and run != grant.project {
+    @has_own_matrices(grant.project)
+  }
+
+  claim every other: Text { other == run or @spares(old self, grant.project, other) }
+
   if not @is_unused(run) { panic("an id is never used again") }
 
-  earlier = @open_runs(grant.project)
-  if earlier.size >= max_open_runs { @drop_at(grant.project, 0, now) }
+  if @open_runs(grant.project).size >= max_open_runs { @drop_at(grant.project, 0, now) }
   @runs.insert(run, Run { project: grant.project, label })
   @open.put(grant.project, @open_runs(grant.project) + [run])
 }
 
 pub fn Matrices.drop_run(edit self, grant: Grant, run: Str, now: Moment) {
+  claim if (old self).has_own_matrices(grant.project) { @has_same_matrix(old self, grant.project) }
+  claim every other: Text { @spares(old self, grant.project, other) }
+
   @drop_at(grant.project, @position_of(grant, run), now)
 }
 
@@ -73,6 +82,32 @@ pub fn Matrices.finish(
   comparison: Comparison?,
   now: Moment,
 ) -> Outcome {
+  spec before = old self
+  spec runs_before = before.open_runs(grant.project)
+  spec was = before.matrix_of(grant.project)
+  spec is_repeat = before.finished.row(grant.project)?.run == run
+
+  // It refuses only a run that isn't open or complete. That changes nothing, and nor does a repeat.
+  claim fails == not (is_repeat or runs_before.has(run) and before.is_complete(run, expected))
+  claim if fails or is_repeat or result is :needs_comparison { identical(self, before) }
+
+  // Otherwise the project has exactly the run's rows, at the next revision unless its matrix is the
+  // one that it had. Just the later runs stay open.
+  claim if succeeds and result is :finished and not is_repeat {
+    kept = @matrix_of(grant.project)
+    (if before.comes_after(comparison, was, run) { @holds_same(kept, before, run) })
+      and (if before.has_own_matrices(grant.project) {
+        @revision_in(kept) == before.revision_in(was) + if kept == was { 0 } else { 1 }
+      })
+      and runs_before.find(run) is some(at)
+      and @open_runs(grant.project) == runs_before[at + 1..]
+  }
+
+  // No other project is touched, and `State.rules` can be proved.
+  claim every other: Text { @spares(before, grant.project, other) }
+  claim if before.has_own_matrices(grant.project) { @has_own_matrices(grant.project) }
+  claim if before.has_own_matrices(grant.project) { @follows(before, grant.project) }
+
   project = grant.project
   if @finished.get(project)?.run == run { return :finished }  // The build is retrying.
 
@@ -90,9 +125,14 @@ pub fn Matrices.finish(
     @discard(matrix, now)
   }
 
-  for earlier in runs[..at] { @discard(earlier, now) }
+  @discard_all(runs[..at], now)
   @open.put(project, runs[at + 1..])
   :finished
+}
+
+spec fn Matrices.is_complete(self, run: Text, expected: Expected) -> Bool {
+  expected.mutants == @mutants.count_in(:under(run))
+    and (expected.kills is none or expected.kills == (@headers.row(run)?.kills else 0))
 }
 
 fn check_complete(run: Summary, expected: Expected) {
@@ -111,7 +151,11 @@ fn Matrices.has_taken_over(self, before: Matrices, run: Str) -> Bool {
 }
 
 pub fn Matrices.remove_project(edit self, project: Str, now: Moment) {
-  for matrix in @matrices_of(project) { @discard(matrix, now) }
+  claim @has_only_lost(old self)
+  claim if (old self).is_sound() { @is_sound() }
+  claim if (old self).has_own_matrices(project) { @is_same_outside(old self, project) }
+
+  @discard_all(@matrices_of(project), now)
   @open.remove(project)
   @finished.remove(project)
 }
@@ -126,7 +170,23 @@ pub data RunSummary is Json {
   bytes: Int,
 }
 
+spec fn Matrices.is_listed(self, run: Text, it: RunSummary) -> Bool {
+  it.id == run
+    and it.label == @runs.row(run)?.label
+    and it.mutants == @mutants.count_in(:under(run))
+    and it.operators == (if @headers.row(run) is some(header) { header.operators.size } else { 0 })
+    and it.tests == @test_count(run)
+    and it.kills == (@headers.row(run)?.kills else 0)
+    and it.bytes == @bytes_held(run)
+}
+
 pub fn Matrices.list_runs(self, grant: Grant) -> List<RunSummary> {
+  spec runs = @open_runs(grant.project)
+  claim result.size == runs.size
+  claim if @is_sound() {
+    every at, run in runs { @is_listed(run, result[at]) }
+  }
+
   @open_runs(grant.project).map(id => {
     run = @runs.get(id) else panic("an open run has a row")
     Summary { mutants, operators, tests, kills, revision: _ } = @summary_in(id)

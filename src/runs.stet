@@ -7,7 +7,7 @@ import server/http { Created, Reply, Request, Response, SignedIn }
 import server/verbs { Verbs }
 import ./access
 import ./answer_cache
-import ./matrices { Comparison, Expected, RunLabel, RunSummary }
+import ./matrices { Comparison, Expected, Matrices, RunLabel, RunSummary }
 import ./state { database }
 
 pub fn add_routes(edit router: http.Router<Text>) {
@@ -49,6 +49,11 @@ fn finish(
   run_id: Str,
   expected: Expected,
 ) -> Response {
+  // It frees the room of the replaced matrix's answers, and touches no other project's.
+  claim if succeeds { answer_cache.forget_outdated(id) called }
+  claim before answer_cache.Kept.forget_before(project, _) { project == id }
+  claim answer_cache.Kept.keep never called
+
   // This only goes round a third time if the matrix or the run changed while they were compared,
   // and their sizes are still the same.
   var comparison: Comparison? = none
@@ -72,6 +77,10 @@ fn try_to_finish(
   expected: Expected,
   comparison: Comparison?,
 ) -> Response? {
+  claim before Matrices.finish(_, grant, run, wanted, _, _) {
+    grant.project == id and run == run_id and wanted == expected
+  }
+
   database.write(request, caller, (state, tx) => {
     grant = access.grant(state, tx.members, caller, id)
     tx.allow_when_full()

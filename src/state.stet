@@ -41,11 +41,8 @@ pub const database = saved_state.Database<State>.new()
 
 // What the proofs of the answers and the quota rely on. Every change is proved to keep it true.
 pub spec fn State.is_valid(self) -> Bool {
-  every id: Text {
-    @matrices.is_counted(id)
-      and (@matrices.is_discarded(id) or @matrices.is_well_numbered(id))
-      and (@projects.row(id) is none or @matrices.has_own_matrices(id))
-  }
+  @matrices.is_sound()
+    and every id: Text { @projects.row(id) is none or @matrices.has_own_matrices(id) }
 }
 
 spec fn State.follows(self, before: State) -> Bool {
@@ -53,6 +50,13 @@ spec fn State.follows(self, before: State) -> Bool {
     if @projects.row(id) is not none and before.projects.row(id) is not none {
       @matrices.follows(before.matrices, id)
     }
+  }
+}
+
+// Whether the projects that are left are as they were.
+spec fn State.has_only_lost(self, before: State) -> Bool {
+  @matrices.has_only_lost(before.matrices) and every id: Text {
+    @projects.row(id) is none or @matrices.has_same_runs(before.matrices, id)
   }
 }
 
@@ -64,6 +68,9 @@ pub fn State.add_project(edit self, id: Str, take project: Project) {
 }
 
 pub fn State.remove_project(edit self, edit tx: Tx, id: Str) {
+  require @projects.has(id)
+  claim if (old self).is_valid() { @is_valid() and @has_only_lost(old self) }
+
   // A new table won't compile until it's listed here.
   State { projects: _, matrices: _, leftovers: _ } = self
 
@@ -85,6 +92,8 @@ pub fn State.sweep(edit self, id: Str) {
 // Deletes a removed member's projects. The library calls it as that member.
 pub fn State.remove_member(edit self, edit tx: Tx, _member_id: Str) {
   for id in @projects.all_with_key(it => it.owner, tx.user_id).keys() {
+    invariant if (old self).is_valid() { @is_valid() and @has_only_lost(old self) }
+
     @remove_project(edit tx, id)
   }
 }
