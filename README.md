@@ -10,7 +10,8 @@ mutants, and the fewest operators whose mutants alone predict its full mutation 
 
 It listens on `HOST` and `PORT` (127.0.0.1:8080), and keeps its data in the folder `DATA` (data).
 `MEMBER_QUOTA` is how many bytes each member may store, as a whole number from 1 up. Without it,
-that's a quarter of the server's memory, which is `STET_MEMORY`, or the container's or the machine's.
+that's a quarter of the server's memory, which is `STET_MEMORY`, or the container's or the
+machine's.
 
 **Run it on a network whose users are trusted.** Anyone who can reach it may sign up, and several
 accounts together can still fill a server.
@@ -23,7 +24,7 @@ Sign up, create a project, and make a key for its build:
     PROJECT=$URL/projects/$(curl -s $URL/projects -H "$ME" --json '{"name":"parser"}' | field id)
     KEY="Authorization: Bearer $(curl -s $PROJECT/keys -H "$ME" --json '{"label":"nightly"}' | field key)"
 
-Upload a run, with a row for every mutant, including those that survived. Then ask:
+Upload some results, with a row for every mutant, including those that survived. Then ask:
 
     curl -s $PROJECT/kills -H "$KEY" --json '{"rows":[
       {"mutant":"m1","operator":"AOR","killed_by":["adds","sums"]},
@@ -34,10 +35,36 @@ Upload a run, with a row for every mutant, including those that survived. Then a
     curl -s "$PROJECT/subset?tolerance=0.05" -H "$KEY"  # ROR, which scores 0.5 as the whole does
     curl -s "$PROJECT/dominators.csv?names=exact" -H "$KEY"
 
-There are two sheets, with the same rows. **For build settings or a script, use `names=exact`,** which
-is ordinary CSV and has every name as it was uploaded. Don't open that one in a spreadsheet, which
-could run a name as a formula. **For a spreadsheet, use `names=safe`,** the default. It has a `'`
-before whatever could run, as in `f(a,'-b)`, so a build wouldn't know some of its names.
+There are two sheets, with the same rows. **For build settings or a script, use `names=exact`,**
+which is ordinary CSV and has every name as it was uploaded. Don't open that one in a spreadsheet,
+which could run a name as a formula. **For a spreadsheet, use `names=safe`,** the default. It has a
+`'` before whatever could run, as in `f(a,'-b)`, so a build wouldn't know some of its names.
+
+## A nightly build
+
+Uploads only add, so they never forget a deleted test or a renumbered mutant. To replace the matrix,
+a build opens a run, sends it in parts, and finishes it with how many mutants and kills it sent:
+
+    RUN=$PROJECT/runs/$(curl -s $PROJECT/runs -H "$KEY" --json '{"label":"nightly"}' | field id)
+    curl -s $RUN/kills -H "$KEY" --json '{"rows":[
+      {"mutant":"m1","operator":"AOR","killed_by":["sums"]},
+      {"mutant":"m2","operator":"ROR","killed_by":[]}]}'
+    curl -s $RUN/kills -H "$KEY" --json '{"rows":[
+      {"mutant":"m3","operator":"UOI","killed_by":["sums","divides"]}]}'
+    curl -s $RUN/finish -H "$KEY" --json '{"mutants":3,"kills":3}'
+    curl -s $PROJECT/dominators -H "$KEY"  # m1
+
+**Replacing a matrix needs quota for both it and the run,** since an open run's bytes count too.
+
+- Parts may come in any order, at once or twice. An upload's rules and a project's limits apply to
+  the run alone. While it's open it changes no answer, and it survives a restart.
+- If the run's mutants or kills aren't as many as the finish says, that gets 409 `incomplete`, and
+  nothing changes. `kills` may be left out.
+- Finishing replaces everything, even what was uploaded while the run was open, and raises the
+  revision by one. If the run holds just what the matrix does, the revision and cached answers stay.
+- Finishing drops the project's runs that were opened earlier, and opening a sixth drops the oldest.
+- The most recently finished run may be finished again, which only returns the project's present
+  revision and size. Any other request for a finished or dropped run gets 404.
 
 ## Routes
 
@@ -46,10 +73,14 @@ before whatever could run, as in `f(a,'-b)`, so a build wouldn't know some of it
 | `POST /join`, `POST /login` | anyone | Takes `name` and `password`, and returns a `token` |
 | `POST /logout`, `DELETE /me` | member | Ends the session, or deletes the account and its projects |
 | `POST /projects`, `GET /projects` | member | Creates a project with a `name`, or lists theirs with each one's `bytes`, and the member's `bytes` and `quota` |
-| `DELETE /projects/ID` | owner | Deletes it, with its matrix and keys |
+| `DELETE /projects/ID` | owner | Deletes it, with its matrix, runs and keys |
 | `POST`, `GET /projects/ID/keys` | owner | Makes a key with a `label`, or lists the keys. A key's text is shown once |
 | `DELETE /projects/ID/keys/KEY_ID` | owner | Revokes a key |
 | `POST /projects/ID/kills` | owner or key | Adds `rows` to the matrix, and returns its size |
+| `POST`, `GET /projects/ID/runs` | owner or key | Opens a run with a `label` and returns its `id`, or lists the open `runs`, oldest first, with their sizes and `bytes` |
+| `POST /projects/ID/runs/RUN/kills` | owner or key | Adds `rows` to the run, and returns its size |
+| `POST /projects/ID/runs/RUN/finish` | owner or key | Takes `mutants` and perhaps `kills`, makes the run the matrix, and returns its `revision` and size |
+| `DELETE /projects/ID/runs/RUN` | owner or key | Drops the run |
 | `GET /projects/ID` | owner or key | The matrix's `revision` and size |
 | `GET /projects/ID/dominators` | owner or key | Each dominator's `mutant`, `operator` and number of `kills` |
 | `GET /projects/ID/dominators.csv?names=N` | owner or key | The dominators and their operators, as a `safe` or an `exact` sheet |
@@ -57,23 +88,28 @@ before whatever could run, as in `f(a,'-b)`, so a build wouldn't know some of it
 | `GET /healthz` | anyone | Whether the server is up |
 
 Scores and tolerances go from 0 to 1, with up to six places, so 0.05 is five percentage points. A
-JSON answer has the `revision` that it's for, and its `computed_at` stays the same while it's cached.
-Ten minutes after logging in, making a key or deleting the account also needs `password` in the body.
+JSON answer has the `revision` that it's for, and its `computed_at` stays the same while it's
+cached. Ten minutes after logging in, making a key or deleting the account also needs `password` in
+the body.
 
 A member's quota covers all the projects that they own, whoever uploads to them. Each mutant counts
 20 bytes, plus those of its name and its operator's. Each test counts 20 plus its name's, and each
-kill counts 4. What's sent twice counts once. An upload that would add bytes and leave the owner over
-the quota gets 409 `member_quota`, and stores nothing. Deleting a project frees its bytes at once.
+kill counts 4. What's sent twice counts once. An upload that would add bytes and leave the owner
+over the quota gets 409 `member_quota`, and stores nothing. Deleting a project frees its bytes at
+once. An open run counts as a separate project would, and is included in its project's `bytes`.
+Dropping it frees those at once, and finishing it frees the old matrix's, even for a member who is
+over the quota.
 
-An upload may have 10,000 rows and 8 MiB, so send a larger run in parts. A project may have 200,000
-mutants, 200 operators, 100,000 tests and 10,000,000 kills, and a member may have 100 projects. A
-full project with short names takes about 200 MB, and its dominators took up to 30 seconds. To time
-them for many shapes of matrix, which takes about five minutes, run this after `stet build`:
+An upload or a part may have 10,000 rows and 8 MiB, so send more in several. A project may have
+200,000 mutants, 200 operators, 100,000 tests and 10,000,000 kills, and a member may have 100
+projects. A full project with short names takes about 200 MB, and its dominators took up to 30
+seconds. To time them for many shapes of matrix, which takes about five minutes, run this after
+`stet build`:
 
     PROGRAM=$PWD/tmp/main DATA=$(mktemp -d) URL=http://127.0.0.1:8080 stet run slow/shapes.stet
 
-slow/refills.stet is run in the same way. It checks that deleting and refilling projects doesn't fill
-a server.
+slow/refills.stet and slow/run_floods.stet are run in the same way. They check that a server isn't
+filled by deleting and refilling projects, or by finishing and dropping runs.
 
 ## What's proved, and what's tested
 
@@ -85,8 +121,8 @@ That no request panics, as by an overflow or a lack of memory, is only tested, u
   project, with its own operator, and none subsumes another, so no two have the same kill set.
 - A suggested subset's score is within the tolerance, no smaller subset's is, and the counts of
   mutants and kills that come with it are right.
-- The subset search ends. It never gives up on a project with 26 operators or fewer, or on one within
-  the quota when four operators would do. That it answers others in time is only tested.
+- The subset search ends. It never gives up on a project with 26 operators or fewer, or on one
+  within the quota when four operators would do. That it answers others in time is only tested.
 - The JSON replies hold those answers unchanged. So does the exact sheet, to a CSV reader. The safe
   sheet differs only by its marks, and comes from the CSV library's writer that allows no formula.
 
@@ -94,23 +130,41 @@ Only tested: that the dominators are found in time, their order and `kills`, whi
 answers is given, the rounded `score`, writing the JSON text, and reading `names`.
 
 **Storing rows** is proved:
-- An upload's change succeeds only if its project then has every mutant and kill that was sent.
-- Adding rows leaves a project with exactly the mutants and kills that it had or was sent, and
-  changes no other project. It fails only if a mutant would get a second operator.
-- No route or job loses a mutant or a kill before its project is deleted, or changes a matrix
-  without raising its revision.
-- Every change keeps each project's tests numbered in the way that the other proofs rely on. That
-  starts from an empty store, and isn't checked of data that's already on the disk.
+- An upload's or a part's change succeeds only if the matrix or the run that it was sent to then has
+  every mutant and kill in it.
+- Adding rows leaves a matrix or an open run with exactly the mutants and kills that it had or was
+  sent, and changes no other. It fails only if a mutant would get a second operator.
+- No route or job takes a mutant or a kill from a project, except by deleting it, or by putting one
+  of its own open runs in its matrix's place, whole and in one change. None changes a project's
+  matrix without raising its revision, or takes anything from a run that stays open.
+- Every change keeps each project's matrix and runs apart from all others, and their tests numbered
+  in the way that the other proofs rely on. That starts from an empty store, and isn't checked of
+  data that's already on the disk.
 
 Only tested: reading the request's JSON, the sizes in the reply, that a repeated upload keeps the
 revision, and that an upload is stored whole or not at all through crashes and disk faults.
 
+**Runs** are proved:
+- Opening a run, adding to it and dropping it leave the project's rows and revision as they were,
+  and a part never touches the cache.
+- Finishing leaves the project with exactly the run's mutants, operators and kills, and with just
+  the later runs open. The revision goes up by one, unless the rows were the same. That's found by
+  comparing them before the change, and the proof takes it that this read saw an earlier state.
+- Finishing is refused just when the run isn't open, or its sizes aren't those given, unless it's a
+  repeat for the most recently finished run. A refusal or a repeat changes nothing.
+
+Only tested: that a run with the same rows does keep the revision, that the stored counts of kills
+and operators are right, which run a sixth drops, that only the route for finishing replaces a
+matrix, the replies and their codes, and what a crash or a disk fault leaves. So is that replacing a
+full project doesn't hold up other members.
+
 **A member's quota** is proved:
-- An upload's change leaves each member within the quota, or with no more bytes than they had. The
-  quota check refuses only an upload that adds bytes and leaves the project's owner over.
-- The list of a member's projects has just those that they own. Each one's bytes are what its stored
-  rows count, and the member's are their sum, so nobody else's rows come into it. No route or job
-  leaves a count out of date.
+- An upload's or a part's change leaves each member within the quota, or with no more bytes than
+  they had. The quota check refuses only an upload that adds bytes and leaves the project's owner
+  over.
+- The list of a member's projects has just those that they own. Each one's bytes are what its
+  matrix's and its open runs' stored rows count, and the member's are their sum, so nobody else's
+  rows come into it. No route or job leaves a count out of date.
 
 Only tested: reading `MEMBER_QUOTA` and its default, the refusal's code and message, that a refused
 upload stores nothing, sending the list, that older data opens, and that uploads wait for deleted
@@ -120,24 +174,26 @@ rows to be swept. So is that one member doesn't fill the memory, on a server wit
 - Every answer, cached or not, is stamped with the revision of the rows that it was computed from,
   and the read that computes one uses the store's rows. One is served only for its own project and
   question, and only if the last look at the store gave that revision.
-- An upload forgets no other project's answers. A project keeps answers for one revision only, and a
-  new one costs other projects nothing if it fits once that project's older ones are gone.
+- An upload or a finish forgets no other project's answers. A project keeps answers for one revision
+  only, and a new one costs other projects nothing if it fits once that project's older ones are
+  gone.
 - One member's new answer costs the others nothing while theirs take at most half of the cache, and
   it fits beside them.
 
-Only tested: that an upload or a deletion frees its project's room, that a kept answer is used, which
-project loses its answers otherwise, and that callers who ask at once share a computation. So is
-computing again when a row arrives meanwhile, on simulated time.
+Only tested: that an upload or a deletion frees its project's room, that a kept answer is used,
+which project loses its answers otherwise, and that callers who ask at once share a computation. So
+is computing again when a row arrives meanwhile, on simulated time.
 
 **Privacy** is proved in part:
-- The access check admits just a project's owner and its own keys, given who sign-in says is calling.
-  An answer is served only after that check has passed, and the three key routes make, list or
-  revoke a project's keys only after the check for its owner has.
-- Someone else's project and its uploads make no difference to what an outsider gets from the access
-  checks, including their refusals, or to the sizes of their own matrices.
+- The access check admits just a project's owner and its own keys, given who sign-in says is
+  calling. An answer is served only after that check has passed, and the three key routes make, list
+  or revoke a project's keys only after the check for its owner has.
+- Someone else's project, its uploads and its runs make no difference to what an outsider gets from
+  the access checks, including their refusals, or to the sizes of their own matrices and runs.
 
 That the other routes make the right check, and that no other reply gives a project away, are only
 tested. Timing isn't covered, and nor is a `computed_at` that changes because the cache was full.
 
 **Checked on every change,** which is refused otherwise: only a project's owner creates or deletes
-it, only the owner and its keys add rows, and the quotas hold, including the owner's quota of bytes.
+it, only the owner and its keys add rows or use its runs, it has at most five open, and the quotas
+hold, including the owner's quota of bytes.
