@@ -542,11 +542,7 @@ fn Matrices.discard(edit self, matrix: Str, now: Moment) {
 fn Matrices.discard_all(edit self, matrices: [Text], now: Moment) {
   claim @has_discarded(old self, matrices)
 
-  for done, matrix in matrices {
-    invariant @has_discarded(old self, matrices[..done])
-
-    @discard(matrix, now)
-  }
+  for matrix in matrices { @discard(matrix, now) }
 }
 
 pub fn Matrices.is_discarded(self, matrix: Str) -> Bool { @discarded.has(matrix) }
