@@ -68,12 +68,12 @@ pub fn State.add_project(edit self, id: Str, take project: Project) {
 }
 
 pub fn State.remove_project(edit self, edit tx: Tx, id: Str) {
-  require @projects.has(id)
   claim if (old self).is_valid() { @is_valid() and @has_only_lost(old self) }
 
   // A new table won't compile until it's listed here.
   State { projects: _, matrices: _, leftovers: _ } = self
 
+  if not @projects.has(id) { panic("there's no such project") }
   @projects.remove(id)
   @matrices.remove_project(id, tx.now)
   api_keys.revoke_team_keys(edit tx, id)
