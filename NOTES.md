@@ -21,6 +21,8 @@
     served an answer from the matrix that it replaced.
 13. No answer comes from part of a run, or from a mix of old and new, even if the server is killed
     while finishing.
+14. A dominator is counted as kept just when a suggested operator has a mutant with its kill set.
+15. Asking for the counts of dominators never changes which operators are suggested.
 
 ## Other rules
 - A project has one owner. Builds and teammates use its keys.
@@ -63,7 +65,12 @@
   That takes dozens of operators and a tolerance near 0. A subset that hasn't been shown to be the
   smallest is never suggested.
 - If a row is stored while an answer is being computed, it's computed again. After three tries the
-  request gets 503 `still_changing`.
+  request gets 503 `still_changing`. A subset and its counts of dominators are for the same revision,
+  and share those three tries.
+- The first `show=dominators` at a revision finds the dominators, even if their list is cached. What
+  the counts need is then cached for every tolerance, as an answer of its own. That takes under 2 MB,
+  so it's kept even where the list is too large. A subset that's refused finds no dominators.
+- Any other `show`, even an empty one, or `show` given twice, gets 400.
 - Answers are cached in a 32nd of the server's memory. A project's are forgotten when its rows
   change or it's deleted, so only answers that can still be served take room. If those don't fit,
   the project that was asked about longest ago loses its answers, but a member who would have over
