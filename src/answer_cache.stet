@@ -12,6 +12,7 @@ import server/http { Request, SignedIn }
 import server/saved_state
 import ./access { Grant }
 import ./reports { Answer, Question }
+import ./selection { Tolerance }
 import ./shelves { Shelves, Weight }
 import ./state { database, State }
 
@@ -59,15 +60,42 @@ pub fn ask(
   claim if succeeds { last current_revision(caller, id) returned result.revision }
 
   for _ in 0..max_tries {
-    answer = find(caller, id, question) else in_turn(id, question, () => {
-      find(caller, id, question) else compute(caller, request, id, question)
-    })
+    answer = find_or_compute(caller, request, id, question)
 
     // A row may have been stored while the answer was being computed.
     if current_revision(caller, id) == answer.revision { return answer }
   }
 
-  fail error.with_client_message(
+  fail still_changing()
+}
+
+// Returns the subset's answer and, if that has a suggestion, the keepers. Both are for the matrix
+// as it is when this returns.
+pub fn ask_with_keepers(
+  caller: SignedIn<Text>,
+  request: Request,
+  id: Str,
+  tolerance: Tolerance,
+) -> (Frozen<Answer>, Frozen<Answer>?) {
+  for _ in 0..max_tries {
+    subset = find_or_compute(caller, request, id, :subset(tolerance))
+    keepers: Frozen<Answer>? = if subset.advice() is :suggestion(_) {
+      find_or_compute(caller, request, id, :keepers)
+    } else {
+      none
+    }
+
+    revision = current_revision(caller, id)
+    if subset.revision == revision and (keepers is none or keepers?.revision == revision) {
+      return (subset, keepers)
+    }
+  }
+
+  fail still_changing()
+}
+
+fn still_changing() -> error.Error {
+  error.with_client_message(
     error.unavailable("the matrix changed during every try", code: "still_changing"),
     "rows are arriving faster than the answer can be computed, so ask again after the upload",
   )
@@ -83,6 +111,19 @@ fn current_revision(caller: SignedIn<Text>, id: Str) -> Int {
 
   state = database.state()
   state.matrices.revision(access.grant(state, database.members(), caller, id))
+}
+
+fn find_or_compute(
+  caller: SignedIn<Text>,
+  request: Request,
+  id: Str,
+  question: Question,
+) -> Frozen<Answer> {
+  claim if succeeds { result.project == id and result.question == question }
+
+  find(caller, id, question) else in_turn(id, question, () => {
+    find(caller, id, question) else compute(caller, request, id, question)
+  })
 }
 
 fn find(caller: SignedIn<Text>, id: Str, question: Question) -> Frozen<Answer>? {

@@ -7,7 +7,7 @@ import server/sheets
 import server/verbs { Verbs }
 import ./access
 import ./answer_cache
-import ./reports { Dominator, Scored }
+import ./reports { Dominator, DominatorCounts, Scored }
 import ./selection { Tolerance }
 
 pub fn add_routes(edit router: http.Router<Text>) {
@@ -95,7 +95,10 @@ fn sheet_of(dominators: [Dominator], names: Names) -> csv.Writer {
   sheet
 }
 
-data Wanted is http.Query { tolerance: Tolerance }
+type Show = | dominators
+
+data Wanted { tolerance: Tolerance, show: Show? }
+Wanted is http.Query { null_is_none = false }  // So an empty `show` gets 400.
 
 data SubsetReply is Json {
   revision: Int,
@@ -103,6 +106,7 @@ data SubsetReply is Json {
   operators: List<Text>,
   predicted: Scored,
   full: Scored,
+  dominators: DominatorCounts?,
 }
 
 fn show_subset(caller: SignedIn<Text>, request: Request, id: Str, wanted: Wanted) -> SubsetReply {
@@ -115,7 +119,12 @@ fn show_subset(caller: SignedIn<Text>, request: Request, id: Str, wanted: Wanted
       and result.full == it.full
   }
 
-  found = answer_cache.ask(caller, request, id, :subset(wanted.tolerance))
+  (found, keepers) = if wanted.show is some(:dominators) {
+    answer_cache.ask_with_keepers(caller, request, id, wanted.tolerance)
+  } else {
+    (answer_cache.ask(caller, request, id, :subset(wanted.tolerance)), none)
+  }
+
   match found.advice() {
     :suggestion(suggestion) => SubsetReply {
       revision: found.revision,
@@ -123,6 +132,7 @@ fn show_subset(caller: SignedIn<Text>, request: Request, id: Str, wanted: Wanted
       operators: suggestion.operators,
       predicted: suggestion.predicted,
       full: suggestion.full,
+      dominators: keepers?.count_dominators(suggestion.operators),
     }
     :no_mutants => fail error.conflict("the project has no mutants yet", code: "no_mutants")
     :too_hard => fail error.new(

@@ -1,6 +1,6 @@
 import csv
 import server/scenarios { TestClient, wait }
-import ./client { add_key, add_project, row, sign_up, upload }
+import ./client { add_key, add_project, four_rows, row, sign_up, upload }
 import ./main
 
 with scenarios
@@ -72,6 +72,97 @@ test "a subset needs some mutants, and a tolerance from 0 to 1" {
     for tolerance in ["", "-0.1", "1.000001", "5%25", "NaN", "0.0000001"] {
       expect ann.get("{project}/subset?tolerance={tolerance}").status() == 400
     }
+  })
+}
+
+// Returns the suggested operators and the counts of dominators, as JSON.
+fn counted(client: TestClient, project: Str, tolerance: Str) -> (Text, Text) {
+  reply = client.get("{project}/subset?tolerance={tolerance}&show=dominators")
+  (reply.json_at("operators"), reply.json_at("dominators"))
+}
+
+test "showing the dominators adds their counts to a subset, and changes nothing else" {
+  scenarios.run(main.main, () => {
+    ann = sign_up("ann")
+    project = add_project(ann)
+    upload(ann, project, four_rows())
+    path = "{project}/subset?tolerance=0.05"
+
+    // Either request may be the one that finds the subset.
+    _ = ann.get("{path}{each("", "&show=dominators")}")
+    wait(1s)
+    plain = ann.get(path).body
+    wait(1s)
+
+    expect counted(ann, project, "0.05") == (`["ROR"]`, `{"total":1,"kept":1}`)
+    expect not plain.contains("dominators") and ann.get(path).body == plain
+    expect ann.get("{path}&show=dominators").body
+      == plain.trim_suffix("}") + `,"dominators":{"total":1,"kept":1}}`
+  })
+}
+
+test "a subset can match the score and keep no dominator" {
+  scenarios.run(main.main, () => {
+    ann = sign_up("ann")
+    project = add_project(ann)
+    upload(ann, project, [
+      row("a1", "AOR", "adds"),
+      row("a2", "AOR", "sums"),
+      row("a3", "AOR", ""),
+      row("a4", "AOR", ""),
+      row("r1", "ROR", "adds sums"),
+      row("r2", "ROR", ""),
+    ])
+    expect counted(ann, project, "0") == (`["ROR"]`, `{"total":2,"kept":0}`)
+  })
+}
+
+test "a dominator is kept by a mutant that isn't the one reported, and counts once" {
+  scenarios.run(main.main, () => {
+    ann = sign_up("ann")
+    project = add_project(ann)
+    upload(ann, project, [
+      row("a1", "AOR", "adds"),
+      row("a2", "AOR", "sums"),
+      row("r1", "ROR", "adds"),
+      row("r2", "ROR", ""),
+      row("r3", "ROR", ""),
+    ])
+    expect counted(ann, project, "0.5") == (`["AOR"]`, `{"total":2,"kept":2}`)
+    expect counted(ann, project, "0.3") == (`["ROR"]`, `{"total":2,"kept":1}`)
+    expect counted(ann, project, "0") == (`["AOR","ROR"]`, `{"total":2,"kept":2}`)
+    expect ann.get("{project}/dominators").json_at("dominators")
+      == `[{"mutant":"a1","operator":"AOR","kills":1},{"mutant":"a2","operator":"AOR","kills":1}]`
+  })
+}
+
+test "the counts need some mutants, and are 0 if they all survive" {
+  scenarios.run(main.main, () => {
+    ann = sign_up("ann")
+    project = add_project(ann)
+    reply = ann.get("{project}/subset?tolerance=0&show=dominators")
+    expect reply.status() == 409 and reply.text_at("error") == "no_mutants"
+
+    upload(ann, project, [row("m1", "AOR", ""), row("m2", "ROR", ""), row("m3", "ROR", "")])
+    expect counted(ann, project, "0") == (`["AOR"]`, `{"total":0,"kept":0}`)
+  })
+}
+
+test "only the dominators can be shown, and only to the project's owner and keys" {
+  scenarios.run(main.main, () => {
+    (ann, bo) = (sign_up("ann"), sign_up("bo"))
+    project = add_project(ann)
+    (build, _) = add_key(ann, project)
+    upload(ann, project, four_rows())
+    expect ann.get("{project}/subset?show=dominators").status() == 400
+    for show in ["", "=", "=Dominators", "=dominators&show=dominators", "=&show=dominators"] {
+      expect ann.get("{project}/subset?tolerance=0.05&show{show}").status() == 400
+    }
+
+    expect counted(build, project, "0.05") == counted(ann, project, "0.05")
+    question = "subset?tolerance=0.05&show=dominators"
+    (hidden, missing) = (bo.get("{project}/{question}"), bo.get("/projects/none/{question}"))
+    expect hidden.status() == 404 and missing.status() == 404 and hidden.body == missing.body
   })
 }
 

@@ -4,11 +4,12 @@ part reports_proofs
 import json { Json }
 import ./access { Grant }
 import ./dominators
+import ./keepers { Keepers }
 import ./matrices { Matrices, MutantName }
 import ./selection { Operator, Score, Tally, Tolerance }
 
-pub type Question = dominators | subset(Tolerance)
-type Report = dominators(List<Dominator>) | subset(Advice)
+pub type Question = dominators | subset(Tolerance) | keepers
+type Report = dominators(List<Dominator>) | subset(Advice) | keepers(Keepers)
 
 // A report, stamped with the revision of the matrix that it was computed from.
 pub type Answer {
@@ -30,6 +31,7 @@ pub type Answer {
     ) {
       is_advice(advice, @source, @source.matrix_of(@project), tolerance)
     }
+    (:keepers, :keepers(_)) => true
     else => false
   }
 
@@ -45,6 +47,7 @@ pub fn answer(stored: Matrices, grant: Grant, question: Question, now: Moment) -
     report: match question {
       :dominators => :dominators(dominators_of(stored, grant))
       :subset(tolerance) => :subset(advise(stored, grant, tolerance))
+      :keepers => :keepers(keepers_of(stored, grant))
     },
     source: proof_only(stored),
   }
@@ -71,6 +74,16 @@ pub fn Answer.advice(self) -> Advice {
 
   :subset(advice) = @report else panic("it answers another question")
   advice
+}
+
+pub data DominatorCounts is Json { total: Int, kept: Int }
+
+// Counts the dominators, and those of them that these operators keep.
+pub fn Answer.count_dominators(self, operators: [Text]) -> DominatorCounts {
+  proved require @question is :keepers
+
+  :keepers(found) = @report else panic("it answers another question")
+  DominatorCounts { total: found.total, kept: found.count_kept(operators) }
 }
 
 // `kills` is how many tests kill it.
@@ -102,6 +115,12 @@ fn dominators_of(stored: Matrices, grant: Grant) -> List<Dominator> {
     operator: loaded.operators[at],
     kills: loaded.kill_sets[at].tests.size,
   })
+}
+
+fn keepers_of(stored: Matrices, grant: Grant) -> Keepers {
+  loaded = stored.load(grant)
+  found = dominators.find(loaded.kill_sets, loaded.test_count)
+  Keepers.of(found, loaded.kill_sets, loaded.operators)
 }
 
 // `score` is rounded, for people to read. The search uses the counts.
