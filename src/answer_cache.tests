@@ -6,6 +6,7 @@ import ./main
 with scenarios
 
 const questions: List<Text> = ["dominators", "subset?tolerance=0", "subset?tolerance=0.5"]
+const counts = "subset?tolerance=0&show=dominators"
 
 // Returns when each question's answer was computed. It waits first, so that a new one shows.
 fn stamps(client: TestClient, project: Str) -> List<Text> {
@@ -203,5 +204,92 @@ test "callers who ask at once share a computation, and wait for no other" with P
     statuses = tasks.map_index(6, i => ann.get("{projects[i % 2]}/dominators").status())
     expect statuses == List.filled(6, 200) and Pace.after_computing.calls.size == 2
     expect checkpoint().at - since.at < 2_000
+  })
+}
+
+test "the dominators are found once for all tolerances, and only for counts that are shown"
+    with Pace = OneSecond {} {
+  scenarios.run(main.main, () => {
+    ann = sign_up("ann")
+    (project, other) = (add_project(ann), add_project(ann))
+    expect ann.get("{project}/{counts}").status() == 409 and Pace.after_computing.calls.size == 1
+
+    add_killed_mutant(ann, project, 0)
+    _ = ann.get("{project}/subset?tolerance=0")
+    expect Pace.after_computing.calls.size == 2
+
+    // These are three new subsets, and one search for the dominators.
+    kept = tasks.map_index(4, i => {
+      ann.get("{project}/subset?tolerance=0.{i}&show=dominators").int_at("dominators.kept")
+    })
+
+    expect kept == [1, 1, 1, 1] and Pace.after_computing.calls.size == 6
+
+    add_killed_mutant(ann, other, 0)
+    _ = ann.get("{project}/subset?tolerance=1&show=dominators")
+    expect Pace.after_computing.calls.size == 7
+  })
+}
+
+test "a row that's stored while a subset or its counts are computed is in both"
+    with Pace = OneSecond {} {
+  scenarios.run(main.main, () => {
+    ann = sign_up("ann")
+    project = add_project(ann)
+    upload(ann, project, [row("a1", "AOR", "a"), row("a2", "AOR", "b")])
+
+    // The subset is computed first, and then the dominators.
+    during = each(0, 1)
+    reply = ask_during(ann, "{project}/{counts}", 2, i => {
+      if i == during { upload(ann, project, [row("r1", "ROR", "c")]) }
+    })
+
+    expect reply.int_at("revision") == 2 and reply.json_at("operators") == `["ROR"]`
+    expect reply.json_at("dominators") == `{"total":3,"kept":1}`
+  })
+}
+
+test "a subset and its counts have three tries between them" with Pace = OneSecond {} {
+  scenarios.run(main.main, () => {
+    ann = sign_up("ann")
+    project = add_project(ann)
+    upload(ann, project, [row("first", "AOR", "a")])
+    reply = ask_during(ann, "{project}/{counts}", 6, i => add_killed_mutant(ann, project, i))
+    expect reply.status() == 503 and reply.text_at("error") == "still_changing"
+    expect Pace.after_computing.calls.size == 6
+    expect ann.get("{project}/{counts}").int_at("dominators.total") == 7
+  })
+}
+
+test "a caller who loses the project while the dominators are counted gets no answer"
+    with Pace = OneSecond {} {
+  scenarios.run(main.main, () => {
+    ann = sign_up("ann")
+    project = add_project(ann)
+    (build, key) = add_key(ann, project)
+    add_killed_mutant(ann, project, 0)
+    (removed, during) = (each(project, key), each(0, 1))
+    reply = ask_during(build, "{project}/{counts}", 2, i => {
+      if i == during { expect ann.delete(removed).status() == 204 }
+    })
+
+    expect reply.status() == 404
+  })
+}
+
+test "counts that race with uploads are for their subset's rows" {
+  scenarios.run(main.main, () => {
+    ann = sign_up("ann")
+    project = add_project(ann)
+    upload(ann, project, [row("first", "AOR", "a")])
+    simulate(only: [], () => {
+      _ = tasks.map_index(3, i => {
+        if i < 2 { add_killed_mutant(ann, project, i) }
+        reply = ann.get("{project}/{counts}")
+        expect reply.int_at("full.mutants") == reply.int_at("revision")
+        expect reply.int_at("dominators.kept") == reply.int_at("revision")
+        if i < 2 { expect reply.int_at("revision") > 1 }
+      })
+    })
   })
 }

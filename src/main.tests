@@ -72,11 +72,14 @@ test "nobody else can tell what Ann uploads, or what she asks" with scenarios {
       upload(ann, run, [row("bo 1", "secret op", "secret bo"), row("secret", "ROR", "")])
       _ = finish_run(ann, run, 2)
       _ = ann.get("{project}/subset?tolerance=0")
+      _ = ann.get("{project}/subset?tolerance=0&show=dominators")
       ann.get("{project}/dominators")
     })
 
     own = bo.people[0].get("/projects").text_at("projects.0.id")
-    worlds.also_get(["{project}/subset?tolerance=0", "/projects/{own}/subset?tolerance=0"])
+    for query in ["tolerance=0", "tolerance=0&show=dominators"] {
+      worlds.also_get(["{project}/subset?{query}", "/projects/{own}/subset?{query}"])
+    }
   })
 }
 

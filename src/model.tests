@@ -62,14 +62,29 @@ fn Model.predicts(self, chosen: [Text], percent: Int) -> Bool {
   not part.is_empty() and distance * 100 <= percent * part.size * everyone.size
 }
 
+// A dominator's kill set is one that isn't empty, and has no other killed mutant's inside it.
+fn Model.counts_json(self, chosen: [Text]) -> Text {
+  killed = @mutants.values().filter(mutant => not mutant.killers.is_empty())
+  var minimal = List<Set<Text>>()
+  for mutant in killed {
+    inside = killed.filter(other => mutant.killers.has_all(other.killers))
+    if inside.all(other => other.killers == mutant.killers) { minimal.push_unique(mutant.killers) }
+  }
+
+  kept = minimal.count(set => killed.any(it => chosen.has(it.operator) and it.killers == set))
+  json.object().put("total", minimal.size).put("kept", kept).finish()
+}
+
 fn Model.check_subset(self, client: TestClient, project: Str, percent: Int) {
-  reply = client.get("{project}/subset?tolerance=0.{percent.zero_pad(2)}")
+  path = "{project}/subset?tolerance=0.{percent.zero_pad(2)}"
+  (counted, reply) = (client.get("{path}&show=dominators"), client.get(path))
   if @mutants.is_empty() {
-    expect reply.status() == 409
+    expect reply.status() == 409 and counted.status() == 409
     return
   }
 
   chosen = json.decode<List<Text>>(reply.json_at("operators"))
+  expect counted.body == "{reply.body.trim_suffix("}")},\"dominators\":{@counts_json(chosen)}}"
   expect @predicts(chosen, percent)
   for mask in 0..(1 << operators.size) {
     var other = List<Text>()
