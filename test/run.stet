@@ -1,16 +1,14 @@
 // A check of the built server, for what a simulation can't show: real sockets and files, the
 // largest project, and answers that take real time.
 import exec
-import json { Json }
 import random
 import tasks
 import unix
 import web
 import ./support/steps {
-  Dominators, Row, Summary, add_project, confirm, dominators, full_row, sign_up, start, upload,
+  Counts, Dominators, Row, Subset, Summary, add_project, confirm, dominators, full_row, sign_up,
+  start, upload,
 }
-
-data Subset is Json { operators: List<Text> }
 
 fn check_full_project(api: web.Client, id: Str) {
   full = Summary {
@@ -37,6 +35,12 @@ fn check_full_project(api: web.Client, id: Str) {
 
   subset = api.get_json<Subset>("/projects/{id}/subset?tolerance=0")
   confirm(subset.operators.size == 1, "one operator predicts a perfect score")
+
+  // The even operators have just the even mutants.
+  counted = api.get_json<Subset>("/projects/{id}/subset?tolerance=0&show=dominators")
+  kept = if counted.operators[0][2..].to_int() is some(n) and n % 2 == 0 { 1_000 } else { 0 }
+  confirm(counted.operators == subset.operators, "the counts are for the same subset")
+  confirm(counted.dominators == Counts { total: 100_000, kept }, "the dominators are counted")
 }
 
 // Many large kill sets over a few tests take a while to compare, so a row can arrive meanwhile.
@@ -88,6 +92,8 @@ fn check_hard_subset(api: web.Client) {
   id = add_project(api, rows.size, i => rows[i])
   refusal = api.send("/projects/{id}/subset?tolerance=0", web.Request {})
   confirm(refusal.status() == 422, "a search that can't finish is refused")
+  counted = api.send("/projects/{id}/subset?tolerance=0&show=dominators", web.Request {})
+  confirm(counted.status() == 422, "so are its counts")
   subset = api.get_json<Subset>("/projects/{id}/subset?tolerance=0.001")
   confirm(subset.operators.size == 2, "a larger tolerance is answered")
 }

@@ -13,6 +13,8 @@ data Upload is Json { rows: List<Row> }
 pub data Summary is Json { revision: Int, mutants: Int, operators: Int, tests: Int, kills: Int }
 pub data Dominator is Json { mutant: Text }
 pub data Dominators is Json { revision: Int, computed_at: Text, dominators: List<Dominator> }
+pub data Counts is Json { total: Int, kept: Int }
+pub data Subset is Json { operators: List<Text>, dominators: Counts? }
 
 pub fn confirm(holds: Bool, what: Literal) {
   if holds { return }

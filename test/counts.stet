@@ -1,0 +1,44 @@
+// Checks that a large project's dominators are found only when their counts are asked for, and only
+// once for all tolerances. The server's cache holds 32 MiB here.
+import exec
+import random
+import web
+import ./support/steps { Counts, Row, Subset, add_project, confirm, sign_up, start }
+
+// The kill sets have the same size and no two are equal, so each mutant is a dominator.
+fn add_dense_project(api: web.Client, name_size: Size) -> Text {
+  var rng = random.new(1), tests = List.filled_by(100, test => "t{test}"), seen = Set<Text>()
+  add_project(api, 200_000, i => {
+    while not seen.add(tests[..50].sorted().join("")) { rng.shuffle(edit tests) }
+    Row { mutant: i.zero_pad(name_size), operator: "op{i % 200}", killed_by: tests[..50] }
+  })
+}
+
+fn ask_in_a_second(api: web.Client, path: Url) -> Subset {
+  asked = Clock.monotonic()
+  subset = api.get_json<Subset>(path)
+  confirm(Clock.monotonic() - asked < 1s, "the answer takes under a second")
+  subset
+}
+
+fn check_counts(api: web.Client, id: Str) {
+  plain = ask_in_a_second(api, "/projects/{id}/subset?tolerance=0.05")
+  confirm(plain.operators.size == 1 and plain.dominators is none, "the subset comes alone")
+
+  counts = Counts { total: 200_000, kept: 1_000 }
+  shown = api.get_json<Subset>("/projects/{id}/subset?tolerance=0.05&show=dominators")
+  confirm(shown == Subset { ..plain, dominators: counts }, "the same subset is counted")
+
+  other = ask_in_a_second(api, "/projects/{id}/subset?tolerance=0.01&show=dominators")
+  confirm(other.dominators == counts, "another tolerance has the same counts")
+}
+
+fn main() {
+  server = start([exec.EnvVar { name: "STET_MEMORY", value: "1G" }])
+  api = sign_up("ann")
+  check_counts(api, add_dense_project(api, 6))
+
+  // These names alone take more than the cache holds.
+  check_counts(api, add_dense_project(api, 200))
+  _ = exec.stop(server, :term, 10s)
+}
