@@ -77,6 +77,22 @@ pub fn ask_with_keepers(
   id: Str,
   tolerance: Tolerance,
 ) -> (Frozen<Answer>, Frozen<Answer>?) {
+  claim if succeeds {
+    result.0.project == id and result.0.question == :subset(tolerance)
+  }
+
+  claim if succeeds {
+    last current_revision(caller, id) returned revision and revision == result.0.revision
+  }
+
+  claim if succeeds {
+    (result.1 is not none) == (result.0.advice() is :suggestion(_))
+  }
+
+  claim if succeeds and result.1 is some(keepers) {
+    keepers.project == id and keepers.question is :keepers and keepers.revision == result.0.revision
+  }
+
   for _ in 0..max_tries {
     subset = find_or_compute(caller, request, id, :subset(tolerance))
     keepers: Frozen<Answer>? = if subset.advice() is :suggestion(_) {

@@ -7,7 +7,7 @@ import server/sheets
 import server/verbs { Verbs }
 import ./access
 import ./answer_cache
-import ./reports { Dominator, DominatorCounts, Scored }
+import ./reports { Answer, Dominator, DominatorCounts, Scored }
 import ./selection { Tolerance }
 
 pub fn add_routes(edit router: http.Router<Text>) {
@@ -109,14 +109,28 @@ data SubsetReply is Json {
   dominators: DominatorCounts?,
 }
 
+spec fn SubsetReply.has_subset(self, found: Answer) -> Bool {
+  found.question is :subset(_)
+    and found.advice() is :suggestion(it)
+    and @revision == found.revision
+    and @computed_at == found.computed_at
+    and @operators == it.operators
+    and @predicted == it.predicted
+    and @full == it.full
+}
+
 fn show_subset(caller: SignedIn<Text>, request: Request, id: Str, wanted: Wanted) -> SubsetReply {
-  claim if succeeds {
+  claim if succeeds and wanted.show is none {
     last answer_cache.ask(caller, _, id, :subset(wanted.tolerance)) returned found
-      and result.revision == found.revision
-      and found.advice() is :suggestion(it)
-      and result.operators == it.operators
-      and result.predicted == it.predicted
-      and result.full == it.full
+      and result.has_subset(found)
+      and result.dominators is none
+  }
+
+  claim if succeeds and wanted.show is not none {
+    last answer_cache.ask_with_keepers(caller, _, id, wanted.tolerance) returned both
+      and result.has_subset(both.0)
+      and both.1 is some(keepers)
+      and result.dominators == keepers.count_dominators(result.operators)
   }
 
   (found, keepers) = if wanted.show is some(:dominators) {

@@ -5,7 +5,7 @@ import ./columns { Columns }
 
 // The tests that kill one mutant, by their numbers. They're in ascending order, with no repeats.
 pub type KillSet { pub readonly tests: List<u32> = [] }
-  claim @tests.all_distinct(test => test)
+  claim @tests.all_distinct(test => test) and @tests.is_sorted()
 
 pub fn KillSet.of(tests: [u32]) -> KillSet {
   claim every test: u32 { result.tests.has(test) == tests.has(test) }
@@ -18,6 +18,16 @@ pub fn KillSet.of(tests: [u32]) -> KillSet {
 // One mutant subsumes another if it's killed, and every test that kills it kills the other too.
 pub spec fn subsumes(tests: [u32], other_tests: [u32]) -> Bool {
   tests.size > 0 and every test in tests { other_tests.has(test) }
+}
+
+// So kill sets can be compared as lists.
+pub proof fn equal_if_each_subsumes(a: KillSet, b: KillSet) {
+  require a.tests.size > 0
+  claim (a.tests == b.tests) == (subsumes(a.tests, b.tests) and subsumes(b.tests, a.tests))
+
+  if subsumes(a.tests, b.tests) and subsumes(b.tests, a.tests) {
+    same_members_sorted(a.tests, b.tests, (x, y) => x < y)
+  }
 }
 
 // Returns the positions of the dominators, in ascending order. Of several mutants with the same

@@ -89,6 +89,15 @@ pub spec fn Matrices.subsumes(self, matrix: Text, mutant: MutantName, other: Mut
   }
 }
 
+pub spec fn Matrices.has_same_kill_set(
+  self,
+  matrix: Text,
+  mutant: MutantName,
+  other: MutantName,
+) -> Bool {
+  every test: TestName { @kills(matrix, test, mutant) == @kills(matrix, test, other) }
+}
+
 pub spec fn Matrices.mutants_of(self, matrix: Text) -> [MutantName] {
   opaque
 

@@ -31,7 +31,9 @@ pub type Answer {
     ) {
       is_advice(advice, @source, @source.matrix_of(@project), tolerance)
     }
-    (:keepers, :keepers(_)) => true
+    (:keepers, :keepers(found)) => if @source.is_well_numbered(@source.matrix_of(@project)) {
+      are_keepers(found, @source, @source.matrix_of(@project))
+    }
     else => false
   }
 
@@ -81,6 +83,9 @@ pub data DominatorCounts is Json { total: Int, kept: Int }
 // Counts the dominators, and those of them that these operators keep.
 pub fn Answer.count_dominators(self, operators: [Text]) -> DominatorCounts {
   proved require @question is :keepers
+  claim if @source.is_well_numbered(@source.matrix_of(@project)) {
+    are_counts(result, operators, @source, @source.matrix_of(@project))
+  }
 
   :keepers(found) = @report else panic("it answers another question")
   DominatorCounts { total: found.total, kept: found.count_kept(operators) }
@@ -117,10 +122,70 @@ fn dominators_of(stored: Matrices, grant: Grant) -> List<Dominator> {
   })
 }
 
+// Whether one of these operators has a mutant with exactly the dominator's kill set.
+spec fn is_kept(dominator: Dominator, operators: [Text], stored: Matrices, matrix: Text) -> Bool {
+  any mutant: MutantName {
+    stored.operator_of(matrix, mutant) is some(operator)
+      and operators.has(operator)
+      and stored.has_same_kill_set(matrix, mutant, dominator.mutant)
+  }
+}
+
+// Rule 14, in terms of the stored rows.
+spec fn are_counts(
+  counts: DominatorCounts,
+  operators: [Text],
+  stored: Matrices,
+  matrix: Text,
+) -> Bool {
+  any found: List<Dominator> {
+    are_dominators(found, stored, matrix)
+      and counts.total == found.size
+      and counts.kept == found.count(it => is_kept(it, operators, stored, matrix))
+  }
+}
+
+spec fn are_keepers(kept: Keepers, stored: Matrices, matrix: Text) -> Bool {
+  any found: List<Dominator> { are_keepers_of(kept, found, stored, matrix) }
+}
+
+spec fn are_keepers_of(kept: Keepers, found: [Dominator], stored: Matrices, matrix: Text) -> Bool {
+  are_dominators(found, stored, matrix) and kept.total == found.size and every number, it in found {
+    every operator: Text {
+      kept.keeps(operator, number) == is_kept(it, [operator], stored, matrix)
+    }
+  }
+}
+
 fn keepers_of(stored: Matrices, grant: Grant) -> Keepers {
+  spec matrix = stored.matrix_of(grant.project)
+  claim if stored.is_well_numbered(matrix) { are_keepers(result, stored, matrix) }
+
   loaded = stored.load(grant)
   found = dominators.find(loaded.kill_sets, loaded.test_count)
-  Keepers.of(found, loaded.kill_sets, loaded.operators)
+  kept = Keepers.of(found, loaded.kill_sets, loaded.operators)
+
+  proof if stored.is_well_numbered(matrix) {
+    listed = found.map(at => Dominator {
+      mutant: loaded.names[at],
+      operator: loaded.operators[at],
+      kills: loaded.kill_sets[at].tests.size,
+    })
+
+    prove are_dominators(listed, stored, matrix)
+    prove every at in found {
+      every m, name in loaded.names {
+        stored.has_same_kill_set(matrix, name, loaded.names[at])
+          == (loaded.kill_sets[m].tests == loaded.kill_sets[at].tests)
+      }
+    } by {
+      dominators.equal_if_each_subsumes(loaded.kill_sets[at], loaded.kill_sets[m])
+    }
+
+    prove are_keepers_of(kept, listed, stored, matrix)
+  }
+
+  kept
 }
 
 // `score` is rounded, for people to read. The search uses the counts.
