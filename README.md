@@ -33,7 +33,15 @@ Upload some results, with a row for every mutant, including those that survived.
       {"mutant":"m4","operator":"LCR","killed_by":[]}]}'
     curl -s $PROJECT/dominators -H "$KEY"               # m2
     curl -s "$PROJECT/subset?tolerance=0.05" -H "$KEY"  # ROR, which scores 0.5 as the whole does
+    curl -s "$PROJECT/subset?tolerance=0.05&show=dominators" -H "$KEY"
+        # the same, with "dominators":{"total":1,"kept":1}
     curl -s "$PROJECT/dominators.csv?names=exact" -H "$KEY"
+
+**A subset that keeps few dominators may match the score only by chance.** With `show=dominators`,
+`total` is how many dominators the project has, and `kept` is how many of them the suggested
+operators keep. One is kept if any of their mutants has exactly its kill set, whether or not that
+mutant is the one reported. The first such request finds the dominators, which takes many seconds in
+a large project. Other tolerances then reuse them, until the matrix changes.
 
 There are two sheets, with the same rows. **For build settings or a script, use `names=exact`,**
 which is ordinary CSV and has every name as it was uploaded. Don't open that one in a spreadsheet,
@@ -84,7 +92,7 @@ a build opens a run, sends it in parts, and finishes it with how many mutants an
 | `GET /projects/ID` | owner or key | The matrix's `revision` and size |
 | `GET /projects/ID/dominators` | owner or key | Each dominator's `mutant`, `operator` and number of `kills` |
 | `GET /projects/ID/dominators.csv?names=N` | owner or key | The dominators and their operators, as a `safe` or an `exact` sheet |
-| `GET /projects/ID/subset?tolerance=T` | owner or key | The `operators`, with the `predicted` and `full` scores |
+| `GET /projects/ID/subset?tolerance=T` | owner or key | The `operators`, with the `predicted` and `full` scores. Add `&show=dominators` for the `total` and `kept` `dominators` |
 | `GET /healthz` | anyone | Whether the server is up |
 
 Scores and tolerances go from 0 to 1, with up to six places, so 0.05 is five percentage points. A
@@ -123,11 +131,16 @@ That no request panics, as by an overflow or a lack of memory, is only tested, u
   mutants and kills that come with it are right.
 - The subset search ends. It never gives up on a project with 26 operators or fewer, or on one
   within the quota when four operators would do. That it answers others in time is only tested.
+- With `show=dominators`, `total` is the number of dominators, and `kept` counts each of them once,
+  just when one of the reply's operators has a mutant with its kill set. The counts are for the
+  subset's revision. The rest of the reply is the answer to the same question as without `show`.
 - The JSON replies hold those answers unchanged. So does the exact sheet, to a CSV reader. The safe
   sheet differs only by its marks, and comes from the CSV library's writer that allows no formula.
 
 Only tested: that the dominators are found in time, their order and `kills`, which of several equal
-answers is given, the rounded `score`, writing the JSON text, and reading `names`.
+answers is given, the rounded `score`, writing the JSON text, and reading `names` and `show`. So is
+that `show` doesn't change which of several equal subsets is suggested, or a refusal, and that the
+dominators are found once for all tolerances, and not at all without it.
 
 **Storing rows** is proved:
 - An upload's or a part's change succeeds only if the matrix or the run that it was sent to then has
