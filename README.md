@@ -14,7 +14,7 @@ that's a quarter of the server's memory, which is `STET_MEMORY`, or the containe
 machine's.
 
 **Run it on a network whose users are trusted.** Anyone who can reach it may sign up, and several
-accounts together can still fill a server.
+accounts together can still fill a server. So can one that sends millions of requests (REVIEWS.md).
 
 Sign up, create a project, and make a key for its build:
 
@@ -122,91 +122,88 @@ filled by deleting and refilling projects, or by finishing and dropping runs.
 ## What's proved, and what's tested
 
 The proofs are about calls that return, and take the store and the other libraries at their word.
-That no request panics, as by an overflow or a lack of memory, is only tested, up to a full project.
+For every route, these are only tested: reading the request, writing the reply's JSON or error code,
+that a good request is accepted, and that none panics or runs out of memory, up to a full project.
 
 **The answers** are proved right for the stored rows, by the names of their mutants and tests:
 - Every killed mutant is subsumed by a reported dominator. Each dominator is a killed mutant of that
   project, with its own operator, and none subsumes another, so no two have the same kill set.
 - A suggested subset's score is within the tolerance, no smaller subset's is, and the counts of
   mutants and kills that come with it are right.
-- The subset search ends. It never gives up on a project with 26 operators or fewer, or on one
-  within the quota when four operators would do. That it answers others in time is only tested.
+- The subset search ends. It never gives up if the project has 26 operators or fewer, or if four
+  would do. Otherwise it may, and the request gets 422 `too_hard`.
 - With `show=dominators`, `total` is the number of dominators, and `kept` counts each of them once,
   just when one of the reply's operators has a mutant with its kill set. The counts are for the
-  subset's revision. The rest of the reply is the answer to the same question as without `show`.
+  subset's revision, and the rules above still hold for the subset.
 - The JSON replies hold those answers unchanged. So does the exact sheet, to a CSV reader. The safe
-  sheet differs only by its marks, and comes from the CSV library's writer that allows no formula.
+  sheet differs only by the `'` marks that the CSV library adds to stop formulas.
 
-Only tested: that the dominators are found in time, their order and `kills`, which of several equal
-answers is given, the rounded `score`, writing the JSON text, and reading `names` and `show`. So is
-that `show` doesn't change which of several equal subsets is suggested, or a refusal, and that the
-dominators are found once for all tolerances, and not at all without it.
+Only tested: how long answers take, the dominators' order and `kills`, the rounded `score`, and
+which of several equal answers is given. So is that `show` changes neither that choice nor a refusal,
+and that a subset looks for the dominators only with `show`, once for all tolerances.
 
 **Storing rows** is proved:
-- An upload's or a part's change succeeds only if the matrix or the run that it was sent to then has
-  every mutant and kill in it.
-- Adding rows leaves a matrix or an open run with exactly the mutants and kills that it had or was
-  sent, and changes no other. It fails only if a mutant would get a second operator.
+- An upload or a part is accepted only if all its mutants and kills are then in the matrix or the run
+  that it was sent to.
+- The step that merges the rows adds nothing that wasn't sent, and changes no other matrix or run.
+  It refuses just those that would give a mutant a second operator. The limits are checked after it.
 - No route or job takes a mutant or a kill from a project, except by deleting it, or by putting one
   of its own open runs in its matrix's place, whole and in one change. None changes a project's
   matrix without raising its revision, or takes anything from a run that stays open.
-- Every change keeps each project's matrix and runs apart from all others, and their tests numbered
-  in the way that the other proofs rely on. That starts from an empty store, and isn't checked of
-  data that's already on the disk.
+- No change mixes up two matrices or runs, or two tests. The other proofs rely on this. It's proved
+  from an empty store, and data that's already on the disk isn't checked.
 
-Only tested: reading the request's JSON, the sizes in the reply, that a repeated upload keeps the
-revision, and that an upload is stored whole or not at all through crashes and disk faults.
+Only tested: the sizes in the reply, that a repeated upload keeps the revision, and that an upload is
+stored whole or not at all through crashes and disk faults.
 
 **Runs** are proved:
 - Opening a run, adding to it and dropping it leave the project's rows and revision as they were,
   and a part never touches the cache.
 - Finishing leaves the project with exactly the run's mutants, operators and kills, and with just
-  the later runs open. The revision goes up by one, unless the rows were the same. That's found by
-  comparing them before the change, and the proof takes it that this read saw an earlier state.
-- Finishing is refused just when the run isn't open, or its sizes aren't those given, unless it's a
-  repeat for the most recently finished run. A refusal or a repeat changes nothing.
+  the later runs open. The revision goes up by one, unless the rows were the same. The proof assumes
+  that the rows which were compared came from this store, before the finish.
+- A run can be finished only if it's open and has the sizes given. A refused finish changes nothing,
+  and nor does repeating the most recent one.
 
-Only tested: that a run with the same rows does keep the revision, that the stored counts of kills
-and operators are right, which run a sixth drops, that only the route for finishing replaces a
-matrix, the replies and their codes, and what a crash or a disk fault leaves. So is that replacing a
-full project doesn't hold up other members.
+Only tested: that a 200 from the finish route means that the run was finished, that no other route
+finishes one, which run a sixth drops, that a run with the same rows keeps the revision, what a crash
+or a disk fault leaves, and that a large finish doesn't hold up others. So are the stored counts of
+kills and operators, which the limits and a finish's `kills` are checked against.
 
 **A member's quota** is proved:
-- An upload's or a part's change leaves each member within the quota, or with no more bytes than
-  they had. The quota check refuses only an upload that adds bytes and leaves the project's owner
-  over.
+- An upload or a part leaves each member within the quota, or with no more bytes than they had. The
+  quota refuses only one that adds bytes and leaves the project's owner over.
 - The list of a member's projects has just those that they own. Each one's bytes are what its
   matrix's and its open runs' stored rows count, and the member's are their sum, so nobody else's
   rows come into it. No route or job leaves a count out of date.
 
-Only tested: reading `MEMBER_QUOTA` and its default, the refusal's code and message, that a refused
-upload stores nothing, sending the list, that older data opens, and that uploads wait for deleted
-rows to be swept. So is that one member doesn't fill the memory, on a server with 1 GiB.
+Only tested: reading `MEMBER_QUOTA` and its default, that a refused upload stores nothing, that older
+data opens, and that uploads wait for deleted rows to be swept. So is that one member's rows don't
+fill a server with 1 GiB. **The quota counts only rows,** and one member can still fill a server in
+another way, which REVIEWS.md describes.
 
 **The cache** is proved:
-- Every answer, cached or not, is stamped with the revision of the rows that it was computed from,
-  and the read that computes one uses the store's rows. One is served only for its own project and
-  question, and only if the last look at the store gave that revision.
+- An answer, cached or not, is served only for its own project and question. It was computed from
+  the stored rows, at the revision that the project had when it was checked just before the reply.
 - An upload or a finish forgets no other project's answers. A project keeps answers for one revision
   only, and a new one costs other projects nothing if it fits once that project's older ones are
   gone.
-- One member's new answer costs the others nothing while theirs take at most half of the cache, and
-  it fits beside them.
+- One member's new answer drops nobody else's, if the others' answers together take at most half of
+  the cache, and the new one fits beside them.
 
 Only tested: that an upload or a deletion frees its project's room, that a kept answer is used,
-which project loses its answers otherwise, and that callers who ask at once share a computation. So
-is computing again when a row arrives meanwhile, on simulated time.
+which project loses its answers otherwise, and computing again when a row arrives meanwhile. So is
+that callers who ask at once share a computation, which they do only if its answer fits in the cache.
 
 **Privacy** is proved in part:
-- The access check admits just a project's owner and its own keys, given who sign-in says is
-  calling. An answer is served only after that check has passed, and the three key routes make, list
-  or revoke a project's keys only after the check for its owner has.
-- Someone else's project, its uploads and its runs make no difference to what an outsider gets from
-  the access checks, including their refusals, or to the sizes of their own matrices and runs.
+- Dominators, sheets and subsets go only to a project's owner and its own keys. Only the owner can
+  make, list or revoke its keys. That trusts sign-in to say who is calling.
+- The access checks refuse someone else's project just as if it didn't exist. Its uploads and runs
+  make no difference to that, or to the sizes of an outsider's own matrices and runs.
 
 That the other routes make the right check, and that no other reply gives a project away, are only
 tested. Timing isn't covered, and nor is a `computed_at` that changes because the cache was full.
 
 **Checked on every change,** which is refused otherwise: only a project's owner creates or deletes
-it, only the owner and its keys add rows or use its runs, it has at most five open, and the quotas
-hold, including the owner's quota of bytes.
+it, only the owner and its keys add rows or change its runs, it has at most five open, and nothing
+is added beyond a project's limits or its owner's quota.
