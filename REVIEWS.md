@@ -55,3 +55,72 @@ NOTES.md or README.md allows each of these, but they could hurt a user.
   an upload, a deletion or a hang-up during a computation.
 - Killing the server during a finish, and restarting when nearly full. It refuses to start on a data
   file that's cut in half, or on a folder that another server is using.
+
+## 2027-01-07, a second review, at cce1239
+
+Two bugs, which both cost time. No wrong answer or lost row was found. The bug above wasn't tried
+again, and the code hasn't changed since. Servers had 1 GiB, unless another size is given.
+
+### Bug: with a full cache, each tolerance finds the dominators again if the sheet is fetched between
+
+**Input.**
+1. Four members have 20 projects each, of 3,000 mutants that are each killed by a test of their own.
+   They ask for each project's dominators once, and do nothing more. All mutants are named like
+   `src/main/java/app/Parser.java:123:AOR`.
+2. Ann has 200,000 mutants with such names, of 200 operators, each killed by 50 of 100 tests.
+3. With no upload in between, she asks for `subset?tolerance=0.05&show=dominators` and then
+   `dominators.csv`. She does the same at 0.01, and then at 0.02.
+
+**The right answer.** The counts at 0.01 and 0.02 come at once. TICKET.md says that getting them at
+another tolerance "shouldn't find the dominators again", and README.md says that other tolerances
+reuse them "until the matrix changes". NOTES.md lets a member with over half of the cache lose
+answers first, but also says that what the counts need is kept even where the list is too large.
+
+**What it did.** All six requests took 4 to 6.5 s, so neither the counts nor the sheet ever came from
+the cache. Without step 1, the first two took 5 s and the other four took under 0.1 s.
+
+### Bug: uploading a test at a time takes minutes, and writes gigabytes
+
+**Input.** 10,000 mutants are each killed by a random 1,000 of 5,000 tests. A build uploads each
+test's results as they come, so it makes 5,000 uploads of about 2,000 rows like
+`{"mutant":"m1","operator":"AOR","killed_by":["t7"]}`. NOTES.md allows that, since a mutant's kill
+set is the union of its rows.
+
+**The right answer.** About 11 s, with 66 MB written to disk. That's what the very same rows took, in
+as many uploads, when they were in order of mutant.
+
+**What it did.** It took 225 s and wrote 15.5 GB, for a project that counts about 40 MB. With 20,000
+mutants that are each killed by 200 of 2,000 tests, it was 42 s and 1.5 GB, against 4 s and 24 MB.
+No single upload was long, and the dominators were the same in either order.
+
+### For the owner to decide
+
+These may be just how the server library holds off callers, but ordinary users could meet them.
+
+1. **Parts that are sent at once can get 500.** Two full runs were sent to an empty server at the
+   same moment, each in 20 parts of 3.5 MB. Nearly half of the parts got 500 `unsure`, with no
+   `Retry-After`. One such run alone was accepted. Sending the refused parts again gave the right
+   sizes, but README.md says that parts may come at once, and doesn't tell a build to retry.
+2. **One member's slow questions hold up another's small one.** Ann had five projects of 199,000
+   mutants, each killed by 50 of 54 tests, and asked for all their dominators and counts at once.
+   Bob's 3,000 dominators, which take 0.1 s, took up to 45 s. His uploads weren't held up.
+
+### What was tried, on the built server
+
+- A data file that can't grow, as a stand-in for a full disk, with a restart and then room again.
+  Writes got 507, even a finish and revoking a key, and nothing was lost. A disk that's really full
+  wasn't tried, and nor was opening the safe sheet in a spreadsheet.
+- Syncs that fail while three builds upload and two ask. Every accepted row survived a kill, and no
+  answer was stale or had a row that wasn't kept.
+- The data folder reached through a link, and moved or replaced while in use. SIGTERM during a
+  computation, and a kill just after deleting a full project.
+- Logging in, revoking, finishing and leaving with the memory full. Asking again after a computation
+  was stopped for memory, or after its caller and those waiting had hung up.
+- Filling a quota with the shortest names, or with repeated tests, which took at most 320 MB.
+  Deleting and refilling projects during slow computations took 860 MB. Some of that member's own
+  requests then failed, but none of another's.
+- Leaving with 100 projects, 10,000 keys and 500 open runs, and killing the server at once. The keys
+  still worked just after the restart, and were refused a second later.
+- On 24 GiB, 200,000 dominators with the longest names, made of quotes, formulas or control
+  characters. The JSON and both sheets each came within 3 s.
+- Bodies that are cut short, doubled, chunked or compressed, and a key on routes that aren't for keys.
