@@ -177,6 +177,20 @@ test "only the owner's uploads wait for a sweep, and for a minute at most" {
   })
 }
 
+test "empty uploads take no room, whatever their idempotency keys" {
+  with_quota(200, () => {
+    ann = sign_up("ann")
+    project = add_project(ann)
+    (build, _) = add_key(ann, project)
+    before = stored_rows().size
+    for i in 0..20 {
+      upload(build.with_header("idempotency-key", i.zero_pad(200)), project, [])
+    }
+
+    expect stored_rows().size == before
+  })
+}
+
 test "a server with no room left still starts, and counts every byte" {
   with_quota(200, () => {
     ann = sign_up("ann")
