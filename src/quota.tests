@@ -1,8 +1,9 @@
+import codec
 import json { Json }
 import tasks
 import server/scenarios { Reply, TestClient, run_command, set_disk_fault, start, stored_rows, wait }
 import ./client {
-  Row, add_key, add_project, bytes_of, finish_run, four_rows, open_run, part_a, part_b, row,
+  Row, add_key, add_project, bytes_of, finish_run, four_rows, log_in, open_run, part_a, part_b, row,
   send_rows, sign_up, upload,
 }
 import ./main
@@ -187,6 +188,42 @@ test "empty uploads take no room, whatever their idempotency keys" {
       upload(build.with_header("idempotency-key", i.zero_pad(200)), project, [])
     }
 
+    expect stored_rows().size == before
+  })
+}
+
+type Chore = send(is_part: Bool) | open | finish | drop | new_key | new_project | new_session
+
+fn afresh(client: TestClient) -> TestClient {
+  client.with_header("idempotency-key", codec.hex(Random.bytes(100)))
+}
+
+test "whatever a member sends, nothing of it is kept once they've deleted their projects" (
+  chores: List<Chore>,
+) {
+  with_quota(1_000, () => {
+    ann = sign_up("ann")
+    before = stored_rows().size
+    var project = add_project(afresh(ann))
+    var (build, key) = add_key(afresh(ann), project), run = open_run(afresh(build), project)
+    for chore in chores {
+      match chore {
+        :send(is_part) =>
+          _ = send_rows(afresh(build), if is_part { run } else { project }, part_a())
+        :open => run = open_run(afresh(build), project)
+        :finish => _ = finish_run(afresh(build), run, 2)
+        :drop => _ = afresh(build).delete(run)
+        :new_key => {
+          expect afresh(ann).delete(key).status() == 204
+          (build, key) = add_key(afresh(ann), project)
+        }
+        :new_project => expect afresh(ann).delete(add_project(afresh(ann))).status() == 204
+        :new_session => expect afresh(log_in("ann")).post("/logout", "").status() == 204
+      }
+    }
+
+    expect afresh(ann).delete(project).status() == 204
+    wait(10s)
     expect stored_rows().size == before
   })
 }
