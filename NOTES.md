@@ -23,6 +23,7 @@
     while finishing.
 14. A dominator is counted as kept just when a suggested operator has a mutant with its kill set.
 15. Asking for the counts of dominators never changes which operators are suggested.
+16. However many requests one member sends, they don't fill a server with 1 GiB.
 
 ## Other rules
 - A project has one owner. Builds and teammates use its keys.

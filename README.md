@@ -14,7 +14,7 @@ that's a quarter of the server's memory, which is `STET_MEMORY`, or the containe
 machine's.
 
 **Run it on a network whose users are trusted.** Anyone who can reach it may sign up, and several
-accounts together can still fill a server. So can one that sends millions of requests (REVIEWS.md).
+accounts together can still fill a server.
 
 Sign up, create a project, and make a key for its build:
 
@@ -100,6 +100,9 @@ JSON answer has the `revision` that it's for, and its `computed_at` stays the sa
 cached. Ten minutes after logging in, making a key or deleting the account also needs `password` in
 the body.
 
+**Every route ignores an `Idempotency-Key` header,** so a request that's sent again runs again. That
+makes a second project, key or run, but it never adds the same rows twice.
+
 A member's quota covers all the projects that they own, whoever uploads to them. Each mutant counts
 20 bytes, plus those of its name and its operator's. Each test counts 20 plus its name's, and each
 kill counts 4. What's sent twice counts once. An upload that would add bytes and leave the owner
@@ -179,8 +182,7 @@ kills and operators, which the limits and a finish's `kills` are checked against
 
 Only tested: reading `MEMBER_QUOTA` and its default, that a refused upload stores nothing, that older
 data opens, and that uploads wait for deleted rows to be swept. So is that one member's rows don't
-fill a server with 1 GiB. **The quota counts only rows,** and one member can still fill a server in
-another way, which REVIEWS.md describes.
+fill a server with 1 GiB, and that their requests leave nothing behind once their projects are gone.
 
 **The cache** is proved:
 - An answer, cached or not, is served only for its own project and question. It was computed from

@@ -49,8 +49,11 @@ fn main() {
   // Check the settings first, since opening the data may upgrade it, and that can't be undone.
   http_config.validate(host)
   member_quota = Quota.from_settings()
+
+  // The Idempotency-Key header is ignored, since a reply that's kept for one is in nobody's quota.
+  store_options = saved_state.Options { idempotency_key_ttl: 0s }
   with settings.Given = settings.give(member_quota),
-      saved_state.Store = database.open(),
+      saved_state.Store = database.open(store_options),
       answer_cache.Kept = answer_cache.InMemory() {
     quota.count_all()
 

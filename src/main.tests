@@ -3,18 +3,25 @@ import server/access_test { Customer }
 import server/request_search
 import server/scenarios { anonymous, day, kill, start, wait }
 import server/two_worlds
-import ./client { add_key, add_project, finish_run, log_in, open_run, row, sign_up, upload }
+import ./client {
+  add_key, add_project, finish_run, four_rows, log_in, open_run, row, send_rows, sign_up, upload,
+}
 
 fn with_server(scenario: fn()) { scenarios.run(main, scenario) }
 
-test "a project is saved once for each idempotency key, and survives a crash" with scenarios {
+test "a request that repeats an idempotency key runs again, and survives a crash" with scenarios {
   with_server(() => {
     ann = sign_up("ann").with_header("idempotency-key", "k")
-    expect add_project(ann) == add_project(ann)
+    project = add_project(ann)
+    expect add_project(ann) != project
+    for _ in 0..2 {
+      expect send_rows(ann, project, four_rows()).body
+        == `{"revision":1,"mutants":4,"operators":3,"tests":2,"kills":3}`
+    }
 
     kill()
     start([])
-    expect ann.get("/projects").int_at("projects.size") == 1
+    expect ann.get("/projects").int_at("projects.size") == 2
   })
 }
 

@@ -309,11 +309,8 @@ test "a run of the same size is compared by its names, and not by its tests' num
     (rows, revision) = cases[each(0..cases.size)]
     run = open_run(ann, project)
     upload(ann, run, rows)
-
-    // The try that finds that they have to be compared doesn't use up an idempotency key.
-    keyed = ann.with_header("idempotency-key", "k")
     for _ in 0..2 {
-      expect finish_run(keyed, run, 2).int_at("revision") == revision
+      expect finish_run(ann, run, 2).int_at("revision") == revision
     }
 
     expect send_rows(ann, project, rows).int_at("revision") == revision
