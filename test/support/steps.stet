@@ -106,9 +106,15 @@ pub fn dominators(api: web.Client, id: Str) -> Dominators {
 
 // Like `upload`, but returns a refusal too.
 pub fn send_rows(api: web.Client, id: Str, take rows: List<Row>) -> web.SendResult {
-  body = json.encode(Upload { rows }).into_bytes()
-  api.send("/projects/{id}/kills", web.Request {
+  send_body(api, "/projects/{id}", body_of(rows))
+}
+
+pub fn body_of(take rows: List<Row>) -> Text { json.encode(Upload { rows }) }
+
+// `path` is a project's or a run's.
+pub fn send_body(api: web.Client, path: Url, body: Str) -> web.SendResult {
+  api.send("{path}/kills", web.Request {
     method: "POST",
-    body: :bytes("application/json", body),
+    body: :bytes("application/json", copy body.bytes),
   })
 }

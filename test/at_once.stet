@@ -1,0 +1,50 @@
+// Checks that uploads and parts which arrive together are each accepted, or told when to try again.
+// The server has 1 GiB.
+import exec
+import json { Json }
+import random
+import tasks
+import web
+import ./support/steps {
+  Row, add_project, body_of, confirm, finish_run, open_run, send_body, sign_up, start,
+}
+
+// Returns whether the rows were accepted.
+fn try_to_send(api: web.Client, path: Url, body: Str) -> Bool {
+  :response(reply) = send_body(api, path, body) else panic("there was no reply")
+  is_put_off = reply.status == 503 and reply.header("retry-after") is not none
+  confirm(reply.status == 200 or is_put_off, "it gets 200, or 503 with Retry-After")
+  reply.status == 200
+}
+
+data Listed is Json { mutants: Int }
+data Runs is Json { runs: List<Listed> }
+
+fn check_full_runs() {
+  var rng = random.new(1), tests = List.filled_by(100, test => "t{test}")
+  parts = List.filled_by(20, part => body_of(List.filled_by(10_000, at => {
+    rng.shuffle(edit tests)
+    Row { mutant: "m{part * 10_000 + at}", operator: "AOR", killed_by: tests[..50] }
+  })))
+
+  _ = tasks.map_index(3, member => {
+    api = sign_up("builder{member}")
+    id = add_project(api, 0, _ => panic("it has no rows"))
+    run = open_run(api, id)
+    accepted = tasks.map_index(20, part => try_to_send(api, run, parts[part]))
+    stored = api.get_json<Runs>("/projects/{id}/runs").runs[0].mutants
+    confirm(stored == 10_000 * accepted.count(it => it), "just the accepted parts are stored")
+
+    for part, is_accepted in accepted {
+      while not is_accepted and not try_to_send(api, run, parts[part]) { _ = tasks.sleep(1s) }
+    }
+
+    confirm(finish_run(api, run, 200_000).kills == 10_000_000, "the run is whole")
+  })
+}
+
+fn main() {
+  server = start([exec.EnvVar { name: "STET_MEMORY", value: "1G" }])
+  check_full_runs()
+  _ = exec.stop(server, :term, 10s)
+}
