@@ -6,7 +6,8 @@ import random
 import tasks
 import web
 import ./support/steps {
-  Row, add_project, body_of, confirm, finish_run, open_run, send_body, sign_up, start,
+  Row, add_project, body_of, confirm, finish_run, long_rows, open_run, send_body, sign_up, start,
+  upload,
 }
 
 // Returns whether the rows were accepted.
@@ -43,8 +44,33 @@ fn check_full_runs() {
   })
 }
 
+// Sends crowds of small, middling and the largest bodies, as uploads and as parts. One-letter tests
+// take the most memory to parse.
+fn check_crowds(api: web.Client) {
+  id = add_project(api, 0, _ => panic("it has no rows"))
+  paths: List<Url> = ["/projects/{id}", open_run(api, id)]
+  for (count, kills) in [(600, 16_000), (200, 200_000), (40, 2_090_000)] {
+    body = body_of([Row { mutant: "m", operator: "AOR", killed_by: List.filled(kills, "t") }])
+    confirm(try_to_send(api, paths[0], body), "one such body is accepted")
+    accepted = tasks.map_index(count, i => try_to_send(api, paths[i % 2], body))
+    confirm(accepted.has(true), "the crowd makes progress")
+  }
+}
+
 fn main() {
   server = start([exec.EnvVar { name: "STET_MEMORY", value: "1G" }])
+  check_crowds(sign_up("first"))
   check_full_runs()
+
+  // Now stored rows take over half of the memory, so there's less left for a crowd.
+  for name in ["ann", "bo"] {
+    api = sign_up(name)
+    for _ in 0..2 {
+      id = add_project(api, 0, _ => panic("it has no rows"))
+      for _ in 0..18 { upload(api, id, long_rows()) }
+    }
+  }
+
+  check_crowds(sign_up("second"))
   _ = exec.stop(server, :term, 10s)
 }
