@@ -24,6 +24,7 @@
 14. A dominator is counted as kept just when a suggested operator has a mutant with its kill set.
 15. Asking for the counts of dominators never changes which operators are suggested.
 16. However many requests one member sends, they don't fill a server with 1 GiB.
+17. A good upload or part never gets 500 because others arrived with it.
 
 ## Other rules
 - A project has one owner. Builds and teammates use its keys.
@@ -47,6 +48,9 @@
   moments. While those and the owner's other rows are over the quota, uploads and parts for the
   owner's projects wait. One that has waited for a minute gets 503 `still_deleting`, and stores
   nothing.
+- Uploads and parts of over 64 KiB are stored one at a time, whoever sent them. One gets 503 `busy`
+  if it has waited for 45 seconds, or if those that are waiting leave it too little memory. If none
+  is waiting and the stored rows leave it too little, it gets 507.
 - A run can be finished or dropped even when the server's memory is full.
 - Projects from before there was a quota of bytes count in full.
 - With a `MEMBER_QUOTA` that's empty, written as `1e3` or `200MB`, or 2^63 or more, the server doesn't

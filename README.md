@@ -74,6 +74,20 @@ a build opens a run, sends it in parts, and finishes it with how many mutants an
 - The most recently finished run may be finished again, which only returns the project's present
   revision and size. Any other request for a finished or dropped run gets 404.
 
+## Retrying
+
+**Sending rows again is always safe,** as an upload or as a part, since what's sent twice counts
+once. So is repeating a finish.
+
+| Reply | What it means | What a build should do |
+|-|-|-|
+| 503 with `Retry-After` | The server can't take it yet, and stored nothing | Wait that many seconds, and send it again |
+| No reply, or another 500, 503 or 504 | It may have been stored, whole | Send it again, a few times at most |
+| 507 | The server's memory or disk is full, and it stored nothing | Fail, and tell the server's operator |
+| 4xx | The request is refused | Fail, since it would be refused again |
+
+Large uploads and parts that arrive together take turns, so give each a timeout of a few minutes.
+
 ## Routes
 
 | Route | Who | What it does |
@@ -157,7 +171,8 @@ and that a subset looks for the dominators only with `show`, once for all tolera
   from an empty store, and data that's already on the disk isn't checked.
 
 Only tested: the sizes in the reply, that a repeated upload keeps the revision, and that an upload is
-stored whole or not at all through crashes and disk faults.
+stored whole or not at all through crashes and disk faults. So is that uploads and parts which arrive
+together get no 500.
 
 **Runs** are proved:
 - Opening a run, adding to it and dropping it leave the project's rows and revision as they were,

@@ -2,6 +2,7 @@
 // worth running. NOTES.md lists the rules that must always hold.
 
 import cores
+import semaphore { Semaphore }
 import settings
 import system
 import server/auth
@@ -12,6 +13,7 @@ import server/saved_state
 import ./accounts
 import ./answer_cache
 import ./answers
+import ./intake
 import ./privacy
 import ./project_keys
 import ./projects
@@ -54,7 +56,8 @@ fn main() {
   store_options = saved_state.Options { idempotency_key_ttl: 0s }
   with settings.Given = settings.give(member_quota),
       saved_state.Store = database.open(store_options),
-      answer_cache.Kept = answer_cache.InMemory() {
+      answer_cache.Kept = answer_cache.InMemory(),
+      intake.Turn = Semaphore.new(1) {
     quota.count_all()
 
     // Up to four cores serve requests. They share what's provided above, and each has its own

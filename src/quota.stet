@@ -114,10 +114,12 @@ pub fn wait_for_sweep(caller: SignedIn<Text>, id: Str, run: Str?) {
   owner = owner_of(caller, id, run) else return
   if store.on_sync.wait_until(1m, () => not is_crowded(database.state(), owner)) { return }
 
-  fail error.with_client_message(
+  refusal = error.with_client_message(
     error.unavailable("the sweep is behind", code: "still_deleting"),
     "deleted projects or runs are still being removed, so send this again later",
   )
+
+  fail error.with_retry_after(refusal, 1s)
 }
 
 // This is apart so that the wait doesn't hold a State, and with it the deleted rows.

@@ -173,6 +173,7 @@ test "only the owner's uploads wait for a sweep, and for a minute at most" {
     )
 
     expect anns.status() == 503 and anns.text_at("error") == "still_deleting"
+    expect anns.header("retry-after") == "1"
     set_disk_fault(:ok)
     upload(ann, next, four_rows())
   })

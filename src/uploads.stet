@@ -1,10 +1,11 @@
 // The routes that take kill rows, for a project's matrix or for one of its open runs.
 import json { Json }
-import server/http { Request, Response, SignedIn }
+import server/http { Body, Later, Request, Response, SignedIn }
 import server/saved_state
 import server/verbs { Verbs }
 import ./access
 import ./answer_cache
+import ./intake
 import ./matrices { KillRow, Matrices, Summary }
 import ./quota
 import ./state { database, State }
@@ -20,9 +21,15 @@ pub fn add_routes(edit router: http.Router<Text>) {
 type KillRows = List<KillRow> where it.size <= 10_000, "can have at most 10,000 rows"
 data Upload is Json { rows: KillRows }
 
-fn add_rows(caller: SignedIn<Text>, request: Request, id: Str, sent: Upload) -> Response {
+fn add_rows(
+  caller: SignedIn<Text>,
+  request: Request,
+  id: Str,
+  body: Body,
+  upload: Later<Upload>,
+) -> Response {
   claim if succeeds {
-    last save(caller, _, id, none, sent) returned response and identical(response, result)
+    last receive(caller, _, id, none, _, upload) returned response and identical(response, result)
   }
 
   // It forgets this project's outdated answers, and touches no other's.
@@ -30,7 +37,7 @@ fn add_rows(caller: SignedIn<Text>, request: Request, id: Str, sent: Upload) -> 
   claim before answer_cache.Kept.forget_before(project, _) { project == id }
   claim answer_cache.Kept.keep never called
 
-  response = save(caller, request, id, none, sent)
+  response = receive(caller, request, id, none, body.bytes.size, upload)
   answer_cache.forget_outdated(id)
   response
 }
@@ -40,21 +47,45 @@ fn add_part(
   request: Request,
   id: Str,
   run_id: Str,
-  sent: Upload,
+  body: Body,
+  upload: Later<Upload>,
 ) -> Response {
   claim if succeeds {
-    last save(caller, _, id, run_id, sent) returned response and identical(response, result)
+    last receive(caller, _, id, run_id, _, upload) returned response and identical(response, result)
   }
 
   claim never uses answer_cache.Kept
 
-  save(caller, request, id, run_id, sent)
+  receive(caller, request, id, run_id, body.bytes.size, upload)
+}
+
+// Saves the upload once there's room to. `size` is its body's.
+fn receive(
+  caller: SignedIn<Text>,
+  request: Request,
+  id: Str,
+  run: Str?,
+  size: Size,
+  upload: Later<Upload>,
+) -> Response {
+  claim if succeeds { save(caller, _, id, run, upload) returned result }
+
+  quota.wait_for_sweep(caller, id, run)
+  intake.with_room(size, () => save(caller, request, id, run, upload))
 }
 
 // Adds the rows to the run, or with none, to the project's matrix.
-fn save(caller: SignedIn<Text>, request: Request, id: Str, run: Str?, sent: Upload) -> Response {
+fn save(
+  caller: SignedIn<Text>,
+  request: Request,
+  id: Str,
+  run: Str?,
+  upload: Later<Upload>,
+) -> Response {
   claim before Matrices.add(_, grant, target, rows) {
-    grant.project == id and target == run and rows == sent.rows
+    grant.project == id
+      and target == run
+      and any Later<Upload>.read(_) returned parsed { rows == parsed.rows }
   }
 
   claim if succeeds {
@@ -62,7 +93,7 @@ fn save(caller: SignedIn<Text>, request: Request, id: Str, run: Str?, sent: Uplo
       and identical(response, result)
   }
 
-  quota.wait_for_sweep(caller, id, run)
+  sent = upload.read()
   limit = quota.limit()
   database.write(request, caller, (state, tx) => {
     // An upload is only acknowledged if the change has all of its mutants and kills.

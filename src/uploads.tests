@@ -1,6 +1,6 @@
 import tasks
-import server/scenarios
-import ./client { add_project, row, send_rows, sign_up, upload }
+import server/scenarios { set_disk_fault, wait }
+import ./client { add_project, open_run, row, send_rows, sign_up, upload }
 import ./main
 
 with scenarios
@@ -91,5 +91,34 @@ test "whatever fails, an upload is stored whole or not at all, and is kept once 
     stored = ann.get(project).body
     expect stored == whole or (stored == empty and reply.end is not :status(200))
     expect send_rows(ann, project, rows).body == whole
+  })
+}
+
+test "large bodies take turns, and one that waits too long gets 503 and stores nothing" {
+  scenarios.run(main.main, () => {
+    ann = sign_up("ann").with_timeout(2m)
+    project = add_project(ann)
+    path = if each(false, true) { open_run(ann, project) } else { project }
+    parts = List.filled_by(4, part => List.filled_by(200, i => {
+      row("{part}.{i.zero_pad(400)}", "AOR", "")
+    }))
+
+    // The turns begin 20 seconds apart, and a small upload needs none.
+    set_disk_fault(:slow(20s))
+    (replies, _) = tasks.all(
+      () => tasks.map_index(4, part => send_rows(ann, path, parts[part])),
+      () => {
+        wait(1s)
+        upload(ann, path, [])
+      },
+    )
+
+    expect replies.map(reply => reply.status()).sorted() == [200, 200, 200, 503]
+    late = replies.find_where(reply => reply.status() == 503) else panic("there's one")
+    expect replies[late].text_at("error") == "busy" and replies[late].header("retry-after") == "1"
+
+    set_disk_fault(:ok)
+    expect send_rows(ann, path, []).int_at("mutants") == 600
+    expect send_rows(ann, path, parts[late]).int_at("mutants") == 800
   })
 }
