@@ -1,32 +1,35 @@
-// Checks that deleting frees the memory of a server that has barely enough to start.
+// Checks that deleting frees the memory of a server that has barely enough to start, whatever the
+// rows are like and however they're deleted. A server starts if its data takes under 7/8 of its
+// memory, and each one's here takes about 85%.
 import codec
+import error
 import exec
 import tasks
 import web
-import ./support/steps { Row, add_project, confirm, send_rows, sign_up, start }
+import ./support/steps { Row, add_project, confirm, open_run, send_part, send_rows, sign_up, start }
 
-fn start_with(memory: Setting) -> exec.Child {
-  start([exec.EnvVar { name: "STET_MEMORY", value: memory }])
+fn start_with(folder: Setting, memory: Setting) -> exec.Child {
+  start([
+    exec.EnvVar { name: "DATA", value: folder },
+    exec.EnvVar { name: "STET_MEMORY", value: memory },
+  ])
 }
 
 fn is_accepted(api: web.Client, id: Str) -> Bool {
   send_rows(api, id, [Row { mutant: "m", operator: "AOR", killed_by: ["t"] }]).status() == 200
 }
 
-fn main() {
-  var server = start_with("2G")
+// `fill` stores a member's rows, and returns the paths that delete them.
+fn check(folder: Setting, memory: Setting, fill: fn(web.Client) -> List<Url> fails error.Error) {
+  var server = start_with(folder, "2G")
   (ann, bo) = (sign_up("ann"), sign_up("bo"))
   own = add_project(bo, 0, _ => panic("it has no rows"))
-  ids = List.filled_by(3, _ => add_project(ann, 200_000, i => {
-    Row { mutant: codec.hex(Random.bytes(200)), operator: "AOR", killed_by: ["t{i % 1_000}"] }
-  }))
+  paths = fill(ann)
 
   _ = exec.stop(server, :term, 10s)
-  server = start_with("360M")
+  server = start_with(folder, memory)
   confirm(not is_accepted(bo, own), "the server is full")
-  for id in ids {
-    _ = ann.request("/projects/{id}", web.Request { method: "DELETE" })
-  }
+  for path in paths { _ = ann.request(path, web.Request { method: "DELETE" }) }
 
   deleted = Clock.monotonic()
   while not is_accepted(bo, own) {
@@ -34,5 +37,68 @@ fn main() {
     _ = tasks.sleep(100ms)
   }
 
-  _ = exec.stop(server, :term, 10s)
+  confirm(exec.stop(server, :term, 10s) is :exited(0), "it stops cleanly during the sweep")
+}
+
+fn random_name(size: Size) -> Text { codec.hex(Random.bytes(size / 2)) }
+
+fn add_long_names(api: web.Client) -> List<Url> {
+  List.filled_by(3, _ => {
+    id = add_project(api, 200_000, i => {
+      Row { mutant: random_name(400), operator: "AOR", killed_by: ["t{i % 1_000}"] }
+    })
+
+    "/projects/{id}"
+  })
+}
+
+// Each row takes 400 KB.
+fn add_largest_rows(api: web.Client) -> List<Url> {
+  tests = List.filled_by(100_000, test => test.hex(1))
+  List.filled_by(2, _ => {
+    id = add_project(api, 100, 5, i => Row { mutant: "m{i}", operator: "AOR", killed_by: tests })
+    "/projects/{id}"
+  })
+}
+
+fn rows_with_longest_names(count: Size) -> List<Row> {
+  List.filled_by(count, i => {
+    Row {
+      mutant: random_name(500),
+      operator: (i % 200).zero_pad(200),
+      killed_by: [random_name(1_000)],
+    }
+  })
+}
+
+fn add_open_runs(api: web.Client) -> List<Url> {
+  id = add_project(api, 0, _ => panic("it has no rows"))
+  List.filled_by(5, _ => {
+    run = open_run(api, id)
+    for _ in 0..2 { send_part(api, run, rows_with_longest_names(4_000)) }
+    run
+  })
+}
+
+// The member leaves, with the most projects and runs that they may have.
+fn add_many_projects(api: web.Client) -> List<Url> {
+  for _ in 0..100 {
+    id = add_project(api, 0, _ => panic("it has no rows"))
+    for _ in 0..100 {
+      _ = api.post("/projects/{id}/keys", :json(`{"label":"nightly"}`))
+    }
+
+    for _ in 0..5 {
+      send_part(api, open_run(api, id), rows_with_longest_names(100))
+    }
+  }
+
+  ["/me"]
+}
+
+fn main() {
+  check("names", "360M", add_long_names)
+  check("rows", "122M", add_largest_rows)
+  check("runs", "106M", add_open_runs)
+  check("projects", "150M", add_many_projects)
 }
