@@ -198,6 +198,7 @@ kills and operators, which the limits and a finish's `kills` are checked against
 Only tested: reading `MEMBER_QUOTA` and its default, that a refused upload stores nothing, that older
 data opens, and that uploads wait for deleted rows to be swept. So is that one member's rows don't
 fill a server with 1 GiB, and that their requests leave nothing behind once their projects are gone.
+So is that deleting frees the memory of a server that's full.
 
 **The cache** is proved:
 - An answer, cached or not, is served only for its own project and question. It was computed from

@@ -2,9 +2,11 @@
 // worth running. NOTES.md lists the rules that must always hold.
 
 import cores
+import net
 import semaphore { Semaphore }
 import settings
 import system
+import tasks
 import server/auth
 import server/config
 import server/http
@@ -20,6 +22,7 @@ import ./projects
 import ./quota { Quota }
 import ./runs
 import ./state { database }
+import ./sweep
 import ./uploads
 
 fn add_routes(edit router: http.Router<Text>) {
@@ -34,6 +37,22 @@ fn add_routes(edit router: http.Router<Text>) {
 
 fn sign_in(request: http.SignInRequest) -> auth.SignIn<Text> {
   members.identify_caller(request, database.members())
+}
+
+// Up to four cores serve requests. They share what main provides, and each has its own copy of
+// anything that's created inside this call.
+fn serve(host: net.Host, port: net.Port, http_config: http.Config) {
+  cores.each(config.core_count(port), _ => {
+    http.serve(
+      host,
+      port,
+      http_config,
+      sign_in,
+      http.coded_errors,
+      add_routes,
+      store: database.upkeep(),
+    )
+  })
 }
 
 // HOSTS lists the names that the server answers to, and DATA is the folder for its data.
@@ -59,19 +78,12 @@ fn main() {
       answer_cache.Kept = answer_cache.InMemory(),
       intake.Turn = Semaphore.new(1) {
     quota.count_all()
-
-    // Up to four cores serve requests. They share what's provided above, and each has its own
-    // copy of anything that's created inside this call.
-    cores.each(config.core_count(port), _ => {
-      http.serve(
-        host,
-        port,
-        http_config,
-        sign_in,
-        http.coded_errors,
-        add_routes,
-        store: database.upkeep(),
-      )
-    })
+    _ = tasks.all(
+      () => {
+        serve(host, port, http_config)
+        tasks.cancel_siblings()
+      },
+      () => sweep.run(),
+    )
   }
 }

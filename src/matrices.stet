@@ -25,20 +25,14 @@ data Mutant { operator: OperatorName, killed_by: List<u32> }
 // from that one's.
 data Header { revision: Size = 0, kills: Size = 0, operators: List<OperatorName> = [] }
 
-data SweepTimes { due: store.Due }
-
-SweepTimes is store.Indexes<Text, Moment> {
-  fn add_keys(edit self, _matrix: Text, time: Moment) { @due.add(time) }
-}
-
 pub type Matrices {
   // These keys begin with a matrix's id.
   headers: store.Table<Text, Header> = store.Table(),
   tests: store.Table<(Text, TestName), u32> = store.Table(),
   mutants: store.Table<(Text, MutantName), Mutant> = store.Table(),
 
-  // The matrices that are no longer used but may still have rows, and when to remove some more.
-  discarded: store.Table<Text, Moment, store.InMemory, SweepTimes> = store.Table(),
+  // The matrices that are no longer used but may still have rows, and since when.
+  discarded: store.Table<Text, Moment> = store.Table(),
 
   // Each matrix's bytes, where they've been counted since the server started.
   counted: store.Table<Text, Int, store.Unsaved> = store.Table(),
@@ -179,7 +173,8 @@ fn Matrices.count_bytes(self, matrix: Text) -> Int {
         == (@mutants.row((matrix, name)) is not none and not _rest.rows_left().has((matrix, name)))
     }
 
-    of_mutants += mutant_bytes(row.key().1, row.value())
+    // A copy of a large row could take more memory than a deletion gets on a full server.
+    of_mutants += row.read(mutant => mutant_bytes(row.key().1, mutant))
     spec mutants = mutants + [row.key().1]
   }
 
@@ -567,24 +562,32 @@ pub fn Matrices.discarded_since(self, before: Matrices) -> List<Text> {
   matrices
 }
 
-pub fn Matrices.sweep_times(self) -> store.Times<Text> { @discarded.times(it => it.due) }
+pub fn Matrices.is_swept(self) -> Bool { @discarded.size() == 0 }
 
-const rows_per_sweep = 2_000
+// Ids sort by when they were made.
+pub fn Matrices.oldest_discarded(self, most: Int) -> List<Text> {
+  @discarded.all().limit(most).keys()
+}
 
-// Removes some of a discarded matrix's rows. The tests go last, since a question that was asked
-// before the project was deleted may yet load the mutants that are left.
-pub fn Matrices.sweep(edit self, matrix: Str) {
-  if not @discarded.update(matrix, time => time += 1ms) { panic("it isn't discarded") }
+// Removes up to `most` of a discarded matrix's rows, and returns how many. The tests go last, since
+// a question that was asked before the project was deleted may yet load the mutants that are left.
+pub fn Matrices.sweep(edit self, matrix: Str, most: Int) -> Size {
+  claim @has_only_swept(old self)
+  claim if (old self).is_sound() { @is_sound() }
 
-  if @mutants.count_under(matrix) > 0 {
-    _ = @mutants.remove_range(:under(matrix), rows_per_sweep)
+  if not @is_discarded(matrix) { panic("it isn't discarded") }
+
+  removed: Size = if @mutants.count_under(matrix) > 0 {
+    @mutants.remove_range(:under(matrix), most).size
   } else if @tests.count_under(matrix) > 0 {
-    _ = @tests.remove_range(:under(matrix), rows_per_sweep)
+    @tests.remove_range(:under(matrix), most).size
   } else {
     @discarded.remove(matrix)
+    1
   }
 
   proof others_keep_bytes(old self, self, matrix)
+  removed
 }
 
 // Whether `rule` is true of each project whose matrix or runs have a new revision since `before`.

@@ -358,6 +358,21 @@ pub spec fn Matrices.has_only_lost(self, before: Matrices) -> Bool {
     and every matrix: Text { @is_discarded(matrix) or @has_same_records(before, matrix) }
 }
 
+// Whether each matrix that wasn't discarded is as it was.
+pub spec fn Matrices.has_only_swept(self, before: Matrices) -> Bool {
+  identical(@headers, before.headers)
+    and identical(@runs, before.runs)
+    and identical(@open, before.open)
+    and identical(@finished, before.finished)
+    and (every matrix: Text { before.is_discarded(matrix) or not @is_discarded(matrix) })
+    and (every key: (Text, TestName) {
+      before.is_discarded(key.0) or @tests.row(key) == before.tests.row(key)
+    })
+    and every key: (Text, MutantName) {
+      before.is_discarded(key.0) or identical(@mutants.row(key), before.mutants.row(key))
+    }
+}
+
 pub spec fn Matrices.has_same_runs(self, before: Matrices, project: Text) -> Bool {
   @matrix_of(project) == before.matrix_of(project)
     and @open_runs(project) == before.open_runs(project)

@@ -1,13 +1,13 @@
 // The routes for a member's projects.
 import json { Json }
 import server/http { Created, Reply, Request, Response, SignedIn }
-import server/jobs
 import server/verbs { Verbs }
 import ./access
 import ./answer_cache
 import ./matrices { Summary }
 import ./quota { Usage }
 import ./state { database, Project, ProjectName }
+import ./sweep
 
 pub fn add_routes(edit router: http.Router<Text>) {
   router.write("POST /projects", create)
@@ -16,13 +16,6 @@ pub fn add_routes(edit router: http.Router<Text>) {
   router.with(http.Options { cpu: 10s }, group => group.read("GET /projects", list))
   router.with(access.members_and_keys, group => group.read("GET /projects/:id", show))
   router.write("DELETE /projects/:id", delete)
-  router.background(
-    () => jobs.when_due(
-      database,
-      state => state.matrices.sweep_times(),
-      (state, _, id) => state.sweep(id),
-    )
-  )
 }
 
 data NewProject is Json { name: ProjectName }
@@ -48,10 +41,11 @@ fn show(caller: SignedIn<Text>, id: Str) -> Summary {
 }
 
 fn delete(caller: SignedIn<Text>, request: Request, id: Str) -> Response {
+  has_room = not sweep.is_memory_full()
   response = database.write(request, caller, (state, tx) => {
     access.require_owner(state, caller, id)
-    tx.allow_when_full()
-    state.remove_project(edit tx, id)
+    state.delete_project(edit tx, id)
+    if has_room { state.clear_deleted(edit tx, id) }  // Otherwise the sweep does.
     http.empty(204)
   })
 

@@ -1,4 +1,5 @@
-import server/scenarios { anonymous, becomes_true, kill, start, stored_rows }
+import runtime
+import server/scenarios { anonymous, becomes_true, kill, start, stored_rows, wait }
 import ./client { add_key, add_project, open_run, row, send_rows, sign_up, upload }
 import ./main
 
@@ -18,10 +19,13 @@ test "a deleted project's answers and keys end at once, and its rows go even aft
     upload(build, project, List.filled_by(2_500, i => row("m{i}", "AOR", "t{i}")))
     expect ann.get("{project}/dominators").status() == 200
 
+    is_full = each(false, true)
+    runtime.simulate_memory_shortage(is_full)
     expect build.delete(project).status() == 401
     expect ann.delete(project).status() == 204
     expect ann.get("{project}/dominators").status() == 404
     expect send_rows(ann, project, [row("m", "AOR", "a")]).status() == 404
+    if is_full { wait(1s) }  // Until the sweep has revoked the key, it gets 404.
     expect build.get(project).status() == 401
 
     kill()

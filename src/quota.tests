@@ -201,6 +201,7 @@ fn afresh(client: TestClient) -> TestClient {
 
 test "whatever a member sends, nothing of it is kept once they've deleted their projects" (
   chores: List<Chore>,
+  is_full: Bool,
 ) {
   with_quota(1_000, () => {
     ann = sign_up("ann")
@@ -223,6 +224,7 @@ test "whatever a member sends, nothing of it is kept once they've deleted their 
       }
     }
 
+    runtime.simulate_memory_shortage(is_full)
     expect afresh(ann).delete(project).status() == 204
     wait(10s)
     expect stored_rows().size == before

@@ -62,6 +62,7 @@ test "a removed member's projects are deleted, and nobody else's are" {
   var state = State {}, tx = saved_state.fake_tx("ann", Moment.epoch())
   add_project(edit state, "ann", 0)
   add_project(edit state, "bo", 1)
-  state.remove_member(edit tx, "ann")
+  add_project(edit state, "ann", 2)
+  while state.clean_up_member(edit tx, "ann") {}
   expect state.projects.all().keys() == ["1"]
 }

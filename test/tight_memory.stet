@@ -80,9 +80,11 @@ fn add_open_runs(api: web.Client) -> List<Url> {
   })
 }
 
-// The member leaves, with the most projects and runs that they may have.
+// One is empty, and the rest have all the keys and runs that they may. The member deletes one of
+// each kind, and then leaves.
 fn add_many_projects(api: web.Client) -> List<Url> {
-  for _ in 0..100 {
+  empty = add_project(api, 0, _ => panic("it has no rows"))
+  ids = List.filled_by(99, _ => {
     id = add_project(api, 0, _ => panic("it has no rows"))
     for _ in 0..100 {
       _ = api.post("/projects/{id}/keys", :json(`{"label":"nightly"}`))
@@ -91,9 +93,11 @@ fn add_many_projects(api: web.Client) -> List<Url> {
     for _ in 0..5 {
       send_part(api, open_run(api, id), rows_with_longest_names(100))
     }
-  }
 
-  ["/me"]
+    id
+  })
+
+  ["/projects/{empty}", "/projects/{ids[0]}", "/me"]
 }
 
 fn main() {
