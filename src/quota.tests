@@ -154,6 +154,30 @@ test "a deleted project's rows don't pile up beside the ones that take their byt
   })
 }
 
+test "ended runs and deleted projects don't pile up while the sweep is busy, even empty ones" {
+  set_time_limit(120s)
+  with_quota(1_000_000, () => {
+    ann = sign_up("ann").with_timeout(2m)
+    (large, project) = (add_project(ann), add_project(ann))
+    for part in 0..3 {
+      upload(ann, large, List.filled_by(10_000, i => row("{part}.{i}", "AOR", "")))
+    }
+
+    set_disk_fault(:slow(1s))
+    expect ann.delete(large).status() == 204
+    _ = tasks.map_index(200, i => {
+      if i < 90 {
+        for _ in 0..4 { expect ann.delete(add_project(ann)).status() == 204 }
+      } else {
+        for _ in 0..10 { _ = open_run(ann, project) }
+      }
+    })
+
+    // Each of the 200 may have begun just before there were 1,000.
+    expect stored_rows("matrices.discarded").size <= 1_200
+  })
+}
+
 test "only the owner's uploads wait for a sweep, and for a minute at most" {
   with_quota(300_000, () => {
     (ann, bo) = (sign_up("ann").with_timeout(2m), sign_up("bo"))
