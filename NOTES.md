@@ -47,7 +47,7 @@
 - The rows of a deleted project, a dropped run or a replaced matrix are swept away over the next
   moments. While those and the owner's other rows are over the quota, uploads and parts for the
   owner's projects wait. One that has waited for a minute gets 503 `still_deleting`, and stores
-  nothing.
+  nothing. A new project or run waits in the same way while its owner has 1,000 of those left.
 - Uploads and parts of over 64 KiB are stored one at a time, whoever sent them. One gets 503 `busy`
   if it has waited for 45 seconds, or if those that are waiting leave it too little memory. If none
   is waiting and the stored rows leave it too little, it gets 507.

@@ -22,6 +22,7 @@ data NewProject is Json { name: ProjectName }
 data ProjectReply is Json { id: Text, name: Text }
 
 fn create(caller: SignedIn<Text>, request: Request, new: NewProject) -> Response {
+  quota.wait_to_add_matrix(caller.id)
   database.write(request, caller, (state, tx) => {
     id = tx.new_id()
     state.add_project(id, Project { owner: tx.user_id, name: new.name })
