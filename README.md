@@ -133,8 +133,8 @@ seconds. To time them for many shapes of matrix, which takes about five minutes,
 
     PROGRAM=$PWD/tmp/main DATA=$(mktemp -d) URL=http://127.0.0.1:8080 stet run slow/shapes.stet
 
-slow/refills.stet and slow/run_floods.stet are run in the same way. They check that a server isn't
-filled by deleting and refilling projects, or by finishing and dropping runs.
+The other scripts in slow/ are run in the same way. They check that a server isn't filled by deleting
+and refilling projects, or by finishing and dropping runs, and time uploading a test at a time.
 
 ## What's proved, and what's tested
 

@@ -2,6 +2,7 @@
 // PROGRAM and its address in URL.
 import codec
 import exec
+import io
 import json { Json }
 import settings
 import web
@@ -35,6 +36,15 @@ pub fn start(variables: [exec.EnvVar] = []) -> exec.Child {
   :started(server) = exec.start(program, options) else panic("the server didn't start")
   if Exec.stream(server, :output)?.next() is none { panic("the server didn't start") }
   server
+}
+
+// This needs Linux.
+pub fn bytes_written(server: exec.Child) -> Int {
+  for line in io.read_text("/proc/{Exec.pid(server)}/io").lines() {
+    if line.strip_prefix("wchar: ")?.to_int() is some(bytes) { return bytes }
+  }
+
+  panic("Linux counts them")
 }
 
 pub fn sign_up(name: Str) -> web.Client { sign_in("join", name) }
