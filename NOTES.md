@@ -25,6 +25,7 @@
 15. Asking for the counts of dominators never changes which operators are suggested.
 16. However many requests one member sends, they don't fill a server with 1 GiB.
 17. A good upload or part never gets 500 because others arrived with it.
+18. The order and grouping of my rows never change my kills or dominators.
 
 ## Other rules
 - A project has one owner. Builds and teammates use its keys.
@@ -38,6 +39,7 @@
 - A run that holds just what the matrix does still counts as finished, and drops the earlier runs.
   The order of its rows and parts makes no difference.
 - Replacing a full project with a full run doesn't hold up other members' uploads for two seconds.
+- Adding a kill to a project or a run costs about the same on average, however many its mutant has.
 - A mutant's name may have 500 bytes, an operator's or a project's 200, and a test's 1,000.
 - An upload that gives a mutant a second operator gets 409 `other_operator`, and one that would pass
   a project's quota gets 409 `conflict`. One that passes the member's gets `member_quota` instead,

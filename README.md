@@ -163,6 +163,7 @@ and that a subset looks for the dominators only with `show`, once for all tolera
 - An upload or a part is accepted only if all its mutants and kills are then in the matrix or the run
   that it was sent to.
 - The step that merges the rows adds nothing that wasn't sent, and changes no other matrix or run.
+  So the order and grouping of rows make no difference to the kills, and no kill is stored twice.
   It refuses just those that would give a mutant a second operator. The limits are checked after it.
 - No route or job takes a mutant or a kill from a project, except by deleting it, or by putting one
   of its own open runs in its matrix's place, whole and in one change. None changes a project's
@@ -172,7 +173,7 @@ and that a subset looks for the dominators only with `show`, once for all tolera
 
 Only tested: the sizes in the reply, that a repeated upload keeps the revision, and that an upload is
 stored whole or not at all through crashes and disk faults. So is that uploads and parts which arrive
-together get no 500.
+together get no 500, and what adding a kill costs.
 
 **Runs** are proved:
 - Opening a run, adding to it and dropping it leave the project's rows and revision as they were,

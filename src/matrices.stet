@@ -9,6 +9,7 @@ import server/saved_state { Tx }
 import server/store
 import ./access { Grant }
 import ./dominators { KillSet }
+import ./recent_kills { MutantKey, RecentKills, without }
 import ./selection { Operator, Tally }
 
 pub type MutantName = Text where 1 <= it.size <= 500
@@ -18,7 +19,8 @@ pub type TestName = Text where 1 <= it.size <= 1_000
 // What one run found about one mutant. If it survived, `killed_by` is empty.
 pub data KillRow is Json { mutant: MutantName, operator: OperatorName, killed_by: List<TestName> }
 
-// A matrix's tests are numbered from 0, so that their long names are stored only once.
+// A matrix's tests are numbered from 0, so that their long names are stored only once. A stored
+// mutant's are in ascending order, and it may have more kills in `recent`.
 data Mutant { operator: OperatorName, killed_by: List<u32> }
 
 // `revision` counts the uploads that have changed the matrix. A run that replaces a matrix goes on
@@ -30,6 +32,7 @@ pub type Matrices {
   headers: store.Table<Text, Header> = store.Table(),
   tests: store.Table<(Text, TestName), u32> = store.Table(),
   mutants: store.Table<(Text, MutantName), Mutant> = store.Table(),
+  recent: RecentKills = RecentKills(),
 
   // The matrices that are no longer used but may still have rows, and since when.
   discarded: store.Table<Text, Moment> = store.Table(),
@@ -67,9 +70,7 @@ pub spec fn Matrices.operator_of(self, matrix: Text, mutant: MutantName) -> Oper
 }
 
 pub spec fn Matrices.kills(self, matrix: Text, test: TestName, mutant: MutantName) -> Bool {
-  @tests.row((matrix, test)) is some(number)
-    and @mutants.row((matrix, mutant)) is some(stored)
-    and stored.killed_by.has(number)
+  @tests.row((matrix, test)) is some(number) and @stored((matrix, mutant)).has(number)
 }
 
 pub spec fn Matrices.is_killed(self, matrix: Text, mutant: MutantName) -> Bool {
@@ -167,7 +168,7 @@ fn Matrices.count_bytes(self, matrix: Text) -> Int {
   spec var mutants = List<MutantName>()
   for row in @mutants.all().under(matrix) {
     invariant mutants.all_distinct(name => name)
-    invariant of_mutants == mutants.sum(name => mutant_weight(@mutants, matrix, name))
+    invariant of_mutants == mutants.sum(name => mutant_weight(@mutant_rows(), matrix, name))
     invariant every name: MutantName {
       mutants.has(name)
         == (@mutants.row((matrix, name)) is not none and not _rest.rows_left().has((matrix, name)))
@@ -175,18 +176,30 @@ fn Matrices.count_bytes(self, matrix: Text) -> Int {
 
     // A copy of a large row could take more memory than a deletion gets on a full server.
     of_mutants += row.read(mutant => mutant_bytes(row.key().1, mutant))
+    of_mutants += kill_bytes * @recent.count(row.key())
     spec mutants = mutants + [row.key().1]
   }
 
   proof tests_add_up(@tests, matrix, tests)
-  proof mutants_add_up(@mutants, matrix, mutants)
+  proof mutants_add_up(@mutant_rows(), matrix, mutants)
   of_tests + of_mutants
 }
+
+const kill_bytes = 4
 
 fn test_bytes(name: TestName) -> Int { 20 + name.size }
 
 fn mutant_bytes(name: MutantName, mutant: Mutant) -> Int {
-  20 + name.size + mutant.operator.size + 4 * mutant.killed_by.size
+  20 + name.size + mutant.operator.size + kill_bytes * mutant.killed_by.size
+}
+
+// The mutant with all of its kills, given its own row.
+fn Matrices.with_recent(self, key: MutantKey, take mutant: Mutant) -> Mutant {
+  claim result.operator == (old mutant).operator
+  claim result.killed_by == (old mutant).killed_by + @recent.of(key)
+
+  mutant.killed_by.append(@recent.get(key))
+  mutant
 }
 
 // Each list has an item for each mutant, in the order of their names.
@@ -226,7 +239,7 @@ pub fn Matrices.load(self, grant: Grant) -> Matrix {
         == (@mutants.row((matrix, name)) is not none and not _rest.rows_left().has((matrix, name)))
     }
 
-    mutant = row.value()
+    mutant = @with_recent(row.key(), row.value())
     loaded.names.push(row.key().1)
     loaded.operators.push(mutant.operator)
     loaded.kill_sets.push(KillSet.of(mutant.killed_by))
@@ -268,7 +281,7 @@ pub fn Matrices.tally_operators(self, grant: Grant) -> List<Operator> {
 
     mutant = row.value()
     spec name = row.key().1
-    proof if @is_well_numbered(matrix) { killed_by_name(self, matrix, name, mutant.killed_by) }
+    proof if @is_well_numbered(matrix) { killed_by_own_row(self, matrix, name) }
     edit tally = tallies.get_or_insert(mutant.operator, Tally {})
     tally.mutants += 1
     if not mutant.killed_by.is_empty() { tally.killed += 1 }
@@ -373,7 +386,7 @@ fn Matrices.add_to(edit self, matrix: Text, rows: [KillRow]) {
   claim @headers.differs_only_at(before.headers, matrix)
 
   // Its count stays right, and no other matrix's bytes change.
-  claim if succeeds and before.is_counted(matrix) and not before.is_discarded(matrix) {
+  claim if succeeds and before.is_sound() and not before.is_discarded(matrix) {
     @is_counted(matrix)
   }
 
@@ -381,26 +394,35 @@ fn Matrices.add_to(edit self, matrix: Text, rows: [KillRow]) {
 
   bytes_before = @bytes_in(matrix)
   var bytes = bytes_before
+  first_new = @tests.count_under(matrix)
   numbers = @number_tests(matrix, rows, edit bytes)
   by_name = gather(rows, numbers)
-  @merge_all(matrix, by_name, edit bytes)
+  @merge_all(matrix, by_name, first_new, edit bytes)
   if bytes != bytes_before { @counted.put(matrix, bytes) }
   proof upload_is_stored(before, self, matrix, rows, numbers, by_name)
   proof others_keep_bytes(before, self, matrix)
 }
 
-fn Matrices.merge_all(edit self, matrix: Text, by_name: Map<MutantName, Mutant>, edit bytes: Int) {
+// The tests from `first_new` on were numbered for this upload.
+fn Matrices.merge_all(
+  edit self,
+  matrix: Text,
+  by_name: Map<MutantName, Mutant>,
+  first_new: Int,
+  edit bytes: Int,
+) {
   spec before = old self
 
   claim identical(@tests, before.tests) and identical(@discarded, before.discarded)
   claim @headers.differs_only_at(before.headers, matrix) and identical(@counted, before.counted)
-  claim if succeeds {
-    bytes - old bytes == mutants_total(@mutants, matrix) - mutants_total(before.mutants, matrix)
+  claim if succeeds and before.is_tidy(matrix) {
+    bytes - old bytes
+      == mutants_total(@mutant_rows(), matrix) - mutants_total(before.mutant_rows(), matrix)
   }
 
   claim fails == any name, sent in by_name { clashes(before.mutants.row((matrix, name)), sent) }
   claim @has_same_mutant_counts_except(before, matrix)
-  claim if succeeds { @has_merged(before, matrix, by_name) }
+  claim if succeeds { @has_merged(before, matrix, by_name, first_new) }
   claim if succeeds {
     @revision_in(matrix) > before.revision_in(matrix) or identical(self, before)
   }
@@ -409,16 +431,21 @@ fn Matrices.merge_all(edit self, matrix: Text, by_name: Map<MutantName, Mutant>,
   for name, sent in by_name {
     invariant @has_same_mutant_counts_except(before, matrix)
     invariant is_changed or identical(self, before)
-    invariant every key: (Text, MutantName) {
+    invariant if before.is_tidy(matrix) {
+      bytes - old bytes
+        == mutants_total(@mutant_rows(), matrix) - mutants_total(before.mutant_rows(), matrix)
+    }
+
+    invariant every key: MutantKey {
       if key.0 == matrix and by_name.get(key.1) is some(done) and not _rest.has(key.1) {
         not clashes(before.mutants.row(key), done)
-          and is_merged(@mutants.row(key), before.mutants.row(key), done)
+          and is_merged(@stored(key), before.stored(key), done, first_new)
       } else {
-        identical(@mutants.row(key), before.mutants.row(key))
+        identical(@stored(key), before.stored(key))
       }
     }
 
-    if @merge(matrix, name, sent, edit header, edit bytes) { is_changed = true }
+    if @merge((matrix, name), sent, first_new, edit header, edit bytes) { is_changed = true }
   }
 
   if not is_changed { return }
@@ -429,39 +456,78 @@ fn Matrices.merge_all(edit self, matrix: Text, by_name: Map<MutantName, Mutant>,
 // Returns whether the stored mutant had to change.
 fn Matrices.merge(
   edit self,
-  matrix: Text,
-  name: MutantName,
+  key: MutantKey,
   sent: Mutant,
+  first_new: Int,
   edit header: Header,
   edit bytes: Int,
 ) -> Bool {
-  spec was = (old self).mutants.row((matrix, name))
+  spec before = old self
 
-  claim identical(self, Matrices { ..old self, mutants: @mutants })
-  claim @mutants.differs_only_at((old self).mutants, (matrix, name))
+  claim identical(self, Matrices { ..before, mutants: @mutants, recent: @recent })
+  claim @mutants.differs_only_at(before.mutants, key)
+  claim every other: MutantKey { other == key or @recent.of(other) == before.recent.of(other) }
   claim header.revision == old header.revision
-  claim fails == clashes(was, sent)
-  claim if succeeds { is_merged(@mutants.row((matrix, name)), was, sent) }
-  claim if succeeds { result or identical(self, old self) }
-  claim if succeeds {
-    bytes - old bytes == mutants_total(@mutants, matrix) - mutants_total((old self).mutants, matrix)
+  claim fails == clashes(before.mutants.row(key), sent)
+  claim if succeeds { is_merged(@stored(key), before.stored(key), sent, first_new) }
+  claim if succeeds { result or identical(self, before) }
+  claim if succeeds and before.stored(key).is_tidy() {
+    bytes - old bytes
+      == mutants_total(@mutant_rows(), key.0) - mutants_total(before.mutant_rows(), key.0)
   }
 
-  stored = @mutants.get((matrix, name))
-  if stored is some(mutant) and mutant.operator != sent.operator { fail other_operator(name) }
+  tests = KillSet.of(sent.killed_by).tests
+  found = @mutants.read(key, stored => (stored.operator == sent.operator, stored.killed_by.size))
+  if found is some((is_same_operator, settled)) {
+    if not is_same_operator { fail other_operator(key.1) }
 
-  known: List<u32> = stored?.killed_by else []
-  killed_by = KillSet.of(known + sent.killed_by).tests
-  if stored is not none and killed_by == known { return false }
+    // A new test has killed nothing yet, so it needn't be looked for.
+    added = if tests.all(test => test >= first_new) { tests } else { @lacks(key, tests) }
+    if added.is_empty() { return false }
 
-  header.kills += killed_by.size - known.size
-  header.operators.push_unique(sent.operator)
-  merged = Mutant { operator: sent.operator, killed_by }
-  bytes += mutant_bytes(name, merged)
-  if stored is some(mutant) { bytes -= mutant_bytes(name, mutant) }
-  @mutants.put((matrix, name), merged)
-  proof mutant_is_put((old self).mutants, @mutants, matrix, name)
+    header.kills += added.size
+    bytes += kill_bytes * added.size
+    @add_kills(key, added, settled)
+    proof kills_are_added(before.stored(key), @stored(key), added)
+  } else {
+    mutant = Mutant { operator: sent.operator, killed_by: tests }
+    header.kills += tests.size
+    header.operators.push_unique(sent.operator)
+    bytes += mutant_bytes(key.1, mutant)
+    @mutants.insert(key, mutant)
+  }
+
+  proof mutant_is_put(before.mutant_rows(), @mutant_rows(), key.0, key.1)
   true
+}
+
+// Returns those of the tests that don't kill the mutant.
+fn Matrices.lacks(self, key: MutantKey, tests: [u32]) -> List<u32> {
+  claim if @stored(key).is_in_order() {
+    recent_kills.is_rest(result, tests, @stored(key).killers())
+  }
+
+  @recent.lacks(key, @mutants.read(key, mutant => without(tests, mutant.killed_by)) else tests)
+}
+
+// Adds kills that the mutant doesn't have yet. Its own row has `settled`.
+fn Matrices.add_kills(edit self, key: MutantKey, tests: [u32], settled: Size) {
+  spec was = (old self).stored(key)
+  proved require @mutants.row(key)?.killed_by.size == settled
+
+  claim identical(self, Matrices { ..old self, mutants: @mutants, recent: @recent })
+  claim @mutants.differs_only_at((old self).mutants, key)
+  claim every other: MutantKey {
+    other == key or @recent.of(other) == (old self).recent.of(other)
+  }
+
+  claim @stored(key).row?.operator == was.row?.operator
+  claim is_permutation(@stored(key).killers(), was.killers() + tests)
+  claim if was.is_in_order() { @stored(key).is_in_order() }
+
+  moving = @recent.add(key, tests, settled)
+  if moving.is_empty() { return }
+  _ = @mutants.update(key, mutant => mutant.killed_by = (mutant.killed_by + moving).sorted())
 }
 
 // Gathers the rows by mutant, so that each is rewritten once.
@@ -577,7 +643,9 @@ pub fn Matrices.sweep(edit self, matrix: Str, most: Int) -> Size {
 
   if not @is_discarded(matrix) { panic("it isn't discarded") }
 
-  removed: Size = if @mutants.count_under(matrix) > 0 {
+  removed: Size = if @recent.has_any(matrix) {
+    @recent.sweep(matrix, most)
+  } else if @mutants.count_under(matrix) > 0 {
     @mutants.remove_range(:under(matrix), most).size
   } else if @tests.count_under(matrix) > 0 {
     @tests.remove_range(:under(matrix), most).size
@@ -598,7 +666,8 @@ pub fn Matrices.all_revised(self, before: Matrices, rule: fn(Str) -> Bool) -> Bo
 // The matrices' part of `State.rules`. `exists` says whether there's a project with that id.
 pub fn Matrices.guard_rules(self, before: Matrices, edit tx: Tx, exists: fn(Str) -> Bool) {
   // A new table won't compile until it's listed here.
-  Matrices { headers, tests, mutants, discarded, counted: _, runs: _, open, finished } = self
+  Matrices { headers, tests, mutants, recent, discarded, counted: _, runs: _, open, finished } =
+    self
 
   only_unused = discarded.all_changes(before.discarded, (id, _, _) => {
     project = before.project_of(id)
@@ -637,6 +706,13 @@ pub fn Matrices.guard_rules(self, before: Matrices, edit tx: Tx, exists: fn(Str)
     })
 
   tx.guard_rule("no kill is lost", only_grows)
+
+  only_added = recent.all_changes(before.recent, (key, moved) => {
+    @has_superseded(before, key.0)
+      and (discarded.has(key.0) or moved.is_empty() or @lacks(key, moved).is_empty())
+  })
+
+  tx.guard_rule("no recent kill is lost, or added without a higher revision", only_added)
 
   tx.guard_rule(
     "a project is within its quota",

@@ -70,6 +70,20 @@ test "no kill is lost" {
   }) == rule
 }
 
+test "no recent kill is lost, or added without a higher revision" {
+  var before = Matrices {}
+  put_mutant(edit before, "m", List.filled_by(100, test => u32(test)))
+  before.add_kills(("p", "m"), [100], 100)
+
+  (is_revised, is_lost, added) = (each(false, true), each(false, true), each(1, 20))
+  var after = copy before, tx = saved_state.fake_tx("ann", Moment.epoch())
+  if is_revised { after.headers.put("p", Header { revision: 1 }) }
+  if is_lost { _ = after.recent.sweep("p", 1) }
+  after.add_kills(("p", "m"), List.filled_by(added, at => u32(101 + at)), 100)
+  after.guard_rules(before, edit tx, _ => true)
+  expect (tx.broken_rule is none) == (is_revised and not is_lost)
+}
+
 test "a project may fill its quota, and no more" {
   set_time_limit(120s)
   extra = each(0, 1)
@@ -115,4 +129,40 @@ test "a comparison isn't used once the matrix or the run has changed" {
 
   expect stored.finish(grant, "r", Expected { mutants: 1 }, comparison, now) is :needs_comparison
   expect stored.is_same(stored.matrix_of("p"), "r", stored.compare(grant, "r")) == false
+}
+
+type TestNumber = Int where 0 <= it < 12_000
+
+// These straddle the capacities of the tiers of recent kills.
+const batch_sizes = [0, 1, 2, 15, 17, 65, 250, 257, 4_000, 4_097]
+type BatchSize = Int where 0 <= it < 10
+
+fn row_killed_by(tests: [Int]) -> KillRow {
+  KillRow { mutant: "m", operator: "AOR", killed_by: tests.map(test => TestName("{test}")) }
+}
+
+test "the order and grouping of rows never change a mutant's kills" (
+  batches: List<(TestNumber, BatchSize, Bool)>,
+) {
+  set_time_limit(120s)
+  (grant, now) = (access.grant_for("p"), Moment.epoch())
+  var stored = Matrices {}, sent = Set<Int>(), revision = 1
+  _ = stored.add(grant, none, [row_killed_by([])])
+  for (first, size, is_scattered) in batches {
+    step = if is_scattered { 7_001 } else { 1 }
+    tests = List.filled_by(batch_sizes[size], at => (first + at * step) % 12_000)
+    if not tests.all(test => sent.has(test)) { revision += 1 }
+    sent.extend(tests)
+
+    summary = stored.add(grant, none, [row_killed_by(tests)])
+    expect (summary.revision, summary.kills) == (revision, sent.size)
+    expect stored.load(grant).kill_sets[0].tests.size == sent.size
+  }
+
+  // A run that gets them all in one row has the same rows, and the same bytes.
+  stored.open_run(grant, "r", "", now)
+  _ = stored.add(grant, "r", [row_killed_by(sent.keys().sorted())])
+  expect stored.is_same("p", "r", stored.compare(grant, "r")) == true
+  expect stored.bytes_in("p") == stored.bytes_in("r")
+  expect stored.count_bytes("p") == stored.bytes_in("r")
 }

@@ -2,7 +2,10 @@
 part of matrices
 
 type TestRows = store.Table<(Text, TestName), u32>
-type MutantRows = store.Table<(Text, MutantName), Mutant>
+
+spec data MutantRows { own: store.Table<MutantKey, Mutant>, recent: RecentKills }
+
+spec fn Matrices.mutant_rows(self) -> MutantRows { MutantRows { own: @mutants, recent: @recent } }
 
 // What the project's stored rows count, in README.md's words.
 pub spec fn Matrices.bytes_stored(self, project: Text) -> Int {
@@ -10,7 +13,7 @@ pub spec fn Matrices.bytes_stored(self, project: Text) -> Int {
 }
 
 pub spec fn Matrices.bytes_held(self, matrix: Text) -> Int {
-  tests_total(@tests, matrix) + mutants_total(@mutants, matrix)
+  tests_total(@tests, matrix) + mutants_total(@mutant_rows(), matrix)
 }
 
 spec fn test_weight(tests: TestRows, matrix: Text, name: TestName) -> Int {
@@ -18,8 +21,9 @@ spec fn test_weight(tests: TestRows, matrix: Text, name: TestName) -> Int {
 }
 
 spec fn mutant_weight(mutants: MutantRows, matrix: Text, name: MutantName) -> Int {
-  mutant = mutants.row((matrix, name)) else return 0
-  20 + name.size + mutant.operator.size + 4 * mutant.killed_by.size
+  mutant = mutants.own.row((matrix, name)) else return 0
+  kills = mutant.killed_by.size + mutants.recent.of((matrix, name)).size
+  20 + name.size + mutant.operator.size + 4 * kills
 }
 
 spec fn tests_total(tests: TestRows, matrix: Text) -> Int {
@@ -46,10 +50,10 @@ spec fn mutant_names(mutants: MutantRows, matrix: Text) -> [MutantName] {
 
   claim result.all_distinct(name => name)
   claim every name: MutantName {
-    result.has(name) == (mutants.row((matrix, name)) is not none)
+    result.has(name) == (mutants.own.row((matrix, name)) is not none)
   }
 
-  mutants.entries().filter(entry => entry.0.0 == matrix).map(entry => entry.0.1)
+  mutants.own.entries().filter(entry => entry.0.0 == matrix).map(entry => entry.0.1)
 }
 
 // Whether the count that's kept for the matrix, if there is one, is right.
@@ -91,7 +95,7 @@ proof fn tests_add_up(tests: TestRows, matrix: Text, names: [TestName]) {
 
 proof fn mutants_add_up(mutants: MutantRows, matrix: Text, names: [MutantName]) {
   require names.all_distinct(name => name)
-  require every name: MutantName { mutants.row((matrix, name)) is none or names.has(name) }
+  require every name: MutantName { mutants.own.row((matrix, name)) is none or names.has(name) }
   claim mutants_total(mutants, matrix) == names.sum(name => mutant_weight(mutants, matrix, name))
 
   sums_agree(mutant_names(mutants, matrix), names, name => mutant_weight(mutants, matrix, name))
@@ -107,7 +111,11 @@ proof fn test_is_put(was: TestRows, now: TestRows, matrix: Text, put: TestName) 
 }
 
 proof fn mutant_is_put(was: MutantRows, now: MutantRows, matrix: Text, put: MutantName) {
-  require now.differs_only_at(was, (matrix, put)) and now.row((matrix, put)) is not none
+  require now.own.differs_only_at(was.own, (matrix, put)) and now.own.row((matrix, put)) is not none
+  require every key: MutantKey {
+    key == (matrix, put) or now.recent.of(key) == was.recent.of(key)
+  }
+
   claim mutants_total(now, matrix) - mutant_weight(now, matrix, put)
     == mutants_total(was, matrix) - mutant_weight(was, matrix, put)
 
@@ -121,7 +129,7 @@ proof fn others_keep_bytes(before: Matrices, after: Matrices, matrix: Text) {
   }
 
   require every key: (Text, MutantName) {
-    key.0 == matrix or identical(after.mutants.row(key), before.mutants.row(key))
+    key.0 == matrix or identical(after.stored(key), before.stored(key))
   }
 
   claim every other: Text {
@@ -136,11 +144,11 @@ proof fn same_rows_same_bytes(before: Matrices, after: Matrices, matrix: Text) {
     after.tests.row((matrix, name)) == before.tests.row((matrix, name))
   })
       and (every name: MutantName {
-        identical(after.mutants.row((matrix, name)), before.mutants.row((matrix, name)))
+        identical(after.stored((matrix, name)), before.stored((matrix, name)))
       }) {
     after.bytes_held(matrix) == before.bytes_held(matrix)
   } by {
     tests_add_up(before.tests, matrix, test_names(after.tests, matrix))
-    mutants_add_up(before.mutants, matrix, mutant_names(after.mutants, matrix))
+    mutants_add_up(before.mutant_rows(), matrix, mutant_names(after.mutant_rows(), matrix))
   }
 }

@@ -73,8 +73,9 @@ fn Matrices.is_part_of(self, matrix: Text, whole: Text) -> Bool {
       }
     }
 
-    twin = @mutants.get((whole, row.key().1)) else return false
-    if not is_covered(row.value(), twin, numbers) { return false }
+    twin_key = (whole, row.key().1)
+    twin = @with_recent(twin_key, @mutants.get(twin_key) else return false)
+    if not is_covered(@with_recent(row.key(), row.value()), twin, numbers) { return false }
   }
 
   true

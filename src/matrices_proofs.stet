@@ -46,13 +46,54 @@ spec fn clashes(stored: Mutant?, sent: Mutant) -> Bool {
   stored is some(mutant) and mutant.operator != sent.operator
 }
 
-spec fn is_merged(now: Mutant?, was: Mutant?, sent: Mutant) -> Bool {
-  now is some(mutant)
-    and mutant.operator == sent.operator
-    and mutant.killed_by.all_distinct(number => number)
-    and every number: u32 {
-      mutant.killed_by.has(number) == (is_killed_by(was, number) or sent.killed_by.has(number))
+// All that's stored of one mutant.
+spec data Stored { row: Mutant?, recent: List<u32> }
+
+spec fn Matrices.stored(self, key: MutantKey) -> Stored {
+  Stored { row: @mutants.row(key), recent: @recent.of(key) }
+}
+
+spec fn Stored.settled(self) -> [u32] { @row?.killed_by else [] }
+
+spec fn Stored.killers(self) -> [u32] { @settled() + @recent }
+
+spec fn Stored.has(self, number: u32) -> Bool { @row is not none and @killers().has(number) }
+
+// Whether its own row can be searched, and says by itself whether the mutant is killed.
+spec fn Stored.is_in_order(self) -> Bool {
+  @settled().is_sorted() and (@recent.is_empty() or not @settled().is_empty())
+}
+
+spec fn Stored.is_tidy(self) -> Bool {
+  @is_in_order() and @killers().all_distinct(number => number)
+}
+
+spec fn Stored.is_below(self, count: Int) -> Bool {
+  every number: u32 { number < count or not @has(number) }
+}
+
+spec fn Matrices.is_tidy(self, matrix: Text) -> Bool {
+  every name: MutantName { @stored((matrix, name)).is_tidy() }
+}
+
+spec fn is_merged(now: Stored, was: Stored, sent: Mutant, first_new: Int) -> Bool {
+  now.row?.operator == sent.operator
+    and if was.is_tidy() and was.is_below(first_new) {
+      now.is_tidy() and every number: u32 {
+        now.has(number) == (was.has(number) or sent.killed_by.has(number))
+      }
     }
+}
+
+proof fn kills_are_added(was: Stored, now: Stored, added: [u32]) {
+  require is_permutation(now.killers(), was.killers() + added)
+  claim if was.is_tidy()
+      and added.all_distinct(number => number)
+      and (every number in added { not was.killers().has(number) }) {
+    now.killers().all_distinct(number => number)
+  }
+
+  permutation_distinct(now.killers(), was.killers() + added, number => number)
 }
 
 spec fn Matrices.test_count(self, matrix: Text) -> Int { @tests.count_in(:under(matrix)) }
@@ -66,11 +107,12 @@ spec fn Matrices.has_distinct_numbers(self, matrix: Text) -> Bool {
   }
 }
 
-// Whether each of the matrix's tests has a number of its own, and its mutants list only those.
+// Whether each of the matrix's tests has a number of its own, and its mutants list only those, once
+// each.
 pub spec fn Matrices.is_well_numbered(self, matrix: Text) -> Bool {
-  @has_distinct_numbers(matrix) and every name: MutantName {
-    if @mutants.row((matrix, name)) is some(mutant) {
-      mutant.killed_by.all_distinct(number => number) and every number in mutant.killed_by {
+  @has_distinct_numbers(matrix) and @is_tidy(matrix) and every name: MutantName {
+    every number: u32 {
+      if @stored((matrix, name)).has(number) {
         any test: TestName { @tests.row((matrix, test)) == number }
       }
     }
@@ -98,6 +140,7 @@ spec fn Matrices.has_numbered(
 spec fn Matrices.has_same_rows(self, before: Matrices) -> Bool {
   identical(@headers, before.headers)
     and identical(@mutants, before.mutants)
+    and identical(@recent, before.recent)
     and every key: (Text, TestName) { @tests.row(key) == before.tests.row(key) }
 }
 
@@ -117,7 +160,7 @@ spec fn Matrices.is_same_except(self, before: Matrices, matrix: Text) -> Bool {
       key.0 == matrix or @tests.row(key) == before.tests.row(key)
     })
     and every key: (Text, MutantName) {
-      key.0 == matrix or identical(@mutants.row(key), before.mutants.row(key))
+      key.0 == matrix or identical(@stored(key), before.stored(key))
     }
 }
 
@@ -126,12 +169,13 @@ spec fn Matrices.has_merged(
   before: Matrices,
   matrix: Text,
   by_name: Map<MutantName, Mutant>,
+  first_new: Int,
 ) -> Bool {
   every key: (Text, MutantName) {
     if key.0 == matrix and by_name.get(key.1) is some(sent) {
-      is_merged(@mutants.row(key), before.mutants.row(key), sent)
+      is_merged(@stored(key), before.stored(key), sent, first_new)
     } else {
-      identical(@mutants.row(key), before.mutants.row(key))
+      identical(@stored(key), before.stored(key))
     }
   }
 }
@@ -158,7 +202,8 @@ proof fn upload_is_stored(
 ) {
   require after.has_numbered(before, matrix, numbers)
   require every test: TestName { numbers.has(test) == says_test(rows, test) }
-  require is_gathered(by_name, rows, numbers) and after.has_merged(before, matrix, by_name)
+  require is_gathered(by_name, rows, numbers)
+    and after.has_merged(before, matrix, by_name, before.test_count(matrix))
 
   claim if before.is_well_numbered(matrix) { after.is_well_numbered(matrix) }
   claim if before.is_well_numbered(matrix) {
@@ -171,22 +216,23 @@ proof fn upload_is_stored(
   }
 
   // A new test comes with a kill, so it changes a mutant too.
-  claim if before.is_well_numbered(matrix) and identical(after.mutants, before.mutants) {
+  claim if before.is_well_numbered(matrix)
+      and identical(after.mutants, before.mutants)
+      and identical(after.recent, before.recent) {
     every key: (Text, TestName) { after.tests.row(key) == before.tests.row(key) }
   }
 
   if before.is_well_numbered(matrix) {
     prove every name: MutantName {
       every number: u32 {
-        is_killed_by(after.mutants.row((matrix, name)), number)
-          == (is_killed_by(before.mutants.row((matrix, name)), number)
-            or says_number(rows, numbers, name, number))
+        after.stored((matrix, name)).has(number)
+          == (before.stored((matrix, name)).has(number) or says_number(rows, numbers, name, number))
       }
     }
 
     prove every name: MutantName {
       every number: u32 {
-        if is_killed_by(after.mutants.row((matrix, name)), number) {
+        if after.stored((matrix, name)).has(number) {
           any test: TestName { after.tests.row((matrix, test)) == number }
         }
       }
@@ -198,8 +244,7 @@ proof fn upload_is_stored(
       every name: MutantName {
         if after.tests.row((matrix, test)) is some(number) {
           says_number(rows, numbers, name, number) == says_kill(rows, test, name)
-            and is_killed_by(before.mutants.row((matrix, name)), number)
-              == before.kills(matrix, test, name)
+            and before.stored((matrix, name)).has(number) == before.kills(matrix, test, name)
         }
       }
     }
@@ -225,7 +270,7 @@ spec fn Matrices.has_loaded(self, matrix: Text, loaded: Matrix) -> Bool {
     and every at, name in loaded.names {
       @mutants.row((matrix, name)) is some(mutant)
         and mutant.operator == loaded.operators[at]
-        and has_same_numbers(loaded.kill_sets[at].tests, mutant.killed_by)
+        and has_same_numbers(loaded.kill_sets[at].tests, @stored((matrix, name)).killers())
     }
 }
 
@@ -250,12 +295,13 @@ proof fn numbers_stand_for_names(stored: Matrices, matrix: Text, loaded: Matrix)
 }
 
 spec fn Matrices.has_numbers(self, matrix: Text, name: MutantName, tests: [u32]) -> Bool {
-  @mutants.row((matrix, name)) is some(mutant) and has_same_numbers(tests, mutant.killed_by)
+  @mutants.row((matrix, name)) is not none
+    and has_same_numbers(tests, @stored((matrix, name)).killers())
 }
 
-proof fn killed_by_name(stored: Matrices, matrix: Text, name: MutantName, tests: [u32]) {
-  require stored.is_well_numbered(matrix) and stored.has_numbers(matrix, name, tests)
-  claim stored.is_killed(matrix, name) == (tests.size > 0)
+proof fn killed_by_own_row(stored: Matrices, matrix: Text, name: MutantName) {
+  require stored.is_well_numbered(matrix)
+  claim stored.is_killed(matrix, name) == (stored.stored((matrix, name)).settled().size > 0)
 }
 
 proof fn subsumes_by_name(
@@ -329,6 +375,7 @@ spec fn Matrices.has_same_records(self, before: Matrices, matrix: Text) -> Bool 
 spec fn Matrices.has_discarded(self, before: Matrices, matrices: [Text]) -> Bool {
   identical(@tests, before.tests)
     and identical(@mutants, before.mutants)
+    and identical(@recent, before.recent)
     and identical(@open, before.open)
     and identical(@finished, before.finished)
     and every matrix: Text {
@@ -344,6 +391,7 @@ spec fn Matrices.has_discarded(self, before: Matrices, matrices: [Text]) -> Bool
 pub spec fn Matrices.is_same_outside(self, before: Matrices, project: Text) -> Bool {
   identical(@tests, before.tests)
     and identical(@mutants, before.mutants)
+    and identical(@recent, before.recent)
     and @open.differs_only_at(before.open, project)
     and @finished.differs_only_at(before.finished, project)
     and every matrix: Text {
@@ -355,6 +403,7 @@ pub spec fn Matrices.is_same_outside(self, before: Matrices, project: Text) -> B
 pub spec fn Matrices.has_only_lost(self, before: Matrices) -> Bool {
   identical(@tests, before.tests)
     and identical(@mutants, before.mutants)
+    and identical(@recent, before.recent)
     and every matrix: Text { @is_discarded(matrix) or @has_same_records(before, matrix) }
 }
 
@@ -369,7 +418,7 @@ pub spec fn Matrices.has_only_swept(self, before: Matrices) -> Bool {
       before.is_discarded(key.0) or @tests.row(key) == before.tests.row(key)
     })
     and every key: (Text, MutantName) {
-      before.is_discarded(key.0) or identical(@mutants.row(key), before.mutants.row(key))
+      before.is_discarded(key.0) or identical(@stored(key), before.stored(key))
     }
 }
 

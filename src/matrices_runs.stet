@@ -27,6 +27,7 @@ pub fn Matrices.is_unused(self, id: Str) -> Bool {
     and not @headers.has(id)
     and @tests.count_under(id) == 0
     and @mutants.count_under(id) == 0
+    and not @recent.has_any(id)
 }
 
 pub fn Matrices.is_open(self, grant: Grant, run: Str) -> Bool { @open_runs(grant.project).has(run) }

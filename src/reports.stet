@@ -88,7 +88,17 @@ pub fn Answer.count_dominators(self, operators: [Text]) -> DominatorCounts {
   }
 
   :keepers(found) = @report else panic("it answers another question")
-  DominatorCounts { total: found.total, kept: found.count_kept(operators) }
+  counts = DominatorCounts { total: found.total, kept: found.count_kept(operators) }
+  spec matrix = @source.matrix_of(@project)
+  prove every listed: List<Dominator> {
+    if are_keepers_of(found, listed, @source, matrix) {
+      are_counts(counts, operators, @source, matrix)
+    }
+  } by {
+    keepers_give_counts(found, listed, counts, operators, @source, matrix)
+  }
+
+  counts
 }
 
 // `kills` is how many tests kill it.

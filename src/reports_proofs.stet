@@ -143,3 +143,21 @@ proof fn no_more_tallies_than_operators(
     pigeonhole(operators, it => it.name, names)
   }
 }
+
+proof fn keepers_give_counts(
+  kept: Keepers,
+  found: [Dominator],
+  counts: DominatorCounts,
+  operators: [Text],
+  stored: Matrices,
+  matrix: Text,
+) {
+  require are_keepers_of(kept, found, stored, matrix) and counts.total == kept.total
+  require counts.kept
+    == range_list(0, kept.total).count(n => any it in operators { kept.keeps(it, n) })
+  claim counts.kept == found.count(it => is_kept(it, operators, stored, matrix))
+
+  prove every n, dominator in found {
+    is_kept(dominator, operators, stored, matrix) == any it in operators { kept.keeps(it, n) }
+  }
+}

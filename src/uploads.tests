@@ -1,6 +1,6 @@
 import tasks
-import server/scenarios { set_disk_fault, wait }
-import ./client { add_project, open_run, row, send_rows, sign_up, upload }
+import server/scenarios { becomes_true, kill, set_disk_fault, start, stored_rows, wait }
+import ./client { add_project, bytes_of, open_run, row, send_rows, sign_up, upload }
 import ./main
 
 with scenarios
@@ -28,6 +28,29 @@ test "an upload that says nothing new changes nothing" {
     upload(ann, project, [row("m1", "AOR", "b"), row("m2", "AOR", "")])
     upload(ann, project, [])
     expect ann.get(project).int_at("revision") == 1
+  })
+}
+
+test "kills that come one at a time count in the answers, outlast a crash, and are deleted" {
+  scenarios.run(main.main, () => {
+    ann = sign_up("ann")
+    project = add_project(ann)
+    common = List.filled_by(100, i => "t{i}").join(" ")
+    upload(ann, project, [row("m1", "AOR", common), row("m2", "AOR", "{common} t100")])
+    for test in 100..120 { upload(ann, project, [row("m1", "AOR", "t{test}")]) }
+
+    bytes = bytes_of(ann)
+    kill()
+    start([])
+    expect bytes_of(ann) == bytes
+    expect send_rows(ann, project, [row("m1", "AOR", "t0 t100 t119")]).body
+      == `{"revision":21,"mutants":2,"operators":1,"tests":120,"kills":221}`
+    expect ann.get("{project}/dominators").json_at("dominators")
+      == `[{"mutant":"m2","operator":"AOR","kills":101}]`
+
+    expect not stored_rows("matrices.recent.tiers").is_empty()
+    expect ann.delete(project).status() == 204
+    expect becomes_true(10s, () => stored_rows("matrices.recent.tiers").is_empty())
   })
 }
 
