@@ -1,15 +1,19 @@
 // Checks that data from earlier programs opens unchanged, and that a run can replace its matrix.
 // Ann has one project in each folder. first_release/ is from before there was a quota of bytes, and
 // has the four rows of README.md's example. second_release/ is from before there were runs, and
-// also has a second upload, in which `nine` kills `m9`.
+// also has a second upload, in which `nine` kills `m9`. third_release/ is from before kills were
+// kept in tiers. Its project and an open run each have `m1`, killed by `adds` and `sums`.
 import exec
 import io
 import json { Json }
 import web
-import ./support/steps { Row, confirm, dominators, finish_run, log_in, open_run, send_part, start }
+import ./support/steps {
+  Row, Summary, confirm, dominators, finish_run, log_in, open_run, send_part, start, upload,
+}
 
 const first_files = embed "first_release/"
 const second_files = embed "second_release/"
+const third_files = embed "third_release/"
 
 data Project is Json { id: Text, bytes: Int }
 data Usage is Json { projects: List<Project>, bytes: Int }
@@ -42,6 +46,26 @@ fn check_folder(folder: Setting, expected: Stored) {
   _ = exec.stop(server, :term, 10s)
 }
 
+data Listed is Json { id: Text }
+data Runs is Json { runs: List<Listed> }
+
+fn check_adding_kills(folder: Setting) {
+  server = start([exec.EnvVar { name: "DATA", value: folder }])
+  ann = log_in("ann")
+  id = check_stored(ann, Stored { revision: 1, bytes: 162, dominators: ["m1"] })
+  first = Summary { revision: 1, mutants: 1, operators: 1, tests: 2, kills: 2 }
+  confirm(ann.get_json<Summary>("/projects/{id}") == first, "the sizes are the same")
+
+  upload(ann, id, [Row { mutant: "m1", operator: "AOR", killed_by: ["adds"] }])
+  confirm(ann.get_json<Summary>("/projects/{id}") == first, "an old kill changes nothing")
+  upload(ann, id, [Row { mutant: "m1", operator: "AOR", killed_by: ["divides"] }])
+  confirm(ann.get_json<Summary>("/projects/{id}").kills == 3, "a new kill is added")
+
+  run = ann.get_json<Runs>("/projects/{id}/runs").runs[0].id
+  confirm(finish_run(ann, "/projects/{id}/runs/{run}", 1).kills == 2, "the run has its own kills")
+  _ = exec.stop(server, :term, 10s)
+}
+
 fn main() {
   io.make_folders("first")
   for (name, contents) in first_files { io.save("first/{name}", contents) }
@@ -50,4 +74,8 @@ fn main() {
   io.make_folders("second")
   for (name, contents) in second_files { io.save("second/{name}", contents) }
   check_folder("second", Stored { revision: 2, bytes: 213, dominators: ["m2", "m9"] })
+
+  io.make_folders("third")
+  for (name, contents) in third_files { io.save("third/{name}", contents) }
+  check_adding_kills("third")
 }
