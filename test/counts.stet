@@ -3,14 +3,14 @@
 import exec
 import random
 import web
-import ./support/steps { Counts, Row, Subset, add_project, confirm, sign_up, start }
+import ./support/steps { Counts, Row, Subset, add_project, confirm, dominators, sign_up, start }
 
 // The kill sets have the same size and no two are equal, so each mutant is a dominator.
-fn add_dense_project(api: web.Client, name_size: Size) -> Text {
+fn add_dense_project(api: web.Client, name_of: fn(Int) -> Text) -> Text {
   var rng = random.new(1), tests = List.filled_by(100, test => "t{test}"), seen = Set<Text>()
   add_project(api, 200_000, i => {
     while not seen.add(tests[..50].sorted().join("")) { rng.shuffle(edit tests) }
-    Row { mutant: i.zero_pad(name_size), operator: "op{i % 200}", killed_by: tests[..50] }
+    Row { mutant: name_of(i), operator: "op{i % 200}", killed_by: tests[..50] }
   })
 }
 
@@ -33,12 +33,39 @@ fn check_counts(api: web.Client, id: Str) {
   confirm(other.dominators == counts, "another tolerance has the same counts")
 }
 
+fn java_name(i: Int) -> Text { "src/main/java/app/Parser.java:{i}:AOR" }
+
+fn check_sheets_in_a_full_cache(api: web.Client) {
+  for name in ["bo", "cy", "di", "ed"] {
+    other = sign_up(name)
+    for _ in 0..20 {
+      id = add_project(other, 3_000, i => Row {
+        mutant: java_name(i),
+        operator: "AOR",
+        killed_by: ["t{i}"],
+      })
+
+      _ = dominators(other, id)
+    }
+  }
+
+  id = add_dense_project(api, java_name)
+  for hundredths in [5, 1, 2] {
+    path: Url = "/projects/{id}/subset?tolerance=0.0{hundredths}&show=dominators"
+    shown = if hundredths == 5 { api.get_json<Subset>(path) } else { ask_in_a_second(api, path) }
+    confirm(shown.dominators == Counts { total: 200_000, kept: 1_000 }, "the counts are right")
+    _ = api.get("/projects/{id}/dominators.csv")
+  }
+}
+
 fn main() {
   server = start([exec.EnvVar { name: "STET_MEMORY", value: "1G" }])
   api = sign_up("ann")
-  check_counts(api, add_dense_project(api, 6))
+  check_counts(api, add_dense_project(api, i => i.zero_pad(6)))
 
   // These names alone take more than the cache holds.
-  check_counts(api, add_dense_project(api, 200))
+  check_counts(api, add_dense_project(api, i => i.zero_pad(200)))
+
+  check_sheets_in_a_full_cache(api)
   _ = exec.stop(server, :term, 10s)
 }
