@@ -104,6 +104,12 @@ pub fn Shelves.keep(edit self, answer: Frozen<Answer>, owner: Text, weight: Weig
     }
   }
 
+  // Nothing that's asked about a project costs it what its counts need, until its matrix changes.
+  claim if (old self).answer(answer.project, :keepers) is some(keepers)
+      and keepers.revision >= answer.revision {
+    identical(@answer(answer.project, :keepers), some(keepers))
+  }
+
   claim if weight <= @room {
     @by_project.get(answer.project) is some(shelf)
       and (shelf.revision > answer.revision
