@@ -87,6 +87,8 @@
   the project that was asked about longest ago loses its answers, but a member who would have over
   half of the room loses theirs first. So several accounts together, or one answer that doesn't fit
   beside the others', can still push those out. A restart drops them all.
+- A project's other answers never push out what its counts need. One that doesn't fit beside that,
+  or only would by breaking rule 8, isn't cached.
 - Callers who ask the same question at once take turns, and share the first one's answer. One that's
   too large for the cache is computed for each of them. The largest takes about 150 MB, so it's only
   cached on a server with 5 GB.

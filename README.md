@@ -41,7 +41,8 @@ Upload some results, with a row for every mutant, including those that survived.
 `total` is how many dominators the project has, and `kept` is how many of them the suggested
 operators keep. One is kept if any of their mutants has exactly its kill set, whether or not that
 mutant is the one reported. The first such request finds the dominators, which takes many seconds in
-a large project. Other tolerances then reuse them, until the matrix changes.
+a large project. Other tolerances then reuse them, until the matrix changes or other projects' answers
+push them out of the cache.
 
 There are two sheets, with the same rows. **For build settings or a script, use `names=exact`,**
 which is ordinary CSV and has every name as it was uploaded. Don't open that one in a spreadsheet,
@@ -209,6 +210,7 @@ So is that deleting frees the memory of a server that's full.
   gone.
 - One member's new answer drops nobody else's, if the others' answers together take at most half of
   the cache, and the new one fits beside them.
+- Caching a project's dominators or subsets never drops what its own counts need, at that revision.
 
 Only tested: that an upload or a deletion frees its project's room, that a kept answer is used,
 which project loses its answers otherwise, and computing again when a row arrives meanwhile. So is

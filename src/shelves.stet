@@ -16,6 +16,7 @@ type Shelf {
   revision: Size,
   last_asked: Int,
   weight: Weight = 0,
+  keepers_weight: Weight = 0,  // the part of `weight` that's for what the counts need
   answers: Map<Question, Frozen<Answer>> = Map(),
 }
 
@@ -86,7 +87,8 @@ fn Shelves.touch(edit self, project: Text) {
   if edit @by_project.get(project) is some(shelf) { shelf.last_asked = @clock }
 }
 
-// Keeps the answer, unless it's larger than all the room, or its project has a newer one.
+// Keeps the answer, unless its project has a newer one, or there's no room for it beside what the
+// project's counts need.
 pub fn Shelves.keep(edit self, answer: Frozen<Answer>, owner: Text, weight: Weight) {
   // Other projects lose nothing if it fits once its own project's outdated answers are gone.
   claim if (old self).used_from(answer.project, answer.revision) + weight <= @room {
@@ -110,7 +112,9 @@ pub fn Shelves.keep(edit self, answer: Frozen<Answer>, owner: Text, weight: Weig
     identical(@answer(answer.project, :keepers), some(keepers))
   }
 
-  claim if weight <= @room {
+  spec needed = weight + (old self).keepers_weight(answer.project, answer.revision)
+  claim if needed <= @room
+      and not (2 * others <= @room and others + weight <= @room < others + needed) {
     @by_project.get(answer.project) is some(shelf)
       and (shelf.revision > answer.revision
         or shelf.revision == answer.revision and shelf.answers.has(answer.question))
@@ -124,9 +128,41 @@ pub fn Shelves.keep(edit self, answer: Frozen<Answer>, owner: Text, weight: Weig
     if shelf.revision > answer.revision or shelf.answers.has(answer.question) { return }
   }
 
-  @touch(project)
+  keepers = @find(project, :keepers)
+  spared = @keepers_weight(project, answer.revision)
+  if not @may_make_room(weight, spared, owner) { return }
+
+  // If making room drops the project's own shelf, its keepers go back.
   @make_room(weight, owner)
-  edit shelf = @by_project.get_or_insert(project, Shelf {
+  if keepers is some(kept) and not @by_project.has(project) {
+    @make_room(Weight(weight + spared), owner)
+    @put(kept, owner, spared)
+  }
+
+  @put(answer, owner, weight)
+}
+
+fn Shelves.keepers_weight(self, project: Text, revision: Size) -> Weight {
+  shelf = @by_project.get(project) else return 0
+  if shelf.revision == revision { shelf.keepers_weight } else { 0 }
+}
+
+// Whether room may be made for a new answer beside `spared` bytes of its project's. Sparing those
+// mustn't cost other members the half of the room that they're sure of.
+fn Shelves.may_make_room(self, weight: Weight, spared: Weight, owner: Text) -> Bool {
+  if spared == 0 or @used + weight <= @room { return true }
+
+  proof part_of_used(self, owner)
+  others = @used - (@used_by_members().get(owner) else 0)
+  is_sure = others <= @room / 2 and others + weight <= @room
+  weight + spared <= if is_sure { @room - others } else { @room }
+}
+
+fn Shelves.put(edit self, answer: Frozen<Answer>, owner: Text, weight: Weight) {
+  proved require @used + weight <= @room
+  proved require (@by_project.get(answer.project)?.revision else answer.revision) == answer.revision
+
+  edit shelf = @by_project.get_or_insert(answer.project, Shelf {
     owner,
     revision: answer.revision,
     last_asked: @clock,
@@ -134,6 +170,7 @@ pub fn Shelves.keep(edit self, answer: Frozen<Answer>, owner: Text, weight: Weig
 
   shelf.answers[answer.question] = answer
   shelf.weight += weight
+  if answer.question is :keepers { shelf.keepers_weight = weight }
   @used += weight
 }
 
@@ -144,6 +181,7 @@ fn Shelves.make_room(edit self, weight: Weight, owner: Text) {
   claim if old @used + weight <= @room { identical(self, old self) }
 
   spec others = old @used - (old self).used_by(owner)
+  claim if 2 * others <= @room and others + weight <= @room { @used - @used_by(owner) == others }
   claim every project: Text {
     identical(@by_project.get(project), (old @by_project).get(project))
       or not @by_project.has(project)
@@ -163,6 +201,19 @@ fn Shelves.make_room(edit self, weight: Weight, owner: Text) {
 fn Shelves.member_over_half(self, weight: Weight, owner: Text) -> Text? {
   claim if 2 * (@used_by(owner) + weight) > @room { result == owner }
 
+  by_member = @used_by_members()
+  proof part_of_used(self, owner)
+  if (by_member.get(owner) else 0) + weight > @room / 2 { return owner }
+  for member, used in by_member {
+    if used > @room / 2 { return member }
+  }
+
+  none
+}
+
+fn Shelves.used_by_members(self) -> Map<Text, Int> {
+  claim every member: Text { (result.get(member) else 0) == @used_by(member) }
+
   var by_member = Map<Text, Int>()
   for _, shelf in @by_project {
     invariant every member: Text {
@@ -173,19 +224,17 @@ fn Shelves.member_over_half(self, weight: Weight, owner: Text) -> Text? {
     by_member.get_or_insert(shelf.owner, 0) += shelf.weight
   }
 
-  proof part_of_used(self, owner)
-  if (by_member.get(owner) else 0) + weight > @room / 2 { return owner }
-  for member, used in by_member {
-    if used > @room / 2 { return member }
-  }
-
-  none
+  by_member
 }
 
 // Drops the shelves that were asked about longest ago, until `weight` more fits or none is left.
 // Given an `owner`, it drops only theirs.
 fn Shelves.drop_oldest(edit self, weight: Weight, owner: Text?) {
   claim @room == old @room
+  claim if owner is some(member) {
+    @used - @used_by(member) == old @used - (old self).used_by(member)
+  }
+
   claim if old @used + weight <= @room { identical(self, old self) }
   claim @used + weight <= @room
     or @used == if owner is some(member) { old @used - (old self).used_by(member) } else { 0 }

@@ -48,6 +48,30 @@ test "a project that outgrows all the room keeps its latest answer" {
   expect shelves.revision_for("a") == 1 and shelves.revision_for("a", :subset(0)) is none
 }
 
+test "a project's counts outlast its other answers, which are kept if they fit beside them" {
+  var shelves = Shelves.new(100)
+  for project in ["a", "b", "c"] { shelves.keep_own(answer_at(project, 1, :dominators), 30) }
+  shelves.keep_own(answer_at("p", 1, :keepers), 10)
+
+  (question, weight) = (each(Question.dominators, :subset(0)), each(1, 65, 90, 91))
+  shelves.keep_own(answer_at("p", 1, question), weight)
+  expect shelves.revision_for("p", :keepers) == 1
+  expect (shelves.revision_for("p", question) == 1) == (weight <= 90)
+}
+
+test "sparing a project's counts doesn't cost the others their half of the room" {
+  var shelves = Shelves.new(100)
+  shelves.keep_own(answer_at("other", 1, :dominators), 40)
+  shelves.keep_own(answer_at("p", 1, :keepers), 10)
+
+  // At 61, it wouldn't fit beside the other's even alone.
+  weight = each(50, 51, 60, 61)
+  shelves.keep_own(answer_at("p", 1, :dominators), weight)
+  expect shelves.revision_for("p", :keepers) == 1
+  expect (shelves.revision_for("p") == 1) == (weight is 50 | 61)
+  expect (shelves.revision_for("other") == 1) == (weight <= 60)
+}
+
 type Project = first | second
 type Revision = Size where 1 <= it <= 3
 type Step = keep(Project, Revision, Bool) | forget_before(Project, Revision)
