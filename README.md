@@ -41,8 +41,8 @@ Upload some results, with a row for every mutant, including those that survived.
 `total` is how many dominators the project has, and `kept` is how many of them the suggested
 operators keep. One is kept if any of their mutants has exactly its kill set, whether or not that
 mutant is the one reported. The first such request finds the dominators, which takes many seconds in
-a large project. Other tolerances then reuse them, until the matrix changes or other projects' answers
-push them out of the cache.
+a large project. Other tolerances then reuse them, until the matrix changes or other projects'
+answers push them out of the cache.
 
 There are two sheets, with the same rows. **For build settings or a script, use `names=exact`,**
 which is ordinary CSV and has every name as it was uploaded. Don't open that one in a spreadsheet,
@@ -134,8 +134,9 @@ seconds. To time them for many shapes of matrix, which takes about five minutes,
 
     PROGRAM=$PWD/tmp/main DATA=$(mktemp -d) URL=http://127.0.0.1:8080 stet run slow/shapes.stet
 
-The other scripts in slow/ are run in the same way. They check that a server isn't filled by deleting
-and refilling projects, or by finishing and dropping runs, and time uploading a test at a time.
+The other scripts in slow/ are run in the same way. They check that a server isn't filled by
+millions of small requests, by deleting and refilling projects, or by finishing and dropping runs,
+and they time uploading a test at a time.
 
 ## What's proved, and what's tested
 

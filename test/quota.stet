@@ -1,24 +1,11 @@
 // Checks that one member can't fill a server that has 1 GiB and no MEMBER_QUOTA.
 import exec
 import json { Json }
-import web
 import ./support/steps {
-  Row, add_project, confirm, dominators, long_rows, send_rows, sign_up, start,
+  Row, add_project, confirm, dominators, sign_up, start, upload_until_refused,
 }
 
-data Refusal is Json { error: Text }
 data Usage is Json { bytes: Int, quota: Int }
-
-// Fills one project after another, and returns the code of the first refusal.
-fn upload_until_refused(api: web.Client) -> Text {
-  loop {
-    id = add_project(api, 0, _ => panic("it has no rows"))
-    for _ in 0..20 {
-      :response(reply) = send_rows(api, id, long_rows()) else panic("there was no reply")
-      if reply.status != 200 { return json.decode<Refusal>(reply.text()).error }
-    }
-  }
-}
 
 fn main() {
   server = start([exec.EnvVar { name: "STET_MEMORY", value: "1G" }])

@@ -9,6 +9,7 @@ import web
 
 data Joined is Json { token: Text }
 data Created is Json { id: Text }
+data Refusal is Json { error: Text }
 pub data Row is Json { mutant: Text, operator: Text, killed_by: List<Text> }
 data Upload is Json { rows: List<Row> }
 pub data Summary is Json { revision: Int, mutants: Int, operators: Int, tests: Int, kills: Int }
@@ -127,4 +128,15 @@ pub fn send_body(api: web.Client, path: Url, body: Str) -> web.SendResult {
     method: "POST",
     body: :bytes("application/json", copy body.bytes),
   })
+}
+
+// Fills one project after another, and returns the code of the first refusal.
+pub fn upload_until_refused(api: web.Client) -> Text {
+  loop {
+    id = add_project(api, 0, _ => panic("it has no rows"))
+    for _ in 0..20 {
+      :response(reply) = send_rows(api, id, long_rows()) else panic("there was no reply")
+      if reply.status != 200 { return json.decode<Refusal>(reply.text()).error }
+    }
+  }
 }

@@ -1,0 +1,70 @@
+// Checks that a member who sends 2,304,000 requests, each with a new Idempotency-Key, and then
+// fills their quota, doesn't fill a server with 1 GiB. README.md says how to run this.
+import codec
+import exec
+import json { Json }
+import settings
+import tasks
+import web
+import /test/support/steps {
+  Row, add_project, confirm, dominators, log_in, send_rows, sign_up, start, upload_until_refused,
+}
+
+data Key is Json { key: Text }
+data Created is Json { id: Text }
+
+fn add_key(api: web.Client, id: Str) -> web.Client {
+  url = settings.url("URL") else panic("URL isn't set")
+  made = api.post_json<Key>("/projects/{id}/keys", `{"label":"nightly"}`)
+  web.Client { site: web.site(url), timeout: 3m, auth: web.bearer_from_secret(copy made.key, url) }
+}
+
+fn post_once(api: web.Client, path: Url, body: Str) -> web.Response {
+  api.request(path, web.Request {
+    method: "POST",
+    headers: [("idempotency-key", codec.hex(Random.bytes(100)))],
+    body: :json(copy body),
+  })
+}
+
+fn confirm_served(api: web.Client, id: Str, new_mutant: Text) {
+  row = Row { mutant: new_mutant, operator: "AOR", killed_by: ["t0"] }
+  confirm(send_rows(api, id, [row]).status() == 200, "another member can upload")
+  _ = add_project(api, 0, _ => panic("it has no rows"))
+  confirm(dominators(api, id).dominators.size > 0, "another member can ask")
+}
+
+fn main() {
+  memory = exec.EnvVar { name: "STET_MEMORY", value: "1G" }
+  server = start([memory])
+  (ann, bo) = (sign_up("ann"), sign_up("bo"))
+  own = add_project(bo, 50_000, i => Row {
+    mutant: "m{i}",
+    operator: "AOR",
+    killed_by: List.filled_by(20, k => "t{(i + k * (1 + i / 2_000)) % 2_000}"),
+  })
+
+  // One request in 25 opens a run, and another creates a project, which is then deleted.
+  id = add_project(ann, 0, _ => panic("it has no rows"))
+  _ = tasks.map_index(24, _ => {
+    build = add_key(ann, id)
+    for i in 0..96_000 {
+      if i % 25 == 0 {
+        _ = post_once(build, "/projects/{id}/runs", `{"label":"nightly"}`)
+      } else if i % 25 == 1 {
+        created = json.decode<Created>(post_once(ann, "/projects", `{"name":"brief"}`).text())
+        _ = ann.request("/projects/{created.id}", web.Request { method: "DELETE" })
+      } else {
+        _ = post_once(build, "/projects/{id}/kills", `{"rows":[]}`)
+      }
+    }
+  })
+
+  confirm(upload_until_refused(ann) == "member_quota", "the quota comes before the memory is full")
+  confirm_served(bo, own, "before")
+  _ = exec.stop(server, :term, 10s)
+
+  restarted = start([memory])
+  confirm_served(log_in("bo"), own, "after")
+  _ = exec.stop(restarted, :term, 10s)
+}
