@@ -55,9 +55,10 @@
   is waiting and the stored rows leave it too little, it gets 507.
 - A run can be finished or dropped even when the server's memory is full, though a finish, or
   dropping an empty run, may get 507 after a restart with barely enough.
-- If a server can start, deleting a project or an account frees its memory. On a full server, or when
-  their owner leaves, a project's keys get 404 for a moment before they get 401. A full server can't
-  check a password, so a member who needs theirs to leave gets 503, and can delete projects first.
+- If a server can start, deleting a project or an account frees its memory. On a full server, or
+  when their owner leaves, a project's keys get 404 for a moment before they get 401. A full server
+  can't check a password, so a member who needs theirs to leave gets 503, and can delete projects
+  first.
 - Projects from before there was a quota of bytes count in full.
 - With a `MEMBER_QUOTA` that's empty, written as `1e3` or `200MB`, or 2^63 or more, the server doesn't
   start, and says why. If the server's memory isn't known, it's taken to be 1 GiB.

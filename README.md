@@ -174,8 +174,8 @@ and that a subset looks for the dominators only with `show`, once for all tolera
   from an empty store, and data that's already on the disk isn't checked.
 
 Only tested: the sizes in the reply, that a repeated upload keeps the revision, and that an upload is
-stored whole or not at all through crashes and disk faults. So is that uploads and parts which arrive
-together get no 500, and what adding a kill costs.
+stored whole or not at all through crashes and disk faults. So is that uploads and parts which
+arrive together get no 500, and what adding a kill costs.
 
 **Runs** are proved:
 - Opening a run, adding to it and dropping it leave the project's rows and revision as they were,
