@@ -281,7 +281,7 @@ pub fn Matrices.tally_operators(self, grant: Grant) -> List<Operator> {
 
     mutant = row.value()
     spec name = row.key().1
-    proof if @is_well_numbered(matrix) { killed_by_own_row(self, matrix, name) }
+    proof one_more_is_tallied(self, matrix, seen, name, mutant)
     edit tally = tallies.get_or_insert(mutant.operator, Tally {})
     tally.mutants += 1
     if not mutant.killed_by.is_empty() { tally.killed += 1 }

@@ -304,6 +304,31 @@ proof fn killed_by_own_row(stored: Matrices, matrix: Text, name: MutantName) {
   claim stored.is_killed(matrix, name) == (stored.stored((matrix, name)).settled().size > 0)
 }
 
+proof fn one_more_is_tallied(
+  stored: Matrices,
+  matrix: Text,
+  seen: [MutantName],
+  name: MutantName,
+  mutant: Mutant,
+) {
+  require identical(stored.mutants.row((matrix, name)), some(mutant))
+  claim every operator: Text {
+    stored.made_by(matrix, seen + [name], [operator]).size
+      == stored.made_by(matrix, seen, [operator]).size
+        + if operator == mutant.operator { 1 } else { 0 }
+  }
+
+  claim if stored.is_well_numbered(matrix) {
+    every operator: Text {
+      stored.count_killed(matrix, stored.made_by(matrix, seen + [name], [operator]))
+        == stored.count_killed(matrix, stored.made_by(matrix, seen, [operator]))
+          + if operator == mutant.operator and not mutant.killed_by.is_empty() { 1 } else { 0 }
+    }
+  }
+
+  if stored.is_well_numbered(matrix) { killed_by_own_row(stored, matrix, name) }
+}
+
 proof fn subsumes_by_name(
   stored: Matrices,
   matrix: Text,
