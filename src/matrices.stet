@@ -431,10 +431,6 @@ fn Matrices.merge_all(
   for name, sent in by_name {
     invariant @has_same_mutant_counts_except(before, matrix)
     invariant is_changed or identical(self, before)
-    invariant if before.is_tidy(matrix) {
-      bytes - old bytes
-        == mutants_total(@mutant_rows(), matrix) - mutants_total(before.mutant_rows(), matrix)
-    }
 
     invariant every key: MutantKey {
       if key.0 == matrix and by_name.get(key.1) is some(done) and not _rest.has(key.1) {

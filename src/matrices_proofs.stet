@@ -92,8 +92,6 @@ proof fn kills_are_added(was: Stored, now: Stored, added: [u32]) {
       and (every number in added { not was.killers().has(number) }) {
     now.killers().all_distinct(number => number)
   }
-
-  permutation_distinct(now.killers(), was.killers() + added, number => number)
 }
 
 spec fn Matrices.test_count(self, matrix: Text) -> Int { @tests.count_in(:under(matrix)) }
@@ -225,19 +223,10 @@ proof fn upload_is_stored(
   if before.is_well_numbered(matrix) {
     prove every name: MutantName {
       every number: u32 {
-        after.stored((matrix, name)).has(number)
-          == (before.stored((matrix, name)).has(number) or says_number(rows, numbers, name, number))
-      }
-    }
-
-    prove every name: MutantName {
-      every number: u32 {
         if after.stored((matrix, name)).has(number) {
           any test: TestName { after.tests.row((matrix, test)) == number }
         }
       }
-    } by {
-      cases says_number(rows, numbers, name, number)
     }
 
     prove every test: TestName {

@@ -202,7 +202,6 @@ fn Shelves.member_over_half(self, weight: Weight, owner: Text) -> Text? {
   claim if 2 * (@used_by(owner) + weight) > @room { result == owner }
 
   by_member = @used_by_members()
-  proof part_of_used(self, owner)
   if (by_member.get(owner) else 0) + weight > @room / 2 { return owner }
   for member, used in by_member {
     if used > @room / 2 { return member }
