@@ -1,6 +1,8 @@
 import tasks
 import server/scenarios { Reply, TestClient, checkpoint, power_loss, start, wait }
-import ./client { add_key, add_project, finish_run, open_run, row, send_rows, sign_up, upload }
+import ./client {
+  add_key, add_project, finish_run, four_rows, open_run, row, send_rows, sign_up, upload,
+}
 import ./main
 
 with scenarios
@@ -51,6 +53,21 @@ test "answers stay cached through a repeated upload, a refused one and a long wa
     expect send_rows(build, project, [row("m2", "AOR", "b"), row("m1", "ROR", "")]).status() == 409
     wait(48h, jumps: 10)
     expect stamps(build, project) == before
+  })
+}
+
+test "a tolerance has one cached answer, however it's written" {
+  scenarios.run(main.main, () => {
+    ann = sign_up("ann")
+    project = add_project(ann)
+    upload(ann, project, four_rows())
+    first = ann.get("{project}/subset?tolerance=0.05")
+    expect first.json_at("operators") == `["ROR"]`
+
+    for tolerance in [".05", "0.050", "5e-2"] {
+      wait(1s)  // A new answer would have another `computed_at`.
+      expect ann.get("{project}/subset?tolerance={tolerance}").body == first.body
+    }
   })
 }
 

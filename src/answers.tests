@@ -1,6 +1,6 @@
 import csv
 import server/scenarios { TestClient, wait }
-import ./client { add_key, add_project, four_rows, row, sign_up, upload }
+import ./client { add_key, add_project, dominators, four_rows, row, sign_up, upload }
 import ./main
 
 with scenarios
@@ -24,6 +24,22 @@ test "the dominators follow the rows that runs add" {
     upload(build, project, [row("m1", "LCR", "c"), row("m4", "AOR", "b c")])
     expect build.get("{project}/dominators").json_at("dominators")
       == `[{"mutant":"m2","operator":"ROR","kills":1},{"mutant":"m4","operator":"AOR","kills":2}]`
+  })
+}
+
+test "names are compared exactly, and the dominators are listed in byte order" {
+  scenarios.run(main.main, () => {
+    ann = sign_up("ann")
+    project = add_project(ann)
+    upload(ann, project, [
+      row("m2", "AOR", "adds"),
+      row("é", "AOR", "sums"),
+      row("m10", "AOR", "Adds"),
+      client.Row { mutant: "M2", operator: "aor", killed_by: ["adds "] },
+    ])
+
+    expect ann.get(project).body == `{"revision":1,"mutants":4,"operators":2,"tests":4,"kills":4}`
+    expect dominators(ann, project) == ["M2", "m10", "m2", "é"]
   })
 }
 

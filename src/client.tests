@@ -71,3 +71,12 @@ pub fn open_run(client: TestClient, project: Str, label: Str = "nightly") -> Tex
 pub fn finish_run(client: TestClient, run: Str, mutants: Int) -> Reply {
   client.post("{run}/finish", "\{\"mutants\":{mutants}}")
 }
+
+// Returns their names.
+pub fn dominators(client: TestClient, project: Str) -> List<Text> {
+  reply = client.get("{project}/dominators")
+  List.filled_by(
+    Size(reply.int_at("dominators.size")),
+    at => reply.text_at("dominators.{at}.mutant"),
+  )
+}

@@ -5,6 +5,17 @@ import ./main
 
 with scenarios
 
+test "a project's name has from 1 to 200 bytes" {
+  scenarios.run(main.main, () => {
+    ann = sign_up("ann")
+    longest = "é".repeat(100)
+    cases: List<(Text, Int)> = [(longest, 201), ("{longest}x", 400), ("", 400)]
+    for (name, status) in cases {
+      expect ann.post("/projects", json.object().put("name", name).finish()).status() == status
+    }
+  })
+}
+
 fn matrix_row_count() -> Int {
   tables = ["headers", "tests", "mutants", "discarded"]
   tables.sum(name => stored_rows("matrices.{name}").size)

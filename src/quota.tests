@@ -55,6 +55,25 @@ test "a member's projects share a quota, and lowering it loses nothing" {
   })
 }
 
+test "an upload that passes both the quota and a project's limit is refused for the quota" {
+  with_quota(5_600, () => {
+    ann = sign_up("ann")
+    project = add_project(ann)
+    upload(ann, project, List.filled_by(200, i => row("m{i.zero_pad(3)}", "o{i.zero_pad(3)}", "")))
+    expect bytes_of(ann) == 5_600
+
+    one_more = [row("m200", "o200", "")]
+    expect is_over_quota(send_rows(ann, project, one_more))
+
+    start(["MEMBER_QUOTA=5628"])
+    refusal = send_rows(ann, project, one_more)
+    expect refusal.status() == 409 and refusal.text_at("error") == "conflict"
+    expect refusal.text_at("message")
+      == "A project may have 200,000 mutants, 200 operators, 100,000 tests and 10,000,000 kills."
+    expect ann.get(project).int_at("revision") == 1 and bytes_of(ann) == 5_600
+  })
+}
+
 test "of two uploads at the same moment that don't both fit, just one is accepted" {
   with_quota(200, () => {
     ann = sign_up("ann")

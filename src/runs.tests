@@ -1,8 +1,8 @@
 import tasks
 import server/scenarios { TestClient, becomes_true, kill, set_disk_fault, start, stored_rows, wait }
 import ./client {
-  Row, add_key, add_project, bytes_of, finish_run, four_rows, open_run, part_a, part_b, row,
-  send_rows, sign_up, upload,
+  Row, add_key, add_project, bytes_of, dominators, finish_run, four_rows, open_run, part_a, part_b,
+  row, send_rows, sign_up, upload,
 }
 import ./main
 
@@ -150,14 +150,6 @@ test "parts that arrive at once lose none of each other's kills" {
   })
 }
 
-fn dominators(client: TestClient, project: Str) -> List<Text> {
-  reply = client.get("{project}/dominators")
-  List.filled_by(
-    Size(reply.int_at("dominators.size")),
-    at => reply.text_at("dominators.{at}.mutant"),
-  )
-}
-
 fn is_incomplete(reply: scenarios.Reply) -> Bool {
   reply.status() == 409 and reply.text_at("error") == "incomplete"
 }
@@ -208,6 +200,24 @@ test "a finished run replaces everything, and later uploads add to it" {
     // The rows that it replaced are swept away, and no others. The other project has four.
     expect becomes_true(10s, () => stored_rows("matrices.discarded").is_empty())
     expect stored_rows("matrices.mutants").size == 8
+  })
+}
+
+test "a run outlasts the key that opened it" {
+  scenarios.run(main.main, () => {
+    ann = sign_up("ann")
+    project = add_project(ann)
+    (first, first_key) = add_key(ann, project)
+    (second, _) = add_key(ann, project)
+    run = open_run(first, project)
+    upload(first, run, [row("m1", "AOR", "adds")])
+    expect ann.delete(first_key).status() == 204
+
+    sizes = `{"mutants":1,"kills":1}`
+    expect first.post("{run}/finish", sizes).status() == 401
+    reply = second.post("{run}/finish", sizes)
+    expect reply.status() == 200
+    expect reply.body == `{"revision":1,"mutants":1,"operators":1,"tests":1,"kills":1}`
   })
 }
 

@@ -80,6 +80,40 @@ test "one bad row refuses the whole upload" {
   })
 }
 
+test "the limits on a row's names count bytes" {
+  scenarios.run(main.main, () => {
+    ann = sign_up("ann")
+    project = add_project(ann)
+    (mutant, operator, test) = ("é".repeat(250), "é".repeat(100), "é".repeat(500))
+    reply = send_rows(ann, project, [row(mutant, operator, test)])
+    expect reply.status() == 200 and reply.int_at("revision") == 1
+
+    expect send_rows(ann, project, [row("{mutant}x", operator, test)]).status() == 400
+    expect send_rows(ann, project, [row(mutant, "{operator}x", test)]).status() == 400
+    expect send_rows(ann, project, [row(mutant, operator, "{test}x")]).status() == 400
+  })
+}
+
+test "an upload or a part may have 8 MiB, and no unknown field" {
+  scenarios.run(main.main, () => {
+    ann = sign_up("ann")
+    project = add_project(ann)
+    path = if each(false, true) { open_run(ann, project) } else { project }
+
+    with_line = `{"rows":[{"mutant":"m1","operator":"AOR","killed_by":["adds"],"line":7}]}`
+    unknown = ann.post("{path}/kills", with_line)
+    expect unknown.status() == 400 and unknown.text_at("error") == "unknown_name"
+
+    body = with_line.replace(`,"line":7`, "")
+    too_large = ann.post("{path}/kills", body.pad_end(8_388_609))
+    expect too_large.status() == 413 and too_large.text_at("error") == "too_large"
+    expect bytes_of(ann) == 0 and stored_rows("matrices.mutants").is_empty()
+
+    largest = ann.post("{path}/kills", body.pad_end(8_388_608))
+    expect largest.status() == 200 and largest.int_at("mutants") == 1
+  })
+}
+
 test "an upload that would pass the quota is refused" {
   scenarios.run(main.main, () => {
     ann = sign_up("ann")
