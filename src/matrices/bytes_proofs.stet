@@ -1,4 +1,4 @@
-// The terms of the claims about a matrix's bytes.
+// The terms and lemmas for the claims in bytes.stet.
 part of matrices
 
 type TestRows = store.Table<(Text, TestName), u32>
