@@ -5,9 +5,11 @@ part matrices/adding_proofs
 part matrices/bytes
 part matrices/bytes_proofs
 part matrices/comparison
+part matrices/discarding
 part matrices/loading
 part matrices/loading_proofs
 part matrices/proofs
+part matrices/rules
 part matrices/runs
 
 import bitset { BitSet }
@@ -148,126 +150,6 @@ fn Matrices.with_recent(self, key: MutantKey, take mutant: Mutant) -> Mutant {
   mutant
 }
 
-// A matrix can be too large to remove in one change, so this leaves its rows for `sweep`.
-fn Matrices.discard(edit self, matrix: Str, now: Moment) {
-  @runs.remove(matrix)
-  @headers.remove(matrix)
-  @counted.remove(matrix)
-  @discarded.put(matrix, now)
-}
-
-fn Matrices.discard_all(edit self, matrices: [Text], now: Moment) {
-  claim @has_discarded(old self, matrices)
-
-  for matrix in matrices { @discard(matrix, now) }
-}
-
-pub fn Matrices.is_discarded(self, matrix: Str) -> Bool { @discarded.has(matrix) }
-
-// The matrices that this change has discarded.
-pub fn Matrices.discarded_since(self, before: Matrices) -> List<Text> {
-  var matrices = List<Text>()
-  _ = @discarded.all_changes(before.discarded, (matrix, was, _) => {
-    if was is none { matrices.push(matrix) }
-    true
-  })
-
-  matrices
-}
-
-pub fn Matrices.is_swept(self) -> Bool { @discarded.size() == 0 }
-
-// Ids sort by when they were made.
-pub fn Matrices.oldest_discarded(self, most: Int) -> List<Text> {
-  @discarded.all().limit(most).keys()
-}
-
-// Removes up to `most` of a discarded matrix's rows, and returns how many. The tests go last, since
-// a question that was asked before the project was deleted may yet load the mutants that are left.
-pub fn Matrices.sweep(edit self, matrix: Str, most: Int) -> Size {
-  claim @has_only_swept(old self)
-  claim if (old self).is_sound() { @is_sound() }
-
-  if not @is_discarded(matrix) { panic("it isn't discarded") }
-
-  removed: Size = if @recent.has_any(matrix) {
-    @recent.sweep(matrix, most)
-  } else if @mutants.count_under(matrix) > 0 {
-    @mutants.remove_range(:under(matrix), most).size
-  } else if @tests.count_under(matrix) > 0 {
-    @tests.remove_range(:under(matrix), most).size
-  } else {
-    @discarded.remove(matrix)
-    1
-  }
-
-  proof others_keep_bytes(old self, self, matrix)
-  removed
-}
-
-// Whether `rule` is true of each project whose matrix or runs have a new revision since `before`.
-pub fn Matrices.all_revised(self, before: Matrices, rule: fn(Str) -> Bool) -> Bool {
-  @headers.all_changes(before.headers, (matrix, _, now) => now is none or rule(@project_of(matrix)))
-}
-
-// The matrices' part of `State.rules`. `exists` says whether there's a project with that id.
-pub fn Matrices.guard_rules(self, before: Matrices, edit tx: Tx, exists: fn(Str) -> Bool) {
-  // A new table won't compile until it's listed here.
-  Matrices { headers, tests, mutants, recent, discarded, counted: _, runs: _, open, finished } =
-    self
-
-  only_unused = discarded.all_changes(before.discarded, (id, _, _) => {
-    project = before.project_of(id)
-    not (exists(project) and @matrices_of(project).has(id))
-  })
-
-  tx.guard_rule("no matrix that's in use is discarded", only_unused)
-
-  few_open = open.all_new_values(before.open, ids => ids.size, count => count <= max_open_runs)
-  tx.guard_rule("a project has at most five open runs", few_open)
-
-  only_by_run = finished.all_changes(before.finished, (project, _, _) => {
-    matrix = @matrix_of(project)
-    not exists(project)
-      or matrix == before.matrix_of(project)
-      or before.open_runs(project).has(matrix)
-        and @revision_of(project) > before.revision_of(project)
-  })
-
-  tx.guard_rule("only its own open run replaces a matrix, at a higher revision", only_by_run)
-
-  is_revised = mutants.all_changes(before.mutants, ((id, _), _, _) => @has_superseded(before, id))
-    and tests.all_changes(before.tests, ((id, _), _, _) => @has_superseded(before, id))
-    and headers.all_changes(before.headers, (id, _, _) => {
-      @has_superseded(before, id) or @has_taken_over(before, id)
-    })
-
-  tx.guard_rule("a changed matrix has a higher revision", is_revised)
-
-  only_grows = tests.all_changes(
-    before.tests,
-    ((id, _), was, _) => was is none or discarded.has(id),
-  )
-    and mutants.all_changes(before.mutants, ((id, _), was, now) => {
-      discarded.has(id) or keeps_kills(was, now)
-    })
-
-  tx.guard_rule("no kill is lost", only_grows)
-
-  only_added = recent.all_changes(before.recent, (key, moved) => {
-    @has_superseded(before, key.0)
-      and (discarded.has(key.0) or moved.is_empty() or @lacks(key, moved).is_empty())
-  })
-
-  tx.guard_rule("no recent kill is lost, or added without a higher revision", only_added)
-
-  tx.guard_rule(
-    "a project is within its quota",
-    headers.all_changes(before.headers, (id, _, now) => now is none or @is_within_quota(id)),
-    message: "A project may have 200,000 mutants, 200 operators, 100,000 tests and 10,000,000 kills.",
-  )
-}
-
 // Whether the matrix has lost no mutant or kill, and has the same rows unless its revision has gone
 // up.
 pub spec fn Matrices.extends(self, before: Matrices, matrix: Text) -> Bool {
@@ -314,29 +196,8 @@ pub spec fn Matrices.follows(self, before: Matrices, project: Text) -> Bool {
     }
 }
 
-// Whether the matrix's answers from `before` can no longer be served.
-fn Matrices.has_superseded(self, before: Matrices, matrix: Str) -> Bool {
-  @revision_in(matrix) > before.revision_in(matrix) or @discarded.has(matrix)
-}
-
 pub fn Matrices.revision_of(self, project: Str) -> Size { @revision_in(@matrix_of(project)) }
 
 fn Matrices.revision_in(self, matrix: Str) -> Size {
   @headers.read(matrix, header => header.revision) else 0
-}
-
-fn keeps_kills(was: Mutant?, now: Mutant?) -> Bool {
-  earlier = was else return true
-  later = now else return false
-  var killers = BitSet.new()
-  for test in later.killed_by { killers.add(test) }
-  later.operator == earlier.operator and earlier.killed_by.all(test => killers.has(test))
-}
-
-fn Matrices.is_within_quota(self, matrix: Str) -> Bool {
-  header = @header(matrix)
-  @mutants.count_under(matrix) <= 200_000
-    and header.operators.size <= 200
-    and @tests.count_under(matrix) <= 100_000
-    and header.kills <= 10_000_000
 }

@@ -85,56 +85,6 @@ spec fn Matrices.has_same_records(self, before: Matrices, matrix: Text) -> Bool 
     and identical(@runs.row(matrix), before.runs.row(matrix))
 }
 
-spec fn Matrices.has_discarded(self, before: Matrices, matrices: [Text]) -> Bool {
-  identical(@tests, before.tests)
-    and identical(@mutants, before.mutants)
-    and identical(@recent, before.recent)
-    and identical(@open, before.open)
-    and identical(@finished, before.finished)
-    and every matrix: Text {
-      if matrices.has(matrix) {
-        @is_discarded(matrix) and @counted.row(matrix) is none
-      } else {
-        @has_same_records(before, matrix)
-      }
-    }
-}
-
-// Whether no row has changed, and nothing else has that's another project's.
-pub spec fn Matrices.is_same_outside(self, before: Matrices, project: Text) -> Bool {
-  identical(@tests, before.tests)
-    and identical(@mutants, before.mutants)
-    and identical(@recent, before.recent)
-    and @open.differs_only_at(before.open, project)
-    and @finished.differs_only_at(before.finished, project)
-    and every matrix: Text {
-      before.project_of(matrix) == project or @has_same_records(before, matrix)
-    }
-}
-
-// Whether each matrix is as it was, unless it's discarded.
-pub spec fn Matrices.has_only_lost(self, before: Matrices) -> Bool {
-  identical(@tests, before.tests)
-    and identical(@mutants, before.mutants)
-    and identical(@recent, before.recent)
-    and every matrix: Text { @is_discarded(matrix) or @has_same_records(before, matrix) }
-}
-
-// Whether each matrix that wasn't discarded is as it was.
-pub spec fn Matrices.has_only_swept(self, before: Matrices) -> Bool {
-  identical(@headers, before.headers)
-    and identical(@runs, before.runs)
-    and identical(@open, before.open)
-    and identical(@finished, before.finished)
-    and (every matrix: Text { before.is_discarded(matrix) or not @is_discarded(matrix) })
-    and (every key: (Text, TestName) {
-      before.is_discarded(key.0) or @tests.row(key) == before.tests.row(key)
-    })
-    and every key: (Text, MutantName) {
-      before.is_discarded(key.0) or identical(@stored(key), before.stored(key))
-    }
-}
-
 pub spec fn Matrices.has_same_runs(self, before: Matrices, project: Text) -> Bool {
   @matrix_of(project) == before.matrix_of(project)
     and @open_runs(project) == before.open_runs(project)

@@ -145,22 +145,6 @@ fn check_complete(run: Summary, expected: Expected) {
   }
 }
 
-// Whether the run has become its project's matrix since `before`.
-fn Matrices.has_taken_over(self, before: Matrices, run: Str) -> Bool {
-  project = @project_of(run)
-  @matrix_of(project) == run and before.matrix_of(project) != run
-}
-
-pub fn Matrices.remove_project(edit self, project: Str, now: Moment) {
-  claim @has_only_lost(old self)
-  claim if (old self).is_sound() { @is_sound() }
-  claim if (old self).has_own_matrices(project) { @is_same_outside(old self, project) }
-
-  @discard_all(@matrices_of(project), now)
-  @open.remove(project)
-  @finished.remove(project)
-}
-
 pub data RunSummary is Json {
   id: Text,
   label: Text,
@@ -193,10 +177,4 @@ pub fn Matrices.list_runs(self, grant: Grant) -> List<RunSummary> {
     Summary { mutants, operators, tests, kills, revision: _ } = @summary_in(id)
     RunSummary { id, label: run.label, mutants, operators, tests, kills, bytes: @bytes_in(id) }
   })
-}
-
-// Whether `rule` is true of each project that has opened or ended a run since `before`.
-pub fn Matrices.all_with_other_runs(self, before: Matrices, rule: fn(Str) -> Bool) -> Bool {
-  @open.all_changes(before.open, (project, _, _) => rule(project))
-    and @finished.all_changes(before.finished, (project, _, _) => rule(project))
 }
