@@ -4,13 +4,14 @@ part matrices/adding
 part matrices/adding_proofs
 part matrices/bytes
 part matrices/bytes_proofs
+part matrices/change_terms
 part matrices/comparison
 part matrices/discarding
 part matrices/loading
 part matrices/loading_proofs
-part matrices/proofs
 part matrices/rules
 part matrices/runs
+part matrices/terms
 
 import bitset { BitSet }
 import error
@@ -69,61 +70,32 @@ pub fn Matrices.matrix_of(self, project: Str) -> Text {
   @finished.get(project)?.matrix else project
 }
 
+// The project's matrix, and then its open runs.
+pub fn Matrices.matrices_of(self, project: Str) -> List<Text> {
+  [@matrix_of(project)] + @open_runs(project)
+}
+
+// A matrix that didn't come from a run has its project's id.
+pub fn Matrices.project_of(self, matrix: Str) -> Text { @runs.get(matrix)?.project else matrix }
+
+// Whether a new project or run could have this id, and start out empty.
+pub fn Matrices.is_unused(self, id: Str) -> Bool {
+  not (@is_discarded(id) or @runs.has(id) or @open.has(id) or @finished.has(id))
+    and not @headers.has(id)
+    and @tests.count_under(id) == 0
+    and @mutants.count_under(id) == 0
+    and not @recent.has_any(id)
+}
+
 // A matrix has no header until its first row is stored.
 fn Matrices.header(self, matrix: Str) -> Header { @headers.get(matrix) else Header {} }
 
 pub fn Matrices.revision(self, grant: Grant) -> Size { @revision_of(grant.project) }
 
-// A matrix in the spec's words. This is none if it has no such mutant.
-pub spec fn Matrices.operator_of(self, matrix: Text, mutant: MutantName) -> OperatorName? {
-  @mutants.row((matrix, mutant))?.operator
-}
+pub fn Matrices.revision_of(self, project: Str) -> Size { @revision_in(@matrix_of(project)) }
 
-pub spec fn Matrices.kills(self, matrix: Text, test: TestName, mutant: MutantName) -> Bool {
-  @tests.row((matrix, test)) is some(number) and @stored((matrix, mutant)).has(number)
-}
-
-pub spec fn Matrices.is_killed(self, matrix: Text, mutant: MutantName) -> Bool {
-  any test: TestName { @kills(matrix, test, mutant) }
-}
-
-// One mutant subsumes another if it's killed, and every test that kills it kills the other too.
-pub spec fn Matrices.subsumes(self, matrix: Text, mutant: MutantName, other: MutantName) -> Bool {
-  @is_killed(matrix, mutant) and every test: TestName {
-    if @kills(matrix, test, mutant) { @kills(matrix, test, other) }
-  }
-}
-
-pub spec fn Matrices.has_same_kill_set(
-  self,
-  matrix: Text,
-  mutant: MutantName,
-  other: MutantName,
-) -> Bool {
-  every test: TestName { @kills(matrix, test, mutant) == @kills(matrix, test, other) }
-}
-
-pub spec fn Matrices.mutants_of(self, matrix: Text) -> [MutantName] {
-  opaque
-
-  claim result.all_distinct(name => name)
-  claim every name: MutantName { result.has(name) == (@operator_of(matrix, name) is not none) }
-
-  @mutants.entries().filter(entry => entry.0.0 == matrix).map(entry => entry.0.1)
-}
-
-// Those of the mutants that have one of these operators.
-pub spec fn Matrices.made_by(
-  self,
-  matrix: Text,
-  mutants: [MutantName],
-  operators: [Text],
-) -> [MutantName] {
-  mutants.filter(name => @operator_of(matrix, name) is some(it) and operators.has(it))
-}
-
-pub spec fn Matrices.count_killed(self, matrix: Text, mutants: [MutantName]) -> Int {
-  mutants.count(name => @is_killed(matrix, name))
+fn Matrices.revision_in(self, matrix: Str) -> Size {
+  @headers.read(matrix, header => header.revision) else 0
 }
 
 pub data Summary is Json { revision: Int, mutants: Int, operators: Int, tests: Int, kills: Int }
@@ -148,56 +120,4 @@ fn Matrices.with_recent(self, key: MutantKey, take mutant: Mutant) -> Mutant {
 
   mutant.killed_by.append(@recent.get(key))
   mutant
-}
-
-// Whether the matrix has lost no mutant or kill, and has the same rows unless its revision has gone
-// up.
-pub spec fn Matrices.extends(self, before: Matrices, matrix: Text) -> Bool {
-  @revision_in(matrix) >= before.revision_in(matrix) and every mutant: MutantName {
-    is_same_revision = @revision_in(matrix) == before.revision_in(matrix)
-    was = before.operator_of(matrix, mutant)
-    (@operator_of(matrix, mutant) == was or was is none and not is_same_revision)
-      and every test: TestName {
-        @kills(matrix, test, mutant) == before.kills(matrix, test, mutant)
-          or @kills(matrix, test, mutant) and not is_same_revision
-      }
-  }
-}
-
-// So what's true of each change is true of any number of them.
-pub proof fn extending_adds_up(first: Matrices, second: Matrices, third: Matrices, matrix: Text) {
-  claim if second.extends(first, matrix) and third.extends(second, matrix) {
-    third.extends(first, matrix)
-  }
-}
-
-// Whether the matrix has exactly the mutants, operators and kills that `other` has in `stored`.
-pub spec fn Matrices.holds_same(self, matrix: Text, stored: Matrices, other: Text) -> Bool {
-  every mutant: MutantName {
-    @operator_of(matrix, mutant) == stored.operator_of(other, mutant) and every test: TestName {
-      @kills(matrix, test, mutant) == stored.kills(other, test, mutant)
-    }
-  }
-}
-
-// What every change is proved to do to a project that it doesn't create or delete. Its matrix and
-// open runs only grow, unless one of those runs takes the matrix's place, whole.
-pub spec fn Matrices.follows(self, before: Matrices, project: Text) -> Bool {
-  matrix = @matrix_of(project)
-  (every run in @open_runs(project) {
-    if before.open_runs(project).has(run) { @extends(before, run) }
-  })
-    and if matrix == before.matrix_of(project) {
-      @extends(before, matrix)
-    } else {
-      before.open_runs(project).has(matrix)
-        and @holds_same(matrix, before, matrix)
-        and @revision_of(project) == before.revision_of(project) + 1
-    }
-}
-
-pub fn Matrices.revision_of(self, project: Str) -> Size { @revision_in(@matrix_of(project)) }
-
-fn Matrices.revision_in(self, matrix: Str) -> Size {
-  @headers.read(matrix, header => header.revision) else 0
 }

@@ -13,23 +13,6 @@ const max_open_runs = 5
 // Their ids, oldest first.
 pub fn Matrices.open_runs(self, project: Str) -> List<Text> { @open.get(project) else [] }
 
-// The project's matrix, and then its open runs.
-pub fn Matrices.matrices_of(self, project: Str) -> List<Text> {
-  [@matrix_of(project)] + @open_runs(project)
-}
-
-// A matrix that didn't come from a run has its project's id.
-pub fn Matrices.project_of(self, matrix: Str) -> Text { @runs.get(matrix)?.project else matrix }
-
-// Whether a new project or run could have this id, and start out empty.
-pub fn Matrices.is_unused(self, id: Str) -> Bool {
-  not (@is_discarded(id) or @runs.has(id) or @open.has(id) or @finished.has(id))
-    and not @headers.has(id)
-    and @tests.count_under(id) == 0
-    and @mutants.count_under(id) == 0
-    and not @recent.has_any(id)
-}
-
 pub fn Matrices.is_open(self, grant: Grant, run: Str) -> Bool { @open_runs(grant.project).has(run) }
 
 // A run that has ended, or that's another project's, gets 404.

@@ -1,5 +1,66 @@
-// The terms of the claims about the stored rows.
+// The terms in which claims describe a stored matrix.
 part of matrices
+
+// This is none if the matrix has no such mutant.
+pub spec fn Matrices.operator_of(self, matrix: Text, mutant: MutantName) -> OperatorName? {
+  @mutants.row((matrix, mutant))?.operator
+}
+
+pub spec fn Matrices.kills(self, matrix: Text, test: TestName, mutant: MutantName) -> Bool {
+  @tests.row((matrix, test)) is some(number) and @stored((matrix, mutant)).has(number)
+}
+
+pub spec fn Matrices.is_killed(self, matrix: Text, mutant: MutantName) -> Bool {
+  any test: TestName { @kills(matrix, test, mutant) }
+}
+
+// One mutant subsumes another if it's killed, and every test that kills it kills the other too.
+pub spec fn Matrices.subsumes(self, matrix: Text, mutant: MutantName, other: MutantName) -> Bool {
+  @is_killed(matrix, mutant) and every test: TestName {
+    if @kills(matrix, test, mutant) { @kills(matrix, test, other) }
+  }
+}
+
+pub spec fn Matrices.has_same_kill_set(
+  self,
+  matrix: Text,
+  mutant: MutantName,
+  other: MutantName,
+) -> Bool {
+  every test: TestName { @kills(matrix, test, mutant) == @kills(matrix, test, other) }
+}
+
+pub spec fn Matrices.mutants_of(self, matrix: Text) -> [MutantName] {
+  opaque
+
+  claim result.all_distinct(name => name)
+  claim every name: MutantName { result.has(name) == (@operator_of(matrix, name) is not none) }
+
+  @mutants.entries().filter(entry => entry.0.0 == matrix).map(entry => entry.0.1)
+}
+
+// Those of the mutants that have one of these operators.
+pub spec fn Matrices.made_by(
+  self,
+  matrix: Text,
+  mutants: [MutantName],
+  operators: [Text],
+) -> [MutantName] {
+  mutants.filter(name => @operator_of(matrix, name) is some(it) and operators.has(it))
+}
+
+pub spec fn Matrices.count_killed(self, matrix: Text, mutants: [MutantName]) -> Int {
+  mutants.count(name => @is_killed(matrix, name))
+}
+
+// Whether the matrix has exactly the mutants, operators and kills that `other` has in `stored`.
+pub spec fn Matrices.holds_same(self, matrix: Text, stored: Matrices, other: Text) -> Bool {
+  every mutant: MutantName {
+    @operator_of(matrix, mutant) == stored.operator_of(other, mutant) and every test: TestName {
+      @kills(matrix, test, mutant) == stored.kills(other, test, mutant)
+    }
+  }
+}
 
 // All that's stored of one mutant.
 spec data Stored { row: Mutant?, recent: List<u32> }
@@ -63,53 +124,9 @@ spec fn Matrices.is_own(self, project: Text, matrix: Text) -> Bool {
   @project_of(matrix) == project and not @is_discarded(matrix)
 }
 
-// Whether the project's answers are as they were, and so is its revision.
-pub spec fn Matrices.has_same_matrix(self, before: Matrices, project: Text) -> Bool {
-  matrix = @matrix_of(project)
-  matrix == before.matrix_of(project)
-    and @revision_in(matrix) == before.revision_in(matrix)
-    and @holds_same(matrix, before, matrix)
-}
-
 // Whether every count that's kept is right, and every matrix that may be read is well numbered.
 pub spec fn Matrices.is_sound(self) -> Bool {
   every matrix: Text {
     @is_counted(matrix) and (@is_discarded(matrix) or @is_well_numbered(matrix))
-  }
-}
-
-spec fn Matrices.has_same_records(self, before: Matrices, matrix: Text) -> Bool {
-  identical(@headers.row(matrix), before.headers.row(matrix))
-    and @counted.row(matrix) == before.counted.row(matrix)
-    and @discarded.row(matrix) == before.discarded.row(matrix)
-    and identical(@runs.row(matrix), before.runs.row(matrix))
-}
-
-pub spec fn Matrices.has_same_runs(self, before: Matrices, project: Text) -> Bool {
-  @matrix_of(project) == before.matrix_of(project)
-    and @open_runs(project) == before.open_runs(project)
-}
-
-// Whether all that's shown of the project's matrix and runs is as it was.
-pub spec fn Matrices.looks_same(self, before: Matrices, project: Text) -> Bool {
-  @has_same_runs(before, project)
-    and @has_same_size(before, @matrix_of(project))
-    and every run in @open_runs(project) { @has_same_size(before, run) }
-}
-
-spec fn Matrices.has_same_size(self, before: Matrices, matrix: Text) -> Bool {
-  @has_same_records(before, matrix)
-    and @mutants.count_in(:under(matrix)) == before.mutants.count_in(:under(matrix))
-    and @test_count(matrix) == before.test_count(matrix)
-    and @bytes_held(matrix) == before.bytes_held(matrix)
-}
-
-// Whether a change to the project has kept the matrices sound, and left the other project alone.
-pub spec fn Matrices.spares(self, before: Matrices, project: Text, other: Text) -> Bool {
-  if before.is_sound() and before.has_own_matrices(project) {
-    @is_sound()
-      and if other != project and before.has_own_matrices(other) {
-        @has_own_matrices(other) and @looks_same(before, other)
-      }
   }
 }
