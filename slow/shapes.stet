@@ -1,4 +1,4 @@
-// Checks that a project which fills the quota of kills gets its dominators in half of a request's
+// Checks that a project at the limit on kills gets its dominators in half of a request's
 // time limit, whatever its shape. README.md says how to run this.
 import exec
 import random
@@ -14,8 +14,8 @@ fn shapes() -> List<Shape> {
   for kills in [50, 128, 1_000] {
     for spare in [4, kills, 20 * kills] {
       for (groups, stride) in [(1, 1), (1, 64), (8, 8), (60, 1), (70, 1)] {
-        is_within_quota = (kills + spare) * groups * stride <= 100_000
-        if is_within_quota { all.push(Shape { kills, spare, groups, stride }) }
+        is_within_limit = (kills + spare) * groups * stride <= 100_000
+        if is_within_limit { all.push(Shape { kills, spare, groups, stride }) }
       }
     }
   }

@@ -20,14 +20,18 @@ import server/saved_state { Tx }
 import server/store
 import ./access { Grant }
 import ./dominators { KillSet }
-import ./recent_kills { MutantKey, RecentKills, without }
+import ./recent_kills { RecentKills, without }
 import ./selection { Operator, Tally }
 
 pub type MutantName = Text where 1 <= it.size <= 500
 pub type OperatorName = Text where 1 <= it.size <= 200
 pub type TestName = Text where 1 <= it.size <= 1_000
 
-// What one run found about one mutant. If it survived, `killed_by` is empty.
+// A matrix's id, and a name in it.
+pub type MutantKey = (Text, MutantName)
+type TestKey = (Text, TestName)
+
+// What a build found about one mutant. If it survived, `killed_by` is empty.
 pub data KillRow is Json { mutant: MutantName, operator: OperatorName, killed_by: List<TestName> }
 
 // A matrix's tests are numbered from 0, so that their long names are stored only once. A stored
@@ -41,8 +45,8 @@ data Header { revision: Size = 0, kills: Size = 0, operators: List<OperatorName>
 pub type Matrices {
   // These keys begin with a matrix's id.
   headers: store.Table<Text, Header> = store.Table(),
-  tests: store.Table<(Text, TestName), u32> = store.Table(),
-  mutants: store.Table<(Text, MutantName), Mutant> = store.Table(),
+  tests: store.Table<TestKey, u32> = store.Table(),
+  mutants: store.Table<MutantKey, Mutant> = store.Table(),
   recent: RecentKills = RecentKills(),
 
   // The matrices that are no longer used but may still have rows, and since when.

@@ -84,7 +84,7 @@ test "no recent kill is lost, or added without a higher revision" {
   expect (tx.broken_rule is none) == (is_revised and not is_lost)
 }
 
-test "a project may fill its quota, and no more" {
+test "a project may reach its limits, but not pass them" {
   set_time_limit(120s)
   extra = each(0, 1)
   broken = broken_rule_when_revised(m => match each(0..3) {

@@ -5,7 +5,7 @@
 // capacity moves into the next, and the last into the mutant's own row. So on average a kill costs
 // the writing of a few dozen others, however many there are.
 import server/store
-import ./matrices { MutantName }
+import ./matrices { MutantKey, MutantName }
 
 type Tier = u8 where it < 3
 
@@ -14,9 +14,6 @@ table capacity(tier: Tier) -> Size {
   1 => 256
   2 => 4_096
 }
-
-// A matrix's id and a mutant's name.
-pub type MutantKey = (Text, MutantName)
 
 // Tests, by their numbers.
 type Ascending = List<u32> where it.is_sorted()

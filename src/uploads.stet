@@ -17,7 +17,7 @@ pub fn add_routes(edit router: http.Router<Text>) {
   })
 }
 
-// Other writers wait for an upload, so a larger run has to be sent in parts.
+// Other writers wait for an upload, so more rows have to be sent in several.
 type KillRows = List<KillRow> where it.size <= 10_000, "can have at most 10,000 rows"
 data Upload is Json { rows: KillRows }
 

@@ -114,7 +114,7 @@ test "an upload or a part may have 8 MiB, and no unknown field" {
   })
 }
 
-test "an upload that would pass the quota is refused" {
+test "an upload that would pass a project's limit is refused" {
   scenarios.run(main.main, () => {
     ann = sign_up("ann")
     project = add_project(ann)

@@ -76,7 +76,7 @@ spec fn Matrices.has_numbered(
   numbers: Map<TestName, u32>,
 ) -> Bool {
   (every test, number in numbers { @tests.row((matrix, test)) == number })
-    and (every key: (Text, TestName) {
+    and (every key: TestKey {
       @tests.row(key) == before.tests.row(key)
         or (key.0 == matrix and numbers.has(key.1) and before.tests.row(key) is none)
     })
@@ -90,7 +90,7 @@ spec fn Matrices.has_same_rows(self, before: Matrices) -> Bool {
   identical(@headers, before.headers)
     and identical(@mutants, before.mutants)
     and identical(@recent, before.recent)
-    and every key: (Text, TestName) { @tests.row(key) == before.tests.row(key) }
+    and every key: TestKey { @tests.row(key) == before.tests.row(key) }
 }
 
 spec fn Matrices.has_same_mutant_counts_except(self, before: Matrices, matrix: Text) -> Bool {
@@ -105,10 +105,8 @@ spec fn Matrices.is_same_except(self, before: Matrices, matrix: Text) -> Bool {
     and (every other: Text {
       other == matrix or @test_count(other) == before.test_count(other)
     })
-    and (every key: (Text, TestName) {
-      key.0 == matrix or @tests.row(key) == before.tests.row(key)
-    })
-    and every key: (Text, MutantName) {
+    and (every key: TestKey { key.0 == matrix or @tests.row(key) == before.tests.row(key) })
+    and every key: MutantKey {
       key.0 == matrix or identical(@stored(key), before.stored(key))
     }
 }
@@ -120,7 +118,7 @@ spec fn Matrices.has_merged(
   by_name: Map<MutantName, Mutant>,
   first_new: Int,
 ) -> Bool {
-  every key: (Text, MutantName) {
+  every key: MutantKey {
     if key.0 == matrix and by_name.get(key.1) is some(sent) {
       is_merged(@stored(key), before.stored(key), sent, first_new)
     } else {
@@ -168,7 +166,7 @@ proof fn upload_is_stored(
   claim if before.is_well_numbered(matrix)
       and identical(after.mutants, before.mutants)
       and identical(after.recent, before.recent) {
-    every key: (Text, TestName) { after.tests.row(key) == before.tests.row(key) }
+    every key: TestKey { after.tests.row(key) == before.tests.row(key) }
   }
 
   if before.is_well_numbered(matrix) {

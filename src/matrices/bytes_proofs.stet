@@ -1,7 +1,7 @@
 // The terms and lemmas for the claims in bytes.stet.
 part of matrices
 
-type TestRows = store.Table<(Text, TestName), u32>
+type TestRows = store.Table<TestKey, u32>
 
 spec data MutantRows { own: store.Table<MutantKey, Mutant>, recent: RecentKills }
 
@@ -124,11 +124,11 @@ proof fn mutant_is_put(was: MutantRows, now: MutantRows, matrix: Text, put: Muta
 
 // A matrix's bytes depend on no other matrix's rows.
 proof fn others_keep_bytes(before: Matrices, after: Matrices, matrix: Text) {
-  require every key: (Text, TestName) {
+  require every key: TestKey {
     key.0 == matrix or after.tests.row(key) == before.tests.row(key)
   }
 
-  require every key: (Text, MutantName) {
+  require every key: MutantKey {
     key.0 == matrix or identical(after.stored(key), before.stored(key))
   }
 

@@ -110,10 +110,10 @@ pub spec fn Matrices.has_only_swept(self, before: Matrices) -> Bool {
     and identical(@open, before.open)
     and identical(@finished, before.finished)
     and (every matrix: Text { before.is_discarded(matrix) or not @is_discarded(matrix) })
-    and (every key: (Text, TestName) {
+    and (every key: TestKey {
       before.is_discarded(key.0) or @tests.row(key) == before.tests.row(key)
     })
-    and every key: (Text, MutantName) {
+    and every key: MutantKey {
       before.is_discarded(key.0) or identical(@stored(key), before.stored(key))
     }
 }

@@ -53,8 +53,8 @@ pub fn Matrices.guard_rules(self, before: Matrices, edit tx: Tx, exists: fn(Str)
   tx.guard_rule("no recent kill is lost, or added without a higher revision", only_added)
 
   tx.guard_rule(
-    "a project is within its quota",
-    headers.all_changes(before.headers, (id, _, now) => now is none or @is_within_quota(id)),
+    "a project is within its limits",
+    headers.all_changes(before.headers, (id, _, now) => now is none or @is_within_limits(id)),
     message: "A project may have 200,000 mutants, 200 operators, 100,000 tests and 10,000,000 kills.",
   )
 }
@@ -78,7 +78,7 @@ fn keeps_kills(was: Mutant?, now: Mutant?) -> Bool {
   later.operator == earlier.operator and earlier.killed_by.all(test => killers.has(test))
 }
 
-fn Matrices.is_within_quota(self, matrix: Str) -> Bool {
+fn Matrices.is_within_limits(self, matrix: Str) -> Bool {
   header = @header(matrix)
   @mutants.count_under(matrix) <= 200_000
     and header.operators.size <= 200

@@ -67,7 +67,7 @@ pub fn long_rows() -> List<Row> {
   })
 }
 
-// 200,000 of these fill every quota. Each mutant whose number is `shift` over an even one has a
+// 200,000 of these fill a project. Each mutant whose number is `shift` over an even one has a
 // kill set of its own, and subsumes the other mutant of its pair.
 pub fn full_row(i: Int, shift: Int = 0) -> Row {
   Row {
