@@ -1,17 +1,14 @@
 // Each project's stored kill matrix, and its open runs. The tables are private, so other modules
 // need a Grant to reach a matrix's rows.
-part matrices/adding
-part matrices/adding_proofs
-part matrices/bytes
-part matrices/bytes_proofs
-part matrices/change_terms
-part matrices/comparison
+//
+// This file has the tables, and the lookups that every part uses. Each job has a part of its own.
+part matrices/adding, matrices/adding_proofs
+part matrices/loading, matrices/loading_proofs
+part matrices/bytes, matrices/bytes_proofs
+part matrices/runs, matrices/comparison
 part matrices/discarding
-part matrices/loading
-part matrices/loading_proofs
 part matrices/rules
-part matrices/runs
-part matrices/terms
+part matrices/terms, matrices/change_terms
 
 import bitset { BitSet }
 import error

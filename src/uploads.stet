@@ -115,6 +115,7 @@ fn save(
     grant = access.grant(state, tx.members, caller, id)
     before = copy state
     summary = state.matrices.add(grant, run, sent.rows)
+    proof matrices.same_looks_same_bytes(before.matrices, state.matrices)
     quota.check(before, state, id, limit)
     if run is none { http.json_of(200, summary) } else { http.json_of(200, sizes(summary)) }
   })

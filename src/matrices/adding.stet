@@ -19,17 +19,9 @@ pub fn Matrices.add(edit self, grant: Grant, run: Str?, rows: [KillRow]) -> Summ
     @has_same_matrix(old self, grant.project)
   }
 
-  // Other projects keep their sizes and their bytes.
+  // The matrices stay sound, and other projects keep their sizes and their bytes.
   claim if succeeds {
     every other: Text { @spares(old self, grant.project, other) }
-  }
-
-  claim if succeeds and (old self).is_sound() and (old self).has_own_matrices(grant.project) {
-    @is_sound() and every other: Text {
-      if other != grant.project and (old self).has_own_matrices(other) {
-        @bytes_stored(other) == (old self).bytes_stored(other)
-      }
-    }
   }
 
   if run is some(id) and not @is_open(grant, id) { fail error.not_found() }

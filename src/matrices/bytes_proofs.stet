@@ -122,6 +122,15 @@ proof fn mutant_is_put(was: MutantRows, now: MutantRows, matrix: Text, put: Muta
   mutants_add_up(was, matrix, mutant_names(now, matrix))
 }
 
+// A project's bytes are those of its matrices, so they stay the same if it looks the same.
+pub proof fn same_looks_same_bytes(before: Matrices, after: Matrices) {
+  claim every project: Text {
+    if after.looks_same(before, project) {
+      after.bytes_stored(project) == before.bytes_stored(project)
+    }
+  }
+}
+
 // A matrix's bytes depend on no other matrix's rows.
 proof fn others_keep_bytes(before: Matrices, after: Matrices, matrix: Text) {
   require every key: TestKey {
