@@ -48,7 +48,7 @@ test "a project that outgrows all the room keeps its latest answer" {
   expect shelves.revision_for("a") == 1 and shelves.revision_for("a", :subset(0)) is none
 }
 
-test "a project's counts outlast its other answers, which are kept if they fit beside them" {
+test "a project's keepers outlast its other answers, which are kept if they fit beside them" {
   var shelves = Shelves.new(100)
   for project in ["a", "b", "c"] { shelves.keep_own(answer_at(project, 1, :dominators), 30) }
   shelves.keep_own(answer_at("p", 1, :keepers), 10)
@@ -59,7 +59,7 @@ test "a project's counts outlast its other answers, which are kept if they fit b
   expect (shelves.revision_for("p", question) == 1) == (weight <= 90)
 }
 
-test "sparing a project's counts doesn't cost the others their half of the room" {
+test "sparing a project's keepers doesn't cost the others their half of the room" {
   var shelves = Shelves.new(100)
   shelves.keep_own(answer_at("other", 1, :dominators), 40)
   shelves.keep_own(answer_at("p", 1, :keepers), 10)
@@ -70,6 +70,22 @@ test "sparing a project's counts doesn't cost the others their half of the room"
   expect shelves.revision_for("p", :keepers) == 1
   expect (shelves.revision_for("p") == 1) == (weight is 50 | 61)
   expect (shelves.revision_for("other") == 1) == (weight <= 60)
+}
+
+test "once a project is down to its keepers, their room comes from a member with over half" {
+  var shelves = Shelves.new(100)
+  shelves.keep_own(answer_at("oldest", 1, :dominators), 10)
+  shelves.keep_own(answer_at("large", 1, :dominators), 51)
+  shelves.keep_own(answer_at("p", 1, :keepers), 10)
+  shelves.keep_own(answer_at("p", 1, :subset(0)), 29)
+
+  // From 30 up there's no room for the keepers, and from 40 up there's none for the answer itself.
+  weight = each(29, 30, 39, 40)
+  shelves.keep_own(answer_at("p", 1, :dominators), weight)
+  expect shelves.revision_for("p") == 1 and shelves.revision_for("p", :keepers) == 1
+  expect shelves.revision_for("p", :subset(0)) is none
+  expect (shelves.revision_for("large") is none) == (weight >= 30)
+  expect (shelves.revision_for("oldest") is none) == (weight == 40)
 }
 
 type Project = first | second
