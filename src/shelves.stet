@@ -2,6 +2,9 @@
 // so the answers that an upload has outdated can't pile up and push out another project's. Nor
 // can one member's, since whoever has over half of the room is the first to lose some.
 //
+// A project's keepers (keepers.stet) are small, slow to find, and used by every tolerance. So
+// making room for one of its other answers never drops them.
+//
 // These methods run under a lock, where a panic would end the server.
 must only panic explicitly
 
@@ -16,7 +19,7 @@ type Shelf {
   revision: Size,
   last_asked: Int,
   weight: Weight = 0,
-  keepers_weight: Weight = 0,  // the part of `weight` that's for what the counts need
+  keepers_weight: Weight = 0,  // the part of `weight` that its keepers take, if it has them
   answers: Map<Question, Frozen<Answer>> = Map(),
 }
 
@@ -27,6 +30,7 @@ pub type Shelves {
   clock: Int = 0,  // It ticks for each question, and gives the shelves their `last_asked`.
 }
   claim @used == @by_project.values().sum(shelf => shelf.weight) and @used <= @room
+  claim every _, shelf in @by_project { shelf.keepers_weight <= shelf.weight }
   claim every project, shelf in @by_project {
     every question, answer in shelf.answers {
       answer.project == project
@@ -63,6 +67,37 @@ spec fn weight_of(shelves: [MapEntry<Text, Shelf>], owner: Text) -> Int {
   shelves.sum(it => if it.value.owner == owner { it.value.weight } else { 0 })
 }
 
+spec fn Shelves.used_by_others(self, owner: Text) -> Int { @used - @used_by(owner) }
+
+spec fn Shelves.used_by_keepers(self, project: Text, revision: Size) -> Int {
+  shelf = @by_project.get(project) else return 0
+  if shelf.revision == revision { shelf.keepers_weight } else { 0 }
+}
+
+// Whether the other members are sure of their answers when `owner` needs `weight` more. They are if
+// they take at most half of the room, and that fits beside them.
+spec fn Shelves.protects_others(self, owner: Text, weight: Weight) -> Bool {
+  2 * @used_by_others(owner) <= @room and @used_by_others(owner) + weight <= @room
+}
+
+spec fn Shelves.protected_room(self, owner: Text, weight: Weight) -> Int {
+  if @protects_others(owner, weight) { @used_by_others(owner) } else { 0 }
+}
+
+// Whether each shelf that isn't the member's is as it was, except perhaps the `asked` project's.
+spec fn Shelves.costs_only(self, before: Shelves, member: Text, asked: Text) -> Bool {
+  every project, shelf in before.by_project {
+    shelf.owner == member or project == asked or identical(@by_project.get(project), shelf)
+  }
+}
+
+spec fn Shelves.has_same_keepers(self, before: Shelves, project: Text) -> Bool {
+  (now, was) = (@by_project.get(project), before.by_project.get(project))
+  now?.revision == was?.revision
+    and now?.keepers_weight == was?.keepers_weight
+    and identical(@answer(project, :keepers), before.answer(project, :keepers))
+}
+
 proof fn part_of_used(shelves: Shelves, owner: Text) {
   claim 0 <= shelves.used_by(owner) <= shelves.used
 }
@@ -87,34 +122,29 @@ fn Shelves.touch(edit self, project: Text) {
   if edit @by_project.get(project) is some(shelf) { shelf.last_asked = @clock }
 }
 
-// Keeps the answer, unless its project has a newer one, or there's no room for it beside what the
-// project's counts need.
+// Keeps the answer, unless its project has a newer one, or no room can be made for it.
 pub fn Shelves.keep(edit self, answer: Frozen<Answer>, owner: Text, weight: Weight) {
+  spec before = old self
+
   // Other projects lose nothing if it fits once its own project's outdated answers are gone.
-  claim if (old self).used_from(answer.project, answer.revision) + weight <= @room {
-    @keeps_others(old self, answer.project)
+  claim if before.used_from(answer.project, answer.revision) + weight <= @room {
+    @keeps_others(before, answer.project)
   }
 
-  // However much one member asks for, the others lose nothing while they take at most half of the
-  // room, and this one answer fits beside them.
-  spec others = old @used - (old self).used_by(owner)
-  claim if 2 * others <= @room and others + weight <= @room {
-    every project, shelf in old @by_project {
-      shelf.owner == owner
-        or project == answer.project
-        or identical(@by_project.get(project), shelf)
-    }
-  }
+  // However much one member asks for, the others lose nothing while they're protected.
+  claim if before.protects_others(owner, weight) { @costs_only(before, owner, answer.project) }
 
-  // Nothing that's asked about a project costs it what its counts need, until its matrix changes.
-  claim if (old self).answer(answer.project, :keepers) is some(keepers)
+  // Nothing that's asked about a project costs it its keepers, until its matrix changes.
+  claim if before.answer(answer.project, :keepers) is some(keepers)
       and keepers.revision >= answer.revision {
     identical(@answer(answer.project, :keepers), some(keepers))
   }
 
-  spec needed = weight + (old self).keepers_weight(answer.project, answer.revision)
-  claim if needed <= @room
-      and not (2 * others <= @room and others + weight <= @room < others + needed) {
+  // Only those two promises can cost the answer its place. So if it fits beside the room that they
+  // reserve, it's kept, or else its project has newer ones.
+  spec reserved =
+    before.used_by_keepers(answer.project, answer.revision) + before.protected_room(owner, weight)
+  claim if reserved + weight <= @room {
     @by_project.get(answer.project) is some(shelf)
       and (shelf.revision > answer.revision
         or shelf.revision == answer.revision and shelf.answers.has(answer.question))
@@ -128,34 +158,8 @@ pub fn Shelves.keep(edit self, answer: Frozen<Answer>, owner: Text, weight: Weig
     if shelf.revision > answer.revision or shelf.answers.has(answer.question) { return }
   }
 
-  keepers = @find(project, :keepers)
-  spared = @keepers_weight(project, answer.revision)
-  if not @may_make_room(weight, spared, owner) { return }
-
-  // If making room drops the project's own shelf, its keepers go back.
-  @make_room(weight, owner)
-  if keepers is some(kept) and not @by_project.has(project) {
-    @make_room(Weight(weight + spared), owner)
-    @put(kept, owner, spared)
-  }
-
-  @put(answer, owner, weight)
-}
-
-fn Shelves.keepers_weight(self, project: Text, revision: Size) -> Weight {
-  shelf = @by_project.get(project) else return 0
-  if shelf.revision == revision { shelf.keepers_weight } else { 0 }
-}
-
-// Whether room may be made for a new answer beside `spared` bytes of its project's. Sparing those
-// mustn't cost other members the half of the room that they're sure of.
-fn Shelves.may_make_room(self, weight: Weight, spared: Weight, owner: Text) -> Bool {
-  if spared == 0 or @used + weight <= @room { return true }
-
-  proof part_of_used(self, owner)
-  others = @used - (@used_by_members().get(owner) else 0)
-  is_sure = others <= @room / 2 and others + weight <= @room
-  weight + spared <= if is_sure { @room - others } else { @room }
+  @touch(project)
+  if @make_room(project, owner, weight) { @put(answer, owner, weight) }
 }
 
 fn Shelves.put(edit self, answer: Frozen<Answer>, owner: Text, weight: Weight) {
@@ -174,26 +178,53 @@ fn Shelves.put(edit self, answer: Frozen<Answer>, owner: Text, weight: Weight) {
   @used += weight
 }
 
-// Drops shelves until `weight` more fits. If one member would have over half of the room, theirs go
-// first.
-fn Shelves.make_room(edit self, weight: Weight, owner: Text) {
-  claim @room == old @room and (@used + weight <= @room or @used == 0)
-  claim if old @used + weight <= @room { identical(self, old self) }
+// Drops answers until `weight` more fits on the project's shelf. Returns false, and drops none, if
+// that would cost the project its keepers, or cost members who are protected.
+fn Shelves.make_room(edit self, project: Text, owner: Text, weight: Weight) -> Bool {
+  spec before = old self
+  spec reserved =
+    (before.by_project.get(project)?.keepers_weight else 0) + before.protected_room(owner, weight)
+  claim if reserved + weight <= @room { result }
+  claim if result { @used + weight <= @room }
+  claim if not result or old @used + weight <= @room { identical(self, before) }
+  claim @room == old @room and @has_same_keepers(before, project)
+  claim if before.protects_others(owner, weight) { @costs_only(before, owner, project) }
 
-  spec others = old @used - (old self).used_by(owner)
-  claim if 2 * others <= @room and others + weight <= @room { @used - @used_by(owner) == others }
-  claim every project: Text {
-    identical(@by_project.get(project), (old @by_project).get(project))
-      or not @by_project.has(project)
-        and ((old @by_project).get(project)?.owner == owner
-          or 2 * others > @room
-          or others + weight > @room)
+  target = @room - weight
+  if @used <= target { return true }
+
+  own = @share_of(owner)
+  others = @used - own
+  protected = if @is_over_half(others) or others > target { 0 } else { others }
+  keepers: Weight = @by_project.get(project)?.keepers_weight else 0
+  if protected + keepers > target { return false }
+
+  // An owner who would have over half loses theirs first. What the new answer itself still needs
+  // then comes from the oldest shelves, even if a second member has over half.
+  if @is_over_half(own + weight) {
+    @drop_oldest(target, owner, project)
+    @drop_oldest(target + keepers, none, project)
   }
 
-  if @used + weight <= @room { return }
+  if @member_over_half(weight, owner) is some(member) { @drop_oldest(target, member, project) }
+  @drop_oldest(target, none, project)
+  true
+}
 
-  if @member_over_half(weight, owner) is some(member) { @drop_oldest(weight, member) }
-  @drop_oldest(weight, none)
+fn Shelves.is_over_half(self, weight: Int) -> Bool { weight > @room / 2 }
+
+fn Shelves.share_of(self, member: Text) -> Int {
+  claim result == @used_by(member) and 0 <= result <= @used
+
+  proof part_of_used(self, member)
+  var share = 0
+  for _, shelf in @by_project {
+    invariant share + weight_of(_rest.entry_list(), member) == @used_by(member)
+
+    if shelf.owner == member { share += shelf.weight }
+  }
+
+  share
 }
 
 // The member who would have over half of the room if `owner` had `weight` more. If `owner` is one
@@ -202,9 +233,9 @@ fn Shelves.member_over_half(self, weight: Weight, owner: Text) -> Text? {
   claim if 2 * (@used_by(owner) + weight) > @room { result == owner }
 
   by_member = @used_by_members()
-  if (by_member.get(owner) else 0) + weight > @room / 2 { return owner }
+  if @is_over_half((by_member.get(owner) else 0) + weight) { return owner }
   for member, used in by_member {
-    if used > @room / 2 { return member }
+    if @is_over_half(used) { return member }
   }
 
   none
@@ -226,37 +257,46 @@ fn Shelves.used_by_members(self) -> Map<Text, Int> {
   by_member
 }
 
-// Drops the shelves that were asked about longest ago, until `weight` more fits or none is left.
-// Given an `owner`, it drops only theirs.
-fn Shelves.drop_oldest(edit self, weight: Weight, owner: Text?) {
-  claim @room == old @room
+// Drops the shelves that were asked about longest ago, until at most `target` is used or none is
+// left. Given an `owner`, it drops only theirs. The `asked` project's keepers stay.
+fn Shelves.drop_oldest(edit self, target: Int, owner: Text?, asked: Text) {
+  spec before = old self
+  spec others = if owner is some(member) { before.used_by_others(member) } else { 0 }
+  claim @room == old @room and @has_same_keepers(before, asked)
   claim if owner is some(member) {
-    @used - @used_by(member) == old @used - (old self).used_by(member)
+    @used_by_others(member) == others and @costs_only(before, member, asked)
   }
 
-  claim if old @used + weight <= @room { identical(self, old self) }
-  claim @used + weight <= @room
-    or @used == if owner is some(member) { old @used - (old self).used_by(member) } else { 0 }
-  claim every project: Text {
-    identical(@by_project.get(project), (old @by_project).get(project))
-      or not @by_project.has(project)
-        and (owner is none or (old @by_project).get(project)?.owner == owner)
-  }
+  claim if old @used <= target { identical(self, before) }
+  claim @used <= max(target, others + (@by_project.get(asked)?.keepers_weight else 0))
+
+  if @used <= target { return }
 
   var projects = @by_project.keys()
   projects.sort_by(project => @by_project[project].last_asked)
   for done, project in projects {
+    invariant @has_same_keepers(before, asked)
     invariant if owner is some(member) {
-      @used - @used_by(member) == old @used - (old self).used_by(member)
+      @used_by_others(member) == others and @costs_only(before, member, asked)
     }
 
     invariant every each, shelf in @by_project {
-      projects[done..].has(each) or owner is some(member) and shelf.owner != member
+      projects[done..].has(each)
+        or owner is some(member) and shelf.owner != member
+        or each == asked and shelf.weight == shelf.keepers_weight
     }
 
-    if @used + weight <= @room { return }
-    if owner is none or @by_project.get(project)?.owner == owner { @forget(project) }
+    if @used <= target { return }
+    if owner is not none and @by_project.get(project)?.owner != owner { continue }
+    if project == asked { @drop_all_but_keepers(project) } else { @forget(project) }
   }
+}
+
+fn Shelves.drop_all_but_keepers(edit self, project: Text) {
+  edit shelf = @by_project.get(project) else return
+  @used -= shelf.weight - shelf.keepers_weight
+  shelf.weight = shelf.keepers_weight
+  shelf.answers.retain((question, _) => question is :keepers)
 }
 
 // Forgets the project's answers, if they're for a revision before this one.
