@@ -5,7 +5,6 @@
 // that for the store, which is why the answers are kept in shelves.stet.
 import bytes
 import error
-import runtime
 import semaphore { Semaphore }
 import tasks
 import server/http { Request, SignedIn }
@@ -13,6 +12,7 @@ import server/saved_state
 import ./access { Grant }
 import ./reports { Answer, Question }
 import ./selection { Tolerance }
+import ./server_memory
 import ./shelves { Shelves, Weight }
 import ./state { database, State }
 
@@ -27,10 +27,9 @@ pub port Kept {
 
 pub locked type InMemory { shelves: Shelves }
 
-// The shelves get a 32nd of the server's memory, or 32 MiB if that isn't known.
+// The shelves get a 32nd of the server's memory.
 pub fn InMemory.new() -> InMemory {
-  memory = runtime.read(:memory_limit) else (1 << 30)
-  InMemory { shelves: Shelves.new(Weight(memory / 32)) }
+  InMemory { shelves: Shelves.new(Weight(server_memory.limit() / 32)) }
 }
 
 pub InMemory is Kept {

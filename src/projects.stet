@@ -6,8 +6,8 @@ import ./access
 import ./answer_cache
 import ./matrices { Summary }
 import ./quota { Usage }
+import ./server_memory
 import ./state { database, Project, ProjectName }
-import ./sweep
 
 pub fn add_routes(edit router: http.Router<Text>) {
   router.write("POST /projects", create)
@@ -42,7 +42,7 @@ fn show(caller: SignedIn<Text>, id: Str) -> Summary {
 }
 
 fn delete(caller: SignedIn<Text>, request: Request, id: Str) -> Response {
-  has_room = not sweep.is_memory_full()
+  has_room = not server_memory.is_full()
   response = database.write(request, caller, (state, tx) => {
     access.require_owner(state, caller, id)
     state.delete_project(edit tx, id)

@@ -1,23 +1,19 @@
 // Each member's quota of bytes, over all the projects that they own.
 import error
 import json { Json }
-import runtime
 import settings
 import server/http { SignedIn }
 import server/rules
 import server/store
 import ./access
+import ./server_memory
 import ./state { database, State }
 
 pub data Quota { bytes: Int }
 
 // `settings.int` would take an empty value for none, and allow 1e3.
 pub fn Quota.from_settings() -> Quota {
-  chosen = Env.get("MEMBER_QUOTA") else {
-    memory = runtime.read(:memory_limit) else (1 << 30)  // The cache makes the same guess.
-    return Quota { bytes: memory / 4 }
-  }
-
+  chosen = Env.get("MEMBER_QUOTA") else return Quota { bytes: server_memory.limit() / 4 }
   if chosen.to_int() is some(bytes) and bytes >= 1 { return Quota { bytes } }
   fail settings.invalid("MEMBER_QUOTA", "has to be a whole number of bytes, from 1 up")
 }

@@ -1,5 +1,6 @@
 import codec
 import json { Json }
+import runtime
 import tasks
 import server/scenarios { Reply, TestClient, run_command, set_disk_fault, start, stored_rows, wait }
 import ./client {
