@@ -17,7 +17,7 @@ pub fn add_routes(edit router: http.Router<Text>) {
   })
 
   database.background(edit router, operator => {
-    members.clean_up_removed(operator, database, State.clean_up_member)
+    members.clean_up_removed(operator, database, State.delete_next_project)
   })
 }
 

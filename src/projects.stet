@@ -46,7 +46,7 @@ fn delete(caller: SignedIn<Text>, request: Request, id: Str) -> Response {
   response = database.write(request, caller, (state, tx) => {
     access.require_owner(state, caller, id)
     state.delete_project(edit tx, id)
-    if has_room { state.clear_deleted(edit tx, id) }  // Otherwise the sweep does.
+    if has_room { state.discard_project(edit tx, id) }  // Otherwise the sweep does.
     http.empty(204)
   })
 

@@ -117,7 +117,7 @@ const max_unswept = 1_000
 // Even an empty matrix takes memory until it's swept, so a new project or run waits while the
 // member has many of those.
 pub fn wait_to_add_matrix(member: Str) {
-  wait_while(() => database.state().leftovers.count_by(it => it.owner, member) >= max_unswept)
+  wait_while(() => database.state().unswept.count_by(it => it.owner, member) >= max_unswept)
 }
 
 fn wait_while(is_behind: nonblocking fn() -> Bool) {
@@ -141,6 +141,6 @@ pub fn owner_of(caller: SignedIn<Text>, id: Str, run: Str?) -> Text? {
 }
 
 fn is_crowded(state: State, member: Str) -> Bool {
-  unswept = state.leftovers.sum_by(it => it.owner, member)
+  unswept = state.unswept.sum_by(it => it.owner, member)
   unswept > 0 and unswept + usage(state, member, limit()).bytes > limit()
 }

@@ -63,6 +63,6 @@ test "a removed member's projects are deleted, and nobody else's are" {
   add_project(edit state, "ann", 0)
   add_project(edit state, "bo", 1)
   add_project(edit state, "ann", 2)
-  while state.clean_up_member(edit tx, "ann") {}
+  while state.delete_next_project(edit tx, "ann") {}
   expect state.projects.all().keys() == ["1"]
 }

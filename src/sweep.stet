@@ -1,4 +1,4 @@
-// Removes what's left of deleted projects and discarded matrices, a little at a time.
+// Sweeps discarded matrices away, a little at a time. state_deleting.stet gives the stages.
 //
 // This is a task of main's, and not a job. When memory is nearly full, the runtime stops any of the
 // server's own tasks that needs over 64 KB, and removing a single row or project can take more.

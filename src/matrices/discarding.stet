@@ -1,7 +1,7 @@
-// Takes matrices out of use, and sweeps their rows away.
+// Takes matrices out of use, and sweeps their rows away. state_deleting.stet gives the stages.
 part of matrices
 
-pub fn Matrices.remove_project(edit self, project: Str, now: Moment) {
+pub fn Matrices.discard_project(edit self, project: Str, now: Moment) {
   claim @has_only_lost(old self)
   claim if (old self).is_sound() { @is_sound() }
   claim if (old self).has_own_matrices(project) { @is_same_outside(old self, project) }
