@@ -8,6 +8,7 @@ import ./matrices { Summary }
 import ./quota { Usage }
 import ./server_memory
 import ./state { database, Project, ProjectName }
+import ./sweep
 
 pub fn add_routes(edit router: http.Router<Text>) {
   router.write("POST /projects", create)
@@ -22,7 +23,7 @@ data NewProject is Json { name: ProjectName }
 data ProjectReply is Json { id: Text, name: Text }
 
 fn create(caller: SignedIn<Text>, request: Request, new: NewProject) -> Response {
-  quota.wait_to_add_matrix(caller.id)
+  sweep.wait_to_add_project(caller.id)
   database.write(request, caller, (state, tx) => {
     id = tx.new_id()
     state.add_project(id, Project { owner: tx.user_id, name: new.name })

@@ -2,10 +2,7 @@
 import error
 import json { Json }
 import settings
-import server/http { SignedIn }
 import server/rules
-import server/store
-import ./access
 import ./server_memory
 import ./state { database, State }
 
@@ -100,47 +97,4 @@ pub fn check(before: State, after: State, id: Str, quota: Int) {
       code: "member_quota",
     )
   }
-}
-
-// A discarded matrix's bytes are free at once, but its rows take memory until they're swept.
-// Uploads could outrun that, so they wait while their owner's rows, old and new, are over the
-// quota.
-pub fn wait_for_sweep(caller: SignedIn<Text>, id: Str, run: Str?) {
-  // The upload itself refuses an outsider, or a run that isn't open.
-  owner = owner_of(caller, id, run) else return
-  wait_while(() => is_crowded(database.state(), owner))
-}
-
-// It's more than a member can have in use at once.
-const max_unswept = 1_000
-
-// Even an empty matrix takes memory until it's swept, so a new project or run waits while the
-// member has many of those.
-pub fn wait_to_add_matrix(member: Str) {
-  wait_while(() => database.state().unswept.count_by(it => it.owner, member) >= max_unswept)
-}
-
-fn wait_while(is_behind: nonblocking fn() -> Bool) {
-  if store.on_sync.wait_until(1m, () => not is_behind()) { return }
-
-  refusal = error.with_client_message(
-    error.unavailable("the sweep is behind", code: "still_deleting"),
-    "deleted projects or runs are still being removed, so send this again later",
-  )
-
-  fail error.with_retry_after(refusal, 1s)
-}
-
-// Returns none to an outsider. This is apart so that a wait doesn't hold a State, and with it the
-// deleted rows.
-pub fn owner_of(caller: SignedIn<Text>, id: Str, run: Str?) -> Text? {
-  state = database.state()
-  grant = access.grant(state, database.members(), caller, id) catch _ { return none }
-  if run is some(run_id) and not state.matrices.is_open(grant, run_id) { return none }
-  state.projects.get(id)?.owner
-}
-
-fn is_crowded(state: State, member: Str) -> Bool {
-  unswept = state.unswept.sum_by(it => it.owner, member)
-  unswept > 0 and unswept + usage(state, member, limit()).bytes > limit()
 }

@@ -8,8 +8,8 @@ import server/verbs { Verbs }
 import ./access
 import ./answer_cache
 import ./matrices { Comparison, Expected, Matrices, RunLabel, RunSummary }
-import ./quota
 import ./state { database }
+import ./sweep
 
 pub fn add_routes(edit router: http.Router<Text>) {
   // These have to count rows if the server was too full to keep their counts, and a finish may have
@@ -28,7 +28,7 @@ fn open(caller: SignedIn<Text>, request: Request, id: Str) -> Response {
   label = RunLabel.of(account.text_in(request, "label"))
     else fail error.bad_request("a run's label can have up to 200 characters", code: "bad_label")
 
-  if quota.owner_of(caller, id, none) is some(owner) { quota.wait_to_add_matrix(owner) }
+  sweep.wait_to_open_run(caller, id)
   database.write(request, caller, (state, tx) => {
     grant = access.grant(state, tx.members, caller, id)
     run = tx.new_id()

@@ -9,6 +9,7 @@ import ./intake
 import ./matrices { KillRow, Matrices, Summary }
 import ./quota
 import ./state { database, State }
+import ./sweep
 
 pub fn add_routes(edit router: http.Router<Text>) {
   router.with(http.Options { ..access.members_and_keys, max_body: 8 << 20, cpu: 5s }, group => {
@@ -70,7 +71,7 @@ fn receive(
 ) -> Response {
   claim if succeeds { save(caller, _, id, run, upload) returned result }
 
-  quota.wait_for_sweep(caller, id, run)
+  sweep.wait_to_add_rows(caller, id, run)
   intake.with_room(size, () => save(caller, request, id, run, upload))
 }
 
