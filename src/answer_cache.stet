@@ -46,8 +46,6 @@ pub InMemory is Kept {
   }
 }
 
-const max_tries = 3
-
 // Returns the answer for the matrix as it is when this returns.
 pub fn ask(
   caller: SignedIn<Text>,
@@ -58,14 +56,11 @@ pub fn ask(
   claim if succeeds { result.project == id and result.question == question }
   claim if succeeds { last current_revision(caller, id) returned result.revision }
 
-  for _ in 0..max_tries {
+  until_current(() => {
     answer = find_or_compute(caller, request, id, question)
-
-    // A row may have been stored while the answer was being computed.
-    if current_revision(caller, id) == answer.revision { return answer }
-  }
-
-  fail still_changing()
+    if answer.revision != current_revision(caller, id) { return none }
+    some(answer)
+  })
 }
 
 // Returns the subset's answer and, if that has a suggestion, the keepers. Both are for the matrix
@@ -92,7 +87,7 @@ pub fn ask_with_keepers(
     keepers.project == id and keepers.question is :keepers and keepers.revision == result.0.revision
   }
 
-  for _ in 0..max_tries {
+  until_current(() => {
     subset = find_or_compute(caller, request, id, :subset(tolerance))
     keepers: Frozen<Answer>? = if subset.advice() is :suggestion(_) {
       find_or_compute(caller, request, id, :keepers)
@@ -101,16 +96,24 @@ pub fn ask_with_keepers(
     }
 
     revision = current_revision(caller, id)
-    if subset.revision == revision and (keepers is none or keepers?.revision == revision) {
-      return (subset, keepers)
+    if subset.revision != revision or keepers is some(it) and it.revision != revision {
+      return none
     }
-  }
 
-  fail still_changing()
+    some((subset, keepers))
+  })
 }
 
-fn still_changing() -> error.Error {
-  error.with_client_message(
+const max_tries = 3
+
+// A row may be stored while an answer is being computed. `attempt` then returns none, and is tried
+// again.
+fn until_current<T>(attempt: fn() -> T? fails error.Error) -> T {
+  for _ in 0..max_tries {
+    if attempt() is some(current) { return current }
+  }
+
+  fail error.with_client_message(
     error.unavailable("the matrix changed during every try", code: "still_changing"),
     "rows are arriving faster than the answer can be computed, so ask again after the upload",
   )
