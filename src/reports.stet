@@ -23,19 +23,21 @@ pub type Answer {
   // However long it's been cached, it's the right answer for the rows that had its revision.
   claim @revision == @source.revision_of(@project)
   claim match (@question, @report) {
-    (:dominators, :dominators(found)) => if @source.is_well_numbered(@source.matrix_of(@project)) {
-      are_dominators(found, @source, @source.matrix_of(@project))
+    (:dominators, :dominators(found)) => if @has_sound_source() {
+      are_dominators(found, @source, @matrix())
     }
-    (:subset(tolerance), :subset(advice)) => if @source.is_well_numbered(
-      @source.matrix_of(@project)
-    ) {
-      is_advice(advice, @source, @source.matrix_of(@project), tolerance)
+    (:subset(tolerance), :subset(advice)) => if @has_sound_source() {
+      is_advice(advice, @source, @matrix(), tolerance)
     }
-    (:keepers, :keepers(found)) => if @source.is_well_numbered(@source.matrix_of(@project)) {
-      are_keepers(found, @source, @source.matrix_of(@project))
-    }
+    (:keepers, :keepers(found)) => if @has_sound_source() { are_keepers(found, @source, @matrix()) }
     else => false
   }
+
+// The id of the matrix that it was computed from.
+spec fn Answer.matrix(self) -> Text { @source.matrix_of(@project) }
+
+// `State.is_valid` says this of each project that's in the store.
+spec fn Answer.has_sound_source(self) -> Bool { @source.is_well_numbered(@matrix()) }
 
 pub fn answer(stored: Matrices, grant: Grant, question: Question, now: Moment) -> Answer {
   claim result.project == grant.project and result.question == question
@@ -58,9 +60,7 @@ pub fn answer(stored: Matrices, grant: Grant, question: Question, now: Moment) -
 pub fn Answer.dominators(self) -> [Dominator] {
   proved require @question is :dominators
   claim never panics
-  claim if @source.is_well_numbered(@source.matrix_of(@project)) {
-    are_dominators(result, @source, @source.matrix_of(@project))
-  }
+  claim if @has_sound_source() { are_dominators(result, @source, @matrix()) }
 
   :dominators(found) = @report else panic("it answers another question")
   found
@@ -69,9 +69,8 @@ pub fn Answer.dominators(self) -> [Dominator] {
 pub fn Answer.advice(self) -> Advice {
   proved require @question is :subset(_)
   claim never panics
-  claim if @question is :subset(tolerance)
-      and @source.is_well_numbered(@source.matrix_of(@project)) {
-    is_advice(result, @source, @source.matrix_of(@project), tolerance)
+  claim if @question is :subset(tolerance) and @has_sound_source() {
+    is_advice(result, @source, @matrix(), tolerance)
   }
 
   :subset(advice) = @report else panic("it answers another question")
@@ -83,13 +82,11 @@ pub data DominatorCounts is Json { total: Int, kept: Int }
 // Counts the dominators, and those of them that these operators keep.
 pub fn Answer.count_dominators(self, operators: [Text]) -> DominatorCounts {
   proved require @question is :keepers
-  claim if @source.is_well_numbered(@source.matrix_of(@project)) {
-    are_counts(result, operators, @source, @source.matrix_of(@project))
-  }
+  claim if @has_sound_source() { are_counts(result, operators, @source, @matrix()) }
 
   :keepers(found) = @report else panic("it answers another question")
   counts = DominatorCounts { total: found.total, kept: found.count_kept(operators) }
-  spec matrix = @source.matrix_of(@project)
+  spec matrix = @matrix()
   prove every listed: List<Dominator> {
     if are_keepers_of(found, listed, @source, matrix) {
       are_counts(counts, operators, @source, matrix)
