@@ -5,7 +5,7 @@ import json { Json }
 import ./access { Grant }
 import ./dominators
 import ./keepers { Keepers }
-import ./matrices { Matrices, MutantName }
+import ./matrices { Matrices, Matrix, MutantName }
 import ./selection { Operator, Score, Tally, Tolerance }
 
 pub type Question = dominators | subset(Tolerance) | keepers
@@ -121,12 +121,19 @@ fn dominators_of(stored: Matrices, grant: Grant) -> List<Dominator> {
   spec matrix = stored.matrix_of(grant.project)
   claim if stored.is_well_numbered(matrix) { are_dominators(result, stored, matrix) }
 
-  loaded = stored.load(grant)
-  dominators.find(loaded.kill_sets, loaded.test_count).map(at => Dominator {
+  (loaded, found) = search(stored, grant)
+  found.map(at => Dominator {
     mutant: loaded.names[at],
     operator: loaded.operators[at],
     kills: loaded.kill_sets[at].tests.size,
   })
+}
+
+// Returns the project's matrix, and the positions of its dominators in that.
+fn search(stored: Matrices, grant: Grant) -> (Matrix, List<Size>) {
+  loaded = stored.load(grant)
+  found = dominators.find(loaded.kill_sets, loaded.test_count)
+  (loaded, found)
 }
 
 // Whether one of these operators has a mutant with exactly the dominator's kill set.
@@ -168,8 +175,7 @@ fn keepers_of(stored: Matrices, grant: Grant) -> Keepers {
   spec matrix = stored.matrix_of(grant.project)
   claim if stored.is_well_numbered(matrix) { are_keepers(result, stored, matrix) }
 
-  loaded = stored.load(grant)
-  found = dominators.find(loaded.kill_sets, loaded.test_count)
+  (loaded, found) = search(stored, grant)
   kept = Keepers.of(found, loaded.kill_sets, loaded.operators)
 
   proof if stored.is_well_numbered(matrix) {
