@@ -1,15 +1,11 @@
 // Checks that a full project costs little more when it's uploaded a test at a time, and has the
 // same answers as when it's uploaded in order of mutant. It needs Linux. README.md says how to run
 // this.
-import exec
-import json { Json }
 import random
 import /test/support/steps {
-  Row, Summary, add_project, bytes_written, confirm, dominators, sign_up, start, upload,
+  Row, Summary, add_project, add_project_with_rows, bytes_written, confirm, dominators, sign_up,
+  start, stop, upload, usage,
 }
-
-data Project is Json { bytes: Int }
-data Usage is Json { projects: List<Project> }
 
 fn main() {
   // Each of 10,000 mutants is killed by 1,000 of 5,000 tests.
@@ -24,9 +20,9 @@ fn main() {
     for test in killers { by_test[test].push(mutant) }
   }
 
-  server = start([exec.EnvVar { name: "STET_MEMORY", value: "1G" }])
+  server = start(memory: "1G")
   api = sign_up("ann")
-  id = add_project(api, 0, _ => panic("it has no rows"))
+  id = add_project(api)
   times = List.filled_by(10, batch => {
     began = Clock.monotonic()
     for at in 0..500 { upload(api, id, rows_of(batch * 500 + at, by_test)) }
@@ -42,7 +38,7 @@ fn main() {
   full = Summary { revision: 5_000, mutants: 10_000, operators: 1, tests: 5_000, kills: 10_000_000 }
   confirm(api.get_json<Summary>("/projects/{id}") == full, "each kill is stored once")
 
-  twin = add_project(api, 10_000, 500, mutant => {
+  twin = add_project_with_rows(api, 10_000, 500, mutant => {
     Row {
       mutant: "m{mutant}",
       operator: "AOR",
@@ -50,10 +46,10 @@ fn main() {
     }
   })
 
-  projects = api.get_json<Usage>("/projects").projects
+  projects = usage(api).projects
   confirm(projects[0].bytes == projects[1].bytes, "the order doesn't change the bytes")
   confirm(dominators(api, id).dominators == dominators(api, twin).dominators, "or the dominators")
-  _ = exec.stop(server, :term, 10s)
+  stop(server)
 }
 
 fn rows_of(test: Int, by_test: [List<Int>]) -> List<Row> {

@@ -1,17 +1,16 @@
 // Checks that a member who sends 2,304,000 requests, each with a new Idempotency-Key, and then
 // fills their quota, doesn't fill a server with 1 GiB. README.md says how to run this.
 import codec
-import exec
 import json { Json }
 import settings
 import tasks
 import web
 import /test/support/steps {
-  Row, add_project, confirm, dominators, log_in, send_rows, sign_up, start, upload_until_refused,
+  Created, Row, add_project, add_project_with_rows, confirm, delete, dominators, log_in, send_rows,
+  sign_up, start, stop, upload_until_refused,
 }
 
 data Key is Json { key: Text }
-data Created is Json { id: Text }
 
 fn add_key(api: web.Client, id: Str) -> web.Client {
   url = settings.url("URL") else panic("URL isn't set")
@@ -30,22 +29,21 @@ fn post_once(api: web.Client, path: Url, body: Str) -> web.Response {
 fn confirm_served(api: web.Client, id: Str, new_mutant: Text) {
   row = Row { mutant: new_mutant, operator: "AOR", killed_by: ["t0"] }
   confirm(send_rows(api, id, [row]).status() == 200, "another member can upload")
-  _ = add_project(api, 0, _ => panic("it has no rows"))
+  _ = add_project(api)
   confirm(dominators(api, id).dominators.size > 0, "another member can ask")
 }
 
 fn main() {
-  memory = exec.EnvVar { name: "STET_MEMORY", value: "1G" }
-  server = start([memory])
+  server = start(memory: "1G")
   (ann, bo) = (sign_up("ann"), sign_up("bo"))
-  own = add_project(bo, 50_000, i => Row {
+  own = add_project_with_rows(bo, 50_000, i => Row {
     mutant: "m{i}",
     operator: "AOR",
     killed_by: List.filled_by(20, k => "t{(i + k * (1 + i / 2_000)) % 2_000}"),
   })
 
   // One request in 25 opens a run, and another creates a project, which is then deleted.
-  id = add_project(ann, 0, _ => panic("it has no rows"))
+  id = add_project(ann)
   _ = tasks.map_index(24, _ => {
     build = add_key(ann, id)
     for i in 0..96_000 {
@@ -53,7 +51,7 @@ fn main() {
         _ = post_once(build, "/projects/{id}/runs", `{"label":"nightly"}`)
       } else if i % 25 == 1 {
         created = json.decode<Created>(post_once(ann, "/projects", `{"name":"brief"}`).text())
-        _ = ann.request("/projects/{created.id}", web.Request { method: "DELETE" })
+        delete(ann, "/projects/{created.id}")
       } else {
         _ = post_once(build, "/projects/{id}/kills", `{"rows":[]}`)
       }
@@ -62,9 +60,9 @@ fn main() {
 
   confirm(upload_until_refused(ann) == "member_quota", "the quota comes before the memory is full")
   confirm_served(bo, own, "before")
-  _ = exec.stop(server, :term, 10s)
+  stop(server)
 
-  restarted = start([memory])
+  restarted = start(memory: "1G")
   confirm_served(log_in("bo"), own, "after")
-  _ = exec.stop(restarted, :term, 10s)
+  stop(restarted)
 }

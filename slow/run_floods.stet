@@ -1,39 +1,38 @@
 // Checks that a member who sends 2 GiB in runs as fast as they can doesn't fill a server with 1
 // GiB. They finish some and drop others, and so stay within their quota. README.md says how to run
 // this.
-import exec
 import tasks
-import web
 import /test/support/steps {
-  Row, add_project, confirm, dominators, finish_run, long_rows, open_run, send_part, sign_up, start,
+  Row, add_project, add_project_with_rows, confirm, delete, dominators, finish_run, long_rows,
+  open_run, send_part, sign_up, start, stop,
 }
 
 fn main() {
-  server = start([exec.EnvVar { name: "STET_MEMORY", value: "1G" }])
+  server = start(memory: "1G")
   (ann, bo) = (sign_up("ann"), sign_up("bo"))
 
   // Each run counts 21 MB, and twelve fit in her quota: a matrix and a run for each project.
   _ = tasks.map_index(6, _ => {
-    id = add_project(ann, 0, _ => panic("it has no rows"))
+    id = add_project(ann)
     for round in 0..18 {
       run = open_run(ann, id)
       for _ in 0..5 { send_part(ann, run, long_rows()) }
       if round % 2 == 0 {
         confirm(finish_run(ann, run, 50_000).mutants == 50_000, "her run replaces the matrix")
       } else {
-        _ = ann.request(run, web.Request { method: "DELETE" })
+        delete(ann, run)
       }
 
-      own = add_project(bo, 3_000, i => Row {
+      own = add_project_with_rows(bo, 3_000, i => Row {
         mutant: "m{i}",
         operator: "AOR",
         killed_by: ["t{i}"],
       })
 
       confirm(dominators(bo, own).dominators.size == 3_000, "another member can upload and ask")
-      _ = bo.request("/projects/{own}", web.Request { method: "DELETE" })
+      delete(bo, "/projects/{own}")
     }
   })
 
-  _ = exec.stop(server, :term, 10s)
+  stop(server)
 }

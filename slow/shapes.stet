@@ -1,9 +1,10 @@
 // Checks that a project at the limit on kills gets its dominators in half of a request's
 // time limit, whatever its shape. README.md says how to run this.
-import exec
 import random
 import web
-import /test/support/steps { PartSize, Row, add_project, confirm, dominators, sign_up, start }
+import /test/support/steps {
+  PartSize, Row, add_project_with_rows, confirm, delete, dominators, sign_up, start, stop,
+}
 
 // The mutants are split into `groups` that share no test. Each is killed by `kills` of its group's
 // tests, and not by the `spare` others. The tests' numbers are multiples of `stride`.
@@ -30,21 +31,26 @@ fn check(api: web.Client, shape: Shape) {
   var rng = random.new(1), pool = List.filled_by(kills + spare, at => at)
   var seen = Set<(Int, List<Int>)>()
   count = 9_900_000 / kills
-  id = add_project(api, count + 1, per_upload: PartSize(min(500_000 / kills, 10_000)), i => {
-    group = i % groups
-    loop {
-      for at in 0..kills { pool.swap(at, at + rng.below(pool.size - at)) }
-      if seen.add((group, pool[..kills].sorted())) { break }
-    }
+  id = add_project_with_rows(
+    api,
+    count + 1,
+    per_upload: PartSize(min(500_000 / kills, 10_000)),
+    i => {
+      group = i % groups
+      loop {
+        for at in 0..kills { pool.swap(at, at + rng.below(pool.size - at)) }
+        if seen.add((group, pool[..kills].sorted())) { break }
+      }
 
-    tests = if i == 0 {
-      List.filled_by(pool.size * groups * stride, test => test)
-    } else {
-      pool[..kills].map(test => (test * groups + group) * stride)
-    }
+      tests = if i == 0 {
+        List.filled_by(pool.size * groups * stride, test => test)
+      } else {
+        pool[..kills].map(test => (test * groups + group) * stride)
+      }
 
-    Row { mutant: "m{i}", operator: "AOR", killed_by: tests.map(test => "{test}") }
-  })
+      Row { mutant: "m{i}", operator: "AOR", killed_by: tests.map(test => "{test}") }
+    },
+  )
 
   asked = Clock.monotonic()
   found = dominators(api, id)
@@ -52,12 +58,12 @@ fn check(api: web.Client, shape: Shape) {
   Console.print("{shape}: {took}")
   confirm(found.dominators.size == count, "every mutant but the first dominates")
   confirm(took < 1m, "the answer takes under a minute")
-  _ = api.request("/projects/{id}", web.Request { method: "DELETE" })
+  delete(api, "/projects/{id}")
 }
 
 fn main() {
   server = start()
   api = sign_up("ann")
   for shape in shapes() { check(api, shape) }
-  _ = exec.stop(server, :term, 10s)
+  stop(server)
 }

@@ -1,13 +1,11 @@
 // Checks that uploads and parts which arrive together are each accepted, or told when to try again.
 // The server has 1 GiB.
-import exec
-import json { Json }
 import random
 import tasks
 import web
 import ./support/steps {
-  Row, add_project, body_of, confirm, finish_run, long_rows, open_run, send_body, sign_up, start,
-  upload,
+  Row, add_project, body_of, confirm, finish_run, list_runs, long_rows, open_run, send_body,
+  sign_up, start, stop, upload,
 }
 
 // Returns whether the rows were accepted.
@@ -18,9 +16,6 @@ fn try_to_send(api: web.Client, path: Url, body: Str) -> Bool {
   reply.status == 200
 }
 
-data Listed is Json { mutants: Int }
-data Runs is Json { runs: List<Listed> }
-
 fn check_full_runs() {
   var rng = random.new(1), tests = List.filled_by(100, test => "t{test}")
   parts = List.filled_by(20, part => body_of(List.filled_by(10_000, at => {
@@ -30,10 +25,10 @@ fn check_full_runs() {
 
   _ = tasks.map_index(3, member => {
     api = sign_up("builder{member}")
-    id = add_project(api, 0, _ => panic("it has no rows"))
+    id = add_project(api)
     run = open_run(api, id)
     accepted = tasks.map_index(20, part => try_to_send(api, run, parts[part]))
-    stored = api.get_json<Runs>("/projects/{id}/runs").runs[0].mutants
+    stored = list_runs(api, id)[0].mutants
     confirm(stored == 10_000 * accepted.count(it => it), "just the accepted parts are stored")
 
     for part, is_accepted in accepted {
@@ -47,7 +42,7 @@ fn check_full_runs() {
 // Sends crowds of small, middling and the largest bodies, as uploads and as parts. One-letter tests
 // take the most memory to parse.
 fn check_crowds(api: web.Client) {
-  id = add_project(api, 0, _ => panic("it has no rows"))
+  id = add_project(api)
   paths: List<Url> = ["/projects/{id}", open_run(api, id)]
   for (count, kills) in [(600, 16_000), (200, 200_000), (40, 2_090_000)] {
     body = body_of([Row { mutant: "m", operator: "AOR", killed_by: List.filled(kills, "t") }])
@@ -58,7 +53,7 @@ fn check_crowds(api: web.Client) {
 }
 
 fn main() {
-  server = start([exec.EnvVar { name: "STET_MEMORY", value: "1G" }])
+  server = start(memory: "1G")
   check_crowds(sign_up("first"))
   check_full_runs()
 
@@ -66,11 +61,11 @@ fn main() {
   for name in ["ann", "bo"] {
     api = sign_up(name)
     for _ in 0..2 {
-      id = add_project(api, 0, _ => panic("it has no rows"))
+      id = add_project(api)
       for _ in 0..18 { upload(api, id, long_rows()) }
     }
   }
 
   check_crowds(sign_up("second"))
-  _ = exec.stop(server, :term, 10s)
+  stop(server)
 }

@@ -1,13 +1,14 @@
 // Checks that an idle project's answer isn't pushed out by answers that can no longer be served, or
 // by one member's. The server's cache holds 8 MiB here, so three of the large answers fit in it and
 // four don't.
-import exec
 import web
-import ./support/steps { Row, add_project, confirm, dominators, sign_up, start, upload }
+import ./support/steps {
+  Row, add_project_with_rows, confirm, delete, dominators, sign_up, start, stop, upload,
+}
 
 // Creates a project whose answer takes over 2 MiB, and asks for that.
 fn add_large_answer(api: web.Client) -> Text {
-  id = add_project(api, 4_000, i => {
+  id = add_project_with_rows(api, 4_000, i => {
     Row { mutant: i.zero_pad(500), operator: "AOR", killed_by: ["t{i}"] }
   })
 
@@ -20,9 +21,9 @@ fn add_survivor(api: web.Client, id: Str, name: Str) {
 }
 
 fn main() {
-  server = start([exec.EnvVar { name: "STET_MEMORY", value: "256M" }])
+  server = start(memory: "256M")
   (ann, bo) = (sign_up("ann"), sign_up("bo"))
-  idle = add_project(ann, 1, _ => Row { mutant: "m", operator: "AOR", killed_by: ["t"] })
+  idle = add_project_with_rows(ann, 1, _ => Row { mutant: "m", operator: "AOR", killed_by: ["t"] })
   first = dominators(ann, idle).computed_at
 
   // Asking about the idle project makes it the last to be dropped, so each case is checked only
@@ -38,22 +39,20 @@ fn main() {
   for _ in 0..4 { add_survivor(bo, add_large_answer(bo), "new") }
   confirm(dominators(ann, idle).computed_at == first, "an upload frees its project's room")
 
-  for _ in 0..4 {
-    _ = bo.request("/projects/{add_large_answer(bo)}", web.Request { method: "DELETE" })
-  }
+  for _ in 0..4 { delete(bo, "/projects/{add_large_answer(bo)}") }
 
   confirm(dominators(ann, idle).computed_at == first, "deleting a project frees its room")
 
   for name in ["cy", "di", "ed", "flo"] {
     leaver = sign_up(name)
     _ = add_large_answer(leaver)
-    _ = leaver.request("/me", web.Request { method: "DELETE" })
+    delete(leaver, "/me")
   }
 
   confirm(dominators(ann, idle).computed_at == first, "leaving frees a member's room")
 
   // Each of these answers takes over 512 bytes.
-  tiny = add_project(bo, 1, _ => Row { mutant: "m", operator: "AOR", killed_by: [] })
+  tiny = add_project_with_rows(bo, 1, _ => Row { mutant: "m", operator: "AOR", killed_by: [] })
   for units in 0..16_384 {
     _ = bo.get("/projects/{tiny}/subset?tolerance=0.{units.zero_pad(6)}")
   }
@@ -66,5 +65,5 @@ fn main() {
   // The cache does have a limit, or the checks above would show nothing.
   for name in ["gil", "hal", "ida", "jo"] { _ = add_large_answer(sign_up(name)) }
   confirm(dominators(ann, idle).computed_at != first, "a lack of room drops the oldest answer")
-  _ = exec.stop(server, :term, 10s)
+  stop(server)
 }

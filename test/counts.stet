@@ -1,14 +1,15 @@
 // Checks that a large project's dominators are found only when their counts are asked for, and only
 // once for all tolerances. The server's cache holds 32 MiB here.
-import exec
 import random
 import web
-import ./support/steps { Counts, Row, Subset, add_project, confirm, dominators, sign_up, start }
+import ./support/steps {
+  Counts, Row, Subset, add_project_with_rows, confirm, dominators, sign_up, start, stop,
+}
 
 // The kill sets have the same size and no two are equal, so each mutant is a dominator.
 fn add_dense_project(api: web.Client, name_of: fn(Int) -> Text) -> Text {
   var rng = random.new(1), tests = List.filled_by(100, test => "t{test}"), seen = Set<Text>()
-  add_project(api, 200_000, i => {
+  add_project_with_rows(api, 200_000, i => {
     while not seen.add(tests[..50].sorted().join("")) { rng.shuffle(edit tests) }
     Row { mutant: name_of(i), operator: "op{i % 200}", killed_by: tests[..50] }
   })
@@ -39,7 +40,7 @@ fn check_sheets_in_a_full_cache(api: web.Client) {
   for name in ["bo", "cy", "di", "ed"] {
     other = sign_up(name)
     for _ in 0..20 {
-      id = add_project(other, 3_000, i => Row {
+      id = add_project_with_rows(other, 3_000, i => Row {
         mutant: java_name(i),
         operator: "AOR",
         killed_by: ["t{i}"],
@@ -59,7 +60,7 @@ fn check_sheets_in_a_full_cache(api: web.Client) {
 }
 
 fn main() {
-  server = start([exec.EnvVar { name: "STET_MEMORY", value: "1G" }])
+  server = start(memory: "1G")
   api = sign_up("ann")
   check_counts(api, add_dense_project(api, i => i.zero_pad(6)))
 
@@ -67,5 +68,5 @@ fn main() {
   check_counts(api, add_dense_project(api, i => i.zero_pad(200)))
 
   check_sheets_in_a_full_cache(api)
-  _ = exec.stop(server, :term, 10s)
+  stop(server)
 }

@@ -1,11 +1,9 @@
 // Checks that a run as large as a full project replaces one, whole, and holds up nobody else.
-import exec
-import json { Json }
 import tasks
 import web
 import ./support/steps {
-  Row, Summary, add_project, confirm, dominators, finish_run, full_row, open_run, send_part,
-  sign_up, start, upload,
+  Row, Summary, add_project, add_project_with_rows, confirm, dominators, finish_run, full_row, kill,
+  list_runs, open_run, send_part, sign_up, start, stop, upload,
 }
 
 // With a `shift` of 0 the even mutants dominate, and with 1 the odd ones do. The parts go in
@@ -28,7 +26,7 @@ fn shift_of(api: web.Client, id: Str) -> Int {
 
 // Finishes the run while another member makes small uploads, and returns the project's revision.
 fn finish_beside_uploads(ann: web.Client, bo: web.Client, run: Url) -> Int {
-  own = add_project(bo, 0, _ => panic("it has no rows"))
+  own = add_project(bo)
   (summary, _) = tasks.all(
     () => {
       _ = tasks.sleep(200ms)
@@ -46,13 +44,10 @@ fn finish_beside_uploads(ann: web.Client, bo: web.Client, run: Url) -> Int {
   summary.revision
 }
 
-data Listed is Json { kills: Int }
-data Runs is Json { runs: List<Listed> }
-
 fn main() {
   var server = start()
   (ann, bo) = (sign_up("ann"), sign_up("bo"))
-  id = add_project(ann, 200_000, i => full_row(i, 0))
+  id = add_project_with_rows(ann, 200_000, i => full_row(i, 0))
   before = dominators(ann, id)
 
   confirm(finish_beside_uploads(ann, bo, send_full_run(ann, id, 0)) == 20, "the same run is known")
@@ -78,14 +73,14 @@ fn main() {
     () => _ = finish_run(ann, last, 200_000) catch _ { return },
     () => {
       _ = tasks.sleep(Duration.from_ms(Random.below(300)))
-      _ = exec.stop(server, :kill, 0s)
+      kill(server)
     },
   )
 
   server = start()
-  open = ann.get_json<Runs>("/projects/{id}/runs").runs.map(it => it.kills)
+  open = list_runs(ann, id).map(it => it.kills)
   shift = shift_of(ann, id)
   confirm(shift == 1 and open == [10_000_000] or shift == 0 and open == [], "it's old or new")
   confirm(finish_run(ann, last, 200_000).revision == 22, "the build's retry finishes it once")
-  _ = exec.stop(server, :term, 10s)
+  stop(server)
 }

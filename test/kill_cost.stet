@@ -2,16 +2,13 @@
 // they come, and whether they're for a project or a run.
 import exec
 import io
-import json { Json }
 import random
 import settings
 import unix
 import web
 import ./support/steps {
-  Row, add_project, bytes_written, confirm, open_run, send_part, sign_up, start,
+  Row, add_project, bytes_written, confirm, open_run, send_part, sign_up, start, stop, usage,
 }
-
-data Usage is Json { bytes: Int }
 
 fn rows_for(mutants: Size, tests: [Text]) -> List<Row> {
   List.filled_by(mutants, i => Row { mutant: "m{i}", operator: "AOR", killed_by: tests })
@@ -32,7 +29,7 @@ fn check(server: exec.Child, api: web.Client, path: Url, known: Size, is_shuffle
 
   // Meanwhile the store may have compacted its log, which writes all that it holds. It fills a file
   // with zeros first, so that counts twice.
-  written = bytes_written(server) - before - 2 * api.get_json<Usage>("/projects").bytes
+  written = bytes_written(server) - before - 2 * usage(api).bytes
   confirm(written / 10_000 < 400, "a kill writes under 400 bytes")
 }
 
@@ -44,11 +41,11 @@ fn main() {
   server = start()
   api = sign_up("ann")
   for known in [0, 1_000, 10_000, 99_000] {
-    id = add_project(api, 0, _ => panic("it has no rows"))
+    id = add_project(api)
 
     check(server, api, "/projects/{id}", known, is_shuffled: false)
     check(server, api, open_run(api, id), known, is_shuffled: true)
   }
 
-  _ = exec.stop(server, :term, 10s)
+  stop(server)
 }

@@ -6,8 +6,8 @@ import tasks
 import unix
 import web
 import ./support/steps {
-  Counts, Dominators, Row, Subset, Summary, add_project, confirm, dominators, full_row, sign_up,
-  start, upload,
+  Counts, Dominators, Row, Subset, Summary, add_project_with_rows, confirm, dominators, full_row,
+  kill, sign_up, start, upload,
 }
 
 fn check_full_project(api: web.Client, id: Str) {
@@ -47,7 +47,7 @@ fn check_full_project(api: web.Client, id: Str) {
 // These checks hold whichever ends first. src/answer_cache.tests forces each order.
 fn check_upload_during_question(api: web.Client) {
   var rng = random.new(1), tests = List.filled_by(30, test => "t{test}")
-  id = add_project(api, 60_000, i => {
+  id = add_project_with_rows(api, 60_000, i => {
     rng.shuffle(edit tests)
     Row { mutant: "m{i}", operator: "AOR", killed_by: tests[..15] }
   })
@@ -69,7 +69,7 @@ fn has_late_row(found: Dominators) -> Bool { found.dominators.any(it => it.mutan
 // the same size and no two are equal, so each is a dominator.
 fn check_dense_project(api: web.Client) {
   var rng = random.new(1), tests = List.filled_by(131, test => "{test}"), seen = Set<List<Text>>()
-  id = add_project(api, 78_000, i => {
+  id = add_project_with_rows(api, 78_000, i => {
     while not seen.add(tests[128..].sorted()) { rng.shuffle(edit tests) }
     Row { mutant: "m{i}", operator: "AOR", killed_by: tests[..128] }
   })
@@ -89,7 +89,7 @@ fn check_hard_subset(api: web.Client) {
     }
   }
 
-  id = add_project(api, rows.size, i => rows[i])
+  id = add_project_with_rows(api, rows.size, i => rows[i])
   refusal = api.send("/projects/{id}/subset?tolerance=0", web.Request {})
   confirm(refusal.status() == 422, "a search that can't finish is refused")
   counted = api.send("/projects/{id}/subset?tolerance=0&show=dominators", web.Request {})
@@ -101,10 +101,10 @@ fn check_hard_subset(api: web.Client) {
 fn main() {
   var server = start()
   api = sign_up("ann")
-  id = add_project(api, 200_000, i => full_row(i))
+  id = add_project_with_rows(api, 200_000, i => full_row(i))
 
   // The rows are really on the disk.
-  _ = exec.stop(server, :kill, 0s)
+  kill(server)
   server = start()
   check_full_project(api, id)
   check_upload_during_question(api)

@@ -6,13 +6,9 @@ import error
 import exec
 import tasks
 import web
-import ./support/steps { Row, add_project, confirm, open_run, send_part, send_rows, sign_up, start }
-
-fn start_with(folder: Setting, memory: Setting) -> exec.Child {
-  start([
-    exec.EnvVar { name: "DATA", value: folder },
-    exec.EnvVar { name: "STET_MEMORY", value: memory },
-  ])
+import ./support/steps {
+  Row, add_project, add_project_with_rows, confirm, delete, open_run, send_part, send_rows, sign_up,
+  start, stop,
 }
 
 fn is_accepted(api: web.Client, id: Str) -> Bool {
@@ -21,15 +17,15 @@ fn is_accepted(api: web.Client, id: Str) -> Bool {
 
 // `fill` stores a member's rows, and returns the paths that delete them.
 fn check(folder: Setting, memory: Setting, fill: fn(web.Client) -> List<Url> fails error.Error) {
-  var server = start_with(folder, "2G")
+  var server = start(memory: "2G", folder: folder)
   (ann, bo) = (sign_up("ann"), sign_up("bo"))
-  own = add_project(bo, 0, _ => panic("it has no rows"))
+  own = add_project(bo)
   paths = fill(ann)
 
-  _ = exec.stop(server, :term, 10s)
-  server = start_with(folder, memory)
+  stop(server)
+  server = start(memory, folder)
   confirm(not is_accepted(bo, own), "the server is full")
-  for path in paths { _ = ann.request(path, web.Request { method: "DELETE" }) }
+  for path in paths { delete(ann, path) }
 
   deleted = Clock.monotonic()
   while not is_accepted(bo, own) {
@@ -44,7 +40,7 @@ fn random_name(size: Size) -> Text { codec.hex(Random.bytes(size / 2)) }
 
 fn add_long_names(api: web.Client) -> List<Url> {
   List.filled_by(3, _ => {
-    id = add_project(api, 200_000, i => {
+    id = add_project_with_rows(api, 200_000, i => {
       Row { mutant: random_name(400), operator: "AOR", killed_by: ["t{i % 1_000}"] }
     })
 
@@ -56,7 +52,12 @@ fn add_long_names(api: web.Client) -> List<Url> {
 fn add_largest_rows(api: web.Client) -> List<Url> {
   tests = List.filled_by(100_000, test => test.hex(1))
   List.filled_by(2, _ => {
-    id = add_project(api, 100, 5, i => Row { mutant: "m{i}", operator: "AOR", killed_by: tests })
+    id = add_project_with_rows(api, 100, 5, i => Row {
+      mutant: "m{i}",
+      operator: "AOR",
+      killed_by: tests,
+    })
+
     "/projects/{id}"
   })
 }
@@ -72,7 +73,7 @@ fn rows_with_longest_names(count: Size) -> List<Row> {
 }
 
 fn add_open_runs(api: web.Client) -> List<Url> {
-  id = add_project(api, 0, _ => panic("it has no rows"))
+  id = add_project(api)
   List.filled_by(5, _ => {
     run = open_run(api, id)
     for _ in 0..2 { send_part(api, run, rows_with_longest_names(4_000)) }
@@ -83,9 +84,9 @@ fn add_open_runs(api: web.Client) -> List<Url> {
 // One is empty, and the rest have all the keys and runs that they may. The member deletes one of
 // each kind, and then leaves.
 fn add_many_projects(api: web.Client) -> List<Url> {
-  empty = add_project(api, 0, _ => panic("it has no rows"))
+  empty = add_project(api)
   ids = List.filled_by(99, _ => {
-    id = add_project(api, 0, _ => panic("it has no rows"))
+    id = add_project(api)
     for _ in 0..100 {
       _ = api.post("/projects/{id}/keys", :json(`{"label":"nightly"}`))
     }

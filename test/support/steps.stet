@@ -8,7 +8,7 @@ import settings
 import web
 
 data Joined is Json { token: Text }
-data Created is Json { id: Text }
+pub data Created is Json { id: Text }
 data Refusal is Json { error: Text }
 pub data Row is Json { mutant: Text, operator: Text, killed_by: List<Text> }
 data Upload is Json { rows: List<Row> }
@@ -17,6 +17,10 @@ pub data Dominator is Json { mutant: Text }
 pub data Dominators is Json { revision: Int, computed_at: Text, dominators: List<Dominator> }
 pub data Counts is Json { total: Int, kept: Int }
 pub data Subset is Json { operators: List<Text>, dominators: Counts? }
+pub data ProjectUsage is Json { id: Text, bytes: Int }
+pub data Usage is Json { projects: List<ProjectUsage>, bytes: Int, quota: Int }
+pub data Run is Json { id: Text, mutants: Int, kills: Int }
+data Runs is Json { runs: List<Run> }
 
 pub fn confirm(holds: Bool, what: Literal) {
   if holds { return }
@@ -24,8 +28,12 @@ pub fn confirm(holds: Bool, what: Literal) {
   panic("a check failed")
 }
 
-// Starts the server, and waits until it says that it's ready.
-pub fn start(variables: [exec.EnvVar] = []) -> exec.Child {
+// Starts the server, and waits until it says that it's ready. `folder` is for its data.
+pub fn start(memory: Setting? = none, folder: Setting? = none) -> exec.Child {
+  var variables = List<exec.EnvVar>()
+  if memory is some(value) { variables.push(exec.EnvVar { name: "STET_MEMORY", value }) }
+  if folder is some(value) { variables.push(exec.EnvVar { name: "DATA", value }) }
+
   program = settings.program("PROGRAM") else panic("PROGRAM isn't set")
   options = exec.Start {
     output: :pipe,
@@ -38,6 +46,10 @@ pub fn start(variables: [exec.EnvVar] = []) -> exec.Child {
   if Exec.stream(server, :output)?.next() is none { panic("the server didn't start") }
   server
 }
+
+pub fn stop(server: exec.Child) { _ = exec.stop(server, :term, 10s) }
+
+pub fn kill(server: exec.Child) { _ = exec.stop(server, :kill, 0s) }
 
 // This needs Linux.
 pub fn bytes_written(server: exec.Child) -> Int {
@@ -77,16 +89,21 @@ pub fn full_row(i: Int, shift: Int = 0) -> Row {
   }
 }
 
+// Returns the new project's id.
+pub fn add_project(api: web.Client) -> Text {
+  api.post_json<Created>("/projects", `{"name":"large"}`).id
+}
+
 pub type PartSize = Size where 1 <= it <= 10_000
 
 // Creates a project with `count` rows, and returns its id.
-pub fn add_project(
+pub fn add_project_with_rows(
   api: web.Client,
   count: Size,
   per_upload: PartSize = 10_000,
   row_at: fn(Int) -> Row,
 ) -> Text {
-  id = api.post_json<Created>("/projects", `{"name":"large"}`).id
+  id = add_project(api)
   for first in 0..count by per_upload {
     upload(api, id, List.filled_by(min(count - first, per_upload), at => row_at(first + at)))
   }
@@ -103,6 +120,10 @@ pub fn open_run(api: web.Client, id: Str) -> Url {
   "/projects/{id}/runs/{opened.id}"
 }
 
+pub fn list_runs(api: web.Client, id: Str) -> List<Run> {
+  api.get_json<Runs>("/projects/{id}/runs").runs
+}
+
 pub fn send_part(api: web.Client, run: Url, take rows: List<Row>) {
   _ = api.post("{run}/kills", :json(json.encode(Upload { rows })))
 }
@@ -113,6 +134,12 @@ pub fn finish_run(api: web.Client, run: Url, mutants: Int) -> Summary {
 
 pub fn dominators(api: web.Client, id: Str) -> Dominators {
   api.get_json<Dominators>("/projects/{id}/dominators")
+}
+
+pub fn usage(api: web.Client) -> Usage { api.get_json<Usage>("/projects") }
+
+pub fn delete(api: web.Client, path: Url) {
+  _ = api.request(path, web.Request { method: "DELETE" })
 }
 
 // Like `upload`, but returns a refusal too.
@@ -133,7 +160,7 @@ pub fn send_body(api: web.Client, path: Url, body: Str) -> web.SendResult {
 // Fills one project after another, and returns the code of the first refusal.
 pub fn upload_until_refused(api: web.Client) -> Text {
   loop {
-    id = add_project(api, 0, _ => panic("it has no rows"))
+    id = add_project(api)
     for _ in 0..20 {
       :response(reply) = send_rows(api, id, long_rows()) else panic("there was no reply")
       if reply.status != 200 { return json.decode<Refusal>(reply.text()).error }
