@@ -1,6 +1,9 @@
 // Checks that deleting frees the memory of a server that has barely enough to start, whatever the
 // rows are like and however they're deleted. A server starts if its data takes under 7/8 of its
 // memory, and each one's here takes about 85%.
+//
+// Run this with --thorough, which optimizes the server. A development build's requests take more
+// than the 64 KB or so that they get here, so its DELETEs are often stopped with 500 or 507.
 import codec
 import error
 import exec
