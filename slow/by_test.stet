@@ -22,10 +22,10 @@ fn main() {
 
   server = start(memory: "1G")
   api = sign_up("ann")
-  id = add_project(api)
+  project = add_project(api)
   times = List.filled_by(10, batch => {
     began = Clock.monotonic()
-    for at in 0..500 { upload(api, id, rows_of(batch * 500 + at, by_test)) }
+    for at in 0..500 { upload(api, project, rows_of(batch * 500 + at, by_test)) }
     Clock.monotonic() - began
   })
 
@@ -34,9 +34,9 @@ fn main() {
   confirm(written < 2_000_000_000, "the server writes under 2 GB")
   confirm(times[9] <= times[0] * 2, "the last uploads take at most twice as long as the first")
 
-  upload(api, id, rows_of(0, by_test))
+  upload(api, project, rows_of(0, by_test))
   full = Summary { revision: 5_000, mutants: 10_000, operators: 1, tests: 5_000, kills: 10_000_000 }
-  confirm(api.get_json<Summary>("/projects/{id}") == full, "each kill is stored once")
+  confirm(api.get_json<Summary>(project) == full, "each kill is stored once")
 
   twin = add_project_with_rows(api, 10_000, 500, mutant => {
     Row {
@@ -48,7 +48,10 @@ fn main() {
 
   projects = usage(api).projects
   confirm(projects[0].bytes == projects[1].bytes, "the order doesn't change the bytes")
-  confirm(dominators(api, id).dominators == dominators(api, twin).dominators, "or the dominators")
+  confirm(
+    dominators(api, project).dominators == dominators(api, twin).dominators,
+    "or the dominators",
+  )
   stop(server)
 }
 

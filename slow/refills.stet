@@ -3,8 +3,8 @@
 // this.
 import tasks
 import /test/support/steps {
-  Row, add_project, add_project_with_rows, confirm, delete, long_rows, send_rows, sign_up, start,
-  stop,
+  add_project, add_project_with_rows, body_of, confirm, delete, dominator_row, long_rows, sign_up,
+  start, stop, try_upload,
 }
 
 fn main() {
@@ -13,20 +13,16 @@ fn main() {
   _ = tasks.map_index(
     8,
     _ => for _ in 0..10 {
-      id = add_project(ann)
+      project = add_project(ann)
       for _ in 0..6 {
-        confirm(send_rows(ann, id, long_rows()).status() == 200, "her rows fit")
+        confirm(try_upload(ann, project, body_of(long_rows())).status() == 200, "her rows fit")
       }
 
-      delete(ann, "/projects/{id}")
+      delete(ann, project)
 
-      own = add_project_with_rows(bo, 3_000, i => Row {
-        mutant: "m{i}",
-        operator: "AOR",
-        killed_by: ["t{i}"],
-      })
+      own = add_project_with_rows(bo, 3_000, i => dominator_row(i))
 
-      delete(bo, "/projects/{own}")
+      delete(bo, own)
     },
   )
 

@@ -6,15 +6,15 @@ import settings
 import tasks
 import web
 import /test/support/steps {
-  Created, Row, add_project, add_project_with_rows, confirm, delete, dominators, log_in, send_rows,
-  sign_up, start, stop, upload_until_refused,
+  Created, Row, add_project, add_project_with_rows, body_of, confirm, delete, dominators, log_in,
+  sign_up, start, stop, try_upload, upload_until_refused,
 }
 
 data Key is Json { key: Text }
 
-fn add_key(api: web.Client, id: Str) -> web.Client {
+fn add_key(api: web.Client, project: Url) -> web.Client {
   url = settings.url("URL") else panic("URL isn't set")
-  made = api.post_json<Key>("/projects/{id}/keys", `{"label":"nightly"}`)
+  made = api.post_json<Key>("{project}/keys", `{"label":"nightly"}`)
   web.Client { site: web.site(url), timeout: 3m, auth: web.bearer_from_secret(copy made.key, url) }
 }
 
@@ -26,11 +26,11 @@ fn post_once(api: web.Client, path: Url, body: Str) -> web.Response {
   })
 }
 
-fn confirm_served(api: web.Client, id: Str, new_mutant: Text) {
+fn confirm_served(api: web.Client, project: Url, new_mutant: Text) {
   row = Row { mutant: new_mutant, operator: "AOR", killed_by: ["t0"] }
-  confirm(send_rows(api, id, [row]).status() == 200, "another member can upload")
+  confirm(try_upload(api, project, body_of([row])).status() == 200, "another member can upload")
   _ = add_project(api)
-  confirm(dominators(api, id).dominators.size > 0, "another member can ask")
+  confirm(dominators(api, project).dominators.size > 0, "another member can ask")
 }
 
 fn main() {
@@ -43,17 +43,17 @@ fn main() {
   })
 
   // One request in 25 opens a run, and another creates a project, which is then deleted.
-  id = add_project(ann)
+  project = add_project(ann)
   _ = tasks.map_index(24, _ => {
-    build = add_key(ann, id)
+    build = add_key(ann, project)
     for i in 0..96_000 {
       if i % 25 == 0 {
-        _ = post_once(build, "/projects/{id}/runs", `{"label":"nightly"}`)
+        _ = post_once(build, "{project}/runs", `{"label":"nightly"}`)
       } else if i % 25 == 1 {
         created = json.decode<Created>(post_once(ann, "/projects", `{"name":"brief"}`).text())
         delete(ann, "/projects/{created.id}")
       } else {
-        _ = post_once(build, "/projects/{id}/kills", `{"rows":[]}`)
+        _ = post_once(build, "{project}/kills", `{"rows":[]}`)
       }
     }
   })

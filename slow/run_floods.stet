@@ -3,8 +3,8 @@
 // this.
 import tasks
 import /test/support/steps {
-  Row, add_project, add_project_with_rows, confirm, delete, dominators, finish_run, long_rows,
-  open_run, send_part, sign_up, start, stop,
+  add_project, add_project_with_rows, confirm, delete, dominator_row, dominators, finish_run,
+  long_rows, open_run, sign_up, start, stop, upload,
 }
 
 fn main() {
@@ -13,24 +13,20 @@ fn main() {
 
   // Each run counts 21 MB, and twelve fit in her quota: a matrix and a run for each project.
   _ = tasks.map_index(6, _ => {
-    id = add_project(ann)
+    project = add_project(ann)
     for round in 0..18 {
-      run = open_run(ann, id)
-      for _ in 0..5 { send_part(ann, run, long_rows()) }
+      run = open_run(ann, project)
+      for _ in 0..5 { upload(ann, run, long_rows()) }
       if round % 2 == 0 {
         confirm(finish_run(ann, run, 50_000).mutants == 50_000, "her run replaces the matrix")
       } else {
         delete(ann, run)
       }
 
-      own = add_project_with_rows(bo, 3_000, i => Row {
-        mutant: "m{i}",
-        operator: "AOR",
-        killed_by: ["t{i}"],
-      })
+      own = add_project_with_rows(bo, 3_000, i => dominator_row(i))
 
       confirm(dominators(bo, own).dominators.size == 3_000, "another member can upload and ask")
-      delete(bo, "/projects/{own}")
+      delete(bo, own)
     }
   })
 

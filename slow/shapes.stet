@@ -3,7 +3,7 @@
 import random
 import web
 import /test/support/steps {
-  PartSize, Row, add_project_with_rows, confirm, delete, dominators, sign_up, start, stop,
+  Row, UploadSize, add_project_with_rows, confirm, delete, dominators, sign_up, start, stop,
 }
 
 // The mutants are split into `groups` that share no test. Each is killed by `kills` of its group's
@@ -31,10 +31,10 @@ fn check(api: web.Client, shape: Shape) {
   var rng = random.new(1), pool = List.filled_by(kills + spare, at => at)
   var seen = Set<(Int, List<Int>)>()
   count = 9_900_000 / kills
-  id = add_project_with_rows(
+  project = add_project_with_rows(
     api,
     count + 1,
-    per_upload: PartSize(min(500_000 / kills, 10_000)),
+    per_upload: UploadSize(min(500_000 / kills, 10_000)),
     i => {
       group = i % groups
       loop {
@@ -53,12 +53,12 @@ fn check(api: web.Client, shape: Shape) {
   )
 
   asked = Clock.monotonic()
-  found = dominators(api, id)
+  found = dominators(api, project)
   took = Clock.monotonic() - asked
   Console.print("{shape}: {took}")
   confirm(found.dominators.size == count, "every mutant but the first dominates")
   confirm(took < 1m, "the answer takes under a minute")
-  delete(api, "/projects/{id}")
+  delete(api, project)
 }
 
 fn main() {

@@ -7,17 +7,17 @@ import ./support/steps {
 }
 
 // Creates a project whose answer takes over 2 MiB, and asks for that.
-fn add_large_answer(api: web.Client) -> Text {
-  id = add_project_with_rows(api, 4_000, i => {
+fn add_large_answer(api: web.Client) -> Url {
+  project = add_project_with_rows(api, 4_000, i => {
     Row { mutant: i.zero_pad(500), operator: "AOR", killed_by: ["t{i}"] }
   })
 
-  _ = dominators(api, id)
-  id
+  _ = dominators(api, project)
+  project
 }
 
-fn add_survivor(api: web.Client, id: Str, name: Str) {
-  upload(api, id, [Row { mutant: name, operator: "AOR", killed_by: [] }])
+fn add_survivor(api: web.Client, project: Url, name: Str) {
+  upload(api, project, [Row { mutant: name, operator: "AOR", killed_by: [] }])
 }
 
 fn main() {
@@ -31,7 +31,7 @@ fn main() {
   busy = add_large_answer(bo)
   for round in 0..10 {
     add_survivor(bo, busy, "new {round}")
-    _ = bo.get("/projects/{busy}/dominators.csv")
+    _ = bo.get("{busy}/dominators.csv")
   }
 
   confirm(dominators(ann, idle).computed_at == first, "earlier revisions take no room")
@@ -39,7 +39,7 @@ fn main() {
   for _ in 0..4 { add_survivor(bo, add_large_answer(bo), "new") }
   confirm(dominators(ann, idle).computed_at == first, "an upload frees its project's room")
 
-  for _ in 0..4 { delete(bo, "/projects/{add_large_answer(bo)}") }
+  for _ in 0..4 { delete(bo, add_large_answer(bo)) }
 
   confirm(dominators(ann, idle).computed_at == first, "deleting a project frees its room")
 
@@ -53,9 +53,7 @@ fn main() {
 
   // Each of these answers takes over 512 bytes.
   tiny = add_project_with_rows(bo, 1, _ => Row { mutant: "m", operator: "AOR", killed_by: [] })
-  for units in 0..16_384 {
-    _ = bo.get("/projects/{tiny}/subset?tolerance=0.{units.zero_pad(6)}")
-  }
+  for units in 0..16_384 { _ = bo.get("{tiny}/subset?tolerance=0.{units.zero_pad(6)}") }
 
   confirm(dominators(ann, idle).computed_at == first, "many tolerances cost only their asker")
 

@@ -7,7 +7,7 @@ import ./support/steps {
 }
 
 // The kill sets have the same size and no two are equal, so each mutant is a dominator.
-fn add_dense_project(api: web.Client, name_of: fn(Int) -> Text) -> Text {
+fn add_dense_project(api: web.Client, name_of: fn(Int) -> Text) -> Url {
   var rng = random.new(1), tests = List.filled_by(100, test => "t{test}"), seen = Set<Text>()
   add_project_with_rows(api, 200_000, i => {
     while not seen.add(tests[..50].sorted().join("")) { rng.shuffle(edit tests) }
@@ -22,15 +22,15 @@ fn ask_in_a_second(api: web.Client, path: Url) -> Subset {
   subset
 }
 
-fn check_counts(api: web.Client, id: Str) {
-  plain = ask_in_a_second(api, "/projects/{id}/subset?tolerance=0.05")
+fn check_counts(api: web.Client, project: Url) {
+  plain = ask_in_a_second(api, "{project}/subset?tolerance=0.05")
   confirm(plain.operators.size == 1 and plain.dominators is none, "the subset comes alone")
 
   counts = Counts { total: 200_000, kept: 1_000 }
-  shown = api.get_json<Subset>("/projects/{id}/subset?tolerance=0.05&show=dominators")
+  shown = api.get_json<Subset>("{project}/subset?tolerance=0.05&show=dominators")
   confirm(shown == Subset { ..plain, dominators: counts }, "the same subset is counted")
 
-  other = ask_in_a_second(api, "/projects/{id}/subset?tolerance=0.01&show=dominators")
+  other = ask_in_a_second(api, "{project}/subset?tolerance=0.01&show=dominators")
   confirm(other.dominators == counts, "another tolerance has the same counts")
 }
 
@@ -40,22 +40,22 @@ fn check_sheets_in_a_full_cache(api: web.Client) {
   for name in ["bo", "cy", "di", "ed"] {
     other = sign_up(name)
     for _ in 0..20 {
-      id = add_project_with_rows(other, 3_000, i => Row {
+      project = add_project_with_rows(other, 3_000, i => Row {
         mutant: java_name(i),
         operator: "AOR",
         killed_by: ["t{i}"],
       })
 
-      _ = dominators(other, id)
+      _ = dominators(other, project)
     }
   }
 
-  id = add_dense_project(api, java_name)
+  project = add_dense_project(api, java_name)
   for hundredths in [5, 1, 2] {
-    path: Url = "/projects/{id}/subset?tolerance=0.0{hundredths}&show=dominators"
+    path: Url = "{project}/subset?tolerance=0.0{hundredths}&show=dominators"
     shown = if hundredths == 5 { api.get_json<Subset>(path) } else { ask_in_a_second(api, path) }
     confirm(shown.dominators == Counts { total: 200_000, kept: 1_000 }, "the counts are right")
-    _ = api.get("/projects/{id}/dominators.csv")
+    _ = api.get("{project}/dominators.csv")
   }
 }
 

@@ -3,23 +3,23 @@ import tasks
 import web
 import ./support/steps {
   Row, Summary, add_project, add_project_with_rows, confirm, dominators, finish_run, full_row, kill,
-  list_runs, open_run, send_part, sign_up, start, stop, upload,
+  list_runs, open_run, sign_up, start, stop, upload,
 }
 
 // With a `shift` of 0 the even mutants dominate, and with 1 the odd ones do. The parts go in
 // backward, so the run's tests get other numbers than the project's first upload gave them.
-fn send_full_run(api: web.Client, id: Str, shift: Int) -> Url {
-  run = open_run(api, id)
+fn send_full_run(api: web.Client, project: Url, shift: Int) -> Url {
+  run = open_run(api, project)
   for part in reverse 0..20 {
-    send_part(api, run, List.filled_by(10_000, at => full_row(part * 10_000 + at, shift)))
+    upload(api, run, List.filled_by(10_000, at => full_row(part * 10_000 + at, shift)))
   }
 
   run
 }
 
 // Returns the shift of the matrix that the project's dominators come from.
-fn shift_of(api: web.Client, id: Str) -> Int {
-  found = dominators(api, id).dominators.map(it => it.mutant)
+fn shift_of(api: web.Client, project: Url) -> Int {
+  found = dominators(api, project).dominators.map(it => it.mutant)
   [0, 1].find_where(shift => found == List.filled_by(100_000, i => "m{i * 2 + shift}").sorted())
     else panic("the dominators aren't those of either matrix")
 }
@@ -47,28 +47,31 @@ fn finish_beside_uploads(ann: web.Client, bo: web.Client, run: Url) -> Int {
 fn main() {
   var server = start()
   (ann, bo) = (sign_up("ann"), sign_up("bo"))
-  id = add_project_with_rows(ann, 200_000, i => full_row(i, 0))
-  before = dominators(ann, id)
+  project = add_project_with_rows(ann, 200_000, i => full_row(i, 0))
+  before = dominators(ann, project)
 
-  confirm(finish_beside_uploads(ann, bo, send_full_run(ann, id, 0)) == 20, "the same run is known")
-  confirm(dominators(ann, id).computed_at == before.computed_at, "its answer stays cached")
+  confirm(
+    finish_beside_uploads(ann, bo, send_full_run(ann, project, 0)) == 20,
+    "the same run is known",
+  )
+  confirm(dominators(ann, project).computed_at == before.computed_at, "its answer stays cached")
 
-  other = send_full_run(ann, id, 1)
+  other = send_full_run(ann, project, 1)
   _ = tasks.all(
     () => {
       confirm(finish_beside_uploads(ann, bo, other) == 21, "another run is the next revision")
-      confirm(shift_of(ann, id) == 1, "the old dominators are gone")
+      confirm(shift_of(ann, project) == 1, "the old dominators are gone")
     },
     () => loop {
-      is_finished = ann.get_json<Summary>("/projects/{id}").revision == 21
-      shift = shift_of(ann, id)
+      is_finished = ann.get_json<Summary>(project).revision == 21
+      shift = shift_of(ann, project)
       confirm(shift == 1 or not is_finished, "no old answer comes after the finish")
       if is_finished { break }
     },
   )
 
   // Whichever comes first, these checks hold. src/runs.tests tries a crash at each step.
-  last = send_full_run(ann, id, 0)
+  last = send_full_run(ann, project, 0)
   _ = tasks.all(
     () => _ = finish_run(ann, last, 200_000) catch _ { return },
     () => {
@@ -78,8 +81,8 @@ fn main() {
   )
 
   server = start()
-  open = list_runs(ann, id).map(it => it.kills)
-  shift = shift_of(ann, id)
+  open = list_runs(ann, project).map(it => it.kills)
+  shift = shift_of(ann, project)
   confirm(shift == 1 and open == [10_000_000] or shift == 0 and open == [], "it's old or new")
   confirm(finish_run(ann, last, 200_000).revision == 22, "the build's retry finishes it once")
   stop(server)

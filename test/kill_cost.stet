@@ -7,7 +7,7 @@ import settings
 import unix
 import web
 import ./support/steps {
-  Row, add_project, bytes_written, confirm, open_run, send_part, sign_up, start, stop, usage,
+  Row, add_project, bytes_written, confirm, open_run, sign_up, start, stop, upload, usage,
 }
 
 fn rows_for(mutants: Size, tests: [Text]) -> List<Row> {
@@ -18,14 +18,14 @@ fn rows_for(mutants: Size, tests: [Text]) -> List<Row> {
 fn check(server: exec.Child, api: web.Client, path: Url, known: Size, is_shuffled: Bool) {
   var tests = List.filled_by(known + 1_000, test => test.hex(1))
   if is_shuffled {
-    send_part(api, path, [Row { mutant: "first", operator: "AOR", killed_by: tests }])
+    upload(api, path, [Row { mutant: "first", operator: "AOR", killed_by: tests }])
     var rng = random.new(known)
     rng.shuffle(edit tests)
   }
 
-  send_part(api, path, rows_for(10, tests[..known]))
+  upload(api, path, rows_for(10, tests[..known]))
   before = bytes_written(server)
-  for test in tests[known..] { send_part(api, path, rows_for(10, [test])) }
+  for test in tests[known..] { upload(api, path, rows_for(10, [test])) }
 
   // Meanwhile the store may have compacted its log, which writes all that it holds. It fills a file
   // with zeros first, so that counts twice.
@@ -41,10 +41,10 @@ fn main() {
   server = start()
   api = sign_up("ann")
   for known in [0, 1_000, 10_000, 99_000] {
-    id = add_project(api)
+    project = add_project(api)
 
-    check(server, api, "/projects/{id}", known, is_shuffled: false)
-    check(server, api, open_run(api, id), known, is_shuffled: true)
+    check(server, api, project, known, is_shuffled: false)
+    check(server, api, open_run(api, project), known, is_shuffled: true)
   }
 
   stop(server)

@@ -6,8 +6,8 @@
 import io
 import web
 import ./support/steps {
-  Row, Summary, confirm, dominators, finish_run, kill, list_runs, log_in, open_run, send_part,
-  start, stop, upload, usage,
+  Row, Summary, confirm, dominators, finish_run, kill, list_runs, log_in, open_run, start, stop,
+  upload, usage,
 }
 
 const first_files = embed "first_release/"
@@ -16,23 +16,24 @@ const third_files = embed "third_release/"
 
 data Stored { revision: Int, bytes: Int, dominators: List<Text> }
 
-// Returns the project's id.
-fn check_stored(ann: web.Client, expected: Stored) -> Text {
+// Returns the project's path.
+fn check_stored(ann: web.Client, expected: Stored) -> Url {
   used = usage(ann)
   confirm(used.projects.map(it => it.bytes) == [expected.bytes], "the project's rows count")
   confirm(used.bytes == expected.bytes, "they count toward her quota")
 
-  found = dominators(ann, used.projects[0].id)
+  project: Url = "/projects/{used.projects[0].id}"
+  found = dominators(ann, project)
   confirm(found.dominators.map(it => it.mutant) == expected.dominators, "the rows are there")
   confirm(found.revision == expected.revision, "the revision is right")
-  used.projects[0].id
+  project
 }
 
 fn check_folder(folder: Setting, expected: Stored) {
   var server = start(folder: folder)
   ann = log_in("ann")
   run = open_run(ann, check_stored(ann, expected))
-  send_part(ann, run, [Row { mutant: "m1", operator: "ROR", killed_by: ["adds"] }])
+  upload(ann, run, [Row { mutant: "m1", operator: "ROR", killed_by: ["adds"] }])
   _ = finish_run(ann, run, 1)
 
   kill(server)
@@ -44,17 +45,17 @@ fn check_folder(folder: Setting, expected: Stored) {
 fn check_adding_kills(folder: Setting) {
   server = start(folder: folder)
   ann = log_in("ann")
-  id = check_stored(ann, Stored { revision: 1, bytes: 162, dominators: ["m1"] })
+  project = check_stored(ann, Stored { revision: 1, bytes: 162, dominators: ["m1"] })
   first = Summary { revision: 1, mutants: 1, operators: 1, tests: 2, kills: 2 }
-  confirm(ann.get_json<Summary>("/projects/{id}") == first, "the sizes are the same")
+  confirm(ann.get_json<Summary>(project) == first, "the sizes are the same")
 
-  upload(ann, id, [Row { mutant: "m1", operator: "AOR", killed_by: ["adds"] }])
-  confirm(ann.get_json<Summary>("/projects/{id}") == first, "an old kill changes nothing")
-  upload(ann, id, [Row { mutant: "m1", operator: "AOR", killed_by: ["divides"] }])
-  confirm(ann.get_json<Summary>("/projects/{id}").kills == 3, "a new kill is added")
+  upload(ann, project, [Row { mutant: "m1", operator: "AOR", killed_by: ["adds"] }])
+  confirm(ann.get_json<Summary>(project) == first, "an old kill changes nothing")
+  upload(ann, project, [Row { mutant: "m1", operator: "AOR", killed_by: ["divides"] }])
+  confirm(ann.get_json<Summary>(project).kills == 3, "a new kill is added")
 
-  run = list_runs(ann, id)[0].id
-  confirm(finish_run(ann, "/projects/{id}/runs/{run}", 1).kills == 2, "the run has its own kills")
+  run = list_runs(ann, project)[0].id
+  confirm(finish_run(ann, "{project}/runs/{run}", 1).kills == 2, "the run has its own kills")
   stop(server)
 }
 

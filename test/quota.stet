@@ -1,7 +1,7 @@
 // Checks that one member can't fill a server that has 1 GiB and no MEMBER_QUOTA.
 import ./support/steps {
-  Row, add_project_with_rows, confirm, dominators, sign_up, start, stop, upload_until_refused,
-  usage,
+  add_project_with_rows, confirm, dominator_row, dominators, sign_up, start, stop,
+  upload_until_refused, usage,
 }
 
 fn main() {
@@ -13,12 +13,8 @@ fn main() {
   used = usage(ann)
   confirm(used.bytes == 266_490_000 and used.quota == 268_435_456, "a quarter is hers")
 
-  id = add_project_with_rows(bo, 3_000, i => Row {
-    mutant: "m{i}",
-    operator: "AOR",
-    killed_by: ["t{i}"],
-  })
+  project = add_project_with_rows(bo, 3_000, i => dominator_row(i))
 
-  confirm(dominators(bo, id).dominators.size == 3_000, "another member can upload and ask")
+  confirm(dominators(bo, project).dominators.size == 3_000, "another member can upload and ask")
   stop(server)
 }

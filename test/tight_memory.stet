@@ -10,12 +10,13 @@ import exec
 import tasks
 import web
 import ./support/steps {
-  Row, add_project, add_project_with_rows, confirm, delete, open_run, send_part, send_rows, sign_up,
-  start, stop,
+  Row, add_project, add_project_with_rows, body_of, confirm, delete, open_run, sign_up, start, stop,
+  try_upload, upload,
 }
 
-fn is_accepted(api: web.Client, id: Str) -> Bool {
-  send_rows(api, id, [Row { mutant: "m", operator: "AOR", killed_by: ["t"] }]).status() == 200
+fn is_accepted(api: web.Client, project: Url) -> Bool {
+  row = Row { mutant: "m", operator: "AOR", killed_by: ["t"] }
+  try_upload(api, project, body_of([row])).status() == 200
 }
 
 // `fill` stores a member's rows, and returns the paths that delete them.
@@ -43,11 +44,9 @@ fn random_name(size: Size) -> Text { codec.hex(Random.bytes(size / 2)) }
 
 fn add_long_names(api: web.Client) -> List<Url> {
   List.filled_by(3, _ => {
-    id = add_project_with_rows(api, 200_000, i => {
+    add_project_with_rows(api, 200_000, i => {
       Row { mutant: random_name(400), operator: "AOR", killed_by: ["t{i % 1_000}"] }
     })
-
-    "/projects/{id}"
   })
 }
 
@@ -55,13 +54,11 @@ fn add_long_names(api: web.Client) -> List<Url> {
 fn add_largest_rows(api: web.Client) -> List<Url> {
   tests = List.filled_by(100_000, test => test.hex(1))
   List.filled_by(2, _ => {
-    id = add_project_with_rows(api, 100, 5, i => Row {
+    add_project_with_rows(api, 100, 5, i => Row {
       mutant: "m{i}",
       operator: "AOR",
       killed_by: tests,
     })
-
-    "/projects/{id}"
   })
 }
 
@@ -76,10 +73,10 @@ fn rows_with_longest_names(count: Size) -> List<Row> {
 }
 
 fn add_open_runs(api: web.Client) -> List<Url> {
-  id = add_project(api)
+  project = add_project(api)
   List.filled_by(5, _ => {
-    run = open_run(api, id)
-    for _ in 0..2 { send_part(api, run, rows_with_longest_names(4_000)) }
+    run = open_run(api, project)
+    for _ in 0..2 { upload(api, run, rows_with_longest_names(4_000)) }
     run
   })
 }
@@ -88,20 +85,18 @@ fn add_open_runs(api: web.Client) -> List<Url> {
 // each kind, and then leaves.
 fn add_many_projects(api: web.Client) -> List<Url> {
   empty = add_project(api)
-  ids = List.filled_by(99, _ => {
-    id = add_project(api)
-    for _ in 0..100 {
-      _ = api.post("/projects/{id}/keys", :json(`{"label":"nightly"}`))
-    }
+  projects = List.filled_by(99, _ => {
+    project = add_project(api)
+    for _ in 0..100 { _ = api.post("{project}/keys", :json(`{"label":"nightly"}`)) }
 
     for _ in 0..5 {
-      send_part(api, open_run(api, id), rows_with_longest_names(100))
+      upload(api, open_run(api, project), rows_with_longest_names(100))
     }
 
-    id
+    project
   })
 
-  ["/projects/{empty}", "/projects/{ids[0]}", "/me"]
+  [empty, projects[0], "/me"]
 }
 
 fn main() {

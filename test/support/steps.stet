@@ -1,5 +1,5 @@
 // The steps that the scripts share. A script is run in an empty folder, with the program's path in
-// PROGRAM and its address in URL.
+// PROGRAM and its address in URL. A project or a run is always given by its path.
 import codec
 import exec
 import io
@@ -12,6 +12,7 @@ pub data Created is Json { id: Text }
 data Refusal is Json { error: Text }
 pub data Row is Json { mutant: Text, operator: Text, killed_by: List<Text> }
 data Upload is Json { rows: List<Row> }
+data Sizes is Json { mutants: Int, operators: Int, tests: Int, kills: Int }
 pub data Summary is Json { revision: Int, mutants: Int, operators: Int, tests: Int, kills: Int }
 pub data Dominator is Json { mutant: Text }
 pub data Dominators is Json { revision: Int, computed_at: Text, dominators: List<Dominator> }
@@ -89,81 +90,76 @@ pub fn full_row(i: Int, shift: Int = 0) -> Row {
   }
 }
 
-// Returns the new project's id.
-pub fn add_project(api: web.Client) -> Text {
-  api.post_json<Created>("/projects", `{"name":"large"}`).id
+// Each of these is killed by a test of its own.
+pub fn dominator_row(i: Int) -> Row { Row { mutant: "m{i}", operator: "AOR", killed_by: ["t{i}"] } }
+
+pub fn add_project(api: web.Client) -> Url {
+  created = api.post_json<Created>("/projects", `{"name":"large"}`)
+  "/projects/{created.id}"
 }
 
-pub type PartSize = Size where 1 <= it <= 10_000
+pub type UploadSize = Size where 1 <= it <= 10_000
 
-// Creates a project with `count` rows, and returns its id.
 pub fn add_project_with_rows(
   api: web.Client,
   count: Size,
-  per_upload: PartSize = 10_000,
+  per_upload: UploadSize = 10_000,
   row_at: fn(Int) -> Row,
-) -> Text {
-  id = add_project(api)
+) -> Url {
+  project = add_project(api)
   for first in 0..count by per_upload {
-    upload(api, id, List.filled_by(min(count - first, per_upload), at => row_at(first + at)))
+    upload(api, project, List.filled_by(min(count - first, per_upload), at => row_at(first + at)))
   }
 
-  id
+  project
 }
 
-pub fn upload(api: web.Client, id: Str, take rows: List<Row>) {
-  _ = api.post_json<Summary>("/projects/{id}/kills", json.encode(Upload { rows }))
+// Sends rows to a project or a run, which has to accept them.
+pub fn upload(api: web.Client, path: Url, take rows: List<Row>) {
+  _ = api.post_json<Sizes>("{path}/kills", body_of(rows))
 }
 
-pub fn open_run(api: web.Client, id: Str) -> Url {
-  opened = api.post_json<Created>("/projects/{id}/runs", `{"label":"nightly"}`)
-  "/projects/{id}/runs/{opened.id}"
-}
-
-pub fn list_runs(api: web.Client, id: Str) -> List<Run> {
-  api.get_json<Runs>("/projects/{id}/runs").runs
-}
-
-pub fn send_part(api: web.Client, run: Url, take rows: List<Row>) {
-  _ = api.post("{run}/kills", :json(json.encode(Upload { rows })))
-}
-
-pub fn finish_run(api: web.Client, run: Url, mutants: Int) -> Summary {
-  api.post_json<Summary>("{run}/finish", json.object().put("mutants", mutants).finish())
-}
-
-pub fn dominators(api: web.Client, id: Str) -> Dominators {
-  api.get_json<Dominators>("/projects/{id}/dominators")
-}
-
-pub fn usage(api: web.Client) -> Usage { api.get_json<Usage>("/projects") }
-
-pub fn delete(api: web.Client, path: Url) {
-  _ = api.request(path, web.Request { method: "DELETE" })
-}
-
-// Like `upload`, but returns a refusal too.
-pub fn send_rows(api: web.Client, id: Str, take rows: List<Row>) -> web.SendResult {
-  send_body(api, "/projects/{id}", body_of(rows))
-}
-
-pub fn body_of(take rows: List<Row>) -> Text { json.encode(Upload { rows }) }
-
-// `path` is a project's or a run's.
-pub fn send_body(api: web.Client, path: Url, body: Str) -> web.SendResult {
+// Like `upload`, but the rows may be refused. It takes a body, so that a crowd can share one.
+pub fn try_upload(api: web.Client, path: Url, body: Str) -> web.SendResult {
   api.send("{path}/kills", web.Request {
     method: "POST",
     body: :bytes("application/json", copy body.bytes),
   })
 }
 
+pub fn body_of(take rows: List<Row>) -> Text { json.encode(Upload { rows }) }
+
 // Fills one project after another, and returns the code of the first refusal.
 pub fn upload_until_refused(api: web.Client) -> Text {
   loop {
-    id = add_project(api)
+    project = add_project(api)
     for _ in 0..20 {
-      :response(reply) = send_rows(api, id, long_rows()) else panic("there was no reply")
+      body = body_of(long_rows())
+      :response(reply) = try_upload(api, project, body) else panic("there was no reply")
       if reply.status != 200 { return json.decode<Refusal>(reply.text()).error }
     }
   }
+}
+
+pub fn open_run(api: web.Client, project: Url) -> Url {
+  opened = api.post_json<Created>("{project}/runs", `{"label":"nightly"}`)
+  "{project}/runs/{opened.id}"
+}
+
+pub fn list_runs(api: web.Client, project: Url) -> List<Run> {
+  api.get_json<Runs>("{project}/runs").runs
+}
+
+pub fn finish_run(api: web.Client, run: Url, mutants: Int) -> Summary {
+  api.post_json<Summary>("{run}/finish", json.object().put("mutants", mutants).finish())
+}
+
+pub fn dominators(api: web.Client, project: Url) -> Dominators {
+  api.get_json<Dominators>("{project}/dominators")
+}
+
+pub fn usage(api: web.Client) -> Usage { api.get_json<Usage>("/projects") }
+
+pub fn delete(api: web.Client, path: Url) {
+  _ = api.request(path, web.Request { method: "DELETE" })
 }
