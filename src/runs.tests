@@ -13,6 +13,11 @@ fn labels(client: TestClient, project: Str) -> List<Text> {
   List.filled_by(Size(list.int_at("runs.size")), at => list.text_at("runs.{at}.label"))
 }
 
+fn crash_and_restart() {
+  kill()
+  start([])
+}
+
 test "open runs are listed oldest first until they're dropped, even after a crash" {
   scenarios.run(main.main, () => {
     ann = sign_up("ann")
@@ -28,8 +33,7 @@ test "open runs are listed oldest first until they're dropped, even after a cras
       )
 
     expect ann.delete(runs[1]).status() == 204
-    kill()
-    start([])
+    crash_and_restart()
     expect labels(build, project) == ["b", "a"]
     expect build.delete(runs[1]).status() == 404
   })
@@ -81,45 +85,56 @@ fn ask(client: TestClient, project: Str, question: Str = "dominators") -> Text {
   client.get("{project}/{question}").body
 }
 
-// Ann's project has the four rows, and its build has sent both parts to `run`.
-data Nightly { ann: TestClient, build: TestClient, project: Text, run: Text }
+// Ann's project has the four rows, and she got `old_answer` for its dominators. Its build has since
+// sent both parts to `run`.
+data Nightly { ann: TestClient, build: TestClient, project: Text, run: Text, old_answer: Text }
 
-// The ticket's case 1.
-fn send_nightly() -> Nightly {
+fn Nightly.new() -> Nightly {
   ann = sign_up("ann")
   project = add_project(ann)
   upload(ann, project, four_rows())
-  answer = ask(ann, project)
+  old_answer = ask(ann, project)
 
   (build, _) = add_key(ann, project)
   run = open_run(build, project, "nightly")
   for part in [part_b(), part_a()] { upload(build, run, part) }
-  expect send_rows(build, run, part_b()).body == `{"mutants":3,"operators":3,"tests":2,"kills":3}`
-  expect ann.get(project).body == `{"revision":1,"mutants":4,"operators":3,"tests":2,"kills":3}`
-  expect ask(ann, project) == answer and answer.contains(`[{"mutant":"m2",`)
-
-  list = ann.get("{project}/runs").body
-  expect list.ends_with(`"nightly","mutants":3,"operators":3,"tests":2,"kills":3,"bytes":138}]}`)
-  refusal = send_rows(build, run, [row("m4", "LCR", "new"), row("m3", "ROR", "")])
-  expect refusal.status() == 409 and refusal.text_at("error") == "other_operator"
-
-  for _ in 0..2 {
-    expect ann.get("{project}/runs").body == list
-    expect ann.get("/projects").int_at("projects.0.bytes") == 298 and bytes_of(ann) == 298
-    kill()
-    start([])
-  }
-
-  Nightly { ann, build, project, run }
+  Nightly { ann, build, project, run, old_answer }
 }
 
 test "an open run changes nothing but its project's bytes, until it's dropped" {
   scenarios.run(main.main, () => {
-    Nightly { ann, build, project, run } = send_nightly()
+    Nightly { ann, build, project, run, old_answer } = Nightly()
+    expect ann.get(project).body == `{"revision":1,"mutants":4,"operators":3,"tests":2,"kills":3}`
+    expect ask(ann, project) == old_answer and old_answer.contains(`[{"mutant":"m2",`)
+    expect bytes_of(ann) == 298
+
+    if each(false, true) { crash_and_restart() }
     answer = ask(ann, project)
     expect build.delete(run).status() == 204 and bytes_of(ann) == 160
     expect send_rows(build, run, part_a()).status() == 404
     expect ask(ann, project) == answer
+  })
+}
+
+test "a repeated part, a refused part and a crash each leave an open run as it was" {
+  scenarios.run(main.main, () => {
+    Nightly { ann, build, project, run, old_answer } = Nightly()
+    expect send_rows(build, run, part_b()).body == `{"mutants":3,"operators":3,"tests":2,"kills":3}`
+    list = ann.get("{project}/runs").body
+    expect list.ends_with(`"nightly","mutants":3,"operators":3,"tests":2,"kills":3,"bytes":138}]}`)
+
+    refusal = send_rows(build, run, [row("m4", "LCR", "new"), row("m3", "ROR", "")])
+    expect refusal.status() == 409 and refusal.text_at("error") == "other_operator"
+    expect ask(ann, project) == old_answer
+
+    for _ in 0..2 {
+      expect ann.get("{project}/runs").body == list
+      expect ann.get("/projects").int_at("projects.0.bytes") == 298 and bytes_of(ann) == 298
+      crash_and_restart()
+    }
+
+    expect finish_run(build, run, 3).body
+      == `{"revision":2,"mutants":3,"operators":3,"tests":2,"kills":3}`
   })
 }
 
@@ -154,43 +169,44 @@ fn is_incomplete(reply: scenarios.Reply) -> Bool {
   reply.status() == 409 and reply.text_at("error") == "incomplete"
 }
 
-// The ticket's case 2.
-fn finish_nightly(nightly: Nightly) {
-  Nightly { ann, build, project, run } = nightly
-  other = add_project(ann)
-  upload(ann, other, four_rows())
-  others = ask(ann, other)
+test "a finish is refused until it gives the run's sizes" {
+  scenarios.run(main.main, () => {
+    Nightly { build, run, .. } = Nightly()
+    for body in [`{"mutants":4}`, `{"mutants":2,"kills":3}`, `{"mutants":3,"kills":2}`] {
+      expect is_incomplete(build.post("{run}/finish", body))
+    }
 
-  for body in [`{"mutants":4}`, `{"mutants":2,"kills":3}`, `{"mutants":3,"kills":2}`] {
-    expect is_incomplete(build.post("{run}/finish", body))
-  }
+    for body in [`{"mutants":0}`, "\{}", `{"mutants":3,"kills":-1}`] {
+      expect build.post("{run}/finish", body).status() == 400
+    }
 
-  for body in [`{"mutants":0}`, "\{}", `{"mutants":3,"kills":-1}`] {
-    expect build.post("{run}/finish", body).status() == 400
-  }
-
-  expect send_rows(build, project, [row("m9", "AOR", "nine")]).int_at("revision") == 2
-  expect dominators(ann, project) == ["m2", "m9"]
-  expect build.post("{run}/finish", `{"mutants":3,"kills":3}`).body
-    == `{"revision":3,"mutants":3,"operators":3,"tests":2,"kills":3}`
-
-  expect dominators(build, project) == ["m1"]
-  expect ask(ann, project, "dominators.csv?names=exact") == "mutant,operator\r\nm1,AOR\r\n"
-  expect ask(ann, project, "dominators.csv") == "\u{feff}mutant,operator\r\nm1,AOR\r\n"
-  subset = ann.get("{project}/subset?tolerance=0.05")
-  expect subset.json_at("operators") == `["AOR","ROR","UOI"]`
-  expect (subset.int_at("full.killed"), subset.int_at("full.mutants")) == (2, 3)
-
-  expect labels(ann, project) == [] and ann.get("/projects").int_at("projects.0.bytes") == 138
-  expect ask(ann, other) == others
+    expect build.post("{run}/finish", `{"mutants":3,"kills":3}`).int_at("revision") == 2
+  })
 }
 
-test "a finished run replaces everything, and later uploads add to it" {
+test "a finished run replaces all of its own project's rows, and later uploads add to it" {
   scenarios.run(main.main, () => {
-    nightly = send_nightly()
-    finish_nightly(nightly)
+    Nightly { ann, build, project, run, .. } = Nightly()
+    if each(false, true) { crash_and_restart() }
+    other = add_project(ann)
+    upload(ann, other, four_rows())
+    others = ask(ann, other)
 
-    Nightly { ann, build, project, run } = nightly
+    // It even replaces what's uploaded while it's open.
+    expect send_rows(build, project, [row("m9", "AOR", "nine")]).int_at("revision") == 2
+    expect dominators(ann, project) == ["m2", "m9"]
+    expect build.post("{run}/finish", `{"mutants":3,"kills":3}`).body
+      == `{"revision":3,"mutants":3,"operators":3,"tests":2,"kills":3}`
+
+    expect dominators(build, project) == ["m1"]
+    expect ask(ann, project, "dominators.csv?names=exact") == "mutant,operator\r\nm1,AOR\r\n"
+    expect ask(ann, project, "dominators.csv") == "\u{feff}mutant,operator\r\nm1,AOR\r\n"
+    subset = ann.get("{project}/subset?tolerance=0.05")
+    expect subset.json_at("operators") == `["AOR","ROR","UOI"]`
+    expect (subset.int_at("full.killed"), subset.int_at("full.mutants")) == (2, 3)
+    expect labels(ann, project) == [] and ann.get("/projects").int_at("projects.0.bytes") == 138
+    expect ask(ann, other) == others
+
     upload(build, project, [row("m9", "SDL", "nine")])
     expect dominators(ann, project) == ["m1", "m9"]
     expect finish_run(build, run, 1).body
@@ -278,21 +294,20 @@ test "a run can only be reached through its own project" {
 
 test "a run that holds just what the matrix does keeps its revision and its cached answers" {
   scenarios.run(main.main, () => {
-    nightly = send_nightly()
-    finish_nightly(nightly)
+    Nightly { ann, build, project, run: first, .. } = Nightly()
+    expect finish_run(build, first, 3).int_at("revision") == 2
 
-    Nightly { ann, build, project, run: first } = nightly
     answer = ask(ann, project)
     (earlier, run) = (open_run(build, project), open_run(build, project))
     for part in [part_a(), part_b()] { upload(build, run, part) }
-    expect finish_run(build, run, 3).int_at("revision") == 3
+    expect finish_run(build, run, 3).int_at("revision") == 2
     expect ask(ann, project) == answer and labels(ann, project) == []
     expect ann.get("/projects").int_at("projects.0.bytes") == 138
 
-    expect send_rows(build, project, [row("m2", "ROR", "adds")]).int_at("revision") == 4
+    expect send_rows(build, project, [row("m2", "ROR", "adds")]).int_at("revision") == 3
     for _ in 0..2 {
       expect finish_run(build, run, 3).body
-        == `{"revision":4,"mutants":3,"operators":3,"tests":3,"kills":4}`
+        == `{"revision":3,"mutants":3,"operators":3,"tests":3,"kills":4}`
       expect dominators(ann, project) == ["m1", "m2"]
       start([])
     }
