@@ -5,7 +5,7 @@ import ./main
 
 with scenarios
 
-test "the dominators follow the rows that runs add" {
+test "the dominators follow the rows that uploads add" {
   scenarios.run(main.main, () => {
     ann = sign_up("ann")
     project = add_project(ann)

@@ -67,6 +67,8 @@ fn requests_about_a_project(key_path: Str, run_path: Str) -> List<(Text, Text, T
     ("GET", "/dominators.csv?names=raw", ""),
     ("GET", "/subset?tolerance=0", ""),
     ("GET", "/subset?tolerance=2", ""),
+    ("GET", "/subset?tolerance=0&show=dominators", ""),
+    ("GET", "/subset?tolerance=0&show=mutants", ""),
     ("POST", "/kills", `{"rows":[]}`),
     ("POST", "/kills", `{"rows":[{"mutant":"m0","operator":"op1","killed_by":[]}]}`),
     ("POST", "/kills", `{"rows":[{"mutant":"new","operator":"new","killed_by":[]}]}`),

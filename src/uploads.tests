@@ -5,7 +5,7 @@ import ./main
 
 with scenarios
 
-test "later runs add mutants and kills, and take none away" {
+test "later uploads add mutants and kills, and take none away" {
   scenarios.run(main.main, () => {
     ann = sign_up("ann")
     project = add_project(ann)
