@@ -101,7 +101,7 @@ pub fn Answer.count_dominators(self, operators: [Text]) -> DominatorCounts {
 // `kills` is how many tests kill it.
 pub data Dominator is Json { mutant: MutantName, operator: Text, kills: Int }
 
-// Rules 1 and 2, in terms of the stored rows.
+// Rules 1 and 2 of NOTES.md, in terms of the stored rows.
 spec fn are_dominators(found: [Dominator], stored: Matrices, matrix: Text) -> Bool {
   (every it in found {
     stored.operator_of(matrix, it.mutant) == it.operator and stored.is_killed(matrix, it.mutant)
@@ -145,7 +145,7 @@ spec fn is_kept(dominator: Dominator, operators: [Text], stored: Matrices, matri
   }
 }
 
-// Rule 14, in terms of the stored rows.
+// Rule 10 of NOTES.md, in terms of the stored rows.
 spec fn are_counts(
   counts: DominatorCounts,
   operators: [Text],
@@ -231,7 +231,7 @@ spec fn Scored.counts(self, mutants: [MutantName], stored: Matrices, matrix: Tex
   @mutants == mutants.size and @killed == stored.count_killed(matrix, mutants)
 }
 
-// Rule 3, in terms of the stored rows, and when there may be no suggestion.
+// Rule 3 of NOTES.md, in terms of the stored rows, and when there may be no suggestion.
 spec fn is_advice(advice: Advice, stored: Matrices, matrix: Text, tolerance: Tolerance) -> Bool {
   all = stored.mutants_of(matrix)
   match advice {
