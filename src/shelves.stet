@@ -219,8 +219,6 @@ fn Shelves.share_of(self, member: Text) -> Int {
   proof part_of_used(self, member)
   var share = 0
   for _, shelf in @by_project {
-    invariant share + weight_of(_rest.entry_list(), member) == @used_by(member)
-
     if shelf.owner == member { share += shelf.weight }
   }
 
@@ -275,11 +273,13 @@ fn Shelves.drop_oldest(edit self, target: Int, owner: Text?, asked: Text) {
   var projects = @by_project.keys()
   projects.sort_by(project => @by_project[project].last_asked)
   for done, project in projects {
+    // So far, it has dropped nothing that has to stay.
     invariant @has_same_keepers(before, asked)
     invariant if owner is some(member) {
       @used_by_others(member) == others and @costs_only(before, member, asked)
     }
 
+    // Of the shelves that it has passed, nothing else is left.
     invariant every each, shelf in @by_project {
       projects[done..].has(each)
         or owner is some(member) and shelf.owner != member
