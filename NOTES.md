@@ -77,9 +77,9 @@
 - The cache has a 32nd of the server's memory, holds only answers that can still be served, and is
   empty after a restart. When it's full, the project that was asked about longest ago loses its
   answers, but a member who would have over half of the room loses theirs first. So several accounts
-  together, or one answer that doesn't fit beside the others', can still push those out. A project's
-  other answers never push out its keepers. One that doesn't fit beside them, or only would by
-  breaking rule 5, isn't cached.
+  together, or one answer that doesn't fit beside the others', can still push out other members'.
+  A project's other answers never push out its keepers. One that doesn't fit beside them, or only
+  would by breaking rule 5, isn't cached.
 - Callers who ask the same question at once take turns, so an answer that's too large for the cache
   is computed for each in turn. The largest takes about 150 MB, so it's only cached on a server with
   5 GB.

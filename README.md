@@ -233,7 +233,7 @@ return, and they assume that the store and the other libraries do what they say.
 - Caching a project's dominators or subsets never drops what is cached for its own `show=dominators`
   at that revision.
 
-**Answers and keys are private.**
+**Privacy is proved in part.**
 - Dominators, sheets and subsets go only to a project's owner and its own keys. Only the owner can
   make, list or revoke its keys. That trusts sign-in to say who is calling.
 - The access checks refuse someone else's project just as if it didn't exist. Its uploads and runs
